@@ -1,3 +1,25 @@
 import time { Date }
+import ./journal { Event, FieldId, Journal, Line, Lot }
+import ./weeks { Week, week_of }
 
 pub fn date(text: Str) -> Date { Date.parse(text) else panic("that isn't a date") }
+
+// This is the Monday on which a page test's clock starts. It's in week 9.
+pub const today = date("2027-03-01")
+pub const now: Week = week_of(today)
+
+pub const north = FieldId(1)
+pub const south = FieldId(2)
+
+// The lot that's this many weeks old today.
+pub fn aged(field: FieldId, age: Int) -> Lot { Lot { field, week: now - age } }
+
+pub fn line_for(lot: Lot, event: Event, days_ago: Int = 0) -> Line {
+  Line { day: today.plus_days(-days_ago) else panic("that isn't a date"), lot, event }
+}
+
+pub fn journal_of(lines: [(Line, u32)]) -> Journal {
+  var made = Journal()
+  for (line, bunches) in lines { made.add(line, bunches) }
+  made
+}
