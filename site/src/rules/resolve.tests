@@ -1,0 +1,39 @@
+import ./helpers { aged, journal_of, line_for, north, now, south }
+
+// The ages that a bunch from the north field could have, if its color's likeliest age is this.
+fn ages_for(likeliest: Int, hanging: [Lot], ages: Ages = Ages {}) -> List<Int> {
+  ledger = Ledger(journal_of(hanging.map(lot => (line_for(lot, :tagged), u32(5)))))
+  possible_weeks(ledger, Cycle.usual(), ages, aged(north, likeliest), now).map(week => now - week)
+}
+
+test "the likeliest weeks lie on both sides of the export ages" {
+  found = likeliest_weeks(Cycle.usual(), Ages {}, now).map(week => now - week)
+  expect found == [16, 15, 14, 13, 12, 11, 10, 9, 8, 7, 6, 5]
+}
+
+test "each color has just one likeliest week, which is old enough" (ages: Ages) {
+  colors = Cycle.usual().from(0)[..each(4, 7, 12)]
+  cycle = Cycle.starting(now, colors) else panic("that's a cycle")
+  found = likeliest_weeks(cycle, ages, now)
+  expect colors.all(color => found.count(week => cycle.ribbon_of(week) == color) == 1)
+  expect found.all(week => now - week >= ages.possible)
+}
+
+test "other colors and other fields don't make a color doubtful" {
+  expect ages_for(10, [aged(north, 10), aged(north, 11), aged(south, 22)]) == [10]
+}
+
+test "every unfinished week of the color is possible" {
+  expect ages_for(13, [aged(north, 1), aged(north, 25), aged(north, 13)]) == [25, 13, 1]
+}
+
+test "a finished overage week stays possible beside a young one" {
+  expect ages_for(13, [aged(north, 1)]) == [13, 1]
+  expect ages_for(13, []) == [13]
+}
+
+test "a week that's ruled out as too young, or is still to come, isn't possible" {
+  expect ages_for(13, [aged(north, 1)], ages: Ages { possible: 1 }) == [13, 1]
+  expect ages_for(13, [aged(north, 1)], ages: Ages { possible: 2 }) == [13]
+  expect ages_for(10, [aged(north, -2)]) == [10]
+}
