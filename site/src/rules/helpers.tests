@@ -1,4 +1,5 @@
 import time { Date }
+import ./farm { Bunches, Farm, Field }
 import ./journal { Event, FieldId, Journal, Line, Lot }
 import ./weeks { Week, week_of }
 
@@ -21,5 +22,13 @@ pub fn line_for(lot: Lot, event: Event, days_ago: Int = 0) -> Line {
 pub fn journal_of(lines: [(Line, u32)]) -> Journal {
   var made = Journal()
   for (line, bunches) in lines { made.add(line, bunches) }
+  made
+}
+
+// A farm with the fields North and South, where these lots have been tagged.
+pub fn farm_with(tagged: [(Lot, Bunches)]) -> Farm {
+  var made = Farm.empty()
+  made.fields = [Field { id: north, name: "North" }, Field { id: south, name: "South" }]
+  for (lot, bunches) in tagged { made.set_tagged(lot, bunches) }
   made
 }

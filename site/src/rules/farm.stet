@@ -1,0 +1,95 @@
+// A farm is all that the page saves: its fields, its ways of working and its journal.
+import json { Json }
+import time { Date }
+import unicode
+import ./ages { Ages }
+import ./journal { Cause, FieldId, Journal, Line, Lot }
+import ./order { Boxes, Ratio }
+import ./ribbons { Cycle }
+import ./weeks { monday_of }
+
+pub const longest_name = 24
+
+// A number of bunches that someone types.
+pub type Bunches = Int where 0 <= it <= 99_999, "Give a whole number, up to 99,999."
+
+pub data Field { key id: FieldId, name: Text }
+pub data Order { day: Date, boxes: Boxes }
+
+pub data Farm {
+  fields: List<Field>,
+  journal: Journal,
+  cycle: Cycle,
+  ages: Ages = Ages {},
+  ratio: Ratio = 1.20,
+  order: Order? = none,
+  // The last few bunches through the shed, newest last. They're in the journal too.
+  recent: List<Line> = [],
+  is_sample: Bool = false,
+}
+
+pub Farm is Json
+
+pub fn Farm.empty() -> Farm {
+  Farm { fields: [], journal: Journal(), cycle: Cycle.usual() }
+}
+
+pub fn Farm.has_field(self, id: FieldId) -> Bool { @fields.any(field => field.id == id) }
+
+pub fn Farm.name_of(self, id: FieldId) -> Text {
+  @fields.first_where(field => field.id == id)?.name else "A removed field"
+}
+
+pub table NameProblem | message: Str {
+  blank               | "Give the field a name."
+  too_long            | "Keep the name to 24 letters, so that it fits its button."
+  taken               | "Another field already has that name."
+}
+
+fn Farm.checked_name(self, id: FieldId, typed: Str) -> Text {
+  name = unicode.trim(typed)
+  if name.is_empty() { fail NameProblem.blank }
+  if name.char_count() > longest_name { fail NameProblem.too_long }
+  if @fields.any(
+    other => other.id != id and unicode.name_key(other.name) == unicode.name_key(name)
+  ) {
+    fail NameProblem.taken
+  }
+
+  name
+}
+
+pub fn Farm.add_field(edit self, name: Str) {
+  id = FieldId((@fields.map(field => u32(field.id)).max() else 0) + 1)
+  @fields.push(Field { id, name: @checked_name(id, name) })
+}
+
+pub fn Farm.rename_field(edit self, id: FieldId, name: Str) {
+  checked = @checked_name(id, name)
+  if edit @fields.first_where(it => it.id == id) is some(field) { field.name = checked }
+}
+
+pub fn Farm.has_records(self, id: FieldId) -> Bool {
+  @journal.lines.any((line, _) => line.lot.field == id)
+}
+
+// A field that has records stays, or its bunches would drop out of the account.
+pub fn Farm.remove_field(edit self, id: FieldId) {
+  if not @has_records(id) { @fields.retain(field => field.id != id) }
+}
+
+// This replaces the lot's figure, so a sheet that's entered twice isn't counted twice.
+pub fn Farm.set_tagged(edit self, lot: Lot, bunches: Bunches) {
+  if not @has_field(lot.field) { return }
+  @journal.set(Line { day: monday_of(lot.week), lot, event: :tagged }, u32(bunches))
+}
+
+pub fn Farm.report_loss(edit self, lot: Lot, cause: Cause, bunches: Bunches, today: Date) {
+  if not @has_field(lot.field) { return }
+  @journal.add(Line { day: today, lot, event: :lost(cause) }, u32(bunches))
+}
+
+// An order is for one day, and doesn't carry over.
+pub fn Farm.boxes_ordered(self, today: Date) -> Boxes? {
+  if @order is some(placed) and placed.day == today { placed.boxes } else { none }
+}

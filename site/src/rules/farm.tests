@@ -1,0 +1,36 @@
+import ./helpers { aged, date, farm_with, north, south, today }
+import ./ledger { Balance, Ledger }
+
+test "a field's name has to be short, and its own" {
+  var farm = farm_with([])
+  expect farm.add_field("  ") fails :blank
+  expect farm.add_field("a".repeat(25)) fails :too_long
+  expect farm.add_field(" NORTH") fails :taken
+  expect farm.rename_field(south, "north") fails :taken
+  farm.rename_field(north, "NORTH")
+  farm.add_field(" Río ")
+  expect farm.fields.map(field => field.name) == ["NORTH", "South", "Río"]
+}
+
+test "only a field without records can be removed, and it then takes none" {
+  var farm = farm_with([(aged(north, 3), 10)])
+  farm.remove_field(north)
+  farm.remove_field(south)
+  farm.set_tagged(aged(south, 3), 5)
+  farm.report_loss(aged(south, 3), :wind, 5, today)
+  expect farm.has_field(north) and not farm.has_field(south) and not farm.has_records(south)
+}
+
+test "tagging replaces its figure, while losses add up" {
+  lot = aged(north, 3)
+  var farm = farm_with([(lot, 10), (lot, 12)])
+  farm.report_loss(lot, :wind, 2, today)
+  farm.report_loss(lot, :wind, 3, today)
+  expect Ledger(farm.journal).balance(lot) == Balance { tagged: 12, lost: 5 }
+}
+
+test "an order lasts for its day" {
+  farm = Farm { ..Farm.empty(), order: Order { day: today, boxes: 50 } }
+  expect farm.boxes_ordered(today) == 50
+  expect farm.boxes_ordered(date("2027-03-02")) is none
+}
