@@ -1,0 +1,99 @@
+// What the clerk's taps do to a farm.
+import time { Date }
+import ./farm { Farm }
+import ./journal { Defect, Event, Journal, Line, Lot }
+import ./ledger { Ledger, harvested_from, lost_from, tagged_in }
+import ./resolve { possible_weeks }
+import ./weeks { Week, week_of }
+
+// This many bunches can be undone one by one. Older ones are corrected in the log.
+const most_recent = 30
+
+pub type Reception = counted | which_week(List<Week>)
+
+// Takes in a bunch that has the color of the lot `likeliest`, unless that leaves its week in doubt.
+pub fn receive(edit farm: Farm, likeliest: Lot, today: Date) -> Reception {
+  // If another unfinished week has this color, both weeks are offered and nothing is counted.
+  claim every week: Week {
+    if week != likeliest.week and could_be_from(old farm, likeliest, week, today) {
+      result is :which_week(offered) and offered.has(week) and offered.has(likeliest.week)
+    }
+  }
+
+  claim if result is :which_week(_) { identical(farm, old farm) }
+  claim if result is :counted {
+    has_one_more(farm.journal, old farm.journal, Line {
+      day: today,
+      lot: likeliest,
+      event: :passed,
+    })
+  }
+
+  possible = possible_weeks(Ledger(farm.journal), farm.cycle, farm.ages, likeliest, week_of(today))
+  if possible.any(week => week != likeliest.week) { return :which_week(possible) }
+  count_bunch(edit farm, likeliest, today)
+  :counted
+}
+
+spec fn could_be_from(farm: Farm, likeliest: Lot, week: Week, today: Date) -> Bool {
+  lot = Lot { field: likeliest.field, week }
+  farm.cycle.ribbon_of(week) == farm.cycle.ribbon_of(likeliest.week)
+    and week_of(today) - week >= farm.ages.possible
+    and tagged_in(farm.journal, lot)
+      > harvested_from(farm.journal, lot) + lost_from(farm.journal, lot)
+}
+
+spec fn has_one_more(later: Journal, earlier: Journal, added: Line) -> Bool {
+  every line: Line {
+    later.bunches(line) == earlier.bunches(line) + (if line == added { 1 } else { 0 })
+  }
+}
+
+pub fn count_bunch(edit farm: Farm, lot: Lot, today: Date) {
+  claim has_one_more(farm.journal, old farm.journal, Line { day: today, lot, event: :passed })
+
+  line = Line { day: today, lot, event: :passed }
+  farm.journal.add(line, 1)
+  farm.recent.push(line)
+  if farm.recent.size > most_recent { _ = farm.recent.remove(0) }
+}
+
+// Yesterday's last bunch is out of reach, so that a stray tap in the morning can't change it.
+pub fn last_bunch(farm: Farm, today: Date) -> Line? {
+  last = try farm.recent.last()
+  if last.day == today { last } else { none }
+}
+
+// Rejects the last bunch for a defect, or with none, passes it after all.
+pub fn grade_last(edit farm: Farm, defect: Defect?, today: Date) {
+  last = undo_last(edit farm, today) else return
+  graded = Line { ..last, event: defect.map(found => Event.rejected(found)) else :passed }
+  farm.journal.add(graded, 1)
+  farm.recent.push(graded)
+}
+
+// Returns the bunch that was taken back.
+pub fn undo_last(edit farm: Farm, today: Date) -> Line? {
+  claim if result is some(undone) {
+    has_one_more(old farm.journal, farm.journal, undone)
+  } else {
+    identical(farm.journal, old farm.journal)
+  }
+
+  last = try last_bunch(farm, today)
+  _ = farm.recent.pop()
+  if farm.journal.take_back(last, 1) { last } else { none }
+}
+
+// Corrects any line of the journal. Returns false if it hasn't got that many bunches.
+pub fn take_back(edit farm: Farm, line: Line, bunches: u32) -> Bool {
+  if not farm.journal.take_back(line, bunches) { return false }
+
+  // They leave the recent bunches too, or Undo would take them back a second time.
+  for _ in 0..bunches {
+    position = farm.recent.find_last_where(other => other == line) else break
+    _ = farm.recent.remove(position)
+  }
+
+  true
+}
