@@ -1,0 +1,90 @@
+// The likely harvest of the coming weeks, supposing that they go as the last few did.
+import ./ages { Ages }
+import ./journal { Journal, Lot }
+import ./ledger { Balance, Ledger }
+import ./weeks { Week }
+
+pub const weeks_learned_from = 8
+pub const weeks_ahead = 10
+
+// How the lots that have lately passed the export age turned out. It goes by the bunches that are
+// accounted for, since a lot that was never counted says nothing about the farm.
+pub data Pattern {
+  // The bunches that were cut at each export age, youngest first.
+  cut_at: List<Size>,
+  // How many of those weren't rejected.
+  passed: Size = 0,
+  // The bunches that were lost, or cut at any other age.
+  missed: Size = 0,
+}
+
+pub fn Pattern.cut(self) -> Size { @cut_at.sum() }
+
+// It's none until some such lot has had a bunch cut at export age.
+pub fn Pattern.learn(journal: Journal, ages: Ages, now: Week) -> Pattern? {
+  var pattern = Pattern { cut_at: List.filled(ages.last - ages.first + 1, 0) }
+  for line, bunches in journal.lines {
+    weeks_past_limit = now - line.lot.week - ages.last
+    if line.event == :tagged or not (1 <= weeks_past_limit <= weeks_learned_from) { continue }
+    if line.event.is_harvest() and ages.first <= line.age() <= ages.last {
+      pattern.cut_at[line.age() - ages.first] += bunches
+      if line.event == :passed { pattern.passed += bunches }
+    } else {
+      pattern.missed += bunches
+    }
+  }
+
+  if pattern.cut() > 0 { pattern } else { none }
+}
+
+// What a new farm is assumed to do: cut as much at each export age, and lose nothing.
+pub fn Pattern.even(ages: Ages) -> Pattern {
+  count = ages.last - ages.first + 1
+  Pattern { cut_at: List.filled(count, 1), passed: count }
+}
+
+// How many of a lot's bunches should have been cut by the time that it's past this age.
+fn Pattern.due_by(self, balance: Balance, age: Int, ages: Ages) -> Int {
+  // The losses so far are part of the usual share, unless they've already gone beyond it.
+  in_all = min(balance.tagged * @cut() / (@cut() + @missed), balance.tagged - balance.lost)
+  in_all * @cut_at[..age - ages.first + 1].sum() / @cut()
+}
+
+// What a lot that's now of this age should yield in the rest of this week, and in each one after.
+pub fn Pattern.yields(self, balance: Balance, age: Int, ages: Ages) -> List<Size> {
+  claim result.size == weeks_ahead
+
+  // No fruit is promised that isn't hanging, or for a week in which it wouldn't be of export age.
+  claim result.sum() <= balance.hanging()
+  claim every ahead in 0..weeks_ahead {
+    result[ahead] == 0 or ages.first <= age + ahead <= ages.last
+  }
+
+  var weekly = List<Size>(), promised = 0
+  for ahead in 0..weeks_ahead {
+    is_in_season = ages.first <= age + ahead <= ages.last
+    due = if is_in_season { @due_by(balance, age + ahead, ages) - balance.harvested } else { 0 }
+    bunches = due.clamp(promised, balance.hanging()) - promised
+    weekly.push(bunches)
+    promised += bunches
+  }
+
+  weekly
+}
+
+// Some bunches of a lot, and the week in which they're likely to be cut.
+pub data Expected { week: Int, lot: Lot, bunches: Size }
+
+pub fn Pattern.forecast(self, ledger: Ledger, ages: Ages, now: Week) -> List<Expected> {
+  var expected = List<Expected>()
+  for lot, balance in ledger.lots {
+    for ahead, bunches in @yields(balance, now - lot.week, ages) {
+      if bunches > 0 { expected.push(Expected { week: now + ahead, lot, bunches }) }
+    }
+  }
+
+  expected
+}
+
+// How many of these bunches are likely to pass the shed's inspection.
+pub fn Pattern.passing(self, bunches: Size) -> Size { bunches * @passed / @cut() }

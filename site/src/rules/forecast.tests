@@ -1,0 +1,44 @@
+import ./helpers { aged, journal_of, line_for, north, now }
+
+// Nine bunches in ten are cut in time: two at 9 weeks, four at 10 and three at 11.
+const usual = Pattern { cut_at: [20, 40, 30], passed: 85, missed: 10 }
+
+test "the pattern comes from the eight weeks that have just passed the limit" {
+  lot = aged(north, 12)
+  journal = journal_of([
+    (line_for(lot, :tagged, days_ago: 84), 500),
+    (line_for(lot, :passed, days_ago: 21), 20),
+    (line_for(lot, :passed, days_ago: 14), 35),
+    (line_for(lot, :rejected(:thin), days_ago: 14), 5),
+    (line_for(lot, :passed, days_ago: 1), 30),
+    (line_for(lot, :passed), 3),
+    (line_for(aged(north, 19), :lost(:wind), days_ago: 63), 7),
+    (line_for(aged(north, 20), :lost(:wind)), 1000),
+    (line_for(aged(north, 11), :passed), 1000),
+  ])
+
+  expect Pattern.learn(journal, Ages {}, now) == usual
+  expect Pattern.learn(Journal(), Ages {}, now) is none
+}
+
+fn first_weeks(balance: Balance, age: Int) -> List<Size> {
+  usual.yields(balance, age, Ages {})[..5]
+}
+
+test "a young lot is spread over its export ages, less the usual losses" {
+  expect first_weeks(Balance { tagged: 200 }, 8) == [0, 40, 80, 60, 0]
+  expect first_weeks(Balance { tagged: 200, lost: 15 }, 8) == [0, 40, 80, 60, 0]
+}
+
+test "a storm's losses are spread in the same way" {
+  expect first_weeks(Balance { tagged: 200, lost: 110 }, 8) == [0, 20, 40, 30, 0]
+}
+
+test "a lot that's behind catches up this week, and one that's ahead waits" {
+  expect first_weeks(Balance { tagged: 200, harvested: 10 }, 10) == [110, 60, 0, 0, 0]
+  expect first_weeks(Balance { tagged: 200, harvested: 150 }, 10) == [0, 30, 0, 0, 0]
+}
+
+test "nothing is expected of an overage lot" {
+  expect first_weeks(Balance { tagged: 200 }, 12) == [0, 0, 0, 0, 0]
+}
