@@ -1,0 +1,72 @@
+// The page's state: the farm, which is saved in the browser, and today's date. Other files read it
+// here, and change it only by calling these functions.
+import locale
+import storage
+import time { Date }
+import ./rules/journal { Defect, FieldId, Line, Lot }
+import ./rules/ledger { Ledger }
+import ./rules/sample { sample_farm }
+import ./rules/shed { Reception }
+import ./rules/weeks { week_of }
+
+pub var today = local_today()
+
+// The area :unsent outlasts a crash, so a power cut in the shed doesn't lose the last minute's
+// taps.
+live store = storage.slot("farm", sample_farm(@today), area: :unsent)
+
+pub live farm = @store.value
+pub live accounts = Ledger(@farm.journal)
+pub live now = week_of(@today)
+
+var chosen_field = shed.last_bunch(@farm, @today)?.lot.field
+
+// The field that bunches are arriving from.
+pub live field = @farm.fields.first_where(it => it.id == @chosen_field)
+
+fn local_today() -> Date {
+  locale.local_date(Clock.now()) else panic("the clock is out of range")
+}
+
+// A shed's tablet stays on overnight. In every time zone, midnight falls on a quarter of an hour.
+task follow_calendar {
+  loop {
+    await sleep(15m - Duration.from_ms(Clock.now().ms() % 15m.ms()))
+    @today = local_today()
+  }
+}
+
+task notice_waking {
+  loop {
+    await Window.wait_for(["visibilitychange", "focus"])
+    @today = local_today()
+  }
+}
+
+// A device that has just woken may not have run those tasks yet, so a change asks the clock itself.
+fn refresh_today() -> Date {
+  @today = local_today()
+  @today
+}
+
+pub fn choose_field(id: FieldId) { @chosen_field = id }
+
+pub fn receive(likeliest: Lot) -> Reception {
+  day = refresh_today()
+  @store.change(it => shed.receive(edit it, likeliest, day))
+}
+
+pub fn count_bunch(lot: Lot) {
+  day = refresh_today()
+  @store.change(it => shed.count_bunch(edit it, lot, day))
+}
+
+pub fn grade_last(defect: Defect?) {
+  day = refresh_today()
+  @store.change(it => shed.grade_last(edit it, defect, day))
+}
+
+pub fn undo_last() -> Line? {
+  day = refresh_today()
+  @store.change(it => shed.undo_last(edit it, day))
+}

@@ -1,0 +1,17 @@
+// How weeks and their ribbons are named, on every screen.
+import ../rules/ribbons { Ribbon }
+import ../rules/weeks { Week, number_of }
+import ../station
+
+pub fn ribbon_of(week: Week) -> Ribbon { station.farm.cycle.ribbon_of(week) }
+
+pub fn weeks_text(count: Int) -> Text { count.with_noun("week", "weeks") }
+
+pub fn bunches_text(count: Int) -> Text { count.with_noun("bunch", "bunches") }
+
+// A snip of a week's ribbon, with its color in words for those who can't tell them apart.
+pub view RibbonTag(week: Week) {
+  <span class="tag" data-ribbon={ribbon_of(week).name}>
+    <span>"{ribbon_of(week).label} " <small>"wk {number_of(week)}"</small></span>
+  </span>
+}

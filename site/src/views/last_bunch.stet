@@ -1,0 +1,57 @@
+// The bunch that was just counted, with the buttons that reject it or take it back.
+import icons { Icon }
+import widgets/toasts
+import ../rules/journal { Defect, Line }
+import ../rules/order { Fate, fate_of }
+import ../rules/shed
+import ../station
+import ./labels { RibbonTag, ribbon_of, weeks_text }
+
+live last = shed.last_bunch(station.farm, station.today)
+
+fn undo() {
+  line = station.undo_last() else return
+  toasts.show(
+    "Took back one bunch: {ribbon_of(line.lot.week).label}, {station.farm.name_of(line.lot.field)}."
+  )
+}
+
+pub view LastBunch() {
+  <div class="card stack">
+    <div class="latest">
+      <div class="verdict" role="status">
+        if @last is some(line) {
+          <Verdict line={line}/>
+        } else {
+          <p class="muted">"Waiting for a bunch."</p>
+        }
+      </div>
+      <button disabled={@last is none} on.click={undo()}><Icon name={icons.undo_2}/>"Undo"</button>
+    </div>
+    <div class="defects" role="group" aria-label="Reject this bunch">
+      <span class="muted">"Reject it:"</span>
+      for defect in Defect.all {
+        is_chosen = @last?.event == :rejected(defect)
+        <button
+          aria-pressed={is_chosen}
+          disabled={@last is none}
+          on.click={station.grade_last(if is_chosen { none } else { defect })}
+        >
+          {defect.label}
+        </button>
+      }
+    </div>
+  </div>
+}
+
+view Verdict(line: Line) {
+  fate: Fate = fate_of(line, station.farm.ages) else return
+  excess = station.accounts.balance(line.lot).excess()
+
+  <b data-fate={fate.name}>{fate.label}</b>
+  <RibbonTag week={line.lot.week}/>
+  <span>"{station.farm.name_of(line.lot.field)}, {weeks_text(line.age())} old"</span>
+  if excess > 0 {
+    <span class="badge warning">"{excess} more than tagged"</span>
+  }
+}

@@ -1,0 +1,63 @@
+.card { --gap: .7rem }
+h2 small { margin-inline-start: .4rem; font: .85rem var(--font-sans); color: var(--muted-foreground) }
+
+/* Quick taps on one button mustn't zoom the page or select its text. */
+button { touch-action: manipulation; user-select: none }
+
+.fields { display: grid; grid-template-columns: repeat(auto-fit, minmax(6rem, 1fr)); gap: .4rem; margin-bottom: .4rem }
+.fields button { height: auto; min-height: 3rem; padding: .3rem .4rem; font-size: 1rem; white-space: normal; overflow-wrap: anywhere }
+.fields [aria-pressed=true] { background: var(--primary); border-color: var(--primary); color: var(--primary-foreground) }
+
+.wire { display: flex; flex-wrap: wrap; gap: .6rem .8rem }
+.ribbons { flex: var(--count) 1 calc(var(--count) * 3rem) }
+.export { flex: calc(var(--count) * 3) 1 calc(var(--count) * 5rem) }
+.ribbons > div { display: grid; grid-template-columns: repeat(auto-fit, minmax(2.7rem, 1fr)); gap: .25rem }
+.export > div { grid-template-columns: repeat(auto-fit, minmax(4.6rem, 1fr)); gap: .4rem }
+
+h3 {
+  margin: 0;
+  padding-bottom: .2rem;
+  border-bottom: 3px solid;
+  color: var(--muted-foreground);
+  font: 600 .72rem var(--font-sans);
+  letter-spacing: .06em;
+  text-transform: uppercase;
+  white-space: nowrap;
+}
+
+.overage h3 { color: var(--destructive) }
+.export h3 { color: var(--primary-text) }
+
+.ribbon {
+  display: block;
+  padding: 0;
+  background: none;
+  filter: drop-shadow(0 0 .6px var(--ribbon-edge)) drop-shadow(0 2px 1.5px #0003);
+  transform-origin: top;
+  transition: scale .08s;
+}
+
+.ribbon:disabled { opacity: .7 }
+.ribbon:enabled:active { scale: 1 1.07 }
+
+.ribbon > span {
+  display: flex;
+  flex-direction: column;
+  align-items: center;
+  height: 5.2rem;
+  padding-top: .7rem;
+  background: linear-gradient(90deg, #fff2, #fff0 35%, #0000 75%, #0001), var(--ribbon);
+  color: var(--on-ribbon);
+  font-size: .76rem;
+  clip-path: polygon(0 0, 100% 0, 100% 100%, 50% calc(100% - 1em), 0 100%);
+}
+
+.export .ribbon > span { height: 7.4rem; padding-top: 1rem; font-size: 1.15rem }
+.ribbon small { color: inherit; font-size: max(.72rem, .75em) }
+.ribbons:not(.export) .left { display: none }
+
+@media (max-width: 50rem) {
+  .export { order: -1; flex-basis: 100% }
+  .ribbon > span { height: 3.3rem; padding-top: .3rem }
+  .export .ribbon > span { height: 6rem; padding-top: .5rem }
+}

@@ -1,0 +1,85 @@
+// The buttons for a bunch's field and its ribbon.
+import ../rules/ages { Stage }
+import ../rules/journal { Lot }
+import ../rules/resolve { likeliest_weeks }
+import ../rules/weeks { Week }
+import ../station
+import ./labels { ribbon_of }
+import ./question { Doubt, Question }
+
+var doubt: Doubt? = none
+
+live ribbon_weeks = likeliest_weeks(station.farm.cycle, station.farm.ages, station.now)
+
+fn tap_ribbon(week: Week) {
+  field = station.field?.id else return
+  if station.receive(Lot { field, week }) is :which_week(possible) {
+    @doubt = Doubt { field, possible }
+  }
+}
+
+fn answer(lot: Lot?) {
+  @doubt = none
+  if lot is some(chosen) { station.count_bunch(chosen) }
+}
+
+pub view Pad() {
+  <div class="card stack">
+    <h2>"Which field?"</h2>
+    <div class="fields" role="group" aria-label="Field">
+      for field in station.farm.fields {
+        <button
+          aria-pressed={station.field?.id == field.id}
+          on.click={station.choose_field(field.id)}
+        >
+          {field.name}
+        </button>
+      }
+    </div>
+    <h2>
+      "Which ribbon? "
+      <small>
+        if station.field is none { "Choose a field first." } else { "Each tap counts one bunch." }
+      </small>
+    </h2>
+    <div class="wire">
+      <Ribbons title="Overage" kind="overage" stages={[Stage.overage]}/>
+      <Ribbons title="Export age" kind="export" stages={[Stage.ready, :last_week]}/>
+      <Ribbons title="Too young" kind="young" stages={[Stage.growing]}/>
+    </div>
+  </div>
+  if @doubt is some(doubt) { <Question doubt={doubt} on.answer={answer(value)}/> }
+}
+
+view Ribbons(title: Str, kind: Literal, stages: [Stage]) {
+  live shown = @ribbon_weeks.filter(week => stages.has(station.farm.ages.stage(station.now - week)))
+
+  if not @shown.is_empty() {
+    <div class="ribbons {kind}" role="group" aria-label={title} style.--count={@shown.size}>
+      <h3>{title}</h3>
+      <div>
+        for week in @shown { <RibbonButton week={week}/> }
+      </div>
+    </div>
+  }
+}
+
+view RibbonButton(week: Week) {
+  <button
+    class="plain ribbon"
+    data-ribbon={ribbon_of(week).name}
+    aria-label={ribbon_of(week).label}
+    disabled={station.field is none}
+    on.click={tap_ribbon(week)}
+  >
+    <span>
+      <b>{ribbon_of(week).label}</b>
+      <small>"{station.now - week} wk"</small>
+      if station.field is some(field) {
+        <small class="left">
+          "{station.accounts.hanging(Lot { field: field.id, week })} hanging"
+        </small>
+      }
+    </span>
+  </button>
+}

@@ -1,0 +1,101 @@
+import test_tabs { BrowserTab, css, open_tab, wait }
+import ../rules/helpers { aged, farm_with, north, south }
+import ./pages { click_each, open_farm }
+
+with test_tabs
+
+fn open_shed() -> BrowserTab {
+  open_farm(farm_with([
+    (aged(north, 11), 2),
+    (aged(north, 10), 30),
+    (aged(south, 10), 20),
+    (aged(south, 22), 1),
+  ]))
+}
+
+fn hanging(tab: BrowserTab) -> List<Text> {
+  tab.texts(css(".export .left")).map(it => it.replace(" hanging", ""))
+}
+
+fn verdict(tab: BrowserTab) -> Text { tab.texts(css(".verdict > *")).join(" | ") }
+
+test "a tap on a color takes one bunch off that field's week" {
+  tab = open_shed()
+  expect tab.is_disabled("Brown") and tab.is_disabled("Undo") and tab.is_disabled("Scarred")
+  click_each(tab, ["North", "Brown", "Brown"])
+  expect verdict(tab) == "For export | Brown wk 52 | North, 10 weeks old"
+  expect hanging(tab) == ["2", "28", "0"]
+  tab.click("South")
+  expect hanging(tab) == ["0", "20", "0"]
+}
+
+test "a reason rejects the last bunch, and can be changed or withdrawn" {
+  tab = open_shed()
+  click_each(tab, ["North", "Brown", "Scarred", "Too thin"])
+  expect verdict(tab).starts_with("Rejected")
+  expect tab.texts(css(".defects [aria-pressed=true]")) == ["Too thin"]
+  tab.click("Too thin")
+  expect verdict(tab).starts_with("For export") and hanging(tab) == ["2", "29", "0"]
+}
+
+test "a bunch beyond those tagged is counted, and flagged" {
+  tab = open_shed()
+  click_each(tab, ["North", "Red", "Red"])
+  expect verdict(tab) == "For export | Red wk 51 | North, 11 weeks old"
+  tab.click("Red")
+  expect verdict(tab) == "For export | Red wk 51 | North, 11 weeks old | 1 more than tagged"
+}
+
+test "a color with two unfinished weeks asks, until one is finished" {
+  tab = open_shed()
+  click_each(tab, ["South", "Brown"])
+  expect tab.texts(css(".choice")) == [
+    "Brown wk 40 22 weeks old Overage, so not for the order · 1 hanging",
+    "Brown wk 52 10 weeks old Counts toward the order · 20 hanging",
+  ]
+
+  older = css(".choice", showing: "22 weeks")
+  expect tab.is_disabled(older)
+  wait(400ms)
+  tab.click(older)
+  expect verdict(tab) == "Overage | Brown wk 40 | South, 22 weeks old"
+  tab.click("Brown")
+  expect tab.count(css(".choice")) == 0 and hanging(tab) == ["0", "19", "0"]
+}
+
+test "a question that isn't answered counts nothing" {
+  tab = open_shed()
+  click_each(tab, ["South", "Brown", "Don't count it", "Brown"])
+  tab.press("enter")
+  tab.press("escape")
+  expect verdict(tab) == "Waiting for a bunch." and hanging(tab) == ["0", "20", "0"]
+}
+
+test "Undo takes bunches back one by one, even after a reload" {
+  tab = open_shed()
+  click_each(tab, ["North", "Red", "Brown", "Scarred"])
+  tab.reload()
+  tab.click("Undo")
+  expect tab.is_visible("Took back one bunch: Brown, North.") and hanging(tab) == ["1", "30", "0"]
+  tab.click("Undo")
+  expect hanging(tab) == ["2", "30", "0"] and tab.is_disabled("Undo")
+}
+
+test "two tabs count into the same tally" {
+  (first, second) = (open_shed(), open_tab("/"))
+  for target in ["North", "Brown", "Brown"] {
+    first.click(target)
+    second.click(target)
+  }
+
+  expect hanging(first) == ["2", "26", "0"] and hanging(second) == hanging(first)
+}
+
+test "a page that's left open into a new week ages every ribbon" {
+  tab = open_shed()
+  click_each(tab, ["North", "Red"])
+  wait(24h * 7)
+  expect verdict(tab) == "Waiting for a bunch."
+  tab.click("Red")
+  expect verdict(tab) == "Overage | Red wk 51 | North, 12 weeks old"
+}

@@ -1,0 +1,55 @@
+// What the clerk is asked when a color could mean more than one week.
+import widgets/dialog
+import ../rules/ages { Stage }
+import ../rules/journal { FieldId, Lot }
+import ../rules/weeks { Week }
+import ../station
+import ./labels { RibbonTag, ribbon_of, weeks_text }
+
+pub data Doubt { field: FieldId, possible: List<Week> }
+
+// The answer is none if the bunch isn't to be counted.
+pub view Question(doubt: Doubt, on.answer: Lot?) {
+  <dialog.AlertDialog aria-label="Which week?" on.close={on.answer(none)}>
+    <div class="stack">
+      // The focus starts on no answer, so that a key pressed in haste doesn't choose one.
+      <h2 tabindex="-1" autofocus>"Which week is this bunch from?"</h2>
+      <p class="muted">
+        "{ribbon_of(doubt.possible[0]).label} could mean {doubt.possible.size} weeks in "
+        "{station.farm.name_of(doubt.field)}. An older bunch has rounder fingers and a faded ribbon."
+      </p>
+      for week in doubt.possible {
+        lot = Lot { field: doubt.field, week }
+        <Choice lot={lot} on.choose={on.answer(lot)}/>
+      }
+      <button class="ghost" on.click={on.answer(none)}>"Don't count it"</button>
+    </div>
+  </dialog.AlertDialog>
+}
+
+table consequence(stage: Stage) -> Str {
+  :growing             => "Too young for the order"
+  :ready or :last_week => "Counts toward the order"
+  :overage             => "Overage, so not for the order"
+}
+
+view Choice(lot: Lot, on.choose) {
+  live age = station.now - lot.week
+  var is_ready = false
+
+  // A clerk who's tapping quickly would otherwise answer with the tap meant for the next bunch.
+  task let_taps_pass {
+    await sleep(400ms)
+    @is_ready = true
+  }
+
+  <button class="choice" disabled={not @is_ready} on.click={on.choose()}>
+    <RibbonTag week={lot.week}/>
+    <span>
+      <b>"{weeks_text(@age)} old"</b>
+      <small>
+        "{consequence(station.farm.ages.stage(@age))} · {station.accounts.hanging(lot)} hanging"
+      </small>
+    </span>
+  </button>
+}
