@@ -35,3 +35,8 @@ h2 { font-size: 1.1rem }
 [data-fate=rejected] { --fate: var(--warning) }
 [data-fate=overage] { --fate: var(--destructive) }
 [data-fate=too_young] { --fate: var(--muted-foreground) }
+
+/* A list with a row for each lot: its ribbon, some words and a count. */
+.lots { display: grid; gap: .35rem; margin: 0; padding: 0; list-style: none }
+.lots li { display: flex; align-items: center; gap: .6rem; margin: 0 }
+.lots li > b { margin-inline-start: auto; font-variant-numeric: tabular-nums }

@@ -3,6 +3,8 @@
 import locale
 import storage
 import time { Date }
+import ./rules/farm { Order }
+import ./rules/order { Boxes, Ratio }
 import ./rules/journal { Defect, FieldId, Line, Lot }
 import ./rules/ledger { Ledger }
 import ./rules/sample { sample_farm }
@@ -69,4 +71,9 @@ pub fn grade_last(defect: Defect?) {
 pub fn undo_last() -> Line? {
   day = refresh_today()
   @store.change(it => shed.undo_last(edit it, day))
+}
+
+pub fn set_order(boxes: Boxes, ratio: Ratio) {
+  day = refresh_today()
+  @store.change(it => (it.order, it.ratio) = (Order { day, boxes }, ratio))
 }

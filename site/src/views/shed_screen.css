@@ -1,0 +1,6 @@
+.shed { display: grid; grid-template-columns: minmax(0, 1fr); gap: 1rem; align-items: start }
+.stack { --gap: 1rem }
+
+@media (min-width: 62rem) {
+  .shed { grid-template-columns: minmax(0, 1fr) 22rem }
+}
