@@ -8,6 +8,7 @@
   --background: light-dark(#f8f5ea, #141712);
   --card: light-dark(#fffefa, #1c201a);
   --leaf: #17402a;
+  --meadow: light-dark(#eef3dd, #232b1f);
   --banana: #f7cf2e;
 }
 

@@ -5,6 +5,7 @@ import ../rules/journal { Defect, Line }
 import ../rules/order { Fate, fate_of }
 import ../rules/shed
 import ../station
+import ./cableway { Cableway }
 import ./labels { RibbonTag, ribbon_of, weeks_text }
 
 live last = shed.last_bunch(station.farm, station.today)
@@ -18,6 +19,7 @@ fn undo() {
 
 pub view LastBunch() {
   <div class="card stack">
+    <Cableway/>
     <div class="latest">
       <div class="verdict" role="status">
         if @last is some(line) {

@@ -4,4 +4,4 @@ svg { width: 100%; max-width: 26rem; height: auto }
 .box.loaded { fill: var(--banana); stroke: #b88d12; stroke-width: .7 }
 .cab { fill: var(--primary-text) }
 .glass { fill: var(--card) }
-.wheel { fill: var(--card); stroke: light-dark(#2a2a26, #8c8f88); stroke-width: 7 }
+.wheel { fill: var(--card); stroke: var(--muted-foreground); stroke-width: 7 }
