@@ -1,15 +1,11 @@
-// The frame that every screen is drawn in.
-import widgets/toasts
-import ./views/shed_screen { ShedScreen }
+// Each screen has its own address, and is imported here so that the page has it.
+import calls { CallError }
+import ./views/frame { Frame }
+import ./views/ledger_screen
+import ./views/search_screen
+import ./views/shed_screen
 
-view Page() {
-  <div class="shell">
-    <header>
-      <a class="brand" href="/">
-        <img src="/icon.svg" alt="" width="28" height="28"/>"Banana Ribbon Count"
-      </a>
-    </header>
-    <main class="flow"><ShedScreen/></main>
-    <toasts.ToastList/>
-  </div>
+view Missing(error: CallError) at else in Frame {
+  <h1>{error.message}</h1>
+  <p><a href="/">"Go to the shed"</a></p>
 }

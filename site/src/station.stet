@@ -3,9 +3,9 @@
 import locale
 import storage
 import time { Date }
-import ./rules/farm { Order }
+import ./rules/farm { Bunches, Order }
 import ./rules/order { Boxes, Ratio }
-import ./rules/journal { Defect, FieldId, Line, Lot }
+import ./rules/journal { Cause, Defect, FieldId, Line, Lot }
 import ./rules/ledger { Ledger }
 import ./rules/sample { sample_farm }
 import ./rules/shed { Reception }
@@ -76,4 +76,15 @@ pub fn undo_last() -> Line? {
 pub fn set_order(boxes: Boxes, ratio: Ratio) {
   day = refresh_today()
   @store.change(it => (it.order, it.ratio) = (Order { day, boxes }, ratio))
+}
+
+pub fn report_loss(lot: Lot, cause: Cause, bunches: Bunches) {
+  day = refresh_today()
+  @store.change(it => it.report_loss(lot, cause, bunches, day))
+}
+
+pub fn set_tagged(sheet: Map<Lot, Bunches>) {
+  @store.change(it => {
+    for lot, bunches in sheet { it.set_tagged(lot, bunches) }
+  })
 }

@@ -2,7 +2,7 @@
 
 .tag > span {
   display: block;
-  min-width: 7.6em;
+  min-width: 8em;
   padding: .15em 1.1em .15em .55em;
   border-radius: 3px 0 0 3px;
   background: var(--ribbon);

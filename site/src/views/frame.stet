@@ -1,0 +1,32 @@
+// The frame that every screen is drawn in.
+import icons { Icon }
+import router
+import widgets/toasts
+import ../station
+import ./labels { RibbonTag }
+
+pub view Frame(children: view()) {
+  <div class="shell">
+    <header class="dark">
+      <a class="brand" href="/">
+        <img src="/icon.svg" alt="" width="28" height="28"/>"Banana Ribbon Count"
+      </a>
+      <nav>
+        <Link to="/"><Icon name={icons.banana}/>"Shed"</Link>
+        <Link to="/search"><Icon name={icons.binoculars}/>"Search"</Link>
+        <Link to="/ledger"><Icon name={icons.book_open}/>"Ledger"</Link>
+      </nav>
+      <div class="row">
+        <span class="muted wide-only">"Tagging now"</span><RibbonTag week={station.now}/>
+      </div>
+    </header>
+    <main class="flow">children()</main>
+    <toasts.ToastList/>
+  </div>
+}
+
+view Link(to: Href, children: view()) {
+  <a href={to} aria-current={if "/" + router.segments().join("/") == "{to}" { "page" }}>
+    children()
+  </a>
+}

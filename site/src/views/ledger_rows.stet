@@ -1,0 +1,65 @@
+// The ledger, as rows for a table.
+import fields
+import ../rules/farm { Farm }
+import ../rules/journal { FieldId, Lot }
+import ../rules/ledger { Balance, Ledger }
+import ../rules/ages { Stage }
+import ../rules/weeks { Week }
+
+// The table sorts in this order, which puts what needs attention first.
+pub table Status | label: Str      | tone: Literal {
+  excess         | "Excess"        | "warning"
+  overdue        | "Overdue"       | "danger"
+  last_week      | "Cut by Sunday" | "primary"
+  ready          | "Export age"    | "success"
+  growing        | "Growing"       | "hue-1"
+  finished       | "Finished"      | "muted"
+}
+
+pub data Row {
+  field_id: FieldId,
+  field: Text,
+  week: Week,
+  ribbon: Text,
+  age: Int,
+  tagged: Int,
+  harvested: Int,
+  lost: Int,
+  hanging: Int,
+  excess: Int,
+  status: Status,
+}
+
+pub Row is fields.Fields
+
+pub fn Row.lot(self) -> Lot { Lot { field: @field_id, week: @week } }
+
+pub fn rows_of(source: Farm, accounts: Ledger, now: Week) -> List<Row> {
+  accounts.lots.map((lot, balance) => Row {
+    field_id: lot.field,
+    field: source.name_of(lot.field),
+    week: lot.week,
+    ribbon: source.cycle.ribbon_of(lot.week).label,
+    age: now - lot.week,
+    tagged: balance.tagged,
+    harvested: balance.harvested,
+    lost: balance.lost,
+    hanging: balance.hanging(),
+    excess: balance.excess(),
+    status: status_of(balance, source.ages.stage(now - lot.week)),
+  })
+}
+
+fn status_of(balance: Balance, stage: Stage) -> Status {
+  // The table flags every excess, whatever the lot's age.
+  claim (result == :excess) == (balance.harvested + balance.lost > balance.tagged)
+
+  if balance.excess() > 0 { return :excess }
+  if balance.hanging() == 0 { return :finished }
+  match stage {
+    :growing => :growing
+    :ready => :ready
+    :last_week => :last_week
+    :overage => :overdue
+  }
+}

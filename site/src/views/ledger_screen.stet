@@ -1,0 +1,108 @@
+// The account of every field and week.
+import icons { Icon }
+import extra/data_table { DataTable, column }
+import widgets/menus
+import ../rules/journal { Lot }
+import ../rules/weeks { Week, number_of }
+import ../station
+import ./frame { Frame }
+import ./labels { RibbonTag, weeks_text }
+import ./ledger_rows { Row, Status, rows_of }
+import ./loss_dialog { LossDialog }
+import ./tagging_dialog { TaggingDialog }
+
+const columns = [
+  column("field", "Field", filter: true),
+  column("ribbon", "Ribbon", filter: true),
+  column("age", "Age"),
+  column("tagged", "Tagged"),
+  column("harvested", "Harvested"),
+  column("lost", "Lost"),
+  column("hanging", "Hanging"),
+  column("share", "Progress", cell_class: "wide-only", has_data: false),
+  column("status", "Status", options: Status.all.map(it => data_table.FilterOption {
+    value: it.name,
+    label: it.label,
+  })),
+  data_table.actions_column("Actions"),
+]
+
+pub view LedgerScreen() at "/ledger" in Frame {
+  var tagging: Week? = none
+  var losing: Lot? = none
+
+  live rows = rows_of(station.farm, station.accounts, station.now)
+  live table = data_table.table(
+    @rows,
+    row => "{row.field_id}/{row.week}",
+    columns,
+    default_sort: "status,-age",
+  )
+
+  <title>"Ledger · Banana Ribbon Count"</title>
+  <header>
+    <hgroup>
+      <h1>"Ledger"</h1>
+      <p>"In every field and week, a tagged bunch is harvested, lost or still hanging."</p>
+    </hgroup>
+    <button
+      class="primary"
+      disabled={station.farm.fields.is_empty()}
+      on.click={@tagging = station.now}
+    >
+      <Icon name={icons.bookmark_plus}/>"Record tagging"
+    </button>
+  </header>
+  <Equation rows={@table.matching_rows()}/>
+  <DataTable table={@table} label="Fields and weeks" empty="Nothing has been tagged yet.">
+    view cell(row, name) {
+      match name {
+        "ribbon" => <RibbonTag week={row.week}/>
+        "age" => "{weeks_text(row.age)}"
+        "share" => <Shares row={row}/>
+        "status" => <span class="badge {row.status.tone}">
+          {row.status.label} if row.excess > 0 { " of {row.excess}" }
+        </span>
+        "actions" => <menus.Menu
+          class="ghost icon small"
+          aria-label="Change {row.field}, week {number_of(row.week)}"
+        >
+          view label() { <Icon name={icons.ellipsis}/> }
+          <menus.MenuItem on.click={@losing = row.lot()}>"Report a loss"</menus.MenuItem>
+          <menus.MenuItem on.click={@tagging = row.week}>"Correct the tagging"</menus.MenuItem>
+        </menus.Menu>
+        else => "{@table.cell_text(row, name)}"
+      }
+    }
+  </DataTable>
+  if @tagging is some(week) {
+    <TaggingDialog first_shown={week} on.close={@tagging = none}/>
+  }
+  if @losing is some(lot) { <LossDialog lot={lot} on.close={@losing = none}/> }
+}
+
+// The totals of the rows that pass the table's filters.
+view Equation(rows: [Row]) {
+  <dl class="card equation">
+    <Term sign="" label="Tagged" kind="tagged" count={rows.sum(row => row.tagged)}/>
+    <Term sign="=" label="Harvested" kind="harvested" count={rows.sum(row => row.harvested)}/>
+    <Term sign="+" label="Lost" kind="lost" count={rows.sum(row => row.lost)}/>
+    <Term sign="+" label="Hanging" kind="hanging" count={rows.sum(row => row.hanging)}/>
+    excess = rows.sum(row => row.excess)
+    if excess > 0 {
+      <Term sign="−" label="Excess, never tagged" kind="excess" count={excess}/>
+    }
+  </dl>
+}
+
+view Term(sign: Literal, label: Str, kind: Literal, count: Int) {
+  <div class={kind} data-sign={sign}><dt>{label}</dt><dd>{count.with_commas()}</dd></div>
+}
+
+view Shares(row: Row) {
+  <span class="shares" aria-hidden="true">
+    <i class="harvested" style.flex-grow={row.harvested}></i>
+    <i class="lost" style.flex-grow={row.lost}></i>
+    <i class="hanging" style.flex-grow={row.hanging}></i>
+  </span>
+}

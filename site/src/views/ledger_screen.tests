@@ -1,0 +1,70 @@
+import test_tabs { BrowserTab, css }
+import ../rules/helpers { aged, farm_with, line_for, north, south }
+import ./pages { click_each, open_farm }
+
+with test_tabs
+
+fn open_ledger() -> BrowserTab {
+  var saved = farm_with([(aged(north, 10), 100), (aged(south, 10), 20), (aged(north, 12), 30)])
+  saved.journal.add(line_for(aged(north, 10), :passed), 40)
+  saved.journal.add(line_for(aged(north, 10), :rejected(:thin)), 2)
+  saved.journal.add(line_for(aged(north, 12), :lost(:wind)), 7)
+  saved.journal.add(line_for(aged(south, 10), :passed), 23)
+  open_farm(saved, address: "/ledger")
+}
+
+fn lines(tab: BrowserTab) -> List<Text> { tab.texts(css("tbody tr")) }
+
+fn totals(tab: BrowserTab) -> List<Text> { tab.texts(css(".equation dd")) }
+
+test "every row balances, and one field's excess doesn't hide another's fruit" {
+  tab = open_ledger()
+  expect lines(tab) == [
+    "South Brown wk 52 10 weeks 20 23 0 0 Excess of 3",
+    "North Blue wk 50 12 weeks 30 0 7 23 Overdue",
+    "North Brown wk 52 10 weeks 100 42 0 58 Export age",
+  ]
+  expect totals(tab) == ["150", "65", "7", "81", "3"]
+}
+
+test "correcting the tagging clears an excess" {
+  tab = open_ledger()
+  click_each(tab, ["Change South, week 52", "Correct the tagging"])
+  expect tab.value("North") == "100" and tab.value("South") == "20"
+  tab.type("South", "23")
+  tab.press("enter")
+  expect lines(tab).last() == "South Brown wk 52 10 weeks 23 23 0 0 Finished"
+  expect totals(tab) == ["153", "65", "7", "81"]
+}
+
+test "a loss comes off what's hanging" {
+  tab = open_ledger()
+  click_each(tab, ["Change North, week 52", "Report a loss"])
+  tab.type("Bunches lost", "8")
+  tab.click("Record loss")
+  expect lines(tab).last() == "North Brown wk 52 10 weeks 100 42 8 50 Export age"
+}
+
+test "several weeks are tagged at one sitting" {
+  tab = open_farm(farm_with([]), address: "/ledger")
+  expect tab.is_visible("Nothing has been tagged yet.")
+  tab.click("Record tagging")
+  tab.type("North", "50")
+  tab.type("Week", "Red, week 51, from Dec 14, 2026")
+  expect tab.value("North") == ""
+  tab.type("South", "60")
+  tab.click("Save")
+  expect lines(tab) == [
+    "South Red wk 51 11 weeks 60 0 0 60 Cut by Sunday",
+    "North Blue wk 9 0 weeks 50 0 0 50 Growing",
+  ]
+}
+
+test "a sheet with a bad number isn't saved, and Cancel drops it all" {
+  tab = open_ledger()
+  tab.click("Record tagging")
+  tab.type("North", "50")
+  tab.type("South", each("-1", "many", "100000"))
+  click_each(tab, ["Save", "Cancel"])
+  expect totals(tab)[0] == "150"
+}

@@ -1,0 +1,68 @@
+// The tagging crew's sheet: how many bunches got a week's ribbon in each field.
+import locale
+import ../rules/farm { Bunches }
+import ../rules/journal { Lot }
+import ../rules/weeks { Week, monday_of, number_of }
+import ../station
+import ./form_dialog { FormDialog }
+import ./labels { ribbon_of, weeks_text }
+
+const weeks_offered = 26
+
+pub view TaggingDialog(first_shown: Week, on.close) {
+  var week = first_shown
+
+  // What's typed is kept when another week is chosen, so that many can be entered at one sitting.
+  var typed = Map<Lot, Bunches>()
+
+  live weeks_typed = Set.of(@typed.map((lot, _) => lot.week)).size
+
+  fn shown(lot: Lot) -> Bunches? {
+    count = @typed.get(lot) else try Bunches.of(station.accounts.balance(lot).tagged)
+    if count > 0 { count } else { none }
+  }
+
+  <FormDialog
+    title="Bunches tagged"
+    on.save={
+      station.set_tagged(@typed)
+      on.close()
+    }
+    on.close={on.close()}
+  >
+    <label>
+      "Week"
+      <select value={edit @week}>
+        for choice in reverse min(first_shown, station.now - weeks_offered)..=max(
+          first_shown, station.now,
+        ) {
+          <option value={choice}>{describe(choice)}</option>
+        }
+      </select>
+    </label>
+    <div class="sheet-fields">
+      for lot in station.farm.fields.map(field => Lot { field: field.id, week: @week }) key lot {
+        <label>
+          {station.farm.name_of(lot.field)}
+          <input
+            inputmode="numeric"
+            placeholder="0"
+            value={shown(lot)}
+            on.change={@typed[lot] = value else 0}
+          />
+        </label>
+      }
+    </div>
+    <p class="muted" role="status">
+      if @weeks_typed == 0 {
+        "You can fill in several weeks before you save."
+      } else {
+        "Saving will replace what you've changed in {weeks_text(@weeks_typed)}."
+      }
+    </p>
+  </FormDialog>
+}
+
+fn describe(week: Week) -> Text {
+  "{ribbon_of(week).label}, week {number_of(week)}, from {locale.date(monday_of(week))}"
+}
