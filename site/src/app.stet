@@ -2,6 +2,7 @@
 import calls { CallError }
 import ./views/frame { Frame }
 import ./views/ledger_screen
+import ./views/log_screen
 import ./views/search_screen
 import ./views/shed_screen
 

@@ -88,3 +88,7 @@ pub fn set_tagged(sheet: Map<Lot, Bunches>) {
     for lot, bunches in sheet { it.set_tagged(lot, bunches) }
   })
 }
+
+pub fn take_back(line: Line, bunches: u32) -> Bool {
+  @store.change(it => shed.take_back(edit it, line, bunches))
+}

@@ -15,6 +15,7 @@ pub view Frame(children: view()) {
         <Link to="/"><Icon name={icons.banana}/>"Shed"</Link>
         <Link to="/search"><Icon name={icons.binoculars}/>"Search"</Link>
         <Link to="/ledger"><Icon name={icons.book_open}/>"Ledger"</Link>
+        <Link to="/log"><Icon name={icons.scroll_text}/>"Log"</Link>
       </nav>
       <div class="row">
         <span class="muted wide-only">"Tagging now"</span><RibbonTag week={station.now}/>
