@@ -2,6 +2,7 @@
 import icons { Icon }
 import router
 import widgets/toasts
+import widgets/tooltips
 import ../station
 import ./labels { RibbonTag }
 
@@ -14,6 +15,7 @@ pub view Frame(children: view()) {
       <nav>
         <Link to="/"><Icon name={icons.banana}/>"Shed"</Link>
         <Link to="/search"><Icon name={icons.binoculars}/>"Search"</Link>
+        <Link to="/forecast"><Icon name={icons.chart_column}/>"Forecast"</Link>
         <Link to="/ledger"><Icon name={icons.book_open}/>"Ledger"</Link>
         <Link to="/log"><Icon name={icons.scroll_text}/>"Log"</Link>
       </nav>
@@ -23,6 +25,7 @@ pub view Frame(children: view()) {
     </header>
     <main class="flow">children()</main>
     <toasts.ToastList/>
+    <tooltips.Tooltips/>
   </div>
 }
 

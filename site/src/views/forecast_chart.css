@@ -1,0 +1,34 @@
+.chart { display: grid; grid-auto-flow: column; grid-auto-columns: minmax(0, 1fr); gap: .6rem; margin: 0; padding: 1.5rem 0 0; list-style: none }
+li { margin: 0; text-align: center }
+.bands { display: flex; flex-direction: column; justify-content: flex-end; height: 15rem }
+b { flex: none; padding: .15rem .4rem; font-size: 1.05rem }
+.week { display: block; padding-top: .4rem; color: var(--muted-foreground); font-size: .82rem }
+
+.band {
+  display: grid;
+  flex-shrink: 0;
+  place-items: center;
+  overflow: hidden;
+  border-radius: 4px;
+  background: var(--ribbon);
+  color: var(--on-ribbon);
+  box-shadow: inset 0 0 0 .5px var(--ribbon-edge);
+  outline: 1px solid var(--card);
+  font-size: .78rem;
+  white-space: nowrap;
+  print-color-adjust: exact;
+}
+
+/* On a phone the columns lie on their sides. */
+@media (max-width: 50rem) {
+  .chart { grid-auto-flow: row; gap: .4rem; padding: 0 2.8rem 0 0 }
+  li { display: flex; flex-direction: row-reverse; align-items: center }
+  .bands { flex: 1; flex-direction: row-reverse; min-width: 0; height: 1.9rem }
+  .week { width: 3.9rem; padding: 0; line-height: 1.1; text-align: start }
+  .band { container-type: inline-size }
+  b { align-self: center; font-size: .9rem }
+}
+
+@container (max-width: 4rem) {
+  .band span { opacity: 0 }
+}

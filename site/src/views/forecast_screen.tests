@@ -1,0 +1,51 @@
+import test_tabs { BrowserTab, css }
+import ../rules/helpers { aged, farm_with, line_for, north, south }
+import ./pages { click_each, open_farm }
+
+with test_tabs
+
+// Of the last lot's 100 bunches, 20 were cut at 9 weeks and 60 at 10, of which 8 were rejected.
+fn open_forecast() -> BrowserTab {
+  past = aged(north, 12)
+  var saved = farm_with([(past, 100), (aged(north, 9), 200), (aged(south, 8), 100)])
+  saved.journal.add(line_for(past, :passed, days_ago: 21), 20)
+  saved.journal.add(line_for(past, :passed, days_ago: 14), 52)
+  saved.journal.add(line_for(past, :rejected(:thin), days_ago: 14), 8)
+  saved.journal.add(line_for(past, :lost(:wind)), 20)
+  open_farm(saved, address: "/forecast")
+}
+
+test "the forecast follows the farm's own pattern" {
+  tab = open_forecast()
+  expect tab.has_text(
+    css(".basis"),
+    "80% was cut at export age: 25% at 9 weeks, 75% at 10 weeks, and 0% at 11 weeks.",
+  )
+  expect tab.texts(css("tbody tr"))[..4] == [
+    "Rest of this week 40 43 40 0",
+    "Mar 8 140 151 120 20",
+    "Mar 15 60 64 0 60",
+    "Mar 22 0 0 0 0",
+  ]
+  expect tab.texts(css(".chart li"))[..3]
+    == ["40 Yellow 40 Rest of this week", "140 Black 20 Yellow 120 Mar 8", "60 Black 60 Mar 15"]
+}
+
+test "the chart is drawn to scale" {
+  heights = open_forecast().bounding_boxes(css(".band")).map(box => box.height)
+  expect heights.map(height => (40.0 * height / heights[0]).round()) == [40.0, 20.0, 120.0, 60.0]
+}
+
+test "a bunch that's cut comes off the rest of this week" {
+  tab = open_forecast()
+  click_each(tab, ["Shed", "North", "Yellow", "Forecast"])
+  expect tab.texts(css(".chart b"))[..3] == ["39", "140", "60"]
+}
+
+test "a new farm is told what's supposed, or that nothing is due" {
+  tab = open_farm(farm_with([(aged(north, 9), 30)]), address: "/forecast")
+  expect tab.texts(css(".chart b"))[..4] == ["10", "10", "10", "0"]
+  expect tab.has_text(css(".basis"), "an even cut")
+  expect open_farm(farm_with([]), address: "/forecast")
+    .is_visible("No tagged fruit is due in the next 10 weeks.")
+}
