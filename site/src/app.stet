@@ -1,5 +1,6 @@
 // Each screen has its own address, and is imported here so that the page has it.
 import calls { CallError }
+import ./views/farm_screen
 import ./views/forecast_screen
 import ./views/frame { Frame }
 import ./views/ledger_screen

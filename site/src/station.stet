@@ -3,7 +3,9 @@
 import locale
 import storage
 import time { Date }
-import ./rules/farm { Bunches, Order }
+import ./rules/ages { Ages }
+import ./rules/farm { Bunches, NameProblem, Order }
+import ./rules/ribbons { Cycle }
 import ./rules/order { Boxes, Ratio }
 import ./rules/journal { Cause, Defect, FieldId, Line, Lot }
 import ./rules/ledger { Ledger }
@@ -92,3 +94,19 @@ pub fn set_tagged(sheet: Map<Lot, Bunches>) {
 pub fn take_back(line: Line, bunches: u32) -> Bool {
   @store.change(it => shed.take_back(edit it, line, bunches))
 }
+
+pub fn add_field(name: Str) -> NameProblem? {
+  @store.change(it => it.add_field(name)) catch problem { return problem }
+  none
+}
+
+pub fn rename_field(id: FieldId, name: Str) -> NameProblem? {
+  @store.change(it => it.rename_field(id, name)) catch problem { return problem }
+  none
+}
+
+pub fn remove_field(id: FieldId) { @store.change(it => it.remove_field(id)) }
+
+pub fn set_cycle(cycle: Cycle) { @store.change(it => it.cycle = cycle) }
+
+pub fn set_ages(limits: Ages) { @store.change(it => it.ages = limits) }

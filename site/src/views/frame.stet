@@ -18,6 +18,7 @@ pub view Frame(children: view()) {
         <Link to="/forecast"><Icon name={icons.chart_column}/>"Forecast"</Link>
         <Link to="/ledger"><Icon name={icons.book_open}/>"Ledger"</Link>
         <Link to="/log"><Icon name={icons.scroll_text}/>"Log"</Link>
+        <Link to="/farm"><Icon name={icons.settings}/>"Farm"</Link>
       </nav>
       <div class="row">
         <span class="muted wide-only">"Tagging now"</span><RibbonTag week={station.now}/>

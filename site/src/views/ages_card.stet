@@ -1,0 +1,60 @@
+// Shows and changes the ages at which bunches are cut.
+import ../rules/ages { Age, Ages }
+import ../station
+import ./form_dialog { FormDialog }
+import ./labels { weeks_text }
+
+pub view AgesCard() {
+  var is_editing = false
+
+  live limits = station.farm.ages
+
+  <div class="card stack">
+    <div class="row">
+      <h2>"Export ages"</h2>
+      <button class="small end" on.click={@is_editing = true}>"Change ages"</button>
+    </div>
+    <p class="ages">
+      "A bunch counts toward the order at "<b>"{@limits.first} to {weeks_text(@limits.last)}"</b>
+      " from tagging, and is overage after that."
+      if @limits.possible > 0 {
+        " A color never means fruit under {weeks_text(@limits.possible)} old."
+      }
+    </p>
+  </div>
+  if @is_editing { <AgesDialog on.close={@is_editing = false}/> }
+}
+
+view AgesDialog(on.close) {
+  var youngest: Age? = station.farm.ages.first
+  var oldest: Age? = station.farm.ages.last
+  var ruled_out_under: Age? = station.farm.ages.possible
+  var problem = ""
+
+  fn save() {
+    (some(first), some(last), some(possible)) = (@youngest, @oldest, @ruled_out_under) else return
+    if first > last {
+      @problem = "The youngest age can't be above the oldest."
+    } else if possible > first {
+      @problem = "Fruit of export age can't be ruled out."
+    } else {
+      station.set_ages(Ages { first, last, possible })
+      on.close()
+    }
+  }
+
+  <FormDialog title="Ages, in weeks" on.save={save()} on.close={on.close()}>
+    <label>
+      "Youngest for export" <input required inputmode="numeric" value={edit @youngest}/>
+    </label>
+    <label>"Oldest for export" <input required inputmode="numeric" value={edit @oldest}/></label>
+    <label>
+      "Rule out fruit under" <input required inputmode="numeric" value={edit @ruled_out_under}/>
+    </label>
+    <p class="muted">
+      "With few colors, a full bunch shares its ribbon with one that has barely flowered. If fruit "
+      "that young never reaches the shed, rule it out. At 0, the clerk is asked about every unfinished week."
+    </p>
+    if not @problem.is_empty() { <p class="alert danger" role="alert">{@problem}</p> }
+  </FormDialog>
+}

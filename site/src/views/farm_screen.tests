@@ -1,0 +1,69 @@
+import test_tabs { BrowserTab, css, role }
+import ../rules/helpers { aged, farm_with, north }
+import ./pages { click_each, open_farm }
+
+with test_tabs
+
+fn open_settings() -> BrowserTab {
+  open_farm(farm_with([(aged(north, 11), 9), (aged(north, 3), 9)]), address: "/farm")
+}
+
+test "fields are added, renamed and removed" {
+  tab = open_settings()
+  tab.type("New field", "north")
+  tab.click("Add field")
+  expect tab.texts(role(:alert)) == ["Another field already has that name."]
+  tab.type("New field", "East")
+  click_each(tab, ["Add field", "Remove South", "Rename North"])
+  tab.type("Name", "Upper")
+  tab.click("Save")
+  expect tab.is_visible("Remove East") and not tab.is_visible("Remove Upper")
+  click_each(tab, ["Shed", "Upper"])
+  expect tab.texts(css(".fields button")) == ["Upper", "East"] and tab.is_visible("9 hanging")
+}
+
+test "a lower age limit takes today's bunches out of the order" {
+  tab = open_settings()
+  click_each(tab, ["Shed", "North", "Red", "Farm", "Change ages"])
+  tab.type("Oldest for export", "8")
+  tab.click("Save")
+  expect tab.texts(role(:alert)) == ["The youngest age can't be above the oldest."]
+  tab.type("Oldest for export", "10")
+  click_each(tab, ["Save", "Shed"])
+  expect tab.texts(css(".fates dd")) == ["0", "0", "1", "0"]
+}
+
+test "with eight colors, a young week is asked about until it's ruled out" {
+  tab = open_settings()
+  tab.click("Change colors")
+  for color in ["Orange", "Silver", "Pink", "Teal"] { tab.click(role(:checkbox, color)) }
+  click_each(tab, ["Save", "Shed", "North", "Green"])
+  expect tab.texts(css(".choice b")) == ["11 weeks old", "3 weeks old"]
+
+  click_each(tab, ["Don't count it", "Farm", "Change ages"])
+  tab.type("Rule out fruit under", "10")
+  tab.click("Save")
+  expect tab.texts(role(:alert)) == ["Fruit of export age can't be ruled out."]
+  tab.type("Rule out fruit under", "6")
+  click_each(tab, ["Save", "Shed", "Green"])
+  expect tab.is_visible("North, 11 weeks old")
+}
+
+test "the colors are put in order, and only Save keeps that" {
+  (button, first_two) = each(("Save", "Red wk 9, Blue wk 10"), ("Cancel", "Blue wk 9, Red wk 10"))
+  tab = open_settings()
+  tab.click("Change colors")
+  tab.press_in(css(".order li:first-child button"), "space")
+  tab.press("right")
+  tab.press("space")
+  tab.click(button)
+  expect tab.texts(css(".calendar .tag"))[..2].join(", ") == first_two
+}
+
+test "three colors are too few" {
+  tab = open_settings()
+  tab.click("Change colors")
+  for color in tab.texts(css("fieldset label"))[3..] { tab.click(role(:checkbox, color)) }
+  tab.click("Save")
+  expect tab.texts(role(:alert)) == ["Use at least 4 colors."]
+}
