@@ -1,5 +1,7 @@
 // Each screen has its own address, and is imported here so that the page has it.
 import calls { CallError }
+import widgets/dialog
+import ./station
 import ./views/farm_screen
 import ./views/forecast_screen
 import ./views/frame { Frame }
@@ -7,6 +9,9 @@ import ./views/ledger_screen
 import ./views/log_screen
 import ./views/search_screen
 import ./views/shed_screen
+
+// Replacing the farm is the one step that can't be taken back.
+claim before station.replace_farm(_) { dialog.confirm returned true }
 
 view Missing(error: CallError) at else in Frame {
   <h1>{error.message}</h1>

@@ -4,7 +4,7 @@ import locale
 import storage
 import time { Date }
 import ./rules/ages { Ages }
-import ./rules/farm { Bunches, NameProblem, Order }
+import ./rules/farm { Bunches, Farm, NameProblem, Order }
 import ./rules/ribbons { Cycle }
 import ./rules/order { Boxes, Ratio }
 import ./rules/journal { Cause, Defect, FieldId, Line, Lot }
@@ -17,11 +17,13 @@ pub var today = local_today()
 
 // The area :unsent outlasts a crash, so a power cut in the shed doesn't lose the last minute's
 // taps.
-live store = storage.slot("farm", sample_farm(@today), area: :unsent)
+live store = storage.slot("farm", sample_farm(@today), area: :unsent, shows_notice: false)
 
 pub live farm = @store.value
 pub live accounts = Ledger(@farm.journal)
 pub live now = week_of(@today)
+pub live has_save_failed = @store.has_failed
+pub live is_unreadable = @store.is_unreadable
 
 var chosen_field = shed.last_bunch(@farm, @today)?.lot.field
 
@@ -110,3 +112,8 @@ pub fn remove_field(id: FieldId) { @store.change(it => it.remove_field(id)) }
 pub fn set_cycle(cycle: Cycle) { @store.change(it => it.cycle = cycle) }
 
 pub fn set_ages(limits: Ages) { @store.change(it => it.ages = limits) }
+
+pub fn replace_farm(replacement: Farm) {
+  @store.set(replacement)
+  @chosen_field = shed.last_bunch(replacement, @today)?.lot.field
+}

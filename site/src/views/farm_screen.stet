@@ -3,6 +3,7 @@ import ./ages_card { AgesCard }
 import ./cycle_card { CycleCard }
 import ./fields_card { FieldsCard }
 import ./frame { Frame }
+import ./records { RecordsCard }
 
 pub view FarmScreen() at "/farm" in Frame {
   <title>"Farm · Banana Ribbon Count"</title>
@@ -16,7 +17,7 @@ pub view FarmScreen() at "/farm" in Frame {
     </hgroup>
   </header>
   <div class="columns" style.--column-width="22rem" style.--gap="1rem">
-    <div class="stack"><FieldsCard/></div>
+    <div class="stack"><FieldsCard/><RecordsCard/></div>
     <div class="stack"><CycleCard/><AgesCard/></div>
   </div>
 }

@@ -1,10 +1,12 @@
 // The frame that every screen is drawn in.
 import icons { Icon }
 import router
+import widgets/dialog
 import widgets/toasts
 import widgets/tooltips
 import ../station
 import ./labels { RibbonTag }
+import ./records { Notices }
 
 pub view Frame(children: view()) {
   <div class="shell">
@@ -24,7 +26,8 @@ pub view Frame(children: view()) {
         <span class="muted wide-only">"Tagging now"</span><RibbonTag week={station.now}/>
       </div>
     </header>
-    <main class="flow">children()</main>
+    <main class="flow"><Notices/>children()</main>
+    <dialog.ConfirmDialog/>
     <toasts.ToastList/>
     <tooltips.Tooltips/>
   </div>

@@ -1,4 +1,5 @@
 // The clerk's screen.
+import ../station
 import ./frame { Frame }
 import ./last_bunch { LastBunch }
 import ./order_card { OrderCard }
@@ -8,8 +9,24 @@ import ./search_screen { SearchSummary }
 pub view ShedScreen() at "/" in Frame {
   <title>"Banana Ribbon Count"</title>
   <h1 class="sr-only">"Packing shed"</h1>
+  <NextStep/>
   <div class="shed">
     <div class="stack"><Pad/><LastBunch/></div>
     <div class="stack"><OrderCard/><SearchSummary/></div>
   </div>
+}
+
+view NextStep() {
+  if station.farm.fields.is_empty() {
+    <p class="alert primary">
+      <span><a href="/farm">"Add your fields"</a>" to begin counting."</span>
+    </p>
+  } else if station.accounts.lots.all((_, balance) => balance.tagged == 0) {
+    <p class="alert primary">
+      <span>
+        <a href="/ledger">"Record the tagging"</a>
+        " of the weeks that are now hanging, or every bunch will be an excess."
+      </span>
+    </p>
+  }
 }

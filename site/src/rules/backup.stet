@@ -1,0 +1,22 @@
+// A farm as a file, to keep or to move to another device.
+import json
+import ./farm { Farm }
+import ./weeks { monday_of }
+
+pub fn write(saved: Farm) -> Text { json.encode(saved) }
+
+// It's none unless the file holds a farm that hangs together, since it may have been edited by
+// hand.
+pub fn read(text: Str) -> Farm? {
+  found = try json.try_decode<Farm>(text)
+  ids = Set.of(found.fields.map(field => field.id))
+  if ids.size < found.fields.size { return none }
+  for line, _ in found.journal.lines {
+    if not ids.has(line.lot.field) { return none }
+
+    // Tagging that's dated any other day couldn't be corrected.
+    if line.event == :tagged and line.day != monday_of(line.lot.week) { return none }
+  }
+
+  found
+}

@@ -1,0 +1,18 @@
+import ./helpers { aged, farm_with, line_for, north, today }
+import ./sample { sample_farm }
+
+test "a backup reads back as the same farm" {
+  expect read(write(sample_farm(today))) == sample_farm(today)
+}
+
+test "a file that isn't a whole, sound farm is refused" {
+  var saved = farm_with([(aged(north, 3), 10)])
+  text = write(saved)
+  expect read("\{}") is none and read(text[..text.size - 1]) is none
+  expect read(text.replace(`"id":2`, `"id":1`)) is none
+  expect read(text.replace(`"id":1`, `"id":7`)) is none
+  expect read(text.replace(`"red"`, `"blue"`)) is none
+  expect read(text.replace(`"last":11`, `"last":2`)) is none
+  saved.journal.add(line_for(aged(north, 3), :tagged), 1)
+  expect read(write(saved)) is none
+}

@@ -1,0 +1,13 @@
+.row { --gap: .4rem }
+
+.sample {
+  display: flex;
+  align-items: center;
+  justify-content: space-between;
+  gap: 1rem;
+  padding: .35rem .4rem .35rem 1rem;
+  border-radius: var(--radius);
+  background: #f7cf2e38;
+}
+
+.sample button { flex: none; background: var(--card) }

@@ -1,0 +1,108 @@
+// Backups, starting afresh, and notices about the records that are in use.
+import browser
+import router
+import uploads
+import widgets/dialog
+import widgets/toasts
+import ../rules/backup
+import ../rules/farm { Farm }
+import ../rules/sample { sample_farm }
+import ../station
+
+pub view RecordsCard() {
+  <div class="card stack">
+    <h2>"Your records"</h2>
+    <p class="muted">"They're kept in this browser alone, so download a backup now and then."</p>
+    <div class="row">
+      <button on.click={download()}>"Download a backup"</button>
+      <RestoreButton/>
+      <button on.click={load_sample()}>"Load the sample"</button>
+      <button on.click={start_empty()}>"Start an empty farm"</button>
+    </div>
+  </div>
+}
+
+pub view Notices() {
+  if station.has_save_failed {
+    <p class="alert danger" role="alert">
+      "This browser couldn't save the last change. Download a backup from Farm before you close it."
+    </p>
+  }
+  if station.is_unreadable {
+    <p class="alert danger" role="alert">
+      "The saved records couldn't be read. You can restore a backup from Farm."
+    </p>
+  }
+  if station.farm.is_sample {
+    <div class="sample">
+      <span>
+        <b>"This is a sample farm."</b>
+        <span class="wide-only">
+          " Every bunch wears a ribbon for the week that it was tagged. Count a few, and see what follows."
+        </span>
+      </span>
+      <button class="small" on.click={start_empty()}>"Start your own"</button>
+    </div>
+  }
+}
+
+fn download() {
+  Files.download(File([backup.write(station.farm)], "ribbon-count-{station.today}.json"))
+}
+
+// Returns whether the person agreed.
+fn offer(replacement: Farm, question: Str) -> Bool {
+  detail = if station.farm.is_sample {
+    "This replaces the sample, and anything that you've added to it."
+  } else {
+    "This erases your fields and all their records. Only a backup can bring them back."
+  }
+
+  if not await dialog.confirm(question, detail: detail, accept: "Replace", is_destructive: true) {
+    return false
+  }
+
+  station.replace_farm(replacement)
+  true
+}
+
+action start_empty() {
+  skip if running
+
+  if await offer(Farm.empty(), "Start an empty farm?") { router.push("/farm") }
+}
+
+action load_sample() {
+  skip if running
+
+  if await offer(sample_farm(station.today), "Load the sample?") { router.push("/") }
+}
+
+view RestoreButton() {
+  var opened: Farm? = none
+
+  action open(file: File) {
+    queue if running
+
+    @opened = backup.read(await Files.read_text(file) else "")
+    if @opened is none {
+      toasts.show("That file isn't a backup from this page.", kind: :error)
+    }
+  }
+
+  // The button replaces its file input after each choice, which would withdraw a question that the
+  // input's own handler had asked.
+  task ask {
+    run while @opened is not none
+
+    if await offer(@opened else return, "Restore this backup?") {
+      toasts.show("The backup is restored.", kind: :success)
+    }
+
+    @opened = none
+  }
+
+  <uploads.FileButton accept=".json" multiple={false} on.files={for file in value { open(file) }}>
+    "Restore a backup"
+  </uploads.FileButton>
+}

@@ -1,0 +1,55 @@
+import test_tabs { BrowserTab, css, open_tab, role }
+import ../rules/helpers { aged, farm_with, north }
+import ./pages { click_each, open_farm }
+
+with test_tabs
+
+fn choose_file(tab: BrowserTab, contents: [u8]) {
+  tab.add_file("backup.json", "application/json", contents)
+  tab.type(css("input[type=file]"), "backup.json")
+}
+
+test "a visitor leaves the sample, sets up a farm and counts its first bunch" {
+  tab = open_tab("/")
+  expect tab.is_visible("This is a sample farm.")
+  click_each(tab, ["Start your own", "Replace", "Shed", "Add your fields"])
+  tab.type("New field", "Norte")
+  click_each(tab, ["Add field", "Shed", "Record the tagging", "Record tagging"])
+  tab.type("Week", "Silver, week 52, from Dec 21, 2026")
+  tab.type("Norte", "40")
+  click_each(tab, ["Save", "Shed", "Norte", "Silver"])
+  tab.reload()
+  expect tab.is_visible("39 hanging") and not tab.is_visible("This is a sample farm.")
+}
+
+test "a backup moves the farm to another browser" {
+  tab = open_farm(farm_with([(aged(north, 10), 30)]))
+  click_each(tab, ["North", "Brown", "Farm", "Download a backup"])
+  other = open_tab("/farm", browser: "office")
+  choose_file(other, tab.downloads()[0].body)
+  click_each(other, ["Replace", "Ledger"])
+  expect other.texts(css(".equation dd")) == ["30", "1", "0", "29"]
+}
+
+test "a wrong file, or a change of mind, leaves the records alone" {
+  tab = open_farm(farm_with([]), address: "/farm")
+  choose_file(tab, "[1, 2]")
+  expect tab.is_visible("That file isn't a backup from this page.")
+  click_each(tab, ["Load the sample", "Cancel", "Start an empty farm", "Cancel"])
+  expect tab.texts(css(".field-name")) == ["North", "South"]
+}
+
+test "a count that can't be saved is reported, and is still in a backup" {
+  tab = open_farm(farm_with([]))
+  tab.set_storage_full(true)
+  click_each(tab, ["North", "Brown", "Brown", "Farm", "Download a backup"])
+  expect tab.has_text(role(:alert), "couldn't save")
+  expect backup.read(tab.downloads()[0].text())?.recent.size == 2
+}
+
+test "records that can't be read are reported" {
+  tab = open_tab("/")
+  tab.store(:unsent, "farm", "damaged")
+  tab.reload()
+  expect tab.has_text(role(:alert), "couldn't be read")
+}
