@@ -5,13 +5,14 @@ import storage
 import time { Date }
 import ./rules/ages { Ages }
 import ./rules/farm { Bunches, Farm, NameProblem, Order }
+import ./rules/resolve { likeliest_weeks }
 import ./rules/ribbons { Cycle }
 import ./rules/order { Boxes, Ratio }
 import ./rules/journal { Cause, Defect, FieldId, Line, Lot }
 import ./rules/ledger { Ledger }
 import ./rules/sample { sample_farm }
-import ./rules/shed { Reception }
-import ./rules/weeks { week_of }
+import ./rules/shed
+import ./rules/weeks { Week, week_of }
 
 pub var today = local_today()
 
@@ -29,6 +30,14 @@ var chosen_field = shed.last_bunch(@farm, @today)?.lot.field
 
 // The field that bunches are arriving from.
 pub live field = @farm.fields.first_where(it => it.id == @chosen_field)
+
+// A week for each color on the pad.
+pub live ribbon_weeks = likeliest_weeks(@farm.cycle, @farm.ages, @now)
+
+pub data Doubt { field: FieldId, possible: List<Week> }
+
+// A bunch that's waiting for the clerk to say which week it's from.
+pub var doubt: Doubt? = none
 
 fn local_today() -> Date {
   locale.local_date(Clock.now()) else panic("the clock is out of range")
@@ -57,14 +66,23 @@ fn refresh_today() -> Date {
 
 pub fn choose_field(id: FieldId) { @chosen_field = id }
 
-pub fn receive(likeliest: Lot) -> Reception {
+// Takes one of `ribbon_weeks`.
+pub fn tap_ribbon(week: Week) {
+  lot = Lot { field: @field?.id else return, week }
   day = refresh_today()
-  @store.change(it => shed.receive(edit it, likeliest, day))
+  if @store.change(it => shed.receive(edit it, lot, day)) is :which_week(possible) {
+    @doubt = Doubt { field: lot.field, possible }
+  }
 }
 
-pub fn count_bunch(lot: Lot) {
+// The answer is none if the bunch isn't to be counted.
+pub fn answer(chosen: Lot?) {
+  @doubt = none
+  lot = chosen else return
   day = refresh_today()
-  @store.change(it => shed.count_bunch(edit it, lot, day))
+
+  // Another tab may have replaced the farm while the question was open.
+  @store.change(it => if it.has_field(lot.field) { shed.count_bunch(edit it, lot, day) })
 }
 
 pub fn grade_last(defect: Defect?) {
@@ -115,5 +133,6 @@ pub fn set_ages(limits: Ages) { @store.change(it => it.ages = limits) }
 
 pub fn replace_farm(replacement: Farm) {
   @store.set(replacement)
+  @doubt = none
   @chosen_field = shed.last_bunch(replacement, @today)?.lot.field
 }

@@ -5,11 +5,13 @@ import widgets/dialog
 import widgets/toasts
 import widgets/tooltips
 import ../station
+import ./keys
 import ./labels { RibbonTag }
 import ./records { Notices }
 
 pub view Frame(children: view()) {
-  <div class="shell">
+  // The shed's keys are heard here, since the focus may still be on the link that led there.
+  <div class="shell" on.keydown={if router.segments().is_empty() { keys.press(event) }}>
     <header class="dark">
       <a class="brand" href="/">
         <img src="/icon.svg" alt="" width="28" height="28"/>"Banana Ribbon Count"

@@ -10,7 +10,14 @@ import ./labels { RibbonTag, ribbon_of, weeks_text }
 
 live last = shed.last_bunch(station.farm, station.today)
 
-fn undo() {
+// Giving the same reason again withdraws it.
+pub fn toggle(defect: Defect) {
+  station.grade_last(if is_rejected_for(defect) { none } else { defect })
+}
+
+fn is_rejected_for(defect: Defect) -> Bool { @last?.event == :rejected(defect) }
+
+pub fn undo() {
   line = station.undo_last() else return
   toasts.show(
     "Took back one bunch: {ribbon_of(line.lot.week).label}, {station.farm.name_of(line.lot.field)}."
@@ -33,11 +40,10 @@ pub view LastBunch() {
     <div class="defects" role="group" aria-label="Reject this bunch">
       <span class="muted">"Reject it:"</span>
       for defect in Defect.all {
-        is_chosen = @last?.event == :rejected(defect)
         <button
-          aria-pressed={is_chosen}
+          aria-pressed={is_rejected_for(defect)}
           disabled={@last is none}
-          on.click={station.grade_last(if is_chosen { none } else { defect })}
+          on.click={toggle(defect)}
         >
           {defect.label}
         </button>

@@ -1,27 +1,10 @@
 // The buttons for a bunch's field and its ribbon.
 import ../rules/ages { Stage }
 import ../rules/journal { Lot }
-import ../rules/resolve { likeliest_weeks }
 import ../rules/weeks { Week }
 import ../station
 import ./labels { ribbon_of }
-import ./question { Doubt, Question }
-
-var doubt: Doubt? = none
-
-live ribbon_weeks = likeliest_weeks(station.farm.cycle, station.farm.ages, station.now)
-
-fn tap_ribbon(week: Week) {
-  field = station.field?.id else return
-  if station.receive(Lot { field, week }) is :which_week(possible) {
-    @doubt = Doubt { field, possible }
-  }
-}
-
-fn answer(lot: Lot?) {
-  @doubt = none
-  if lot is some(chosen) { station.count_bunch(chosen) }
-}
+import ./question { Question }
 
 pub view Pad() {
   <div class="card stack">
@@ -48,11 +31,14 @@ pub view Pad() {
       <Ribbons title="Too young" kind="young" stages={[Stage.growing]}/>
     </div>
   </div>
-  if @doubt is some(doubt) { <Question doubt={doubt} on.answer={answer(value)}/> }
+  if station.doubt is some(doubt) {
+    <Question doubt={doubt} on.answer={station.answer(value)}/>
+  }
 }
 
 view Ribbons(title: Str, kind: Literal, stages: [Stage]) {
-  live shown = @ribbon_weeks.filter(week => stages.has(station.farm.ages.stage(station.now - week)))
+  live shown =
+    station.ribbon_weeks.filter(week => stages.has(station.farm.ages.stage(station.now - week)))
 
   if not @shown.is_empty() {
     <div class="ribbons {kind}" role="group" aria-label={title} style.--count={@shown.size}>
@@ -70,7 +56,7 @@ view RibbonButton(week: Week) {
     data-ribbon={ribbon_of(week).name}
     aria-label={ribbon_of(week).label}
     disabled={station.field is none}
-    on.click={tap_ribbon(week)}
+    on.click={station.tap_ribbon(week)}
   >
     <span>
       <b>{ribbon_of(week).label}</b>

@@ -1,12 +1,9 @@
 // What the clerk is asked when a color could mean more than one week.
 import widgets/dialog
 import ../rules/ages { Stage }
-import ../rules/journal { FieldId, Lot }
-import ../rules/weeks { Week }
-import ../station
+import ../rules/journal { Lot }
+import ../station { Doubt }
 import ./labels { RibbonTag, ribbon_of, weeks_text }
-
-pub data Doubt { field: FieldId, possible: List<Week> }
 
 // The answer is none if the bunch isn't to be counted.
 pub view Question(doubt: Doubt, on.answer: Lot?) {

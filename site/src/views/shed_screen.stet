@@ -1,6 +1,7 @@
 // The clerk's screen.
 import ../station
 import ./frame { Frame }
+import ./keys { KeysButton }
 import ./last_bunch { LastBunch }
 import ./order_card { OrderCard }
 import ./pad { Pad }
@@ -11,7 +12,7 @@ pub view ShedScreen() at "/" in Frame {
   <h1 class="sr-only">"Packing shed"</h1>
   <NextStep/>
   <div class="shed">
-    <div class="stack"><Pad/><LastBunch/></div>
+    <div class="stack"><Pad/><LastBunch/><KeysButton/></div>
     <div class="stack"><OrderCard/><SearchSummary/></div>
   </div>
 }

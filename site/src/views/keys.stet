@@ -1,0 +1,83 @@
+// The shed's keyboard shortcuts.
+import icons { Icon }
+import widgets/dialog
+import widgets/shortcuts { Command, Keys }
+import ../rules/journal { Defect, FieldId }
+import ../rules/ribbons { Ribbon }
+import ../rules/weeks { Week }
+import ../station
+import ./labels { ribbon_of }
+import ./last_bunch
+
+type Tap = field(FieldId) | ribbon(Week) | defect(Defect) | undo
+
+table letter(ribbon: Ribbon) -> Str {
+  :white  => "w"
+  :blue   => "b"
+  :red    => "r"
+  :brown  => "n"
+  :yellow => "y"
+  :black  => "k"
+  :green  => "g"
+  :lilac  => "l"
+  :orange => "o"
+  :silver => "s"
+  :pink   => "p"
+  :teal   => "t"
+}
+
+var listener = shortcuts.Listener()
+
+fn commands() -> List<Command<Tap>> {
+  var all = List<Command<Tap>>()
+  for index, field in station.farm.fields {
+    if index < 9 {
+      all.push(command(:field(field.id), field.name, "{index + 1}"))
+    }
+  }
+
+  for week in station.ribbon_weeks {
+    all.push(command(:ribbon(week), ribbon_of(week).label, letter(ribbon_of(week))))
+  }
+
+  for index, defect in Defect.all {
+    all.push(command(:defect(defect), "Reject: {defect.label.lower_ascii()}", "x {index + 1}"))
+  }
+
+  all.push(command(:undo, "Undo", "z"))
+  all
+}
+
+fn command(id: Tap, label: Str, keys: Str) -> Command<Tap> {
+  Command { id, label, keys: Keys.of(keys) else panic("that isn't a shortcut") }
+}
+
+pub fn press(key: KeyEvent) {
+  // A key that's held down is still one bunch.
+  if key.repeat { return }
+  tap = @listener.press(key, commands()) else return
+  match tap {
+    :field(id) => station.choose_field(id)
+    :ribbon(week) => station.tap_ribbon(week)
+    :defect(defect) => last_bunch.toggle(defect)
+    :undo => last_bunch.undo()
+  }
+}
+
+pub view KeysButton() {
+  var is_open = false
+
+  <div class="wide-only">
+    <button class="ghost small" on.click={@is_open = true}>
+      <Icon name={icons.keyboard}/>"Count by keyboard"
+    </button>
+  </div>
+  if @is_open {
+    <dialog.Sheet side={:right} aria-label="Keys" on.close={@is_open = false}>
+      <div class="row">
+        <h2>"Keys"</h2><button class="end" on.click={@is_open = false}>"Close"</button>
+      </div>
+      <shortcuts.Sheet commands={commands()}/>
+    </dialog.Sheet>
+  }
+}

@@ -1,0 +1,32 @@
+import test_tabs { css }
+import ../rules/helpers { aged, farm_with, south }
+import ./pages { open_farm }
+
+with test_tabs
+
+test "bunches are counted, rejected and undone from the keyboard" {
+  tab = open_farm(farm_with([]), address: "/log")
+  tab.click("Shed")
+  for key in ["r", "2", "r", "n", "x", "4", "y", "z"] { tab.press(key) }
+  expect tab.texts(css(".fates dd")) == ["1", "1", "0", "0"]
+  expect tab.texts(css("[aria-pressed=true]")) == ["South", "Scarred"]
+}
+
+test "a held key counts once, and no key counts behind a question" {
+  tab = open_farm(farm_with([(aged(south, 22), 1)]))
+  tab.press("2")
+  tab.key_down("r")
+  tab.key_repeat("r")
+  tab.key_up("r")
+  for key in ["n", "r"] { tab.press(key) }
+  tab.click("Don't count it")
+  expect tab.texts(css(".fates dd")) == ["1", "0", "0", "0"]
+}
+
+test "the keys count nothing on another screen" {
+  tab = open_farm(farm_with([]))
+  tab.press("2")
+  tab.click("Log")
+  tab.press("r")
+  expect tab.is_visible("Nothing has been harvested or lost yet.")
+}
