@@ -41,3 +41,8 @@ h2 { font-size: 1.1rem }
 .lots { display: grid; gap: .35rem; margin: 0; padding: 0; list-style: none }
 .lots li { display: flex; align-items: center; gap: .6rem; margin: 0 }
 .lots li > b { margin-inline-start: auto; font-variant-numeric: tabular-nums }
+
+/* At the bottom of a phone, a toast would cover the clerk's buttons. */
+@media (max-width: 40rem) {
+  .toasts { --toasts-inset: .25rem .5rem auto auto }
+}

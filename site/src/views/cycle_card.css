@@ -4,7 +4,7 @@ fieldset { display: grid; grid-template-columns: repeat(auto-fill, minmax(5.4rem
 
 .swatch {
   flex: 1;
-  padding: .15rem .5rem;
+  padding: .15rem .3rem;
   border-radius: 4px;
   background: var(--ribbon);
   color: var(--on-ribbon);

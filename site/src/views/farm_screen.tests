@@ -40,7 +40,8 @@ test "with eight colors, a young week is asked about until it's ruled out" {
   click_each(tab, ["Save", "Shed", "North", "Green"])
   expect tab.texts(css(".choice b")) == ["11 weeks old", "3 weeks old"]
 
-  click_each(tab, ["Don't count it", "Farm", "Change ages"])
+  tab.press("escape")
+  click_each(tab, ["Farm", "Change ages"])
   tab.type("Rule out fruit under", "10")
   tab.click("Save")
   expect tab.texts(role(:alert)) == ["Fruit of export age can't be ruled out."]

@@ -6,9 +6,22 @@ header {
   background: var(--leaf);
 }
 
-nav [aria-current] { background: #ffffff1c }
+nav [aria-current] { background: #ffffff1c; color: #fff }
 nav [aria-current] :global(svg) { color: var(--banana) }
 
 @media (min-width: 62rem) {
   header { padding-inline: max(2.5rem, 50% - 38.5rem) }
+}
+
+@media (max-width: 68rem) {
+  .caption { display: none }
+}
+
+/* A tablet has the links in the top bar, and no room there for the name. */
+@media (48rem <= width < 62rem) {
+  .brand { font-size: 0 }
+}
+
+@media print {
+  header { display: none }
 }

@@ -25,7 +25,7 @@ pub view Frame(children: view()) {
         <Link to="/farm"><Icon name={icons.settings}/>"Farm"</Link>
       </nav>
       <div class="row">
-        <span class="muted wide-only">"Tagging now"</span><RibbonTag week={station.now}/>
+        <span class="muted caption">"Tagging now"</span><RibbonTag week={station.now}/>
       </div>
     </header>
     <main class="flow"><Notices/>children()</main>

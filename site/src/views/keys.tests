@@ -19,7 +19,7 @@ test "a held key counts once, and no key counts behind a question" {
   tab.key_repeat("r")
   tab.key_up("r")
   for key in ["n", "r"] { tab.press(key) }
-  tab.click("Don't count it")
+  tab.press("escape")
   expect tab.texts(css(".fates dd")) == ["1", "0", "0", "0"]
 }
 

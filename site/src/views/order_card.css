@@ -6,3 +6,5 @@
 .fates div { padding-top: .3rem; border-top: 3px solid var(--fate) }
 .fates dt { color: var(--muted-foreground); font-size: .78rem; font-weight: 400 }
 .fates dd { margin: 0; color: var(--fate); font-size: 1.25rem; font-weight: 700 }
+
+.plan { max-height: 12.5rem; overflow-y: auto }

@@ -4,8 +4,8 @@ h2 small { margin-inline-start: .4rem; font: .85rem var(--font-sans); color: var
 /* Quick taps on one button mustn't zoom the page or select its text. */
 button { touch-action: manipulation; user-select: none }
 
-.fields { display: grid; grid-template-columns: repeat(auto-fit, minmax(6rem, 1fr)); gap: .4rem; margin-bottom: .4rem }
-.fields button { height: auto; min-height: 3rem; padding: .3rem .4rem; font-size: 1rem; white-space: normal; overflow-wrap: anywhere }
+.fields { display: flex; flex-wrap: wrap; gap: .4rem; margin-bottom: .4rem }
+.fields button { flex: 1 1 6rem; height: auto; min-height: 3rem; padding: .3rem .4rem; font-size: 1rem; white-space: normal; overflow-wrap: anywhere }
 .fields [aria-pressed=true] { background: var(--primary); border-color: var(--primary); color: var(--primary-foreground) }
 
 .wire { display: flex; flex-wrap: wrap; gap: .6rem .8rem }
@@ -44,6 +44,7 @@ h3 {
   display: flex;
   flex-direction: column;
   align-items: center;
+  text-align: center;
   height: 5.2rem;
   padding-top: .7rem;
   background: linear-gradient(90deg, #fff2, #fff0 35%, #0000 75%, #0001), var(--ribbon);
@@ -56,8 +57,21 @@ h3 {
 .ribbon small { color: inherit; font-size: max(.72rem, .75em) }
 .ribbons:not(.export) .left { display: none }
 
-@media (max-width: 50rem) {
+@media (62rem <= width <= 78rem) {
+  .fields button { flex-basis: auto; font-size: .9rem }
+}
+
+@media (max-width: 78rem) {
   .export { order: -1; flex-basis: 100% }
   .ribbon > span { height: 3.3rem; padding-top: .3rem }
-  .export .ribbon > span { height: 6rem; padding-top: .5rem }
+  .export .ribbon > span { height: 5.6rem; padding-top: .3rem }
+}
+
+/* A phone has to show the field, the ribbon and the reasons all at once. */
+@media (max-width: 40rem) {
+  .card { --gap: .35rem; padding: .7rem }
+  h2 { font-size: .95rem }
+  h2:first-child { display: none }
+  .fields button { min-height: 2.75rem }
+  .wire { row-gap: .3rem }
 }

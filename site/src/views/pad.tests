@@ -65,7 +65,10 @@ test "a color with two unfinished weeks asks, until one is finished" {
 
 test "a question that isn't answered counts nothing" {
   tab = open_shed()
-  click_each(tab, ["South", "Brown", "Don't count it", "Brown"])
+  click_each(tab, ["South", "Brown"])
+  wait(400ms)
+  click_each(tab, ["Don't count it", "Brown"])
+  wait(400ms)
   tab.press("enter")
   tab.press("escape")
   expect verdict(tab) == "Waiting for a bunch." and hanging(tab) == ["0", "20", "0"]

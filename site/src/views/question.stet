@@ -7,6 +7,14 @@ import ./labels { RibbonTag, ribbon_of, weeks_text }
 
 // The answer is none if the bunch isn't to be counted.
 pub view Question(doubt: Doubt, on.answer: Lot?) {
+  var is_ready = false
+
+  // A clerk who's tapping quickly would otherwise answer with the tap meant for the next bunch.
+  task let_taps_pass {
+    await sleep(400ms)
+    @is_ready = true
+  }
+
   <dialog.AlertDialog aria-label="Which week?" on.close={on.answer(none)}>
     <div class="stack">
       // The focus starts on no answer, so that a key pressed in haste doesn't choose one.
@@ -17,9 +25,11 @@ pub view Question(doubt: Doubt, on.answer: Lot?) {
       </p>
       for week in doubt.possible {
         lot = Lot { field: doubt.field, week }
-        <Choice lot={lot} on.choose={on.answer(lot)}/>
+        <Choice lot={lot} is_ready={@is_ready} on.choose={on.answer(lot)}/>
       }
-      <button class="ghost" on.click={on.answer(none)}>"Don't count it"</button>
+      <button class="ghost" disabled={not @is_ready} on.click={on.answer(none)}>
+        "Don't count it"
+      </button>
     </div>
   </dialog.AlertDialog>
 }
@@ -30,17 +40,10 @@ table consequence(stage: Stage) -> Str {
   :overage             => "Overage, so not for the order"
 }
 
-view Choice(lot: Lot, on.choose) {
+view Choice(lot: Lot, is_ready: Bool, on.choose) {
   live age = station.now - lot.week
-  var is_ready = false
 
-  // A clerk who's tapping quickly would otherwise answer with the tap meant for the next bunch.
-  task let_taps_pass {
-    await sleep(400ms)
-    @is_ready = true
-  }
-
-  <button class="choice" disabled={not @is_ready} on.click={on.choose()}>
+  <button class="choice" disabled={not is_ready} on.click={on.choose()}>
     <RibbonTag week={lot.week}/>
     <span>
       <b>"{weeks_text(@age)} old"</b>

@@ -1,0 +1,31 @@
+import test_tabs { css, open_tab, role }
+
+with test_tabs
+
+test "every screen fits a phone and a tablet" {
+  set_time_limit(120s)
+  tab = open_tab("/")
+  tab.resize(each(360, 820), 800)
+  for screen in ["Search", "Forecast", "Ledger", "Log", "Farm", "Shed"] {
+    tab.click(role(:link, screen))
+    expect not tab.overflows_horizontally(css("html"))
+  }
+}
+
+test "a phone shows the fields and the last reason without scrolling" {
+  tab = open_tab("/")
+  tab.resize(390, 800)
+  reason = tab.bounding_box("Ripening")
+  expect reason.y + reason.height <= tab.bounding_box(css("nav")).y
+}
+
+test "a wrong address leads back to the shed" {
+  tab = open_tab("/nowhere")
+  tab.click("Go to the shed")
+  expect tab.is_visible("Today's order")
+}
+
+test "nothing breaks under random use" {
+  set_time_limit(120s)
+  open_tab(each("/", "/ledger", "/farm")).run_random_steps(40)
+}
