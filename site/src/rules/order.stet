@@ -19,6 +19,10 @@ pub table Fate | label: Str {
 
 // It's none for a line that isn't about bunches reaching the shed.
 pub fn fate_of(line: Line, ages: Ages) -> Fate? {
+  // Fruit that could ripen at sea is never shipped, and no bunch in the shed goes uncounted.
+  claim if week_of(line.day) - line.lot.week > ages.last { result != :for_export }
+  claim (result is none) == (line.event is :tagged | :lost(_))
+
   if not line.event.is_harvest() { return none }
   if line.event is :rejected(_) { return :rejected }
   match ages.stage(line.age()) {

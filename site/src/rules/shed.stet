@@ -21,6 +21,14 @@ pub fn receive(edit farm: Farm, likeliest: Lot, today: Date) -> Reception {
   }
 
   claim if result is :which_week(_) { identical(farm, old farm) }
+
+  // The clerk is never stopped for less, and a tap that isn't questioned counts just one bunch.
+  claim if result is :which_week(offered) {
+    any week in offered {
+      week != likeliest.week and could_be_from(old farm, likeliest, week, today)
+    }
+  }
+
   claim if result is :counted {
     has_one_more(farm.journal, old farm.journal, Line {
       day: today,
