@@ -1,4 +1,4 @@
-import test_tabs { css, open_tab, role }
+import test_tabs { css, open_blank_tab, open_tab, role, wait }
 
 with test_tabs
 
@@ -28,4 +28,15 @@ test "a wrong address leads back to the shed" {
 test "nothing breaks under random use" {
   set_time_limit(120s)
   open_tab(each("/", "/ledger", "/farm")).run_random_steps(40)
+}
+
+test "the day ends at midnight in Ecuador, and not in UTC" {
+  tab = open_blank_tab()
+  tab.set_time_zone("America/Guayaquil")
+  tab.visit("/")
+  tab.click("Orange")
+  wait(19h)
+  expect tab.is_visible("Change order")
+  wait(1h)
+  expect tab.is_visible("Set order")
 }

@@ -1,4 +1,4 @@
-import test_tabs { BrowserTab, css }
+import test_tabs { BrowserTab, css, wait }
 import ../rules/helpers { aged, farm_with, line_for, north, south }
 import ./pages { click_each, open_farm }
 
@@ -67,4 +67,19 @@ test "a sheet with a bad number isn't saved, and Cancel drops it all" {
   tab.type("South", each("-1", "many", "100000"))
   click_each(tab, ["Save", "Cancel"])
   expect totals(tab)[0] == "150"
+}
+
+test "the totals follow a search" {
+  tab = open_ledger()
+  tab.type(css("input[type=search]"), "north")
+  wait(1s)
+  expect totals(tab) == ["130", "42", "7", "81"]
+}
+
+test "a figure that's cleared is no longer tagged" {
+  tab = open_ledger()
+  click_each(tab, ["Change North, week 50", "Correct the tagging"])
+  tab.type("North", "")
+  tab.click("Save")
+  expect lines(tab).first() == "North Blue wk 50 12 weeks 0 0 7 0 Excess of 7"
 }

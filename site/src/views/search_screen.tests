@@ -49,4 +49,6 @@ test "fruit that can't be found is written off, in whole or in part" {
   tab.type("Bunches lost", "1")
   tab.click("Record loss")
   expect tab.texts(css(".heading")) == ["South 2 overdue", "North 1 overdue"]
+  tab.click("Log")
+  expect tab.count(css("tbody tr"), showing: "Lost: not found") == 2
 }

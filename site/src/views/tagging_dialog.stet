@@ -53,13 +53,11 @@ pub view TaggingDialog(first_shown: Week, on.close) {
         </label>
       }
     </div>
-    <p class="muted" role="status">
-      if @weeks_typed == 0 {
-        "You can fill in several weeks before you save."
-      } else {
-        "Saving will replace what you've changed in {weeks_text(@weeks_typed)}."
-      }
+    <p class="muted">
+      "You can fill in several weeks before you save. For one that was partly cut before you began "
+      "counting, give what was still hanging."
     </p>
+    <p role="status">"You've changed {weeks_text(@weeks_typed)}."</p>
   </FormDialog>
 }
 
