@@ -5,11 +5,11 @@ import storage
 import time { Date }
 import ./rules/ages { Ages }
 import ./rules/farm { Bunches, Farm, NameProblem, Order }
-import ./rules/resolve { likeliest_weeks }
-import ./rules/ribbons { Cycle }
-import ./rules/order { Boxes, Ratio }
 import ./rules/journal { Cause, Defect, FieldId, Line, Lot }
 import ./rules/ledger { Ledger }
+import ./rules/order { Boxes, Ratio }
+import ./rules/resolve { likeliest_weeks }
+import ./rules/ribbons { Cycle }
 import ./rules/sample { sample_farm }
 import ./rules/shed
 import ./rules/weeks { Week, week_of }

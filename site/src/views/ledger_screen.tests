@@ -43,6 +43,18 @@ test "a loss comes off what's hanging" {
   tab.type("Bunches lost", "8")
   tab.click("Record loss")
   expect lines(tab).last() == "North Brown wk 52 10 weeks 100 42 8 50 Export age"
+  tab.click("Log")
+  expect tab.count(css("tbody tr"), showing: "Lost: wind") == 2
+}
+
+test "a row's bar is drawn to scale" {
+  tab = open_ledger()
+  click_each(tab, ["Change North, week 52", "Report a loss"])
+  tab.type("Bunches lost", "8")
+  tab.click("Record loss")
+  widths = tab.bounding_boxes(css(".shares i")).map(box => box.width)
+  last_row = widths[widths.size - 3..]
+  expect last_row.map(width => (100.0 * width / last_row.sum()).round()) == [42.0, 8.0, 50.0]
 }
 
 test "several weeks are tagged at one sitting" {

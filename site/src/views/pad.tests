@@ -102,3 +102,19 @@ test "a page that's left open into a new week ages every ribbon" {
   tab.click("Red")
   expect verdict(tab) == "Overage | Red wk 51 | North, 12 weeks old"
 }
+
+test "each ribbon shows its age, under the right heading" {
+  tab = open_shed()
+  expect tab.texts(css(".export button")) == ["Red 11 wk", "Brown 10 wk", "Yellow 9 wk"]
+  expect tab.texts(css(".overage button")).last() == "Blue 12 wk"
+  expect tab.texts(css(".young button")).first() == "Black 8 wk"
+}
+
+test "an answer counts nothing once another tab has emptied the farm" {
+  tab = open_shed()
+  click_each(tab, ["South", "Brown"])
+  click_each(open_tab("/farm"), ["Start an empty farm", "Replace"])
+  wait(400ms)
+  click_each(tab, [css(".choice", showing: "10 weeks"), "Log"])
+  expect tab.is_visible("Nothing has been harvested or lost yet.")
+}
