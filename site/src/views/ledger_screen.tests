@@ -47,6 +47,15 @@ test "a loss comes off what's hanging" {
   expect tab.count(css("tbody tr"), showing: "Lost: wind") == 2
 }
 
+test "a loss of more than is hanging is recorded in full, and flagged" {
+  tab = open_ledger()
+  click_each(tab, ["Change North, week 50", "Report a loss"])
+  tab.type("Bunches lost", "25")
+  tab.click("Record loss")
+  expect lines(tab).first() == "North Blue wk 50 12 weeks 30 0 32 0 Excess of 2"
+  expect totals(tab) == ["150", "65", "32", "58", "5"]
+}
+
 test "a row's bar is drawn to scale" {
   tab = open_ledger()
   click_each(tab, ["Change North, week 52", "Report a loss"])

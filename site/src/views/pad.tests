@@ -63,6 +63,25 @@ test "a color with two unfinished weeks asks, until one is finished" {
   expect tab.count(css(".choice")) == 0 and hanging(tab) == ["0", "19", "0"]
 }
 
+test "the bunch comes off the week that the clerk picks, and no other" {
+  (age, fate, left) = each(
+    (34, "Overage", ["2", "5", "7"]),
+    (22, "Overage", ["3", "4", "7"]),
+    (10, "For export", ["3", "5", "6"]),
+  )
+  tab = open_farm(farm_with([(aged(south, 10), 7), (aged(south, 34), 3), (aged(south, 22), 5)]))
+  click_each(tab, ["South", "Brown"])
+  wait(400ms)
+  tab.click(css(".choice", showing: "{age} weeks old"))
+  expect verdict(tab).starts_with(fate) and verdict(tab).ends_with("South, {age} weeks old")
+  tab.click("Brown")
+  expect tab.texts(css(".choice b + small")) == [
+    "Overage, so not for the order · {left[0]} hanging",
+    "Overage, so not for the order · {left[1]} hanging",
+    "Counts toward the order · {left[2]} hanging",
+  ]
+}
+
 test "a question that isn't answered counts nothing" {
   tab = open_shed()
   click_each(tab, ["South", "Brown"])
