@@ -1,6 +1,7 @@
 // Each screen has its own address, and is imported here so that the page has it.
 import calls { CallError }
 import widgets/dialog
+import ./calendar { Calendar, DeviceCalendar }
 import ./station
 import ./views/farm_screen
 import ./views/forecast_screen
@@ -9,6 +10,8 @@ import ./views/ledger_screen
 import ./views/log_screen
 import ./views/search_screen
 import ./views/shed_screen
+
+with Calendar = DeviceCalendar {}
 
 // Replacing the farm is the one step that can't be taken back.
 claim before station.replace_farm(_) { dialog.confirm returned true }

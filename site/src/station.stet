@@ -1,8 +1,8 @@
 // The page's state: the farm, which is saved in the browser, and today's date. Other files read it
 // here, and change it only by calling these functions.
-import locale
 import storage
 import time { Date }
+import ./calendar { Calendar }
 import ./rules/ages { Ages }
 import ./rules/farm { Bunches, Farm, NameProblem, Order }
 import ./rules/journal { Cause, Defect, FieldId, Line, Lot }
@@ -14,7 +14,7 @@ import ./rules/sample { sample_farm }
 import ./rules/shed
 import ./rules/weeks { Week, week_of }
 
-pub var today = local_today()
+pub var today = Calendar.today()
 
 // The area :unsent outlasts a crash, so a power cut in the shed doesn't lose the last minute's
 // taps.
@@ -39,28 +39,27 @@ pub data Doubt { field: FieldId, possible: List<Week> }
 // A bunch that's waiting for the clerk to say which week it's from.
 pub var doubt: Doubt? = none
 
-fn local_today() -> Date {
-  locale.local_date(Clock.now()) else panic("the clock is out of range")
-}
-
 // A shed's tablet stays on overnight. In every time zone, midnight falls on a quarter of an hour.
 task follow_calendar {
   loop {
     await sleep(15m - Duration.from_ms(Clock.now().ms() % 15m.ms()))
-    @today = local_today()
+    @today = Calendar.today()
   }
 }
 
 task notice_waking {
+  // A laptop can wake without having hidden the page, and no test can give a window the focus.
+  claim before Window.wait_for(events) { events.has("focus") }
+
   loop {
     await Window.wait_for(["visibilitychange", "focus"])
-    @today = local_today()
+    @today = Calendar.today()
   }
 }
 
 // A device that has just woken may not have run those tasks yet, so a change asks the clock itself.
 fn refresh_today() -> Date {
-  @today = local_today()
+  @today = Calendar.today()
   @today
 }
 

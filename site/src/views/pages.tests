@@ -10,12 +10,17 @@ import ../rules/ribbons { Cycle, Ribbon }
 //     13 and 1  White      10 and 22  Brown
 //     12 and 0  Blue        9         Yellow
 //     11        Red         8         Black
-pub fn open_farm(take saved: Farm, address: Str = "/") -> BrowserTab {
-  saved.cycle = Cycle.starting(now - 13, Ribbon.all) else panic("that's a cycle")
+pub fn open_farm(saved: Farm, address: Str = "/") -> BrowserTab {
   tab = open_tab(address)
-  tab.store(:unsent, "farm", json.encode(saved))
+  store_farm(tab, saved)
   tab.reload()
   tab
+}
+
+// Saves a farm with those colors, as another tab would. A tab that's frozen doesn't hear of it.
+pub fn store_farm(tab: BrowserTab, take saved: Farm, is_heard: Bool = true) {
+  saved.cycle = Cycle.starting(now - 13, Ribbon.all) else panic("that's a cycle")
+  tab.store(:unsent, "farm", json.encode(saved), is_heard: is_heard)
 }
 
 pub fn click_each(tab: BrowserTab, targets: [Str]) {

@@ -1,0 +1,81 @@
+// A tablet that sleeps from Sunday into Monday. The date changes, and none of its timers run.
+import test_tabs { BrowserTab, css, open_tab, wait }
+import ./rules/helpers { aged, date, farm_with, north, south }
+import ./views/pages { click_each, store_farm }
+
+const sunday = date("2027-02-28")
+const monday = date("2027-03-01")
+
+shared type FakeCalendar { day: Date }
+
+FakeCalendar is Calendar {
+  fn today(self) -> Date { @day }
+}
+
+with test_tabs, Calendar = FakeCalendar { day: sunday }
+
+// Blue is 11 weeks old on Sunday, and overage on Monday. In South it could mean two weeks.
+fn open_on_sunday() -> BrowserTab {
+  tab = open_tab("/")
+  store_farm(tab, farm_with([(aged(north, 12), 5), (aged(south, 12), 5), (aged(south, 24), 1)]))
+  tab.click("North")
+  tab
+}
+
+fn sleep_until_monday() { Calendar.day = monday }
+
+fn fates(tab: BrowserTab) -> Text { tab.texts(css(".fates div")).join(", ") }
+
+test "a tap after a sleep doesn't count overage fruit for export" {
+  tab = open_on_sunday()
+  tab.click("Blue")
+  expect fates(tab) == "For export 1, Rejected 0, Overage 0, Too young 0"
+  sleep_until_monday()
+  tab.click("Blue")
+  expect fates(tab) == "For export 0, Rejected 0, Overage 1, Too young 0"
+}
+
+test "an answer after a sleep doesn't count overage fruit for export" {
+  tab = open_on_sunday()
+  click_each(tab, ["South", "Blue"])
+  wait(400ms)
+  sleep_until_monday()
+  tab.click(css(".choice", showing: "11 weeks old"))
+  expect fates(tab) == "For export 0, Rejected 0, Overage 1, Too young 0"
+}
+
+test "the ribbons age as soon as the page is shown again" {
+  tab = open_on_sunday()
+  tab.hide()
+  sleep_until_monday()
+  expect tab.texts(css(".export b")) == ["Blue", "Red", "Brown"]
+  tab.show()
+  expect tab.texts(css(".export b")) == ["Red", "Brown", "Yellow"]
+}
+
+test "a stray tap after a sleep doesn't change yesterday's last bunch" {
+  tab = open_on_sunday()
+  tab.click("Blue")
+  sleep_until_monday()
+  click_each(tab, [each("Undo", "Scarred"), "Log"])
+  expect tab.texts(css("tbody tr"))
+    == ["Feb 28, 2027 North Blue wk 50 11 weeks Harvested 1 Take back"]
+}
+
+test "an order that's saved after a sleep is for the new day" {
+  tab = open_on_sunday()
+  tab.click("Set order")
+  tab.type("Boxes ordered", "10")
+  sleep_until_monday()
+  click_each(tab, ["Save", "Red"])
+  expect tab.texts(css(".progress")) == ["1 of 10 boxes"]
+}
+
+test "a loss that's recorded after a sleep has the new date" {
+  tab = open_on_sunday()
+  click_each(tab, ["Search", "Write off"])
+  sleep_until_monday()
+  click_each(tab, ["Record loss", "Log"])
+  expect tab.texts(css("tbody tr"))
+    == ["Mar 1, 2027 South Blue wk 38 24 weeks Lost: not found 1 Take back"]
+}
