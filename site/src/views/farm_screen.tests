@@ -1,4 +1,4 @@
-import test_tabs { BrowserTab, css, role }
+import test_tabs { BrowserTab, css, role, wait }
 import ../rules/helpers { aged, farm_with, north }
 import ./pages { click_each, open_farm }
 
@@ -67,4 +67,12 @@ test "three colors are too few" {
   for color in tab.texts(css("fieldset label"))[3..] { tab.click(role(:checkbox, color)) }
   tab.click("Save")
   expect tab.texts(role(:alert)) == ["Use at least 4 colors."]
+}
+
+test "a calendar that's left open into a new week doesn't shift every ribbon" {
+  tab = open_settings()
+  tab.click("Change colors")
+  wait(24h * 7)
+  click_each(tab, ["Save", "Shed", "North", "Red"])
+  expect tab.is_visible("North, 12 weeks old")
 }
