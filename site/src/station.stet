@@ -79,9 +79,7 @@ pub fn answer(chosen: Lot?) {
   @doubt = none
   lot = chosen else return
   day = refresh_today()
-
-  // Another tab may have replaced the farm while the question was open.
-  @store.change(it => if it.has_field(lot.field) { shed.count_bunch(edit it, lot, day) })
+  @store.change(it => shed.count_bunch(edit it, lot, day))
 }
 
 pub fn grade_last(defect: Defect?) {

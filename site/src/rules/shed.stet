@@ -9,7 +9,8 @@ import ./weeks { Week, week_of }
 // This many bunches can be undone one by one. Older ones are corrected in the log.
 const most_recent = 30
 
-pub type Reception = counted | which_week(List<Week>)
+// A tap is ignored if another tab has just removed its field.
+pub type Reception = counted | which_week(List<Week>) | ignored
 
 // Takes in a bunch that has the color of the lot `likeliest`, unless that leaves its week in doubt.
 pub fn receive(edit farm: Farm, likeliest: Lot, today: Date) -> Reception {
@@ -20,7 +21,8 @@ pub fn receive(edit farm: Farm, likeliest: Lot, today: Date) -> Reception {
     }
   }
 
-  claim if result is :which_week(_) { identical(farm, old farm) }
+  claim if result is not :counted { identical(farm, old farm) }
+  claim if result is :ignored { not farm.has_field(likeliest.field) }
 
   // The clerk is never stopped for less, and a tap that isn't questioned counts just one bunch.
   claim if result is :which_week(offered) {
@@ -39,6 +41,7 @@ pub fn receive(edit farm: Farm, likeliest: Lot, today: Date) -> Reception {
 
   possible = possible_weeks(Ledger(farm.journal), farm.cycle, farm.ages, likeliest, week_of(today))
   if possible.any(week => week != likeliest.week) { return :which_week(possible) }
+  if not farm.has_field(likeliest.field) { return :ignored }
   count_bunch(edit farm, likeliest, today)
   :counted
 }
@@ -58,8 +61,13 @@ spec fn has_one_more(later: Journal, earlier: Journal, added: Line) -> Bool {
 }
 
 pub fn count_bunch(edit farm: Farm, lot: Lot, today: Date) {
-  claim has_one_more(farm.journal, old farm.journal, Line { day: today, lot, event: :passed })
+  claim if (old farm).has_field(lot.field) {
+    has_one_more(farm.journal, old farm.journal, Line { day: today, lot, event: :passed })
+  } else {
+    identical(farm, old farm)
+  }
 
+  if not farm.has_field(lot.field) { return }
   line = Line { day: today, lot, event: :passed }
   farm.journal.add(line, 1)
   farm.recent.push(line)

@@ -1,6 +1,6 @@
 import test_tabs { BrowserTab, css, open_tab, wait }
 import ../rules/helpers { aged, farm_with, north, south }
-import ./pages { click_each, open_farm }
+import ./pages { click_each, open_farm, store_farm }
 
 with test_tabs
 
@@ -135,5 +135,17 @@ test "an answer counts nothing once another tab has emptied the farm" {
   click_each(open_tab("/farm"), ["Start an empty farm", "Replace"])
   wait(400ms)
   click_each(tab, [css(".choice", showing: "10 weeks"), "Log"])
+  expect tab.is_visible("Nothing has been harvested or lost yet.")
+}
+
+test "a tap counts nothing for a field that was removed while its tab was frozen" {
+  var saved = farm_with([])
+  tab = open_farm(saved)
+  tab.click("South")
+  saved.remove_field(south)
+  store_farm(tab, saved, is_heard: false)
+  tab.click("Brown")
+  expect tab.is_visible("Choose a field first.") and verdict(tab) == "Waiting for a bunch."
+  tab.click("Log")
   expect tab.is_visible("Nothing has been harvested or lost yet.")
 }
