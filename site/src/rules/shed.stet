@@ -74,10 +74,11 @@ pub fn count_bunch(edit farm: Farm, lot: Lot, today: Date) {
   if farm.recent.size > most_recent { _ = farm.recent.remove(0) }
 }
 
-// Yesterday's last bunch is out of reach, so that a stray tap in the morning can't change it.
+// Yesterday's last bunch is out of reach, so that a stray tap in the morning can't change it. So is
+// anything but a harvest, which a backup that was edited by hand could list as recent.
 pub fn last_bunch(farm: Farm, today: Date) -> Line? {
   last = try farm.recent.last()
-  if last.day == today { last } else { none }
+  if last.day == today and last.event.is_harvest() { last } else { none }
 }
 
 // Rejects the last bunch for a defect, or with none, passes it after all.

@@ -65,3 +65,13 @@ test "any run of taps agrees with a plain list of the bunches" (taps: List<Tap>)
   harvested = bunches.count(line => line.age() == 10)
   expect Ledger(farm.journal).balance(aged(north, 10)) == Balance { tagged: 3, harvested }
 }
+
+test "a loss among the recent bunches can't be undone or rejected" {
+  var farm = farm_with([(aged(north, 10), 5)])
+  farm.report_loss(aged(north, 10), :wind, 2, today)
+  farm.recent.push(line_for(aged(north, 10), :lost(:wind)))
+  before = farm
+  grade_last(edit farm, none, today)
+  expect farm == before
+  expect undo_last(edit farm, today) is none
+}
