@@ -8,10 +8,44 @@ import ./weeks { Week }
 // For each color, the one of its weeks that's nearest to cutting age, oldest first. Together they
 // make one turn of the cycle, with the export ages in its middle.
 pub fn likeliest_weeks(cycle: Cycle, ages: Ages, now: Week) -> List<Week> {
+  // Each is likelier than any other week of its color, among those that aren't ruled out.
+  claim every week in result { now - week >= ages.possible }
+  claim every week in result {
+    every other: Week {
+      if other != week
+          and cycle.ribbon_of(other) == cycle.ribbon_of(week)
+          and now - other >= ages.possible {
+        is_likelier(now - week, now - other, ages)
+      }
+    }
+  }
+
+  // No week is there twice, and no color is left out, at any date after the first weeks of 1970.
+  claim every i in 1..result.size { result[i - 1] < result[i] }
+  claim if now >= cycle.size() {
+    every week: Week {
+      any found in result { cycle.ribbon_of(found) == cycle.ribbon_of(week) }
+    }
+  }
+
   spare_colors = cycle.size() - (ages.last - ages.first + 1)
   youngest = max(ages.first - spare_colors / 2, ages.possible)
   oldest = youngest + cycle.size() - 1
-  List.filled_by(cycle.size(), i => now - oldest + i).filter_map(week => Week.of(week))
+  turn = List.filled_by(cycle.size(), i => now - oldest + i)
+  prove every week: Week {
+    cycle.ribbon_of(turn[(week - turn[0]).floor_mod(cycle.size())]) == cycle.ribbon_of(week)
+  }
+
+  turn.filter_map(week => Week.of(week))
+}
+
+// The age that's nearer the middle of the export ages is likelier. A tie goes to the overage week
+// and not the one that's too young, but between two export ages it goes to the younger.
+spec fn is_likelier(age: Int, other: Int, ages: Ages) -> Bool {
+  distance = (2 * age - ages.first - ages.last).abs()
+  other_distance = (2 * other - ages.first - ages.last).abs()
+  if distance != other_distance { return distance < other_distance }
+  if ages.first <= age <= ages.last { age < other } else { age > other }
 }
 
 // The weeks that a bunch could be from, oldest first, if it has the color of the lot `likeliest`.

@@ -11,6 +11,24 @@ test "the likeliest weeks lie on both sides of the export ages" {
   expect found == [16, 15, 14, 13, 12, 11, 10, 9, 8, 7, 6, 5]
 }
 
+fn likeliest_ages(colors: Int, ages: Ages) -> List<Int> {
+  cycle = Cycle.starting(now, Cycle.usual().from(0)[..colors]) else panic("that's a cycle")
+  likeliest_weeks(cycle, ages, now).map(week => now - week)
+}
+
+test likeliest_ages {
+  5, Ages {}                      => [12, 11, 10, 9, 8]
+  4, Ages { first: 12, last: 13 } => [14, 13, 12, 11]
+
+  // Here 14 ties with 6, and then 9 ties with 13.
+  8, Ages {}                      => [14, 13, 12, 11, 10, 9, 8, 7]
+  4, Ages { first: 9, last: 13 }  => [12, 11, 10, 9]
+
+  // A color whose nearest week is ruled out, or is still to come, stands for the one before.
+  8, Ages { possible: 9 }         => [16, 15, 14, 13, 12, 11, 10, 9]
+  5, Ages { first: 1, last: 1 }   => [4, 3, 2, 1, 0]
+}
+
 test "each color has just one likeliest week, which is old enough" (ages: Ages) {
   colors = Cycle.usual().from(0)[..each(4, 7, 12)]
   cycle = Cycle.starting(now, colors) else panic("that's a cycle")
