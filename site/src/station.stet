@@ -9,7 +9,7 @@ import ./rules/journal { Cause, Defect, FieldId, Line, Lot }
 import ./rules/ledger { Ledger }
 import ./rules/order { Boxes, Ratio }
 import ./rules/resolve { likeliest_weeks }
-import ./rules/ribbons { Cycle }
+import ./rules/ribbons { Cycle, Ribbon }
 import ./rules/sample { sample_farm }
 import ./rules/shed
 import ./rules/weeks { Week, week_of }
@@ -65,12 +65,11 @@ fn refresh_today() -> Date {
 
 pub fn choose_field(id: FieldId) { @chosen_field = id }
 
-// Takes one of `ribbon_weeks`.
-pub fn tap_ribbon(week: Week) {
-  lot = Lot { field: @field?.id else return, week }
+pub fn tap_ribbon(ribbon: Ribbon) {
+  id = @field?.id else return
   day = refresh_today()
-  if @store.change(it => shed.receive(edit it, lot, day)) is :which_week(possible) {
-    @doubt = Doubt { field: lot.field, possible }
+  if @store.change(it => shed.tap(edit it, id, ribbon, day)) is :which_week(possible) {
+    @doubt = Doubt { field: id, possible }
   }
 }
 

@@ -79,3 +79,11 @@ test "a loss that's recorded after a sleep has the new date" {
   expect tab.texts(css("tbody tr"))
     == ["Mar 1, 2027 South Blue wk 38 24 weeks Lost: not found 1 Take back"]
 }
+
+test "a tap after a sleep means its color's likeliest week on the new day" {
+  tab = open_on_sunday()
+  expect tab.texts(css(".overage button")).first() == "Orange 16 wk"
+  sleep_until_monday()
+  tab.click("Orange")
+  expect tab.is_visible("North, 5 weeks old")
+}

@@ -34,10 +34,7 @@ pub fn fate_of(line: Line, ages: Ages) -> Fate? {
 
 pub fn count_on(day: Date, fate: Fate, journal: Journal, ages: Ages) -> Size {
   // The export count is that day's unrejected bunches of export age, and no others.
-  claim if fate == :for_export {
-    result == journal.lines.entry_list()
-      .sum(it => if fills_order(it.key, day, ages) { Int(it.value) } else { 0 })
-  }
+  claim if fate == :for_export { result == exported_on(day, journal, ages) }
 
   var count: Size = 0
   for line, bunches in journal.lines {
@@ -45,6 +42,11 @@ pub fn count_on(day: Date, fate: Fate, journal: Journal, ages: Ages) -> Size {
   }
 
   count
+}
+
+pub spec fn exported_on(day: Date, journal: Journal, ages: Ages) -> Int {
+  journal.lines.entry_list()
+    .sum(it => if fills_order(it.key, day, ages) { Int(it.value) } else { 0 })
 }
 
 spec fn fills_order(line: Line, day: Date, ages: Ages) -> Bool {

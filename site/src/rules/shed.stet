@@ -1,19 +1,65 @@
 // What the clerk's taps do to a farm.
 import time { Date }
 import ./farm { Farm }
-import ./journal { Defect, Event, Journal, Line, Lot }
+import ./journal { Defect, Event, FieldId, Journal, Line, Lot }
 import ./ledger { Ledger, harvested_from, lost_from, tagged_in }
-import ./resolve { possible_weeks }
+import ./order { exported_on }
+import ./resolve { likeliest_weeks, possible_weeks }
+import ./ribbons { Ribbon }
 import ./weeks { Week, week_of }
 
 // This many bunches can be undone one by one. Older ones are corrected in the log.
 const most_recent = 30
 
-// A tap is ignored if another tab has just removed its field.
+// A tap is ignored if another tab has just removed its field or its color.
 pub type Reception = counted | which_week(List<Week>) | ignored
 
+// Takes in a bunch by its ribbon, unless that leaves its week in doubt.
+pub fn tap(edit farm: Farm, field: FieldId, ribbon: Ribbon, today: Date) -> Reception {
+  // No tap on the farm's own field and color is ignored, after the first weeks of 1970.
+  claim if result is :ignored and farm.has_field(field) and week_of(today) >= farm.cycle.size() {
+    every week: Week { farm.cycle.ribbon_of(week) != ribbon }
+  }
+
+  // A color that could mean two unfinished weeks prompts a question, which offers both.
+  claim every one: Week {
+    every other: Week {
+      if one != other
+          and could_mean(old farm, field, ribbon, one, today)
+          and could_mean(old farm, field, ribbon, other, today) {
+        result is :ignored
+          or (result is :which_week(offered) and offered.has(one) and offered.has(other))
+      }
+    }
+  }
+
+  // While overage fruit of this color hangs in the field, a tap alone adds nothing to the order.
+  claim every week: Week {
+    if week_of(today) - week > farm.ages.last and could_mean(old farm, field, ribbon, week, today) {
+      exported_on(today, farm.journal, farm.ages) == exported_on(today, old farm.journal, farm.ages)
+    }
+  }
+
+  claim if result is :counted {
+    any week in likeliest_weeks(old farm.cycle, old farm.ages, week_of(today)) {
+      farm.cycle.ribbon_of(week) == ribbon and has_one_more(farm.journal, old farm.journal, Line {
+        day: today,
+        lot: Lot { field, week },
+        event: :passed,
+      })
+    }
+  } else {
+    identical(farm, old farm)
+  }
+
+  likeliest = likeliest_weeks(farm.cycle, farm.ages, week_of(today))
+      .first_where(week => farm.cycle.ribbon_of(week) == ribbon)
+    else return :ignored
+  receive(edit farm, Lot { field, week: likeliest }, today)
+}
+
 // Takes in a bunch that has the color of the lot `likeliest`, unless that leaves its week in doubt.
-pub fn receive(edit farm: Farm, likeliest: Lot, today: Date) -> Reception {
+fn receive(edit farm: Farm, likeliest: Lot, today: Date) -> Reception {
   // If another unfinished week has this color, both weeks are offered and nothing is counted.
   claim every week: Week {
     if week != likeliest.week and could_be_from(old farm, likeliest, week, today) {
@@ -47,8 +93,13 @@ pub fn receive(edit farm: Farm, likeliest: Lot, today: Date) -> Reception {
 }
 
 spec fn could_be_from(farm: Farm, likeliest: Lot, week: Week, today: Date) -> Bool {
-  lot = Lot { field: likeliest.field, week }
-  farm.cycle.ribbon_of(week) == farm.cycle.ribbon_of(likeliest.week)
+  could_mean(farm, likeliest.field, farm.cycle.ribbon_of(likeliest.week), week, today)
+}
+
+// The week has this color, isn't ruled out as too young, and is unfinished in this field.
+spec fn could_mean(farm: Farm, field: FieldId, ribbon: Ribbon, week: Week, today: Date) -> Bool {
+  lot = Lot { field, week }
+  farm.cycle.ribbon_of(week) == ribbon
     and week_of(today) - week >= farm.ages.possible
     and tagged_in(farm.journal, lot)
       > harvested_from(farm.journal, lot) + lost_from(farm.journal, lot)
@@ -65,6 +116,11 @@ pub fn count_bunch(edit farm: Farm, lot: Lot, today: Date) {
     has_one_more(farm.journal, old farm.journal, Line { day: today, lot, event: :passed })
   } else {
     identical(farm, old farm)
+  }
+
+  // An overage bunch never counts toward the order.
+  claim if week_of(today) - lot.week > farm.ages.last {
+    exported_on(today, farm.journal, farm.ages) == exported_on(today, old farm.journal, farm.ages)
   }
 
   if not farm.has_field(lot.field) { return }

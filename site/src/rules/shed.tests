@@ -1,5 +1,6 @@
 import ./helpers { aged, date, farm_with, line_for, north, now, today }
 import ./ledger { Balance }
+import ./ribbons { Cycle }
 
 test "a color with one unfinished week is counted at once" {
   var farm = farm_with([(aged(north, 10), 5)])
@@ -13,6 +14,15 @@ test "a color is asked about until its other week is finished" {
   expect receive(edit farm, aged(north, 10), today) == :which_week([now - 22, now - 10])
   farm.report_loss(aged(north, 22), :not_found, 1, today)
   expect receive(edit farm, aged(north, 10), today) == :counted
+}
+
+test "a tap is ignored if the farm hasn't got its field or its color" {
+  var farm = farm_with([])
+  farm.cycle = Cycle.starting(now - 10, [:red, :blue, :white, :green]) else panic("that's a cycle")
+  expect tap(edit farm, north, :teal, today) == :ignored
+  expect tap(edit farm, FieldId(3), :red, today) == :ignored
+  expect tap(edit farm, north, :red, today) == :counted
+  expect farm.journal.lines.keys() == [line_for(aged(north, 10), :passed)]
 }
 
 test "yesterday's last bunch can't be undone or rejected" {
@@ -37,8 +47,8 @@ type Tap = arrive(CuttingAge) | grade(Defect?) | undo
 test "any run of taps agrees with a plain list of the bunches" (taps: List<Tap>) {
   var farm = farm_with([(aged(north, 10), 3)])
   var bunches = List<Line>(), in_reach = 0
-  for tap in taps {
-    match tap {
+  for step in taps {
+    match step {
       :arrive(age) => {
         expect receive(edit farm, aged(north, age), today) == :counted
         bunches.push(line_for(aged(north, age), :passed))

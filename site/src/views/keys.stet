@@ -4,12 +4,11 @@ import widgets/dialog
 import widgets/shortcuts { Command, Keys }
 import ../rules/journal { Defect, FieldId }
 import ../rules/ribbons { Ribbon }
-import ../rules/weeks { Week }
 import ../station
 import ./labels { ribbon_of }
 import ./last_bunch
 
-type Tap = field(FieldId) | ribbon(Week) | defect(Defect) | undo
+type Tap = field(FieldId) | ribbon(Ribbon) | defect(Defect) | undo
 
 table letter(ribbon: Ribbon) -> Str {
   :white  => "w"
@@ -37,7 +36,8 @@ fn commands() -> List<Command<Tap>> {
   }
 
   for week in station.ribbon_weeks {
-    all.push(command(:ribbon(week), ribbon_of(week).label, letter(ribbon_of(week))))
+    ribbon = ribbon_of(week)
+    all.push(command(:ribbon(ribbon), ribbon.label, letter(ribbon)))
   }
 
   for index, defect in Defect.all {
@@ -58,7 +58,7 @@ pub fn press(key: KeyEvent) {
   tap = @listener.press(key, commands()) else return
   match tap {
     :field(id) => station.choose_field(id)
-    :ribbon(week) => station.tap_ribbon(week)
+    :ribbon(ribbon) => station.tap_ribbon(ribbon)
     :defect(defect) => last_bunch.toggle(defect)
     :undo => last_bunch.undo()
   }

@@ -56,7 +56,7 @@ view RibbonButton(week: Week) {
     data-ribbon={ribbon_of(week).name}
     aria-label={ribbon_of(week).label}
     disabled={station.field is none}
-    on.click={station.tap_ribbon(week)}
+    on.click={station.tap_ribbon(ribbon_of(week))}
   >
     <span>
       <b>{ribbon_of(week).label}</b>
