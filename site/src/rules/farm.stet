@@ -3,7 +3,8 @@ import json { Json }
 import time { Date }
 import unicode
 import ./ages { Ages }
-import ./journal { Cause, FieldId, Journal, Line, Lot }
+import ./journal { Cause, FieldId, Journal, Line, Lot, has_gained }
+import ./ledger { Rise, has_risen, tagged_in }
 import ./order { Boxes, Ratio }
 import ./ribbons { Cycle }
 import ./weeks { monday_of }
@@ -80,11 +81,46 @@ pub fn Farm.remove_field(edit self, id: FieldId) {
 
 // This replaces the lot's figure, so a sheet that's entered twice isn't counted twice.
 pub fn Farm.set_tagged(edit self, lot: Lot, bunches: Bunches) {
+  claim identical(self, Farm { ..old self, journal: @journal })
+  claim if not @has_field(lot.field) {
+    identical(self, old self)
+  } else if is_tagged_on_mondays(old @journal) {
+    has_risen(@journal, old @journal, lot, Rise { tagged: bunches - tagged_in(old @journal, lot) })
+  }
+
   if not @has_field(lot.field) { return }
+  proof tagging_is_on_one_line(@journal, lot)
   @journal.set(Line { day: monday_of(lot.week), lot, event: :tagged }, u32(bunches))
 }
 
+spec fn is_tagged_on_mondays(journal: Journal) -> Bool {
+  every line, _ in journal.lines {
+    line.event != :tagged or line.day == monday_of(line.lot.week)
+  }
+}
+
+proof fn tagging_is_on_one_line(journal: Journal, lot: Lot) {
+  spec line = Line { day: monday_of(lot.week), lot, event: :tagged }
+  claim if is_tagged_on_mondays(journal) { tagged_in(journal, lot) == journal.bunches(line) }
+
+  map_sum_without(
+    journal.lines.entry_list(),
+    line,
+    it => if it.key.lot == lot and it.key.event is :tagged { Int(it.value) } else { 0 },
+  )
+}
+
 pub fn Farm.report_loss(edit self, lot: Lot, cause: Cause, bunches: Bunches, today: Date) {
+  claim identical(self, Farm { ..old self, journal: @journal })
+
+  // All of it is recorded, even beyond what's hanging, so that an excess shows.
+  claim if @has_field(lot.field) {
+    has_risen(@journal, old @journal, lot, Rise { lost: bunches })
+      and has_gained(@journal, old @journal, Line { day: today, lot, event: :lost(cause) }, bunches)
+  } else {
+    identical(self, old self)
+  }
+
   if not @has_field(lot.field) { return }
   @journal.add(Line { day: today, lot, event: :lost(cause) }, u32(bunches))
 }

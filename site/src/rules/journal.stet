@@ -2,6 +2,7 @@
 // this, so there's no running total to fall out of step.
 import json { Json }
 import time { Date }
+import ./ledger { has_risen, rise_of }
 import ./weeks { Week, week_of }
 
 pub type FieldId = distinct u32
@@ -48,6 +49,13 @@ pub fn Journal.new() -> Journal { Journal {} }
 
 pub fn Journal.bunches(self, line: Line) -> u32 { @lines.get(line) else 0 }
 
+// This line has that many more bunches, and no other line has changed.
+pub spec fn has_gained(later: Journal, earlier: Journal, line: Line, bunches: Int) -> Bool {
+  every other: Line {
+    later.bunches(other) == earlier.bunches(other) + (if other == line { bunches } else { 0 })
+  }
+}
+
 // How many bunches there are on all the lines that are wanted.
 pub fn Journal.total(self, is_wanted: fn(Line) -> Bool) -> Int {
   var sum = 0
@@ -63,6 +71,8 @@ pub fn Journal.set(edit self, line: Line, bunches: u32) {
   claim every other: Line {
     other == line or @bunches(other) == (old self).bunches(other)
   }
+
+  claim has_risen(self, old self, line.lot, rise_of(line.event, bunches - old @bunches(line)))
 
   if bunches == 0 { _ = @lines.swap_remove(line) } else { @lines[line] = bunches }
 }

@@ -36,6 +36,26 @@ pub spec fn lost_from(journal: Journal, lot: Lot) -> Int {
     .sum(it => if it.key.lot == lot and it.key.event is :lost(_) { Int(it.value) } else { 0 })
 }
 
+pub spec data Rise { tagged: Int = 0, harvested: Int = 0, lost: Int = 0 }
+
+pub spec fn rise_of(event: Event, bunches: Int) -> Rise {
+  match event {
+    :tagged => Rise { tagged: bunches }
+    :passed | :rejected(_) => Rise { harvested: bunches }
+    :lost(_) => Rise { lost: bunches }
+  }
+}
+
+// This lot's figures have risen by just that much, and every other lot's are as they were.
+pub spec fn has_risen(later: Journal, earlier: Journal, lot: Lot, rise: Rise) -> Bool {
+  every other: Lot {
+    more = if other == lot { rise } else { Rise {} }
+    tagged_in(later, other) == tagged_in(earlier, other) + more.tagged
+      and harvested_from(later, other) == harvested_from(earlier, other) + more.harvested
+      and lost_from(later, other) == lost_from(earlier, other) + more.lost
+  }
+}
+
 pub type Ledger { pub readonly lots: Map<Lot, Balance> }
 
 pub fn Ledger.balance(self, lot: Lot) -> Balance { @lots.get(lot) else Balance {} }

@@ -1,8 +1,8 @@
 // What the clerk's taps do to a farm.
 import time { Date }
 import ./farm { Farm }
-import ./journal { Defect, Event, FieldId, Journal, Line, Lot }
-import ./ledger { Ledger, harvested_from, lost_from, tagged_in }
+import ./journal { Defect, Event, FieldId, Journal, Line, Lot, has_gained }
+import ./ledger { Ledger, Rise, harvested_from, has_risen, lost_from, rise_of, tagged_in }
 import ./order { exported_on }
 import ./resolve { likeliest_weeks, possible_weeks }
 import ./ribbons { Ribbon }
@@ -51,6 +51,8 @@ pub fn tap(edit farm: Farm, field: FieldId, ribbon: Ribbon, today: Date) -> Rece
   } else {
     identical(farm, old farm)
   }
+
+  claim keeps_settings(farm, old farm)
 
   likeliest = likeliest_weeks(farm.cycle, farm.ages, week_of(today))
       .first_where(week => farm.cycle.ribbon_of(week) == ribbon)
@@ -105,15 +107,23 @@ spec fn could_mean(farm: Farm, field: FieldId, ribbon: Ribbon, week: Week, today
       > harvested_from(farm.journal, lot) + lost_from(farm.journal, lot)
 }
 
+// One more bunch has been harvested, on this line, and no other count has changed.
 spec fn has_one_more(later: Journal, earlier: Journal, added: Line) -> Bool {
-  every line: Line {
-    later.bunches(line) == earlier.bunches(line) + (if line == added { 1 } else { 0 })
-  }
+  has_gained(later, earlier, added, 1)
+    and has_risen(later, earlier, added.lot, Rise { harvested: 1 })
+}
+
+spec fn keeps_settings(later: Farm, earlier: Farm) -> Bool {
+  identical(later, Farm { ..earlier, journal: later.journal, recent: later.recent })
 }
 
 pub fn count_bunch(edit farm: Farm, lot: Lot, today: Date) {
-  claim if (old farm).has_field(lot.field) {
-    has_one_more(farm.journal, old farm.journal, Line { day: today, lot, event: :passed })
+  claim keeps_settings(farm, old farm)
+
+  // This is then the bunch that a reason or Undo applies to.
+  spec counted = Line { day: today, lot, event: :passed }
+  claim if farm.has_field(lot.field) {
+    has_one_more(farm.journal, old farm.journal, counted) and last_bunch(farm, today) == counted
   } else {
     identical(farm, old farm)
   }
@@ -133,20 +143,49 @@ pub fn count_bunch(edit farm: Farm, lot: Lot, today: Date) {
 // Yesterday's last bunch is out of reach, so that a stray tap in the morning can't change it. So is
 // anything but a harvest, which a backup that was edited by hand could list as recent.
 pub fn last_bunch(farm: Farm, today: Date) -> Line? {
+  claim if result is some(found) { found.day == today and found.event is :passed | :rejected(_) }
+
   last = try farm.recent.last()
   if last.day == today and last.event.is_harvest() { last } else { none }
 }
 
+// The last bunch, as long as the journal has it too.
+spec fn undoable_bunch(farm: Farm, today: Date) -> Line? {
+  last = try last_bunch(farm, today)
+  if farm.journal.bunches(last) > 0 { last } else { none }
+}
+
 // Rejects the last bunch for a defect, or with none, passes it after all.
 pub fn grade_last(edit farm: Farm, defect: Defect?, today: Date) {
+  claim keeps_settings(farm, old farm)
+
+  // One bunch moves to the line for its new grade, and no lot's figures change.
+  claim if undoable_bunch(old farm, today) is some(was) {
+    now = Line { ..was, event: if defect is some(found) { :rejected(found) } else { :passed } }
+    has_one_moved(farm.journal, old farm.journal, was, now)
+      and has_risen(farm.journal, old farm.journal, was.lot, Rise {})
+      and last_bunch(farm, today) == now
+  } else {
+    identical(farm.journal, old farm.journal)
+  }
+
   last = undo_last(edit farm, today) else return
   graded = Line { ..last, event: defect.map(found => Event.rejected(found)) else :passed }
   farm.journal.add(graded, 1)
   farm.recent.push(graded)
 }
 
+spec fn has_one_moved(later: Journal, earlier: Journal, from: Line, to: Line) -> Bool {
+  every line: Line {
+    later.bunches(line) + (if line == from { 1 } else { 0 })
+      == earlier.bunches(line) + (if line == to { 1 } else { 0 })
+  }
+}
+
 // Returns the bunch that was taken back.
 pub fn undo_last(edit farm: Farm, today: Date) -> Line? {
+  claim keeps_settings(farm, old farm)
+  claim result == undoable_bunch(old farm, today)
   claim if result is some(undone) {
     has_one_more(old farm.journal, farm.journal, undone)
   } else {
@@ -160,6 +199,16 @@ pub fn undo_last(edit farm: Farm, today: Date) -> Line? {
 
 // Corrects any line of the journal. Returns false if it hasn't got that many bunches.
 pub fn take_back(edit farm: Farm, line: Line, bunches: u32) -> Bool {
+  claim keeps_settings(farm, old farm)
+  claim result == (old farm.journal.bunches(line) >= bunches)
+  claim if not result { identical(farm, old farm) }
+
+  // Only that line changes, and only the figure of its lot that it counts toward.
+  claim if result { has_gained(old farm.journal, farm.journal, line, bunches) }
+  claim if result {
+    has_risen(old farm.journal, farm.journal, line.lot, rise_of(line.event, bunches))
+  }
+
   if not farm.journal.take_back(line, bunches) { return false }
 
   // They leave the recent bunches too, or Undo would take them back a second time.
