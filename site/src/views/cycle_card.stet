@@ -21,8 +21,11 @@ pub view CycleCard() {
       for ahead in 0..station.farm.cycle.size() { <RibbonTag week={station.now + ahead}/> }
     </div>
   </div>
+
   // Its list begins with this week's color, so in a new week it has to start over.
-  if @is_editing { <CycleDialog key={station.now} on.close={@is_editing = false}/> }
+  if @is_editing {
+    <CycleDialog key={station.now} on.close={@is_editing = false}/>
+  }
 }
 
 view CycleDialog(on.close) {
