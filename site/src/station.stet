@@ -26,6 +26,9 @@ pub live now = week_of(@today)
 pub live has_save_failed = @store.has_failed
 pub live is_unreadable = @store.is_unreadable
 
+// Each rule is proved to keep this. Here it's tested of whatever a handler does.
+tested claim @farm.is_sound()
+
 var chosen_field = shed.last_bunch(@farm, @today)?.lot.field
 
 // The field that bunches are arriving from.

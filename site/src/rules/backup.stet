@@ -8,6 +8,12 @@ pub fn write(saved: Farm) -> Text { json.encode(saved) }
 // It's none unless the file holds a farm that hangs together, since it may have been edited by
 // hand.
 pub fn read(text: Str) -> Farm? {
+  claim if json.try_decode<Farm>(text) is some(decoded) and decoded.is_sound() {
+    identical(result, some(decoded))
+  } else {
+    result is none
+  }
+
   found = try json.try_decode<Farm>(text)
   ids = Set.of(found.fields.map(field => field.id))
   if ids.size < found.fields.size { return none }

@@ -31,7 +31,28 @@ pub data Farm {
 
 pub Farm is Json
 
+// No two fields share an account, every record belongs to a field, and tagging can be corrected.
+pub fn Farm.is_sound(self) -> Bool {
+  has_distinct_ids(@fields)
+    and is_tagged_on_mondays(@journal)
+    and every line, _ in @journal.lines { @has_field(line.lot.field) }
+}
+
+fn has_distinct_ids(fields: [Field]) -> Bool {
+  every later in 0..fields.size {
+    every earlier in 0..later { fields[earlier].id != fields[later].id }
+  }
+}
+
+fn is_tagged_on_mondays(journal: Journal) -> Bool {
+  every line, _ in journal.lines {
+    line.event != :tagged or line.day == monday_of(line.lot.week)
+  }
+}
+
 pub fn Farm.empty() -> Farm {
+  claim result.is_sound()
+
   Farm { fields: [], journal: Journal(), cycle: Cycle.usual() }
 }
 
@@ -61,11 +82,19 @@ fn Farm.checked_name(self, id: FieldId, typed: Str) -> Text {
 }
 
 pub fn Farm.add_field(edit self, name: Str) {
+  claim if old @is_sound() { @is_sound() }
+  claim identical(self, Farm { ..old self, fields: @fields })
+  claim if fails { @fields == old @fields } else { @fields[..@fields.size - 1] == old @fields }
+
   id = FieldId((@fields.map(field => u32(field.id)).max() else 0) + 1)
   @fields.push(Field { id, name: @checked_name(id, name) })
 }
 
 pub fn Farm.rename_field(edit self, id: FieldId, name: Str) {
+  claim if old @is_sound() { @is_sound() }
+  claim identical(self, Farm { ..old self, fields: @fields })
+  claim @fields.map(field => field.id) == (old @fields).map(field => field.id)
+
   checked = @checked_name(id, name)
   if edit @fields.first_where(it => it.id == id) is some(field) { field.name = checked }
 }
@@ -76,11 +105,18 @@ pub fn Farm.has_records(self, id: FieldId) -> Bool {
 
 // A field that has records stays, or its bunches would drop out of the account.
 pub fn Farm.remove_field(edit self, id: FieldId) {
+  claim if old @is_sound() { @is_sound() }
+  claim identical(self, Farm { ..old self, fields: @fields })
+  claim every line, _ in @journal.lines {
+    @has_field(line.lot.field) == old @has_field(line.lot.field)
+  }
+
   if not @has_records(id) { @fields.retain(field => field.id != id) }
 }
 
 // This replaces the lot's figure, so a sheet that's entered twice isn't counted twice.
 pub fn Farm.set_tagged(edit self, lot: Lot, bunches: Bunches) {
+  claim if old @is_sound() { @is_sound() }
   claim identical(self, Farm { ..old self, journal: @journal })
   claim if not @has_field(lot.field) {
     identical(self, old self)
@@ -91,12 +127,6 @@ pub fn Farm.set_tagged(edit self, lot: Lot, bunches: Bunches) {
   if not @has_field(lot.field) { return }
   proof tagging_is_on_one_line(@journal, lot)
   @journal.set(Line { day: monday_of(lot.week), lot, event: :tagged }, u32(bunches))
-}
-
-spec fn is_tagged_on_mondays(journal: Journal) -> Bool {
-  every line, _ in journal.lines {
-    line.event != :tagged or line.day == monday_of(line.lot.week)
-  }
 }
 
 proof fn tagging_is_on_one_line(journal: Journal, lot: Lot) {
@@ -111,6 +141,7 @@ proof fn tagging_is_on_one_line(journal: Journal, lot: Lot) {
 }
 
 pub fn Farm.report_loss(edit self, lot: Lot, cause: Cause, bunches: Bunches, today: Date) {
+  claim if old @is_sound() { @is_sound() }
   claim identical(self, Farm { ..old self, journal: @journal })
 
   // All of it is recorded, even beyond what's hanging, so that an excess shows.

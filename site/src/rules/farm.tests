@@ -21,6 +21,14 @@ test "only a field without records can be removed, and it then takes none" {
   expect farm.has_field(north) and not farm.has_field(south) and not farm.has_records(south)
 }
 
+test "a field that's added after a removal has an account of its own" {
+  var farm = farm_with([(aged(south, 3), 10)])
+  farm.remove_field(north)
+  farm.add_field("East")
+  expect farm.fields.map(field => (field.name, farm.has_records(field.id)))
+    == [("South", true), ("East", false)]
+}
+
 test "tagging replaces its figure, while losses add up" {
   lot = aged(north, 3)
   var farm = farm_with([(lot, 10), (lot, 12)])

@@ -52,6 +52,7 @@ pub fn tap(edit farm: Farm, field: FieldId, ribbon: Ribbon, today: Date) -> Rece
     identical(farm, old farm)
   }
 
+  claim if old farm.is_sound() { farm.is_sound() }
   claim keeps_settings(farm, old farm)
 
   likeliest = likeliest_weeks(farm.cycle, farm.ages, week_of(today))
@@ -118,6 +119,7 @@ spec fn keeps_settings(later: Farm, earlier: Farm) -> Bool {
 }
 
 pub fn count_bunch(edit farm: Farm, lot: Lot, today: Date) {
+  claim if old farm.is_sound() { farm.is_sound() }
   claim keeps_settings(farm, old farm)
 
   // This is then the bunch that a reason or Undo applies to.
@@ -157,6 +159,7 @@ spec fn undoable_bunch(farm: Farm, today: Date) -> Line? {
 
 // Rejects the last bunch for a defect, or with none, passes it after all.
 pub fn grade_last(edit farm: Farm, defect: Defect?, today: Date) {
+  claim if old farm.is_sound() { farm.is_sound() }
   claim keeps_settings(farm, old farm)
 
   // One bunch moves to the line for its new grade, and no lot's figures change.
@@ -184,6 +187,7 @@ spec fn has_one_moved(later: Journal, earlier: Journal, from: Line, to: Line) ->
 
 // Returns the bunch that was taken back.
 pub fn undo_last(edit farm: Farm, today: Date) -> Line? {
+  claim if old farm.is_sound() { farm.is_sound() }
   claim keeps_settings(farm, old farm)
   claim result == undoable_bunch(old farm, today)
   claim if result is some(undone) {
@@ -199,6 +203,7 @@ pub fn undo_last(edit farm: Farm, today: Date) -> Line? {
 
 // Corrects any line of the journal. Returns false if it hasn't got that many bunches.
 pub fn take_back(edit farm: Farm, line: Line, bunches: u32) -> Bool {
+  claim if old farm.is_sound() { farm.is_sound() }
   claim keeps_settings(farm, old farm)
   claim result == (old farm.journal.bunches(line) >= bunches)
   claim if not result { identical(farm, old farm) }
