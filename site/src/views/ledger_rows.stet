@@ -35,6 +35,29 @@ pub Row is fields.Fields
 pub fn Row.lot(self) -> Lot { Lot { field: @field_id, week: @week } }
 
 pub fn rows_of(source: Farm, accounts: Ledger, now: Week) -> List<Row> {
+  // Every field and week of the ledger has one row, with the ledger's figures.
+  claim every lot, _ in accounts.lots {
+    any row in result { row.lot() == lot }
+  }
+
+  claim result.all_distinct(row => row.lot())
+  claim every row in result {
+    balance = accounts.balance(row.lot())
+    row.tagged == balance.tagged and row.harvested == balance.harvested and row.lost == balance.lost
+  }
+
+  // Each row balances, and never has both fruit hanging and an excess.
+  claim every row in result {
+    row.tagged + row.excess == row.harvested + row.lost + row.hanging
+      and min(row.hanging, row.excess) == 0
+  }
+
+  claim every row in result {
+    row.age == now - row.week
+      and (row.status == :excess) == (row.excess > 0)
+      and (row.status == :overdue) == (row.hanging > 0 and row.age > source.ages.last)
+  }
+
   accounts.lots.map((lot, balance) => Row {
     field_id: lot.field,
     field: source.name_of(lot.field),

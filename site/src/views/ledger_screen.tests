@@ -1,6 +1,7 @@
 import test_tabs { BrowserTab, css, wait }
 import ../rules/helpers { aged, farm_with, line_for, north, south }
 import ./pages { click_each, open_farm }
+import ../rules/farm
 
 with test_tabs
 
@@ -88,6 +89,14 @@ test "a sheet with a bad number isn't saved, and Cancel drops it all" {
   tab.type("South", each("-1", "many", "100000"))
   click_each(tab, ["Save", "Cancel"])
   expect totals(tab)[0] == "150"
+}
+
+test "the totals cover every page of the table" {
+  tab = open_farm(
+    farm_with(List.filled_by(60, age => (aged(north, age), farm.Bunches(2)))),
+    address: "/ledger",
+  )
+  expect lines(tab).size < 60 and totals(tab) == ["120", "0", "0", "120"]
 }
 
 test "the totals follow a search" {
