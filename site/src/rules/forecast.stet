@@ -39,8 +39,14 @@ pub fn Pattern.learn(journal: Journal, ages: Ages, now: Week) -> Pattern? {
 
 // What a new farm is assumed to do: cut as much at each export age, and lose nothing.
 pub fn Pattern.even(ages: Ages) -> Pattern {
+  claim result.cuts_everything(ages)
+
   count = ages.last - ages.first + 1
   Pattern { cut_at: List.filled(count, 1), passed: count }
+}
+
+spec fn Pattern.cuts_everything(self, ages: Ages) -> Bool {
+  @missed == 0 and @cut_at.size == ages.last - ages.first + 1
 }
 
 // How many of a lot's bunches should have been cut by the time that it's past this age.
@@ -60,8 +66,17 @@ pub fn Pattern.yields(self, balance: Balance, age: Int, ages: Ages) -> List<Size
     result[ahead] == 0 or ages.first <= age + ahead <= ages.last
   }
 
+  // A farm that has missed nothing is promised all that's hanging, if its season ends in time.
+  claim if @cuts_everything(ages) and age <= ages.last < age + weeks_ahead {
+    result.sum() == balance.hanging()
+  }
+
   var weekly = List<Size>(), promised = 0
   for ahead in 0..weeks_ahead {
+    invariant if @cuts_everything(ages) and age <= ages.last < age + ahead {
+      promised == balance.hanging()
+    }
+
     is_in_season = ages.first <= age + ahead <= ages.last
     due = if is_in_season { @due_by(balance, age + ahead, ages) - balance.harvested } else { 0 }
     bunches = due.clamp(promised, balance.hanging()) - promised
@@ -76,14 +91,51 @@ pub fn Pattern.yields(self, balance: Balance, age: Int, ages: Ages) -> List<Size
 pub data Expected { week: Int, lot: Lot, bunches: Size }
 
 pub fn Pattern.forecast(self, ledger: Ledger, ages: Ages, now: Week) -> List<Expected> {
+  // No fruit is promised that isn't hanging, or for a week in which it wouldn't be of export age.
+  claim every lot: Lot { expected_from(result, lot) <= ledger.hanging(lot) }
+  claim every part in result {
+    now <= part.week < now + weeks_ahead and ages.first <= part.week - part.lot.week <= ages.last
+  }
+
+  // It has each lot's yields, in their own weeks, and nothing else.
+  claim every lot, balance in ledger.lots {
+    lists(result, lot, @yields(balance, now - lot.week, ages), now)
+  }
+
   var expected = List<Expected>()
   for lot, balance in ledger.lots {
-    for ahead, bunches in @yields(balance, now - lot.week, ages) {
+    invariant every other: Lot {
+      if _rest.has(other) or not ledger.lots.has(other) { expected_from(expected, other) == 0 }
+    }
+
+    invariant every other, its_balance in ledger.lots {
+      _rest.has(other) or lists(expected, other, @yields(its_balance, now - other.week, ages), now)
+    }
+
+    spec before = expected
+    weekly = @yields(balance, now - lot.week, ages)
+    for ahead, bunches in weekly {
+      invariant lists(expected, lot, weekly[..ahead], now)
+      invariant every part in before { expected.has(part) }
+      invariant every other: Lot {
+        other == lot or expected_from(expected, other) == expected_from(before, other)
+      }
+
       if bunches > 0 { expected.push(Expected { week: now + ahead, lot, bunches }) }
     }
   }
 
   expected
+}
+
+spec fn expected_from(parts: [Expected], lot: Lot) -> Int {
+  parts.sum(part => if part.lot == lot { part.bunches } else { 0 })
+}
+
+spec fn lists(parts: [Expected], lot: Lot, weekly: [Size], now: Week) -> Bool {
+  expected_from(parts, lot) == weekly.sum() and every ahead in 0..weekly.size {
+    weekly[ahead] == 0 or parts.has(Expected { week: now + ahead, lot, bunches: weekly[ahead] })
+  }
 }
 
 // How many of these bunches are likely to pass the shed's inspection.
