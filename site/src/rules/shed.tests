@@ -41,6 +41,22 @@ test "a bunch that's taken back in the log isn't undone again" {
   expect undo_last(edit farm, today)?.lot == aged(north, 11)
 }
 
+test "several bunches that are taken back all leave Undo's reach" {
+  var farm = farm_with([])
+  for age in [10, 11, 10, 10] { count_bunch(edit farm, aged(north, age), today) }
+  expect take_back(edit farm, line_for(aged(north, 10), :passed), 2)
+  expect undo_last(edit farm, today)?.lot == aged(north, 11)
+  expect undo_last(edit farm, today)?.lot == aged(north, 10)
+}
+
+test "Undo reaches the last 30 bunches, newest first" {
+  var farm = farm_with([])
+  for age in 0..=30 { count_bunch(edit farm, aged(north, age), today) }
+  for age in reverse 1..=30 { expect undo_last(edit farm, today)?.lot == aged(north, age) }
+  expect undo_last(edit farm, today) is none
+  expect farm.journal.lines.keys() == [line_for(aged(north, 0), :passed)]
+}
+
 type CuttingAge = Int where 9 <= it <= 12
 type Tap = arrive(CuttingAge) | grade(Defect?) | undo
 
