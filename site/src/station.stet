@@ -51,7 +51,7 @@ task follow_calendar {
 }
 
 task notice_waking {
-  // A laptop can wake without having hidden the page, and no test can give a window the focus.
+  // A laptop can wake without having hidden the page, and no test can send the focus alone.
   claim before Window.wait_for(events) { events.has("focus") }
 
   loop {

@@ -15,6 +15,7 @@ FakeCalendar is Calendar {
 with test_tabs, Calendar = FakeCalendar { day: sunday }
 
 // Blue is 11 weeks old on Sunday, and overage on Monday. In South it could mean two weeks.
+// The tab isn't reloaded, since a page that's unloading panics when it calls the fake.
 fn open_on_sunday() -> BrowserTab {
   tab = open_tab("/")
   store_farm(tab, farm_with([(aged(north, 12), 5), (aged(south, 12), 5), (aged(south, 24), 1)]))
@@ -50,6 +51,14 @@ test "the ribbons age as soon as the page is shown again" {
   sleep_until_monday()
   expect tab.texts(css(".export b")) == ["Blue", "Red", "Brown"]
   tab.show()
+  expect tab.texts(css(".export b")) == ["Red", "Brown", "Yellow"]
+}
+
+// Showing a tab gives it the focus too, which a tablet that wakes needn't do.
+test "the ribbons age when the page becomes visible without the focus" {
+  tab = open_on_sunday()
+  sleep_until_monday()
+  tab.fire_event(css("html"), "visibilitychange")
   expect tab.texts(css(".export b")) == ["Red", "Brown", "Yellow"]
 }
 
