@@ -20,8 +20,15 @@ pub fn likeliest_weeks(cycle: Cycle, ages: Ages, now: Week) -> List<Week> {
     }
   }
 
-  // No week is there twice, and no color is left out, at any date after the first weeks of 1970.
   claim every i in 1..result.size { result[i - 1] < result[i] }
+
+  // No color is there twice, and none is left out, at any date after the first weeks of 1970.
+  claim every one in result {
+    every other in result {
+      one == other or cycle.ribbon_of(one) != cycle.ribbon_of(other)
+    }
+  }
+
   claim if now >= cycle.size() {
     every week: Week {
       any found in result { cycle.ribbon_of(found) == cycle.ribbon_of(week) }

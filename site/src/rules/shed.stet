@@ -33,6 +33,14 @@ pub fn tap(edit farm: Farm, field: FieldId, ribbon: Ribbon, today: Date) -> Rece
     }
   }
 
+  // It asks only about this color, and only if a week besides the button's own is unfinished.
+  spec buttons = likeliest_weeks(old farm.cycle, old farm.ages, week_of(today))
+  claim if result is :which_week(offered) {
+    offered.all(week => farm.cycle.ribbon_of(week) == ribbon) and any week in offered {
+      not buttons.has(week) and could_mean(old farm, field, ribbon, week, today)
+    }
+  }
+
   // While overage fruit of this color hangs in the field, a tap alone adds nothing to the order.
   claim every week: Week {
     if week_of(today) - week > farm.ages.last and could_mean(old farm, field, ribbon, week, today) {
@@ -40,8 +48,9 @@ pub fn tap(edit farm: Farm, field: FieldId, ribbon: Ribbon, today: Date) -> Rece
     }
   }
 
+  // It counts one bunch for the button's own week, or else changes nothing.
   claim if result is :counted {
-    any week in likeliest_weeks(old farm.cycle, old farm.ages, week_of(today)) {
+    any week in buttons {
       farm.cycle.ribbon_of(week) == ribbon and has_one_more(farm.journal, old farm.journal, Line {
         day: today,
         lot: Lot { field, week },
@@ -87,6 +96,19 @@ fn receive(edit farm: Farm, likeliest: Lot, today: Date) -> Reception {
       event: :passed,
     })
   }
+
+  claim if result is :which_week(offered) {
+    every week in offered {
+      week == likeliest.week or could_be_from(old farm, likeliest, week, today)
+    }
+  }
+
+  claim if week_of(today) - likeliest.week > farm.ages.last {
+    exported_on(today, farm.journal, farm.ages) == exported_on(today, old farm.journal, farm.ages)
+  }
+
+  claim if old farm.is_sound() { farm.is_sound() }
+  claim keeps_settings(farm, old farm)
 
   possible = possible_weeks(Ledger(farm.journal), farm.cycle, farm.ages, likeliest, week_of(today))
   if possible.any(week => week != likeliest.week) { return :which_week(possible) }
