@@ -26,27 +26,36 @@ For a real farm, press **Start your own**, add the fields, match the colors, and
 
 The rules are in site/src/rules, the state is in site/src/station.stet, and the screens are in site/src/views.
 
-**For every field and week, the bunches tagged equal those harvested, lost and still hanging, with any excess flagged.** It's proved that the ledger's figures are the sums of what was recorded, that they balance, and that a row has the status Excess just when more has gone than was tagged. It's proved that a counted tap adds one bunch and Undo takes back one, with no other count changed. That rejecting a bunch keeps the count is only tested.
+**For every field and week, the bunches tagged equal those harvested, lost and still hanging, with any excess flagged.** It's proved that the ledger's figures are the sums of what was recorded. The table is given one row for each of its fields and weeks, which has those figures, balances, and has the status Excess just when more has gone than was tagged. Each change is proved to move only what it should:
+- A counted tap or an answer adds one harvested bunch, and Undo takes back the last one.
+- Rejecting a bunch, or passing it after all, regrades that one bunch and changes no figure of the ledger.
+- Tagging sets one figure, and a loss is added in full, even beyond what's hanging.
+- The log takes back just the bunches that it's asked to, and refuses just when their line has fewer.
 
-**A color that could mean two unfinished weeks prompts a question.** Each button stands for its color's week that's nearest to cutting age. It's proved that a tap asks, and counts nothing, just when the field has another unfinished week of that color that isn't ruled out as too young, and that every such week is offered. Choosing each button's week is only tested.
+It's also proved that these, and adding, renaming or removing a field, keep a farm *sound*: no two fields share an account, every record belongs to a field, and tagging is dated its week's Monday, which the proof about tagging relies on. An empty farm is sound, and a backup that decodes is accepted just when it's sound. That the sample is sound, and that no handler gets around these rules to spoil that, is only tested, after every event of the page tests. How far back Undo reaches is only tested too.
 
-**Overage bunches never count toward the export order.** It's proved that the export count is exactly the day's unrejected bunches of export age, that its boxes are rounded down, and that the bunches an order needs are rounded up.
+**A color that could mean two unfinished weeks prompts a question.** It's proved that each color has a button, which stands for its week that's nearest the middle of the export ages, among those that aren't ruled out as too young. A tap asks, and counts nothing, just when the field has another unfinished week of that color that isn't ruled out, and every such week is offered. These proofs need a date after March 1970. That the clerk's answer is the week that gets counted is only tested.
+
+**Overage bunches never count toward the export order.** It's proved that the export count is exactly the day's unrejected bunches of export age, that its boxes are rounded down, and that the bunches an order needs are rounded up. Counting an overage bunch leaves that count as it was. So does any tap of a color, until the clerk answers, while overage fruit of that color hangs in the field. The proofs take today's date as given. That the page keeps it right, past midnight or after the device has slept, is only tested, and a sleep only with a fake calendar. For the window's focus, it's just proved that the page listens for it.
 
 These are proved as well:
-- The search list has every overage week with fruit hanging, and no other.
-- No line of the cutting plan asks for more than is hanging or for fruit of the wrong age, and together they ask for no more than is wanted. That it asks for enough, oldest first, is only tested.
-- For each field and week of tagging, the forecast promises no more than is hanging, and only at export age. The figures within those limits are only tested.
+- The search list has every overage week with fruit hanging, once each and oldest first, and no other.
+- The cutting plan names a field's week at most once, and never asks for more than is hanging or for fruit of the wrong age. It takes the oldest first, and asks for just what's wanted, or else for all that there is.
+- For each field and week of tagging, the forecast promises no more than is hanging, and only at export age. If the pattern that it follows misses no fruit, as a new farm's does, it promises all that's hanging of each week whose last export age is in the next ten. Learning the pattern, the other figures within those limits, and the boxes are only tested.
 - The step that swaps in another farm runs only after the person has confirmed.
 
-What the screens draw, the forms, saving, backups and the turning of dates into weeks are only tested.
+**The proofs stop at the rules' functions.** What station.stet and the screens pass to them, what the screens add up and draw, the counts of rejected, overage and young bunches, the forms, saving, writing a backup and the turning of dates into weeks are only tested. No proof covers a call that panics, as on a count that overflows, and the page then undoes that step. The limits on ages, colors and typed numbers are checked at run time.
 
 ## Where the brief was silent
 
 - **How young a bunch could a color mean?** By default, any age. With a short cycle, such as eight colors, nearly every tap would then ask, so a farm can rule out fruit under an age that it chooses.
+- **Which week wins a tie?** Between an overage week and one that's too young, the overage one: with the defaults, a button stands for 16 weeks and not 4. Two export ages can tie only if a farm has more of those than colors, and then the younger wins.
 - The button's own week is offered even when it's finished. Otherwise one overage bunch too many would be put down, unasked, to a young week. An excess is always counted and flagged, and never refused.
 - A farm starts with twelve colors, and exports at 9 to 11 weeks. Ages go up on Mondays, by the device's clock. Fruit that's too young doesn't count toward the order either. A change of ages applies to today's bunches too.
 - A rejected bunch counts as harvested. One that's also overage is tallied as rejected.
 - Boxes are estimated from the boxes per bunch that are given with the order. An order lasts for one day, and Undo reaches that day's last 30 bunches.
+- A tap counts nothing if another tab has just removed its field or its color.
+- If the dialog for the colors is open when a new week begins, it starts over.
 - The forecast follows the eight weeks that last passed the export age. It knows nothing of weather, or of fruit that's yet to be tagged.
 - Records stay in one browser, which allows about 5 MB. Twenty fields would use roughly 0.7 MB a year. The page says so if a save fails.
 - The page is in English only.
