@@ -23,6 +23,10 @@ pub fn store_farm(tab: BrowserTab, take saved: Farm, is_heard: Bool = true) {
   tab.store(:unsent, "farm", json.encode(saved), is_heard: is_heard)
 }
 
+pub fn stored_farm(tab: BrowserTab) -> Farm {
+  json.decode<Farm>(tab.stored(:unsent, "farm") else panic("nothing is saved"))
+}
+
 pub fn click_each(tab: BrowserTab, targets: [Str]) {
   for target in targets { tab.click(target) }
 }

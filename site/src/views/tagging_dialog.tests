@@ -1,9 +1,11 @@
 import test_tabs { BrowserTab, css }
-import ../rules/helpers { farm_with }
-import ./pages { open_farm }
+import ../rules/helpers { farm_with, north, south }
+import ../rules/ledger { Ledger }
+import ./pages { open_farm, stored_farm }
 
 with test_tabs
 
+const this_week = "Blue, week 9, from Mar 1, 2027"
 const earlier_week = "Red, week 51, from Dec 14, 2026"
 
 fn open_sheet() -> BrowserTab {
@@ -27,4 +29,35 @@ test "a mistyped figure has to be corrected before another week is chosen" {
     "North Red wk 51 11 weeks 70 0 0 70 Cut by Sunday",
     "North Blue wk 9 0 weeks 120 0 0 120 Growing",
   ]
+}
+
+table Figure | text: Str | bunches: Int? {
+  whole      | "250"     | 250
+  blank      | ""        | 0
+  mistyped   | "12o"     | none
+  too_many   | "100000"  | none
+}
+
+test "a sheet is saved just when every figure reads, and then all of it is" {
+  entries = [
+    (this_week, "North", north, Figure.all[each(0..4)]),
+    (earlier_week, "South", south, Figure.all[each(0..4)]),
+    (this_week, "North", north, Figure.whole),
+  ]
+  tab = open_sheet()
+  var sheet = Map<Lot, Figure>()
+  for (wanted, name, field, figure) in entries {
+    tab.type("Week", wanted)
+    week: Week = tab.value("Week").to_int() else panic("that isn't a week")
+    tab.type(name, figure.text)
+    sheet[Lot { field, week }] = figure
+  }
+
+  tab.click("Save")
+  is_saved = not tab.is_visible("Save")
+  expect is_saved == sheet.all((_, figure) => figure.bunches is not none)
+  saved = Ledger(stored_farm(tab).journal)
+  expect sheet.all(
+    (lot, figure) => saved.hanging(lot) == (if is_saved { figure.bunches } else { 0 })
+  )
 }
