@@ -8,18 +8,26 @@ import ./form_dialog { FormDialog }
 import ./labels { ribbon_of, weeks_text }
 
 const weeks_offered = 26
+const mistyped = ".sheet-fields :invalid"
 
 pub view TaggingDialog(first_shown: Week, on.close) {
   var week = first_shown
 
   // What's typed is kept when another week is chosen, so that many can be entered at one sitting.
   var typed = Map<Lot, Bunches>()
+  var was_held_back = false
 
   live weeks_typed = Set.of(@typed.map((lot, _) => lot.week)).size
 
   fn shown(lot: Lot) -> Bunches? {
     count = @typed.get(lot) else try Bunches.of(station.accounts.balance(lot).tagged)
     if count > 0 { count } else { none }
+  }
+
+  // A figure that doesn't read is only in its field, and would vanish with it.
+  fn choose(chosen: Week) {
+    @was_held_back = not Window.find(mistyped, "").is_empty()
+    if @was_held_back { Window.focus_match(mistyped, 0) } else { @week = chosen }
   }
 
   <FormDialog
@@ -32,7 +40,7 @@ pub view TaggingDialog(first_shown: Week, on.close) {
   >
     <label>
       "Week"
-      <select value={edit @week}>
+      <select value={@week} on.change={choose(value)}>
         for choice in reverse min(first_shown, station.now - weeks_offered)..=max(
           first_shown, station.now,
         ) {
@@ -53,6 +61,9 @@ pub view TaggingDialog(first_shown: Week, on.close) {
         </label>
       }
     </div>
+    if @was_held_back {
+      <p class="alert danger" role="alert">"Correct the figure before you choose another week."</p>
+    }
     <p class="muted">
       "You can fill in several weeks before you save. For one that was partly cut before you began "
       "counting, give what was still hanging."
