@@ -1,7 +1,7 @@
 import test_tabs { BrowserTab, css }
 import ../rules/helpers { farm_with, north, south }
 import ../rules/ledger { Ledger }
-import ./pages { open_farm, stored_farm }
+import ./pages { click_each, open_farm, stored_farm }
 
 with test_tabs
 
@@ -29,6 +29,16 @@ test "a mistyped figure has to be corrected before another week is chosen" {
     "North Red wk 51 11 weeks 70 0 0 70 Cut by Sunday",
     "North Blue wk 9 0 weeks 120 0 0 120 Growing",
   ]
+}
+
+test "a stray Escape doesn't drop the weeks that have been typed" {
+  tab = open_sheet()
+  tab.type("North", "120")
+  tab.type("Week", earlier_week)
+  tab.type("South", "70")
+  tab.press("escape")
+  click_each(tab, ["Keep editing", "Save"])
+  expect tab.texts(css(".equation dd")) == ["190", "0", "0", "190"]
 }
 
 table Figure | text: Str | bunches: Int? {
