@@ -1,9 +1,42 @@
+import router
 import widgets/dialog
 
-// A form in a dialog. A tap outside doesn't close it, since that would lose what's been typed.
-pub view FormDialog(title: Str, children: view(), on.save, on.close, accept: Str = "Save") {
-  <dialog.AlertDialog aria-label={title} on.close={on.close()}>
-    <form on.submit={on.save()}>
+// A form in a dialog. Only Cancel drops what's been entered without asking. The form notices typing
+// by itself, and `has_changes` tells it of any other work, such as a drag.
+pub view FormDialog(
+  title: Str,
+  children: view(),
+  on.save,
+  on.close,
+  accept: Str = "Save",
+  has_changes: Bool = false,
+) {
+  var has_input = false
+
+  live is_unsaved = @has_input or has_changes
+
+  task guard_entries {
+    run while @is_unsaved
+
+    await router.ask_before_leaving("Leave without saving?")
+  }
+
+  action dismiss() {
+    skip if running
+
+    if not @is_unsaved
+        or await dialog.confirm(
+          "Discard what you've entered?",
+          accept: "Discard",
+          decline: "Keep editing",
+          is_destructive: true,
+        ) {
+      await on.close()
+    }
+  }
+
+  <dialog.AlertDialog aria-label={title} on.close={dismiss()}>
+    <form on.input={@has_input = true} on.submit={on.save()}>
       <h2>{title}</h2>
       children()
       <footer>
