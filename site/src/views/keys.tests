@@ -1,4 +1,4 @@
-import test_tabs { css }
+import test_tabs { css, wait }
 import ../rules/helpers { aged, farm_with, south }
 import ./pages { open_farm }
 
@@ -29,4 +29,13 @@ test "the keys count nothing on another screen" {
   tab.click("Log")
   tab.press("r")
   expect tab.is_visible("Nothing has been harvested or lost yet.")
+}
+
+test "a clerk who looks the bunch over after X still rejects it" {
+  tab = open_farm(farm_with([]))
+  for key in ["1", "n", "x"] { tab.press(key) }
+  wait(2s)
+  tab.press("2")
+  expect tab.texts(css("[aria-pressed=true]")) == ["North", "Too thick"]
+  expect tab.texts(css(".fates dd")) == ["0", "1", "0", "0"]
 }
