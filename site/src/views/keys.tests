@@ -39,3 +39,31 @@ test "a clerk who looks the bunch over after X still rejects it" {
   expect tab.texts(css("[aria-pressed=true]")) == ["North", "Too thick"]
   expect tab.texts(css(".fates dd")) == ["0", "1", "0", "0"]
 }
+
+test "keys mean the same however slowly they're pressed" {
+  (keys, pressed, fates) = each(
+    ("1 n x 2", "North, Too thick", "0 1 0 0"),
+    ("1 n x 1 2 r", "South", "1 1 0 0"),
+    ("2 r x 6 x 6", "South", "1 0 0 0"),
+    ("1 n x r 2", "South", "2 0 0 0"),
+    ("1 n r x 4 z", "North", "1 0 0 0"),
+  )
+  pause = each(0s, 2s, 10m)
+  tab = open_farm(farm_with([]))
+  for key in keys.split(' ') {
+    tab.press(key)
+    wait(pause)
+  }
+
+  expect tab.texts(css("[aria-pressed=true]")).join(", ") == pressed
+  expect tab.texts(css(".fates dd")).join(" ") == fates
+}
+
+test "an X is forgotten once the clerk goes on by tapping" {
+  tab = open_farm(farm_with([]))
+  for key in ["1", "n", "x"] { tab.press(key) }
+  tab.click("Red")
+  tab.press("2")
+  expect tab.texts(css("[aria-pressed=true]")) == ["South"]
+  expect tab.texts(css(".fates dd")) == ["2", "0", "0", "0"]
+}
