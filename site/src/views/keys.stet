@@ -55,7 +55,9 @@ fn command(id: Tap, label: Str, keys: Str) -> Command<Tap> {
 pub fn press(key: KeyEvent) {
   // A key that's held down is still one bunch.
   if key.repeat { return }
-  tap = @listener.press(key, commands()) else return
+
+  // The listener isn't told the time, or a number that came slowly after X would choose a field.
+  tap = @listener.press(KeyEvent { ..key, time_stamp: 0.0 }, commands()) else return
   match tap {
     :field(id) => station.choose_field(id)
     :ribbon(ribbon) => station.tap_ribbon(ribbon)
@@ -63,6 +65,9 @@ pub fn press(key: KeyEvent) {
     :undo => last_bunch.undo()
   }
 }
+
+// An X waits for its number until the next key, or until the clerk goes on by tapping.
+pub fn forget_begun_keys() { @listener = shortcuts.Listener() }
 
 pub view KeysButton() {
   var is_open = false
