@@ -1,6 +1,6 @@
 import test_tabs { BrowserTab, css, open_tab, role }
 import ../rules/helpers { aged, farm_with, north }
-import ./pages { click_each, open_farm }
+import ./pages { click_each, open_farm, store_farm }
 
 with test_tabs
 
@@ -37,6 +37,18 @@ test "a wrong file, or a change of mind, leaves the records alone" {
   expect tab.is_visible("That file isn't a backup from this page.")
   click_each(tab, ["Load the sample", "Cancel", "Start an empty farm", "Cancel"])
   expect tab.texts(css(".field-name")) == ["North", "South"]
+}
+
+test "agreeing to replace the sample doesn't erase a farm that another tab has begun" {
+  tab = open_tab("/")
+  tab.click("Start your own")
+  store_farm(tab, farm_with([(aged(north, 10), 30)]), is_heard: each(true, false))
+  expect tab.is_visible("This replaces the sample, and anything that you've added to it.")
+  click_each(tab, ["Replace", "Ledger"])
+  expect tab.texts(css(".equation dd")) == ["30", "0", "0", "30"]
+  expect tab.is_visible("The records have just changed, so nothing was replaced.")
+  click_each(tab, ["Farm", "Start an empty farm", "Replace", "Ledger"])
+  expect tab.texts(css(".equation dd")) == ["0", "0", "0", "0"]
 }
 
 test "a count that can't be saved is reported, and is still in a backup" {
