@@ -43,7 +43,12 @@ view CycleDialog(on.close) {
     on.close()
   }
 
-  <FormDialog title="Ribbon calendar" has_changes={@cycle != station.farm.cycle} on.save={save()} on.close={on.close()}>
+  <FormDialog
+    title="Ribbon calendar"
+    has_changes={@cycle != station.farm.cycle}
+    on.save={save()}
+    on.close={on.close()}
+  >
     <fieldset>
       <legend>"The colors that you use"</legend>
       for ribbon in Ribbon.all {

@@ -1,4 +1,4 @@
-import test_tabs { BrowserTab, css, in_row }
+import test_tabs { BrowserTab, css }
 import ../rules/helpers { aged, farm_with, line_for, north }
 import ./pages { click_each, open_farm }
 

@@ -11,7 +11,11 @@ import ./records { Notices }
 
 pub view Frame(children: view()) {
   // The shed's keys are heard here, since the focus may still be on the link that led there.
-  <div class="shell" on.keydown={if router.segments().is_empty() { keys.press(event) }} on.pointerdown={keys.forget_begun_keys()}>
+  <div
+    class="shell"
+    on.keydown={if router.segments().is_empty() { keys.press(event) }}
+    on.pointerdown={keys.forget_begun_keys()}
+  >
     <header class="dark">
       <a class="brand" href="/">
         <img src="/icon.svg" alt="" width="28" height="28"/>"Banana Ribbon Count"
