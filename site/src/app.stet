@@ -14,7 +14,7 @@ import ./views/shed_screen
 with Calendar = DeviceCalendar {}
 
 // Replacing the farm is the one step that can't be taken back.
-claim before station.replace_farm(_) { dialog.confirm returned true }
+claim before station.replace_farm(_, _) { dialog.confirm returned true }
 
 view Missing(error: CallError) at else in Frame {
   <h1>{error.message}</h1>

@@ -130,8 +130,10 @@ pub fn set_cycle(cycle: Cycle) { @store.change(it => it.cycle = cycle) }
 
 pub fn set_ages(limits: Ages) { @store.change(it => it.ages = limits) }
 
-pub fn replace_farm(replacement: Farm) {
-  @store.set(replacement)
+// Returns false if the farm is no longer the one that was `seen`.
+pub fn replace_farm(seen: Farm, replacement: Farm) -> Bool {
+  if not @store.change(it => it.replace(seen, replacement)) { return false }
   @doubt = none
   @chosen_field = shed.last_bunch(replacement, @today)?.lot.field
+  true
 }

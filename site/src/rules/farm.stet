@@ -156,6 +156,16 @@ pub fn Farm.report_loss(edit self, lot: Lot, cause: Cause, bunches: Bunches, tod
   @journal.add(Line { day: today, lot, event: :lost(cause) }, u32(bunches))
 }
 
+// Swaps in another farm, for someone who has agreed to lose the one that they'd `seen`.
+pub fn Farm.replace(edit self, seen: Farm, replacement: Farm) -> Bool {
+  // Nothing is erased that they weren't asked about.
+  claim result == (old self == seen)
+  claim identical(self, if result { replacement } else { old self })
+
+  self = replacement
+  true
+}
+
 // An order is for one day, and doesn't carry over.
 pub fn Farm.boxes_ordered(self, today: Date) -> Boxes? {
   if @order is some(placed) and placed.day == today { placed.boxes } else { none }

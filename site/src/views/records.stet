@@ -50,9 +50,10 @@ fn download() {
   Files.download(File([backup.write(station.farm)], "ribbon-count-{station.today}.json"))
 }
 
-// Returns whether the person agreed.
+// Returns whether the farm was replaced.
 fn offer(replacement: Farm, question: Str) -> Bool {
-  detail = if station.farm.is_sample {
+  seen = station.farm
+  detail = if seen.is_sample {
     "This replaces the sample, and anything that you've added to it."
   } else {
     "This erases your fields and all their records. Only a backup can bring them back."
@@ -62,8 +63,9 @@ fn offer(replacement: Farm, question: Str) -> Bool {
     return false
   }
 
-  station.replace_farm(replacement)
-  true
+  if station.replace_farm(seen, replacement) { return true }
+  toasts.show("The records have just changed, so nothing was replaced.", kind: :error)
+  false
 }
 
 action start_empty() {
