@@ -162,6 +162,7 @@ pub fn Farm.replace(edit self, seen: Farm, replacement: Farm) -> Bool {
   claim result == (old self == seen)
   claim identical(self, if result { replacement } else { old self })
 
+  if self != seen { return false }
   self = replacement
   true
 }
