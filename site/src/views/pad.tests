@@ -149,3 +149,15 @@ test "a tap counts nothing for a field that was removed while its tab was frozen
   tab.click("Log")
   expect tab.is_visible("Nothing has been harvested or lost yet.")
 }
+
+test "a tap for a removed field isn't put down to the next field that's added" {
+  var saved = farm_with([])
+  tab = open_farm(saved)
+  tab.click("South")
+  saved.remove_field(south)
+  saved.add_field("East")
+  store_farm(tab, saved, is_heard: each(true, false))
+  tab.press("n")
+  tab.click("Log")
+  expect tab.is_visible("Nothing has been harvested or lost yet.")
+}
