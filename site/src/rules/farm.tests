@@ -29,6 +29,27 @@ test "a field that's added after a removal has an account of its own" {
     == [("South", true), ("East", false)]
 }
 
+type Change = add | remove(u8) | start_over
+
+test "a new field never has the id of an earlier one" (changes: List<Change>) {
+  var farm = farm_with([]), given = Set.of([north, south])
+  for step, change in changes {
+    match change {
+      :add => {
+        farm.add_field("Field {step}")
+        id = farm.fields[farm.fields.size - 1].id
+        expect not given.has(id)
+        given.add(id)
+      }
+      :remove(at) => {
+        if farm.fields.is_empty() { continue }
+        farm.remove_field(farm.fields[at % farm.fields.size].id)
+      }
+      :start_over => expect farm.replace(copy farm, Farm.empty())
+    }
+  }
+}
+
 test "tagging replaces its figure, while losses add up" {
   lot = aged(north, 3)
   var farm = farm_with([(lot, 10), (lot, 12)])
