@@ -3,12 +3,15 @@ import json
 import ./farm { Farm }
 import ./weeks { monday_of }
 
+// Ids only ever go up, even from one farm to the next, so a backup has to leave room for more.
+const id_limit = 1_000_000_000
+
 pub fn write(saved: Farm) -> Text { json.encode(saved) }
 
 // It's none unless the file holds a farm that hangs together, since it may have been edited by
 // hand.
 pub fn read(text: Str) -> Farm? {
-  claim if json.try_decode<Farm>(text) is some(decoded) and decoded.is_sound() {
+  claim if json.try_decode<Farm>(text) is some(decoded) and decoded.is_sound() and decoded.highest_id() < id_limit {
     identical(result, some(decoded))
   } else {
     result is none
@@ -16,7 +19,7 @@ pub fn read(text: Str) -> Farm? {
 
   found = try json.try_decode<Farm>(text)
   ids = Set.of(found.fields.map(field => field.id))
-  if ids.size < found.fields.size { return none }
+  if ids.size < found.fields.size or found.highest_id() >= id_limit { return none }
   for line, _ in found.journal.lines {
     if not ids.has(line.lot.field) { return none }
 

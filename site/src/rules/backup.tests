@@ -11,8 +11,15 @@ test "a file that isn't a whole, sound farm is refused" {
   expect read("\{}") is none and read(text[..text.size - 1]) is none
   expect read(text.replace(`"id":2`, `"id":1`)) is none
   expect read(text.replace(`"id":1`, `"id":7`)) is none
+  expect read(text.replace(`"id":2`, `"id":4294967295`)) is none
   expect read(text.replace(`"red"`, `"blue"`)) is none
   expect read(text.replace(`"last":11`, `"last":2`)) is none
   saved.journal.add(line_for(aged(north, 3), :tagged), 1)
   expect read(write(saved)) is none
+}
+
+test "a backup from before former ids were kept still reads" {
+  saved = farm_with([(aged(north, 3), 10)])
+  earlier = write(saved).replace(`,"highest_former_id":0`, "")
+  expect earlier != write(saved) and read(earlier) == saved
 }

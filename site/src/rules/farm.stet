@@ -27,6 +27,8 @@ pub data Farm {
   // The last few bunches through the shed, newest last. They're in the journal too.
   recent: List<Line> = [],
   is_sample: Bool = false,
+  // Another tab may still name a field that's gone, so new fields get ids above this one.
+  highest_former_id: u32 = 0,
 }
 
 pub Farm is Json
@@ -58,6 +60,26 @@ pub fn Farm.empty() -> Farm {
 
 pub fn Farm.has_field(self, id: FieldId) -> Bool { @fields.any(field => field.id == id) }
 
+spec fn Farm.has_used(self, id: FieldId) -> Bool {
+  @has_field(id) or @has_records(id) or u32(id) <= @highest_former_id
+}
+
+spec fn keeps_used_ids(later: Farm, earlier: Farm) -> Bool {
+  every id: FieldId {
+    if earlier.has_used(id) { later.has_used(id) }
+  }
+}
+
+pub fn Farm.highest_id(self) -> u32 {
+  claim every id: FieldId {
+    if @has_used(id) { u32(id) <= result }
+  }
+
+  of_fields = @fields.map(field => u32(field.id)).max() else 0
+  of_records = @journal.lines.keys().map(line => u32(line.lot.field)).max() else 0
+  max(max(of_fields, of_records), @highest_former_id)
+}
+
 pub fn Farm.name_of(self, id: FieldId) -> Text {
   @fields.first_where(field => field.id == id)?.name else "A removed field"
 }
@@ -86,7 +108,11 @@ pub fn Farm.add_field(edit self, name: Str) {
   claim identical(self, Farm { ..old self, fields: @fields })
   claim if fails { @fields == old @fields } else { @fields[..@fields.size - 1] == old @fields }
 
-  id = FieldId((@fields.map(field => u32(field.id)).max() else 0) + 1)
+  // It inherits no records, and no taps that were meant for a field that's gone.
+  spec earlier = old self
+  claim if succeeds { not earlier.has_used(@fields[@fields.size - 1].id) }
+
+  id = FieldId(@highest_id() + 1)
   @fields.push(Field { id, name: @checked_name(id, name) })
 }
 
@@ -106,12 +132,15 @@ pub fn Farm.has_records(self, id: FieldId) -> Bool {
 // A field that has records stays, or its bunches would drop out of the account.
 pub fn Farm.remove_field(edit self, id: FieldId) {
   claim if old @is_sound() { @is_sound() }
-  claim identical(self, Farm { ..old self, fields: @fields })
+  claim identical(self, Farm { ..old self, fields: @fields, highest_former_id: @highest_former_id })
+  claim keeps_used_ids(self, old self)
   claim every line, _ in @journal.lines {
     @has_field(line.lot.field) == old @has_field(line.lot.field)
   }
 
-  if not @has_records(id) { @fields.retain(field => field.id != id) }
+  if @has_records(id) { return }
+  @highest_former_id = @highest_id()
+  @fields.retain(field => field.id != id)
 }
 
 // This replaces the lot's figure, so a sheet that's entered twice isn't counted twice.
@@ -160,10 +189,21 @@ pub fn Farm.report_loss(edit self, lot: Lot, cause: Cause, bunches: Bunches, tod
 pub fn Farm.replace(edit self, seen: Farm, replacement: Farm) -> Bool {
   // Nothing is erased that they weren't asked about.
   claim result == (old self == seen)
-  claim identical(self, if result { replacement } else { old self })
+  claim if result {
+    identical(self, Farm { ..replacement, highest_former_id: @highest_former_id })
+  } else {
+    identical(self, old self)
+  }
+
+  claim keeps_used_ids(self, old self)
+  claim if result { keeps_used_ids(self, replacement) }
 
   if self != seen { return false }
-  self = replacement
+  self = Farm {
+    ..replacement,
+    highest_former_id: max(@highest_id(), replacement.highest_former_id),
+  }
+
   true
 }
 
