@@ -1,5 +1,5 @@
 import test_tabs { BrowserTab, css, open_tab, role }
-import ../rules/helpers { aged, farm_with, north }
+import ../rules/helpers { aged, farm_with, line_for, north, south }
 import ./pages { click_each, open_farm, store_farm }
 
 with test_tabs
@@ -29,6 +29,18 @@ test "a backup moves the farm to another browser" {
   choose_file(other, tab.downloads()[0].body)
   click_each(other, ["Replace", "Ledger"])
   expect other.texts(css(".equation dd")) == ["30", "1", "0", "29"]
+}
+
+test "a backup is restored even if an earlier version counted a bunch for a removed field" {
+  var saved = farm_with([(aged(north, 10), 30)])
+  saved.remove_field(south)
+  saved.journal.add(line_for(aged(south, 10), :passed), 1)
+  tab = open_tab("/farm")
+  choose_file(tab, backup.write(saved))
+  tab.click("Replace")
+  expect tab.texts(css(".field-name")) == ["North", "Removed field 2"]
+  tab.click("Ledger")
+  expect tab.texts(css(".equation dd")) == ["30", "1", "0", "30", "1"]
 }
 
 test "a wrong file, or a change of mind, leaves the records alone" {
