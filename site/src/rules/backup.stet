@@ -11,8 +11,12 @@ pub fn write(saved: Farm) -> Text { json.encode(saved) }
 // It's none unless the file holds a farm that hangs together, since it may have been edited by
 // hand.
 pub fn read(text: Str) -> Farm? {
-  claim if json.try_decode<Farm>(text) is some(decoded) and decoded.is_sound() and decoded.highest_id() < id_limit {
-    identical(result, some(decoded))
+  // No farm that the page could have saved is refused, and it comes back sound with all its
+  // records.
+  claim if json.try_decode<Farm>(text) is some(decoded)
+      and decoded.is_sound_but_for_strays()
+      and decoded.highest_id() < id_limit {
+    result is some(restored) and restored.is_sound() and has_only_gained_fields(restored, decoded)
   } else {
     result is none
   }
@@ -28,4 +32,11 @@ pub fn read(text: Str) -> Farm? {
   }
 
   found
+}
+
+spec fn has_only_gained_fields(later: Farm, earlier: Farm) -> Bool {
+  identical(later, Farm { ..earlier, fields: later.fields })
+    and later.fields.size >= earlier.fields.size
+    and later.fields[..earlier.fields.size] == earlier.fields
+    and if earlier.is_sound() { identical(later, earlier) }
 }

@@ -35,9 +35,12 @@ pub Farm is Json
 
 // No two fields share an account, every record belongs to a field, and tagging can be corrected.
 pub fn Farm.is_sound(self) -> Bool {
-  has_distinct_ids(@fields)
-    and is_tagged_on_mondays(@journal)
-    and every line, _ in @journal.lines { @has_field(line.lot.field) }
+  @is_sound_but_for_strays() and every line, _ in @journal.lines { @has_field(line.lot.field) }
+}
+
+// A stray is a record whose field is gone. An earlier version of the page could save one.
+pub fn Farm.is_sound_but_for_strays(self) -> Bool {
+  has_distinct_ids(@fields) and is_tagged_on_mondays(@journal)
 }
 
 fn has_distinct_ids(fields: [Field]) -> Bool {
