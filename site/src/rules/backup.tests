@@ -10,7 +10,6 @@ test "a file that isn't a whole, sound farm is refused" {
   text = write(saved)
   expect read("\{}") is none and read(text[..text.size - 1]) is none
   expect read(text.replace(`"id":2`, `"id":1`)) is none
-  expect read(text.replace(`"id":1`, `"id":7`)) is none
   expect read(text.replace(`"id":2`, `"id":4294967295`)) is none
   expect read(text.replace(`"red"`, `"blue"`)) is none
   expect read(text.replace(`"last":11`, `"last":2`)) is none
@@ -22,4 +21,10 @@ test "a backup from before former ids were kept still reads" {
   saved = farm_with([(aged(north, 3), 10)])
   earlier = write(saved).replace(`,"highest_former_id":0`, "")
   expect earlier != write(saved) and read(earlier) == saved
+}
+
+test "records whose field is missing get one of their own" {
+  text = write(farm_with([(aged(north, 3), 10), (aged(north, 4), 5)]))
+  restored = read(text.replace(`"id":1`, `"id":7`)) else panic("it was refused")
+  expect restored.fields.map(field => field.name) == ["North", "South", "Removed field 1"]
 }
