@@ -1,4 +1,4 @@
-import test_tabs { BrowserTab, css }
+import test_tabs { BrowserTab, css, role, wait }
 import ../rules/helpers { aged, farm_with, line_for, north, south }
 import ./pages { click_each, open_farm }
 
@@ -48,4 +48,12 @@ test "a new farm is told what's supposed, or that nothing is due" {
   expect tab.has_text(css(".basis"), "an even cut")
   expect open_farm(farm_with([]), address: "/forecast")
     .is_visible("No tagged fruit is due in the next 10 weeks.")
+}
+
+test "the keyboard can read a band that's too thin for its label" {
+  tab = open_farm(farm_with([(aged(north, 9), 300), (aged(south, 11), 2)]), address: "/forecast")
+  tab.press_in(role(:link, "Farm"), "tab")
+  tab.press("tab")
+  wait(1s)
+  expect tab.texts(role(:tooltip)) == ["Red: 2 bunches"]
 }
