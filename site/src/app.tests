@@ -19,6 +19,11 @@ test "a phone shows the fields and the last reason without scrolling" {
   expect reason.y + reason.height <= tab.bounding_box(css("nav")).y
 }
 
+test "every tooltip is on something that the keyboard can reach" {
+  tab = open_tab(each("/", "/search", "/forecast", "/ledger", "/log", "/farm"))
+  expect tab.count(css(`[data-tip]:not(button, a[href], input, select, [tabindex="0"])`)) == 0
+}
+
 test "a wrong address leads back to the shed" {
   tab = open_tab("/nowhere")
   tab.click("Go to the shed")
