@@ -19,6 +19,8 @@ b { flex: none; padding: .15rem .4rem; font-size: 1.05rem }
   print-color-adjust: exact;
 }
 
+.band:focus-visible { z-index: 1; outline: 2px solid var(--foreground) }
+
 /* On a phone the columns lie on their sides. */
 @media (max-width: 50rem) {
   .chart { grid-auto-flow: row; gap: .4rem; padding: 0 2.8rem 0 0 }

@@ -53,6 +53,7 @@ view Stripe(band: Band, percent: F64) {
 
   <div
     class="band"
+    tabindex="0"
     data-ribbon={ribbon.name}
     data-tip="{ribbon.label}: {bunches_text(band.bunches)}"
     style.flex-basis="{percent}%"
