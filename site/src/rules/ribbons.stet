@@ -35,6 +35,12 @@ pub fn Cycle.usual() -> Cycle { Cycle { colors: Ribbon.all } }
 // The cycle in which `week` has the first of these colors, the next week the second, and so on.
 // It's none if there are too few, or if one is there twice.
 pub fn Cycle.starting(week: Week, colors: [Ribbon]) -> Cycle? {
+  // A calendar that's saved a week out would count overage fruit for export.
+  claim if result is some(made) {
+    made.size() == colors.size
+      and every ahead in 0..colors.size { made.ribbon_of(week + ahead) == colors[ahead] }
+  }
+
   turned = List.filled_by(colors.size, i => colors[(i - week).floor_mod(colors.size)])
   if is_cycle(turned) { Cycle { colors: turned } } else { none }
 }

@@ -41,6 +41,24 @@ pub fn tap(edit farm: Farm, field: FieldId, ribbon: Ribbon, today: Date) -> Rece
     }
   }
 
+  // One such week is enough, even if the button's own is finished, and then both are offered.
+  claim every own in buttons {
+    every other: Week {
+      if other != own
+          and farm.cycle.ribbon_of(own) == ribbon
+          and could_mean(old farm, field, ribbon, other, today) {
+        result is :which_week(offered) and offered.has(own) and offered.has(other)
+      }
+    }
+  }
+
+  // No other finished week is offered.
+  claim if result is :which_week(offered) {
+    every week in offered {
+      buttons.has(week) or could_mean(old farm, field, ribbon, week, today)
+    }
+  }
+
   // While overage fruit of this color hangs in the field, a tap alone adds nothing to the order.
   claim every week: Week {
     if week_of(today) - week > farm.ages.last and could_mean(old farm, field, ribbon, week, today) {
@@ -48,14 +66,14 @@ pub fn tap(edit farm: Farm, field: FieldId, ribbon: Ribbon, today: Date) -> Rece
     }
   }
 
-  // It counts one bunch for the button's own week, or else changes nothing.
+  // It counts one bunch for the button's own week, which a reason or Undo then applies to, or else
+  // changes nothing.
   claim if result is :counted {
     any week in buttons {
-      farm.cycle.ribbon_of(week) == ribbon and has_one_more(farm.journal, old farm.journal, Line {
-        day: today,
-        lot: Lot { field, week },
-        event: :passed,
-      })
+      counted = Line { day: today, lot: Lot { field, week }, event: :passed }
+      farm.cycle.ribbon_of(week) == ribbon
+        and has_one_more(farm.journal, old farm.journal, counted)
+        and last_bunch(farm, today) == counted
     }
   } else {
     identical(farm, old farm)
@@ -90,11 +108,8 @@ fn receive(edit farm: Farm, likeliest: Lot, today: Date) -> Reception {
   }
 
   claim if result is :counted {
-    has_one_more(farm.journal, old farm.journal, Line {
-      day: today,
-      lot: likeliest,
-      event: :passed,
-    })
+    counted = Line { day: today, lot: likeliest, event: :passed }
+    has_one_more(farm.journal, old farm.journal, counted) and last_bunch(farm, today) == counted
   }
 
   claim if result is :which_week(offered) {
