@@ -77,3 +77,14 @@ test "records that can't be read are reported" {
   tab.reload()
   expect tab.has_text(role(:alert), "couldn't be read")
 }
+
+test "a backup is restored over records that can't be read, which are set aside" {
+  tab = open_tab("/farm")
+  tab.store(:unsent, "farm", "damaged")
+  tab.reload()
+  choose_file(tab, backup.write(farm_with([])))
+  tab.click("Replace")
+  tab.reload()
+  expect tab.texts(css(".field-name")) == ["North", "South"]
+  expect tab.stored(:unsent, "farm.unread") == "damaged"
+}
