@@ -11,8 +11,7 @@ pub fn write(saved: Farm) -> Text { json.encode(saved) }
 // It's none unless the file holds a farm that hangs together, or would once its stray records had
 // a field, since it may have been edited by hand.
 pub fn read(text: Str) -> Farm? {
-  // No farm that the page could have saved is refused, and it comes back sound with all its
-  // records.
+  // Strays are no reason to refuse a farm, which comes back sound and with all its records.
   claim if json.try_decode<Farm>(text) is some(decoded)
       and decoded.is_sound_but_for_strays()
       and decoded.highest_id() < id_limit {

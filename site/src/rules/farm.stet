@@ -74,6 +74,7 @@ spec fn keeps_used_ids(later: Farm, earlier: Farm) -> Bool {
 }
 
 pub fn Farm.highest_id(self) -> u32 {
+  claim @has_used(FieldId(result))
   claim every id: FieldId {
     if @has_used(id) { u32(id) <= result }
   }
