@@ -32,3 +32,11 @@ pub fn farm_with(tagged: [(Lot, Bunches)]) -> Farm {
   for (lot, bunches) in tagged { made.set_tagged(lot, bunches) }
   made
 }
+
+// One field, with 40 bunches in each of week 50 (Lilac, 12 weeks old), week 51 (Orange, 11) and
+// week 8 (Green, 1). This week is Lilac, and then come Orange, Silver and so on to Green.
+pub fn norte_farm() -> Farm {
+  var made = Farm { ..Farm.empty(), fields: [Field { id: north, name: "Norte" }] }
+  for age in [12, 11, 1] { made.set_tagged(aged(north, age), 40) }
+  made
+}

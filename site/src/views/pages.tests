@@ -2,7 +2,7 @@
 import json
 import test_tabs { BrowserTab, open_tab }
 import ../rules/farm { Farm }
-import ../rules/helpers { now }
+import ../rules/helpers { norte_farm, now }
 import ../rules/ribbons { Cycle, Ribbon }
 
 // Opens the page on this farm, with these colors for these ages:
@@ -17,7 +17,15 @@ pub fn open_farm(saved: Farm, address: Str = "/") -> BrowserTab {
   tab
 }
 
-// Saves a farm with those colors, as another tab would. A tab that's frozen doesn't hear of it.
+// Opens the page on `norte_farm`, with its own colors.
+pub fn open_norte(address: Str = "/") -> BrowserTab {
+  tab = open_tab(address)
+  tab.store(:unsent, "farm", json.encode(norte_farm()))
+  tab.reload()
+  tab
+}
+
+// Saves a farm with the colors of `open_farm`, as another tab would. A tab that's frozen doesn't hear of it.
 pub fn store_farm(tab: BrowserTab, take saved: Farm, is_heard: Bool = true) {
   saved.cycle = Cycle.starting(now - 13, Ribbon.all) else panic("that's a cycle")
   tab.store(:unsent, "farm", json.encode(saved), is_heard: is_heard)
