@@ -126,7 +126,9 @@ pub fn rename_field(id: FieldId, name: Str) -> NameProblem? {
 
 pub fn remove_field(id: FieldId) { @store.change(it => it.remove_field(id)) }
 
-pub fn set_cycle(cycle: Cycle) { @store.change(it => it.cycle = cycle) }
+pub fn change_colors(first: Week?, cycle: Cycle) {
+  @store.change(it => it.change_colors(first, cycle))
+}
 
 pub fn set_ages(limits: Ages) { @store.change(it => it.ages = limits) }
 

@@ -7,7 +7,7 @@ import ./journal { Cause, FieldId, Journal, Line, Lot, has_gained }
 import ./ledger { Rise, has_risen, tagged_in }
 import ./order { Boxes, Ratio }
 import ./ribbons { Cycle }
-import ./weeks { monday_of }
+import ./weeks { Week, monday_of }
 
 pub const longest_name = 24
 
@@ -187,6 +187,20 @@ pub fn Farm.report_loss(edit self, lot: Lot, cause: Cause, bunches: Bunches, tod
 
   if not @has_field(lot.field) { return }
   @journal.add(Line { day: today, lot, event: :lost(cause) }, u32(bunches))
+}
+
+// The cycle applies from the week `first` on, or with none, to every week.
+pub fn Farm.change_colors(edit self, first: Week?, cycle: Cycle) {
+  // Fruit that was tagged before the change keeps its color, and no count moves.
+  claim every week: Week {
+    is_earlier = first is some(start) and week < start
+    @cycle.ribbon_of(week)
+      == (if is_earlier { (old @cycle).ribbon_of(week) } else { cycle.ribbon_of(week) })
+  }
+
+  claim identical(self, Farm { ..old self, cycle: @cycle })
+
+  @cycle = cycle
 }
 
 // Swaps in another farm, for someone who has agreed to lose the one that they'd `seen`.

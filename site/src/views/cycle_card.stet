@@ -39,7 +39,7 @@ view CycleDialog(on.close) {
   }
 
   fn save() {
-    station.set_cycle(@cycle else return)
+    station.change_colors(station.now, @cycle else return)
     on.close()
   }
 

@@ -25,7 +25,8 @@ pub fn open_norte(address: Str = "/") -> BrowserTab {
   tab
 }
 
-// Saves a farm with the colors of `open_farm`, as another tab would. A tab that's frozen doesn't hear of it.
+// Saves a farm with the colors of `open_farm`, as another tab would. A tab that's frozen doesn't
+// hear of it.
 pub fn store_farm(tab: BrowserTab, take saved: Farm, is_heard: Bool = true) {
   saved.cycle = Cycle.starting(now - 13, Ribbon.all) else panic("that's a cycle")
   tab.store(:unsent, "farm", json.encode(saved), is_heard: is_heard)
