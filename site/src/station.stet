@@ -8,7 +8,7 @@ import ./rules/farm { Bunches, Farm, NameProblem, Order }
 import ./rules/journal { Cause, Defect, FieldId, Line, Lot }
 import ./rules/ledger { Ledger }
 import ./rules/order { Boxes, Ratio }
-import ./rules/resolve { likeliest_weeks }
+import ./rules/resolve { button_weeks }
 import ./rules/ribbons { Cycle, Ribbon }
 import ./rules/sample { sample_farm }
 import ./rules/shed
@@ -35,7 +35,7 @@ var chosen_field = shed.last_bunch(@farm, @today)?.lot.field
 pub live field = @farm.fields.first_where(it => it.id == @chosen_field)
 
 // A week for each color on the pad.
-pub live ribbon_weeks = likeliest_weeks(@farm.cycle, @farm.ages, @now)
+pub live ribbon_weeks = button_weeks(@accounts, @farm.schedule, @farm.ages, @now)
 
 pub data Doubt { field: FieldId, possible: List<Week> }
 

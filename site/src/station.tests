@@ -1,16 +1,10 @@
 // A tablet that sleeps from Sunday into Monday. The date changes, and none of its timers run.
 import test_tabs { BrowserTab, css, open_tab, wait }
 import ./rules/helpers { aged, date, farm_with, north, south }
-import ./views/pages { click_each, store_farm }
+import ./views/pages { FakeCalendar, click_each, store_farm }
 
 const sunday = date("2027-02-28")
 const monday = date("2027-03-01")
-
-shared type FakeCalendar { day: Date }
-
-FakeCalendar is Calendar {
-  fn today(self) -> Date { @day }
-}
 
 with test_tabs, Calendar = FakeCalendar { day: sunday }
 

@@ -1,5 +1,7 @@
-import ./helpers { aged, farm_with, line_for, north, today }
+import ./helpers { aged, cycle_from, farm_with, line_for, north, today }
+import ./ribbons { Cycle }
 import ./sample { sample_farm }
+import ./schedule { Schedule }
 
 test "a backup reads back as the same farm" {
   expect read(write(sample_farm(today))) == sample_farm(today)
@@ -27,4 +29,17 @@ test "records whose field is missing get one of their own" {
   text = write(farm_with([(aged(north, 3), 10), (aged(north, 4), 5)]))
   restored = read(text.replace(`"id":1`, `"id":7`)) else panic("it was refused")
   expect restored.fields.map(field => field.name) == ["North", "South", "Removed field 1"]
+}
+
+test "a backup keeps the changes of colors, which have to be in order" {
+  var saved = farm_with([])
+  saved.change_colors(100, cycle_from(100, [:red, :blue, :white, :green]))
+  saved.change_colors(200, Cycle.usual())
+  expect read(write(saved)) == saved
+  expect read(write(saved).replace(`"first":200`, `"first":100`)) is none
+}
+
+test "a backup from before colors could change has the colors that it had" {
+  text = `{"fields":[],"journal":{"lines":[]},"cycle":{"colors":["red","blue","white","teal"]}}`
+  expect read(text)?.schedule == Schedule(cycle_from(0, [:red, :blue, :white, :teal]))
 }

@@ -7,6 +7,7 @@ import ./journal { Cause, FieldId, Journal, Line, Lot, has_gained }
 import ./ledger { Rise, has_risen, tagged_in }
 import ./order { Boxes, Ratio }
 import ./ribbons { Cycle }
+import ./schedule { Schedule }
 import ./weeks { Week, monday_of }
 
 pub const longest_name = 24
@@ -20,7 +21,7 @@ pub data Order { day: Date, boxes: Boxes }
 pub data Farm {
   fields: List<Field>,
   journal: Journal,
-  cycle: Cycle,
+  schedule: Schedule,
   ages: Ages = Ages {},
   ratio: Ratio = 1.20,
   order: Order? = none,
@@ -31,7 +32,7 @@ pub data Farm {
   highest_former_id: u32 = 0,
 }
 
-pub Farm is Json
+pub Farm is Json { schedule as "cycle" }
 
 // No two fields share an account, every record belongs to a field, and tagging can be corrected.
 pub fn Farm.is_sound(self) -> Bool {
@@ -58,7 +59,7 @@ fn is_tagged_on_mondays(journal: Journal) -> Bool {
 pub fn Farm.empty() -> Farm {
   claim result.is_sound()
 
-  Farm { fields: [], journal: Journal(), cycle: Cycle.usual() }
+  Farm { fields: [], journal: Journal(), schedule: Schedule(Cycle.usual()) }
 }
 
 pub fn Farm.has_field(self, id: FieldId) -> Bool { @fields.any(field => field.id == id) }
@@ -194,13 +195,13 @@ pub fn Farm.change_colors(edit self, first: Week?, cycle: Cycle) {
   // Fruit that was tagged before the change keeps its color, and no count moves.
   claim every week: Week {
     is_earlier = first is some(start) and week < start
-    @cycle.ribbon_of(week)
-      == (if is_earlier { (old @cycle).ribbon_of(week) } else { cycle.ribbon_of(week) })
+    @schedule.ribbon_of(week)
+      == (if is_earlier { (old @schedule).ribbon_of(week) } else { cycle.ribbon_of(week) })
   }
 
-  claim identical(self, Farm { ..old self, cycle: @cycle })
+  claim identical(self, Farm { ..old self, schedule: @schedule })
 
-  @cycle = cycle
+  @schedule.change(first, cycle)
 }
 
 // Swaps in another farm, for someone who has agreed to lose the one that they'd `seen`.

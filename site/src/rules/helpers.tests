@@ -1,6 +1,7 @@
 import time { Date }
 import ./farm { Bunches, Farm, Field }
 import ./journal { Event, FieldId, Journal, Line, Lot }
+import ./ribbons { Cycle, Ribbon }
 import ./weeks { Week, week_of }
 
 pub fn date(text: Str) -> Date { Date.parse(text) else panic("that isn't a date") }
@@ -23,6 +24,10 @@ pub fn journal_of(lines: [(Line, u32)]) -> Journal {
   var made = Journal()
   for (line, bunches) in lines { made.add(line, bunches) }
   made
+}
+
+pub fn cycle_from(week: Week, colors: [Ribbon]) -> Cycle {
+  Cycle.starting(week, colors) else panic("that's a cycle")
 }
 
 // A farm with the fields North and South, where these lots have been tagged.

@@ -62,6 +62,8 @@ pub fn Ledger.balance(self, lot: Lot) -> Balance { @lots.get(lot) else Balance {
 
 pub fn Ledger.hanging(self, lot: Lot) -> Size { @balance(lot).hanging() }
 
+pub fn Ledger.has_tagging(self) -> Bool { @lots.any((_, balance) => balance.tagged > 0) }
+
 pub fn Ledger.new(journal: Journal) -> Ledger {
   claim every lot: Lot { result.balance(lot).tagged == tagged_in(journal, lot) }
   claim every lot: Lot {

@@ -2,49 +2,101 @@
 import ./ages { Ages }
 import ./journal { FieldId, Lot }
 import ./ledger { Ledger }
-import ./ribbons { Cycle }
+import ./ribbons { Ribbon }
+import ./schedule { Schedule }
 import ./weeks { Week }
 
-// For each color, the one of its weeks that's nearest to cutting age, oldest first. Together they
-// make one turn of the cycle, with the export ages in its middle.
-pub fn likeliest_weeks(cycle: Cycle, ages: Ages, now: Week) -> List<Week> {
-  // Each is likelier than any other week of its color, among those that aren't ruled out.
-  claim every week in result { now - week >= ages.possible }
-  claim every week in result {
-    every other: Week {
-      if other != week
-          and cycle.ribbon_of(other) == cycle.ribbon_of(week)
-          and now - other >= ages.possible {
-        is_likelier(now - week, now - other, ages)
-      }
-    }
+// A dropped color keeps its button at least until its last week is older than this.
+const weeks_kept = 26
+
+// The week that each of the shed's buttons stands for, oldest first.
+pub fn button_weeks(ledger: Ledger, schedule: Schedule, ages: Ages, now: Week) -> List<Week> {
+  // No color is there twice, and none that has a button is left out.
+  claim every week: Week {
+    result.has(week) == (button_week(ledger, schedule, ages, schedule.ribbon_of(week), now) == week)
   }
 
   claim every i in 1..result.size { result[i - 1] < result[i] }
 
-  // No color is there twice, and none is left out, at any date after the first weeks of 1970.
-  claim every one in result {
-    every other in result {
-      one == other or cycle.ribbon_of(one) != cycle.ribbon_of(other)
-    }
-  }
-
-  claim if now >= cycle.size() {
-    every week: Week {
-      any found in result { cycle.ribbon_of(found) == cycle.ribbon_of(week) }
-    }
-  }
-
-  spare_colors = cycle.size() - (ages.last - ages.first + 1)
-  youngest = max(ages.first - spare_colors / 2, ages.possible)
-  oldest = youngest + cycle.size() - 1
-  turn = List.filled_by(cycle.size(), i => now - oldest + i)
-  prove every week: Week {
-    cycle.ribbon_of(turn[(week - turn[0]).floor_mod(cycle.size())]) == cycle.ribbon_of(week)
-  }
-
-  turn.filter_map(week => Week.of(week))
+  Ribbon.all.filter_map(ribbon => button_week(ledger, schedule, ages, ribbon, now)).sorted()
 }
+
+// The week that this color's button stands for, or none if it has no button.
+pub fn button_week(
+  ledger: Ledger,
+  schedule: Schedule,
+  ages: Ages,
+  ribbon: Ribbon,
+  now: Week,
+) -> Week? {
+  claim result is none or result == likeliest_week(schedule, ages, ribbon, now)
+
+  // Whatever has changed, fruit that could reach the shed has a button to be counted by.
+  claim every lot: Lot {
+    if schedule.ribbon_of(lot.week) == ribbon
+        and now - lot.week >= ages.possible
+        and (now - lot.week <= 26 or ledger.hanging(lot) > 0) {
+      result is not none
+    }
+  }
+
+  // So does a color that no later change leaves out, however old its weeks are.
+  claim every week: Week {
+    if schedule.ribbon_of(week) == ribbon
+        and now - week >= ages.possible
+        and schedule.changes.all(change => change.first <= week or change.cycle.has(ribbon)) {
+      result is not none
+    }
+  }
+
+  has_button = is_current(schedule, ages, ribbon, now) or ledger.lots.keys().any(lot => {
+    ledger.hanging(lot) > 0
+      and now - lot.week >= ages.possible
+      and schedule.ribbon_of(lot.week) == ribbon
+  })
+
+  if has_button { likeliest_week(schedule, ages, ribbon, now) } else { none }
+}
+
+// Whether a color is in use, or was lately. One that's brought back after longer than that waits
+// for a week that isn't ruled out, as a new one does.
+fn is_current(schedule: Schedule, ages: Ages, ribbon: Ribbon, now: Week) -> Bool {
+  latest = schedule.last_week_of(ribbon, now - ages.possible + 1) else return false
+  drop = schedule.changes.first_where(it => it.first > latest and not it.cycle.has(ribbon))
+    else return true
+  schedule.last_week_of(ribbon, drop.first) is some(last) and now - last <= weeks_kept
+}
+
+// Of this color's weeks that aren't ruled out, the one that's nearest to cutting age.
+fn likeliest_week(schedule: Schedule, ages: Ages, ribbon: Ribbon, now: Week) -> Week? {
+  claim if result is some(week) {
+    schedule.ribbon_of(week) == ribbon and now - week >= ages.possible
+  }
+
+  claim every other: Week {
+    if schedule.ribbon_of(other) == ribbon and now - other >= ages.possible {
+      result is some(week) and (week == other or is_likelier(now - week, now - other, ages))
+    }
+  }
+
+  // An overage week only gets less likely with age, so just the latest can win.
+  var best = schedule.last_week_of(ribbon, now - ages.last)
+  for candidate in now - ages.last..=now - ages.possible {
+    week = Week.of(candidate) else continue
+    if schedule.ribbon_of(week) != ribbon { continue }
+    if best is some(older) {
+      lead = off_middle(now - older, ages) - off_middle(now - week, ages)
+      if lead < 0 or (lead == 0 and now - older > ages.last) { continue }
+    }
+
+    best = week
+  }
+
+  best
+}
+
+// In half weeks.
+fn off_middle(age: Int, ages: Ages) -> Int { (2 * age - ages.first - ages.last).abs() }
 
 // The age that's nearer the middle of the export ages is likelier. A tie goes to the overage week
 // and not the one that's too young, but between two export ages it goes to the younger.
@@ -61,7 +113,7 @@ spec fn is_likelier(age: Int, other: Int, ages: Ages) -> Bool {
 // would be put down, unasked, to a younger week of its color.
 pub fn possible_weeks(
   ledger: Ledger,
-  cycle: Cycle,
+  schedule: Schedule,
   ages: Ages,
   likeliest: Lot,
   now: Week,
@@ -69,7 +121,7 @@ pub fn possible_weeks(
   claim every week: Week {
     result.has(week)
       == (week == likeliest.week
-        or (cycle.ribbon_of(week) == cycle.ribbon_of(likeliest.week)
+        or (schedule.ribbon_of(week) == schedule.ribbon_of(likeliest.week)
           and ledger.hanging(Lot { field: likeliest.field, week }) > 0
           and now - week >= ages.possible))
   }
@@ -77,7 +129,7 @@ pub fn possible_weeks(
   others = ledger.lots.keys().filter(lot => {
     lot.field == likeliest.field
       and lot.week != likeliest.week
-      and cycle.ribbon_of(lot.week) == cycle.ribbon_of(likeliest.week)
+      and schedule.ribbon_of(lot.week) == schedule.ribbon_of(likeliest.week)
       and now - lot.week >= ages.possible
       and ledger.hanging(lot) > 0
   })

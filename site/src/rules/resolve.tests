@@ -1,19 +1,27 @@
 import ./helpers { aged, journal_of, line_for, north, now, south }
+import ./journal { Journal }
+import ./ribbons { Cycle }
 
 // The ages that a bunch from the north field could have, if its color's likeliest age is this.
 fn ages_for(likeliest: Int, hanging: [Lot], ages: Ages = Ages {}) -> List<Int> {
   ledger = Ledger(journal_of(hanging.map(lot => (line_for(lot, :tagged), u32(5)))))
-  possible_weeks(ledger, Cycle.usual(), ages, aged(north, likeliest), now).map(week => now - week)
+  possible_weeks(ledger, Schedule(Cycle.usual()), ages, aged(north, likeliest), now)
+    .map(week => now - week)
+}
+
+// The buttons of a farm that has never changed its colors, and has nothing hanging.
+fn likeliest_weeks(cycle: Cycle, ages: Ages) -> List<Week> {
+  button_weeks(Ledger(Journal()), Schedule(cycle), ages, now)
 }
 
 test "the likeliest weeks lie on both sides of the export ages" {
-  found = likeliest_weeks(Cycle.usual(), Ages {}, now).map(week => now - week)
+  found = likeliest_weeks(Cycle.usual(), Ages {}).map(week => now - week)
   expect found == [16, 15, 14, 13, 12, 11, 10, 9, 8, 7, 6, 5]
 }
 
 fn likeliest_ages(colors: Int, ages: Ages) -> List<Int> {
   cycle = Cycle.starting(now, Cycle.usual().from(0)[..colors]) else panic("that's a cycle")
-  likeliest_weeks(cycle, ages, now).map(week => now - week)
+  likeliest_weeks(cycle, ages).map(week => now - week)
 }
 
 test likeliest_ages {
@@ -32,7 +40,7 @@ test likeliest_ages {
 test "each color has just one likeliest week, which is old enough" (ages: Ages) {
   colors = Cycle.usual().from(0)[..each(4, 7, 12)]
   cycle = Cycle.starting(now, colors) else panic("that's a cycle")
-  found = likeliest_weeks(cycle, ages, now)
+  found = likeliest_weeks(cycle, ages)
   expect colors.all(color => found.count(week => cycle.ribbon_of(week) == color) == 1)
   expect found.all(week => now - week >= ages.possible)
 }

@@ -47,6 +47,8 @@ pub fn Cycle.starting(week: Week, colors: [Ribbon]) -> Cycle? {
 
 pub fn Cycle.size(self) -> Size { @colors.size }
 
+pub fn Cycle.has(self, ribbon: Ribbon) -> Bool { @colors.has(ribbon) }
+
 pub fn Cycle.ribbon_of(self, week: Int) -> Ribbon { @colors[week.floor_mod(@colors.size)] }
 
 // Two weeks share a color just when they're a whole number of cycles apart.

@@ -4,7 +4,7 @@ import ./farm { Farm }
 import ./journal { Defect, Event, FieldId, Journal, Line, Lot, has_gained }
 import ./ledger { Ledger, Rise, harvested_from, has_risen, lost_from, rise_of, tagged_in }
 import ./order { exported_on }
-import ./resolve { likeliest_weeks, possible_weeks }
+import ./resolve { button_week, possible_weeks }
 import ./ribbons { Ribbon }
 import ./weeks { Week, week_of }
 
@@ -16,10 +16,10 @@ pub type Reception = counted | which_week(List<Week>) | ignored
 
 // Takes in a bunch by its ribbon, unless that leaves its week in doubt.
 pub fn tap(edit farm: Farm, field: FieldId, ribbon: Ribbon, today: Date) -> Reception {
-  // No tap on the farm's own field and color is ignored, after the first weeks of 1970.
-  claim if result is :ignored and farm.has_field(field) and week_of(today) >= farm.cycle.size() {
-    every week: Week { farm.cycle.ribbon_of(week) != ribbon }
-  }
+  // A tap on the farm's own field is ignored only if its color has no button.
+  spec button =
+    button_week(Ledger(old farm.journal), old farm.schedule, old farm.ages, ribbon, week_of(today))
+  claim if result is :ignored and farm.has_field(field) { button is none }
 
   // A color that could mean two unfinished weeks prompts a question, which offers both.
   claim every one: Week {
@@ -27,26 +27,22 @@ pub fn tap(edit farm: Farm, field: FieldId, ribbon: Ribbon, today: Date) -> Rece
       if one != other
           and could_mean(old farm, field, ribbon, one, today)
           and could_mean(old farm, field, ribbon, other, today) {
-        result is :ignored
-          or (result is :which_week(offered) and offered.has(one) and offered.has(other))
+        result is :which_week(offered) and offered.has(one) and offered.has(other)
       }
     }
   }
 
   // It asks only about this color, and only if a week besides the button's own is unfinished.
-  spec buttons = likeliest_weeks(old farm.cycle, old farm.ages, week_of(today))
   claim if result is :which_week(offered) {
-    offered.all(week => farm.cycle.ribbon_of(week) == ribbon) and any week in offered {
-      not buttons.has(week) and could_mean(old farm, field, ribbon, week, today)
+    offered.all(week => farm.schedule.ribbon_of(week) == ribbon) and any week in offered {
+      week != button and could_mean(old farm, field, ribbon, week, today)
     }
   }
 
   // One such week is enough, even if the button's own is finished, and then both are offered.
-  claim every own in buttons {
+  claim if button is some(own) {
     every other: Week {
-      if other != own
-          and farm.cycle.ribbon_of(own) == ribbon
-          and could_mean(old farm, field, ribbon, other, today) {
+      if other != own and could_mean(old farm, field, ribbon, other, today) {
         result is :which_week(offered) and offered.has(own) and offered.has(other)
       }
     }
@@ -55,7 +51,7 @@ pub fn tap(edit farm: Farm, field: FieldId, ribbon: Ribbon, today: Date) -> Rece
   // No other finished week is offered.
   claim if result is :which_week(offered) {
     every week in offered {
-      buttons.has(week) or could_mean(old farm, field, ribbon, week, today)
+      week == button or could_mean(old farm, field, ribbon, week, today)
     }
   }
 
@@ -69,9 +65,10 @@ pub fn tap(edit farm: Farm, field: FieldId, ribbon: Ribbon, today: Date) -> Rece
   // It counts one bunch for the button's own week, which a reason or Undo then applies to, or else
   // changes nothing.
   claim if result is :counted {
-    any week in buttons {
+    any week: Week {
       counted = Line { day: today, lot: Lot { field, week }, event: :passed }
-      farm.cycle.ribbon_of(week) == ribbon
+      week == button
+        and farm.schedule.ribbon_of(week) == ribbon
         and has_one_more(farm.journal, old farm.journal, counted)
         and last_bunch(farm, today) == counted
     }
@@ -82,8 +79,7 @@ pub fn tap(edit farm: Farm, field: FieldId, ribbon: Ribbon, today: Date) -> Rece
   claim if old farm.is_sound() { farm.is_sound() }
   claim keeps_settings(farm, old farm)
 
-  likeliest = likeliest_weeks(farm.cycle, farm.ages, week_of(today))
-      .first_where(week => farm.cycle.ribbon_of(week) == ribbon)
+  likeliest = button_week(Ledger(farm.journal), farm.schedule, farm.ages, ribbon, week_of(today))
     else return :ignored
   receive(edit farm, Lot { field, week: likeliest }, today)
 }
@@ -125,7 +121,8 @@ fn receive(edit farm: Farm, likeliest: Lot, today: Date) -> Reception {
   claim if old farm.is_sound() { farm.is_sound() }
   claim keeps_settings(farm, old farm)
 
-  possible = possible_weeks(Ledger(farm.journal), farm.cycle, farm.ages, likeliest, week_of(today))
+  possible =
+    possible_weeks(Ledger(farm.journal), farm.schedule, farm.ages, likeliest, week_of(today))
   if possible.any(week => week != likeliest.week) { return :which_week(possible) }
   if not farm.has_field(likeliest.field) { return :ignored }
   count_bunch(edit farm, likeliest, today)
@@ -133,13 +130,13 @@ fn receive(edit farm: Farm, likeliest: Lot, today: Date) -> Reception {
 }
 
 spec fn could_be_from(farm: Farm, likeliest: Lot, week: Week, today: Date) -> Bool {
-  could_mean(farm, likeliest.field, farm.cycle.ribbon_of(likeliest.week), week, today)
+  could_mean(farm, likeliest.field, farm.schedule.ribbon_of(likeliest.week), week, today)
 }
 
 // The week has this color, isn't ruled out as too young, and is unfinished in this field.
 spec fn could_mean(farm: Farm, field: FieldId, ribbon: Ribbon, week: Week, today: Date) -> Bool {
   lot = Lot { field, week }
-  farm.cycle.ribbon_of(week) == ribbon
+  farm.schedule.ribbon_of(week) == ribbon
     and week_of(today) - week >= farm.ages.possible
     and tagged_in(farm.journal, lot)
       > harvested_from(farm.journal, lot) + lost_from(farm.journal, lot)

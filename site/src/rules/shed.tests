@@ -1,6 +1,5 @@
-import ./helpers { aged, date, farm_with, line_for, north, now, today }
+import ./helpers { aged, cycle_from, date, farm_with, line_for, north, now, today }
 import ./ledger { Balance }
-import ./ribbons { Cycle }
 
 test "a color with one unfinished week is counted at once" {
   var farm = farm_with([(aged(north, 10), 5)])
@@ -18,7 +17,7 @@ test "a color is asked about until its other week is finished" {
 
 test "a tap is ignored if the farm hasn't got its field or its color" {
   var farm = farm_with([])
-  farm.cycle = Cycle.starting(now - 10, [:red, :blue, :white, :green]) else panic("that's a cycle")
+  farm.change_colors(none, cycle_from(now - 10, [:red, :blue, :white, :green]))
   expect tap(edit farm, north, :teal, today) == :ignored
   expect tap(edit farm, FieldId(3), :red, today) == :ignored
   expect tap(edit farm, north, :red, today) == :counted

@@ -1,10 +1,14 @@
 // Shows the ribbon calendar, and changes its colors and their order.
+import locale
 import extra/sortable { Sortable }
 import ../rules/ribbons { Cycle, Ribbon, fewest_colors }
-import ../rules/weeks { number_of }
+import ../rules/weeks { Week, monday_of, number_of }
 import ../station
 import ./form_dialog { FormDialog }
 import ./labels { RibbonTag }
+
+// A change can begin this many weeks ago.
+const weeks_back = 26
 
 pub view CycleCard() {
   var is_editing = false
@@ -15,23 +19,57 @@ pub view CycleCard() {
       <button class="small end" on.click={@is_editing = true}>"Change colors"</button>
     </div>
     <p class="muted">
-      "Beginning with this week's, the colors repeat every {station.farm.cycle.size()} weeks."
+      "Beginning with this week's, the colors repeat every {station.farm.schedule.cycle_in(station.now).size()} weeks."
     </p>
     <div class="row calendar">
-      for ahead in 0..station.farm.cycle.size() { <RibbonTag week={station.now + ahead}/> }
+      for ahead in 0..station.farm.schedule.cycle_in(station.now).size() {
+        <RibbonTag week={station.now + ahead}/>
+      }
     </div>
   </div>
 
-  // Its list begins with this week's color, so in a new week it has to start over.
+  // Its weeks are counted from this one, so in a new week it has to start over.
   if @is_editing {
     <CycleDialog key={station.now} on.close={@is_editing = false}/>
   }
 }
 
-view CycleDialog(on.close) {
-  var colors = station.farm.cycle.from(station.now)
+// The colors as they stand, beginning with that week's, or for every week, with this week's.
+fn colors_from(first: Week?) -> List<Ribbon> {
+  start = first else station.now
+  station.farm.schedule.cycle_in(start).from(start)
+}
 
-  live cycle = Cycle.starting(station.now, @colors)
+fn describe(week: Week) -> Text {
+  title = match week - station.now {
+    1 => "Next week"
+    0 => "This week"
+    else => "Week {number_of(week)}"
+  }
+
+  "{title}, from {locale.date(monday_of(week))}"
+}
+
+view CycleDialog(on.close) {
+  // It's none for every week.
+  var first: Week? = if station.accounts.has_tagging() { station.now } else { none }
+  var colors = colors_from(@first)
+
+  live start = @first else station.now
+  live cycle = Cycle.starting(@start, @colors)
+
+  // The list moves on to the chosen week's color, with the same ticks. An order that was set by
+  // hand stays as it is.
+  fn choose(chosen: Week?) {
+    before = colors_from(@first)
+    dropped = before.filter(ribbon => not @colors.has(ribbon))
+    added = @colors.filter(ribbon => not before.has(ribbon))
+    if @colors == with_ticks(before, dropped, added) {
+      @colors = with_ticks(colors_from(chosen), dropped, added)
+    }
+
+    @first = chosen
+  }
 
   fn use(ribbon: Ribbon, is_used: Bool) {
     @colors.retain(other => other != ribbon)
@@ -39,16 +77,25 @@ view CycleDialog(on.close) {
   }
 
   fn save() {
-    station.change_colors(station.now, @cycle else return)
+    station.change_colors(@first, @cycle else return)
     on.close()
   }
 
   <FormDialog
     title="Ribbon calendar"
-    has_changes={@cycle != station.farm.cycle}
+    has_changes={@colors != colors_from(@first)}
     on.save={save()}
     on.close={on.close()}
   >
+    <label>
+      "First week"
+      <select value={@first} on.change={choose(value)}>
+        <option value="">"Every week"</option>
+        for week in reverse station.now - weeks_back..=station.now + 1 {
+          <option value={week}>{describe(week)}</option>
+        }
+      </select>
+    </label>
     <fieldset>
       <legend>"The colors that you use"</legend>
       for ribbon in Ribbon.all {
@@ -59,7 +106,11 @@ view CycleDialog(on.close) {
       }
     </fieldset>
     <p class="muted">
-      "Drag them into order, with this week's first. Past weeks change color to match, and keep their counts."
+      if @first is none {
+        "Drag them into order, with this week's first. Past weeks change color to match, and keep their counts."
+      } else {
+        "Drag them into order, with week {number_of(@start)}'s first. Earlier weeks keep their colors."
+      }
     </p>
     <Sortable
       class="order"
@@ -73,7 +124,7 @@ view CycleDialog(on.close) {
       view row(ribbon) {
         ahead = @colors.find(ribbon) else return
         <span class="swatch" data-ribbon={ribbon.name}>
-          <b>{ribbon.label}</b>" wk {number_of(station.now + ahead)}"
+          <b>{ribbon.label}</b>" wk {number_of(@start + ahead)}"
         </span>
       }
     </Sortable>
@@ -81,4 +132,8 @@ view CycleDialog(on.close) {
       <p class="alert danger" role="alert">"Use at least {fewest_colors} colors."</p>
     }
   </FormDialog>
+}
+
+fn with_ticks(colors: [Ribbon], dropped: [Ribbon], added: [Ribbon]) -> List<Ribbon> {
+  colors.filter(ribbon => not dropped.has(ribbon)) + added.filter(ribbon => not colors.has(ribbon))
 }

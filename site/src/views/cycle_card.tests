@@ -1,5 +1,7 @@
-import test_tabs { BrowserTab, css, role }
-import ./pages { click_each, open_norte }
+import test_tabs { BrowserTab, css, in_row, open_tab, role, wait }
+import ../calendar { Calendar }
+import ../rules/helpers { date, farm_with, now, today }
+import ./pages { FakeCalendar, choose_file, click_each, open_farm, open_norte }
 
 with test_tabs
 
@@ -13,4 +15,144 @@ test "dropping a color leaves overage fruit overage" {
   tab = open_colors()
   click_each(tab, [role(:checkbox, "Green"), "Save", "Shed", "Norte", "Lilac"])
   expect tab.texts(css(".fates div")) == ["For export 0", "Rejected 0", "Overage 1", "Too young 0"]
+}
+
+fn buttons(tab: BrowserTab) -> List<Text> { tab.texts(css(".ribbon")) }
+
+fn drop_green() -> BrowserTab {
+  tab = open_colors()
+  click_each(tab, [role(:checkbox, "Green"), "Save", "Shed"])
+  tab
+}
+
+test "a dropped color's weeks keep their buttons, after a reload and in a backup" {
+  tab = drop_green()
+  tab.reload()
+  click_each(tab, ["Farm", "Download a backup", "Shed"])
+  other = open_tab("/farm", browser: "office")
+  choose_file(other, tab.downloads()[0].body)
+  click_each(other, ["Replace", "Shed"])
+  for shed in [tab, other] {
+    expect buttons(shed) == [
+      "Brown 16 wk", "Yellow 15 wk", "Black 14 wk", "Green 13 wk", "Lilac 12 wk", "Orange 11 wk",
+      "Silver 10 wk", "Pink 9 wk", "Teal 8 wk", "White 7 wk", "Blue 6 wk", "Red 5 wk",
+    ]
+
+    click_each(shed, ["Norte", "Lilac"])
+    expect shed.texts(css(".fates dd")) == ["0", "0", "1", "0"]
+    shed.click("Ledger")
+    expect shed.texts(css("tbody .tag")) == ["Lilac wk 50", "Orange wk 51", "Green wk 8"]
+  }
+}
+
+// Months of timers would take too long to run, so these tests set the date and wake the page.
+fn wake(tab: BrowserTab) { tab.fire_event(css("html"), "visibilitychange") }
+
+test "a dropped color keeps its button while its fruit hangs"
+    with Calendar = FakeCalendar { day: today } {
+  tab = drop_green()
+  Calendar.day = date("2027-08-30")
+  wake(tab)
+  expect buttons(tab).first() == "Green 27 wk"
+  click_each(tab, ["Search", in_row("27 weeks old", "Write off")])
+  expect tab.has_text(css("dialog"), "Norte has 40 bunches hanging.")
+  click_each(tab, ["Record loss", "Shed"])
+  expect buttons(tab).size == 11 and not tab.is_visible("Green")
+}
+
+test "a dropped color with no fruit keeps its button for 26 weeks"
+    with Calendar = FakeCalendar { day: today } {
+  tab = drop_green()
+  Calendar.day = date("2027-08-23")
+  wake(tab)
+  click_each(tab, ["Search", in_row("26 weeks old", "Write off"), "Record loss", "Shed"])
+  expect buttons(tab).first() == "Green 26 wk"
+  Calendar.day = date("2027-08-30")
+  wake(tab)
+  expect buttons(tab).size == 11 and not tab.is_visible("Green")
+}
+
+// Sets the whole list, since a color that's ticked goes last.
+fn list_colors(tab: BrowserTab, colors: [Str]) {
+  for color in tab.texts(css(".swatch b")) { tab.click(role(:checkbox, color)) }
+  for color in colors { tab.click(role(:checkbox, color)) }
+}
+
+test "a color that two weeks running have is asked about"
+    with Calendar = FakeCalendar { day: today } {
+  tab = open_colors()
+  list_colors(tab, [
+    "Green", "Lilac", "Orange", "Silver", "Pink", "Teal", "White", "Blue", "Red", "Brown", "Yellow",
+    "Black",
+  ])
+  click_each(tab, ["Save", "Ledger", "Record tagging"])
+  tab.type("Norte", "40")
+  click_each(tab, ["Save", "Shed"])
+  Calendar.day = date("2027-05-17")
+  wake(tab)
+  click_each(tab, ["Norte", "Green"])
+  expect tab.texts(css(".choice .tag, .choice b"))
+    == ["Green wk 8", "12 weeks old", "Green wk 9", "11 weeks old"]
+  wait(400ms)
+  tab.click(css(".choice", showing: "12 weeks old"))
+  expect tab.texts(css(".fates dd")) == ["0", "0", "1", "0"]
+}
+
+const next_week = "Next week, from Mar 8, 2027"
+
+test "a change is for this week on, unless nothing is tagged" {
+  expect open_colors().value("First week") == "{now}"
+  tab = open_farm(farm_with([]), address: "/farm")
+  tab.click("Change colors")
+  expect tab.value("First week") == ""
+  weeks = tab.texts(css("option"))
+  expect weeks[..3] == ["Every week", next_week, "This week, from Mar 1, 2027"]
+  expect weeks.size == 29 and weeks.last() == "Week 36, from Aug 31, 2026"
+}
+
+test "the list begins with its first week's color, whenever that week is chosen" {
+  tab = open_colors()
+  is_week_first = each(true, false)
+  if is_week_first { tab.type("First week", next_week) }
+  tab.click(role(:checkbox, "Silver"))
+  tab.type("First week", next_week)
+  expect tab.texts(css(".swatch"))[..2] == ["Orange wk 10", "Pink wk 11"]
+  expect tab.texts(css(".swatch")).last() == "Lilac wk 20"
+}
+
+test "an order that was set by hand outlasts choosing a week" {
+  tab = open_colors()
+  list_colors(tab, ["Red", "Blue", "White", "Green"])
+  tab.type("First week", next_week)
+  expect tab.texts(css(".swatch")) == ["Red wk 10", "Blue wk 11", "White wk 12", "Green wk 13"]
+}
+
+test "a change for every week recolors the past, and replaces other changes" {
+  tab = drop_green()
+  click_each(tab, ["Farm", "Change colors"])
+  tab.type("First week", "Every week")
+  click_each(tab, ["Save", "Ledger"])
+  expect tab.texts(css("tbody tr")) == [
+    "Norte Black wk 50 12 weeks 40 0 0 40 Overdue",
+    "Norte Lilac wk 51 11 weeks 40 0 0 40 Cut by Sunday",
+    "Norte Black wk 8 1 week 40 0 0 40 Growing",
+  ]
+
+  tab.click("Shed")
+  expect buttons(tab).size == 11 and not tab.is_visible("Green")
+}
+
+test "an added color gets its button when its week begins"
+    with Calendar = FakeCalendar { day: today } {
+  tab = open_colors()
+  tab.type("First week", "Every week")
+  for color in ["Brown", "Yellow", "Black", "Green"] { tab.click(role(:checkbox, color)) }
+  click_each(tab, ["Save", "Change colors"])
+  tab.type("First week", next_week)
+  list_colors(tab, ["Green", "Orange", "Silver", "Pink", "Teal", "White", "Blue", "Red", "Lilac"])
+  click_each(tab, ["Save", "Shed", "Norte"])
+  expect tab.texts(css("header .tag")) == ["Lilac wk 9"] and not tab.is_visible("Green")
+  Calendar.day = date("2027-03-08")
+  wake(tab)
+  expect buttons(tab).has("Green 0 wk") and buttons(tab).has("Lilac 9 wk 0 hanging")
 }

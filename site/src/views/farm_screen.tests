@@ -36,6 +36,7 @@ test "a lower age limit takes today's bunches out of the order" {
 test "with eight colors, a young week is asked about until it's ruled out" {
   tab = open_settings()
   tab.click("Change colors")
+  tab.type("First week", "Every week")
   for color in ["Orange", "Silver", "Pink", "Teal"] { tab.click(role(:checkbox, color)) }
   click_each(tab, ["Save", "Shed", "North", "Green"])
   expect tab.texts(css(".choice b")) == ["11 weeks old", "3 weeks old"]

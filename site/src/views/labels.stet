@@ -3,7 +3,7 @@ import ../rules/ribbons { Ribbon }
 import ../rules/weeks { Week, number_of }
 import ../station
 
-pub fn ribbon_of(week: Week) -> Ribbon { station.farm.cycle.ribbon_of(week) }
+pub fn ribbon_of(week: Week) -> Ribbon { station.farm.schedule.ribbon_of(week) }
 
 pub fn weeks_text(count: Int) -> Text { count.with_noun("week", "weeks") }
 

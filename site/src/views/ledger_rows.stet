@@ -62,7 +62,7 @@ pub fn rows_of(source: Farm, accounts: Ledger, now: Week) -> List<Row> {
     field_id: lot.field,
     field: source.name_of(lot.field),
     week: lot.week,
-    ribbon: source.cycle.ribbon_of(lot.week).label,
+    ribbon: source.schedule.ribbon_of(lot.week).label,
     age: now - lot.week,
     tagged: balance.tagged,
     harvested: balance.harvested,

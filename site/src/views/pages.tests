@@ -1,9 +1,11 @@
 // What the page tests share.
 import json
-import test_tabs { BrowserTab, open_tab }
+import test_tabs { BrowserTab, css, open_tab }
+import time { Date }
+import ../calendar { Calendar }
 import ../rules/farm { Farm }
-import ../rules/helpers { norte_farm, now }
-import ../rules/ribbons { Cycle, Ribbon }
+import ../rules/helpers { cycle_from, norte_farm, now }
+import ../rules/ribbons { Ribbon }
 
 // Opens the page on this farm, with these colors for these ages:
 //
@@ -21,14 +23,13 @@ pub fn open_farm(saved: Farm, address: Str = "/") -> BrowserTab {
 pub fn open_norte(address: Str = "/") -> BrowserTab {
   tab = open_tab(address)
   tab.store(:unsent, "farm", json.encode(norte_farm()))
-  tab.reload()
   tab
 }
 
 // Saves a farm with the colors of `open_farm`, as another tab would. A tab that's frozen doesn't
 // hear of it.
 pub fn store_farm(tab: BrowserTab, take saved: Farm, is_heard: Bool = true) {
-  saved.cycle = Cycle.starting(now - 13, Ribbon.all) else panic("that's a cycle")
+  saved.change_colors(none, cycle_from(now - 13, Ribbon.all))
   tab.store(:unsent, "farm", json.encode(saved), is_heard: is_heard)
 }
 
@@ -38,4 +39,15 @@ pub fn stored_farm(tab: BrowserTab) -> Farm {
 
 pub fn click_each(tab: BrowserTab, targets: [Str]) {
   for target in targets { tab.click(target) }
+}
+
+pub fn choose_file(tab: BrowserTab, contents: [u8]) {
+  tab.add_file("backup.json", "application/json", contents)
+  tab.type(css("input[type=file]"), "backup.json")
+}
+
+pub shared type FakeCalendar { pub day: Date }
+
+pub FakeCalendar is Calendar {
+  fn today(self) -> Date { @day }
 }

@@ -1,13 +1,8 @@
 import test_tabs { BrowserTab, css, open_tab, role }
 import ../rules/helpers { aged, farm_with, line_for, north, south }
-import ./pages { click_each, open_farm, store_farm }
+import ./pages { choose_file, click_each, open_farm, store_farm }
 
 with test_tabs
-
-fn choose_file(tab: BrowserTab, contents: [u8]) {
-  tab.add_file("backup.json", "application/json", contents)
-  tab.type(css("input[type=file]"), "backup.json")
-}
 
 test "a visitor leaves the sample, sets up a farm and counts its first bunch" {
   tab = open_tab("/")

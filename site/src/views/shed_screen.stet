@@ -22,7 +22,7 @@ view NextStep() {
     <p class="alert primary">
       <span><a href="/farm">"Add your fields"</a>" to begin counting."</span>
     </p>
-  } else if station.accounts.lots.all((_, balance) => balance.tagged == 0) {
+  } else if not station.accounts.has_tagging() {
     <p class="alert primary">
       <span>
         <a href="/ledger">"Record the tagging"</a>

@@ -1,0 +1,65 @@
+// The ribbon calendar: which cycle of colors each week follows, as the farm changes them.
+import format
+import json { Json }
+import ./ribbons { Cycle, Ribbon }
+import ./weeks { Week }
+
+// The cycle holds from the week `first` until the next change.
+pub data Change { key first: Week, cycle: Cycle }
+
+// The original cycle is for every week before the first change. It's written flat, so that a cycle
+// that was saved by itself reads as a schedule with no changes.
+pub type Schedule { original: format.Flat<Cycle>, pub readonly changes: List<Change> = [] }
+  where is_in_order(changes)
+
+pub Schedule is Json
+
+fn is_in_order(changes: [Change]) -> Bool {
+  every later in 0..changes.size {
+    every earlier in 0..later { changes[earlier].first < changes[later].first }
+  }
+}
+
+pub fn Schedule.new(cycle: Cycle) -> Schedule { Schedule { original: format.Flat(cycle) } }
+
+pub fn Schedule.cycle_in(self, week: Int) -> read Cycle {
+  if @changes.last_where(it => it.first <= week) is some(change) { return change.cycle }
+  @original.value
+}
+
+pub fn Schedule.ribbon_of(self, week: Int) -> Ribbon { @cycle_in(week).ribbon_of(week) }
+
+// Follows this cycle from the week `first` on, or with none, in every week.
+pub fn Schedule.change(edit self, first: Week?, cycle: Cycle) {
+  claim every week: Week {
+    is_earlier = first is some(start) and week < start
+    @cycle_in(week) == (if is_earlier { (old self).cycle_in(week) } else { cycle })
+  }
+
+  start = first else {
+    self = Schedule(cycle)
+    return
+  }
+
+  // Going on as before isn't a change.
+  is_new = cycle != @cycle_in(start - 1)
+  @changes.retain(change => change.first < start)
+  if is_new { @changes.push(Change { first: start, cycle }) }
+}
+
+// The latest week of this color, among those that are before `end`.
+pub fn Schedule.last_week_of(self, ribbon: Ribbon, end: Int) -> Week? {
+  claim if result is some(found) { found < end and @ribbon_of(found) == ribbon }
+  claim every week: Week {
+    if week < end and @ribbon_of(week) == ribbon { result is some(found) and week <= found }
+  }
+
+  // One turn of the original cycle has every color that any earlier week has.
+  unchanged_until = min(@changes.first()?.first else end, end)
+  for candidate in reverse unchanged_until - @original.value.size()..end {
+    week = Week.of(candidate) else continue
+    if @ribbon_of(week) == ribbon { return week }
+  }
+
+  none
+}
