@@ -1,4 +1,4 @@
-import ./helpers { aged, journal_of, line_for, north, now, south }
+import ./helpers { aged, cycle_from, journal_of, line_for, north, now, south }
 import ./journal { Journal }
 import ./ribbons { Cycle }
 
@@ -62,4 +62,20 @@ test "a week that's ruled out as too young, or is still to come, isn't possible"
   expect ages_for(13, [aged(north, 1)], ages: Ages { possible: 1 }) == [13, 1]
   expect ages_for(13, [aged(north, 1)], ages: Ages { possible: 2 }) == [13]
   expect ages_for(10, [aged(north, -2)]) == [10]
+}
+
+// Green's weeks were 41 weeks ago, and every twelfth before that, until it was dropped.
+fn green_button(brought_back: Int, ages: Ages = Ages {}, hanging: [Lot] = []) -> Int? {
+  var schedule = Schedule(cycle_from(now - 41 - 6, Ribbon.all))
+  schedule.change(now - 40, cycle_from(now, [:red, :blue, :white, :pink]))
+  schedule.change(now - 1, cycle_from(now - brought_back, [:green, :red, :blue, :white]))
+  ledger = Ledger(journal_of(hanging.map(lot => (line_for(lot, :tagged), u32(5)))))
+  now - try button_week(ledger, schedule, ages, :green, now)
+}
+
+test "a color that's brought back waits for a week that has begun and isn't ruled out" {
+  expect green_button(-1) is none
+  expect green_button(0) == 0
+  expect green_button(0, ages: Ages { possible: 1 }, hanging: [aged(north, 0)]) is none
+  expect green_button(-1, hanging: [aged(south, 53)]) == 41
 }

@@ -1,5 +1,9 @@
+import random
+import ./ages { Ages }
+import ./farm { Bunches }
 import ./helpers { aged, cycle_from, date, farm_with, line_for, north, now, today }
 import ./ledger { Balance }
+import ./ribbons { Cycle }
 
 test "a color with one unfinished week is counted at once" {
   var farm = farm_with([(aged(north, 10), 5)])
@@ -99,4 +103,88 @@ test "a loss among the recent bunches can't be undone or rejected" {
   grade_last(edit farm, none, today)
   expect farm == before
   expect undo_last(edit farm, today) is none
+}
+
+// A slow model of the ribbon calendar. It has a list for every week, by its age, which begins with
+// that week's color.
+type Model { lists: Map<Int, List<Ribbon>> = Map() }
+
+const oldest_modeled = 90
+
+fn Model.change(edit self, first_age: Int, colors: [Ribbon]) {
+  var turned = List.filled_by(colors.size, i => colors[i])
+  for age in reverse -20..=first_age {
+    @lists[age] = turned
+    turned = turned[1..] + [turned[0]]
+  }
+}
+
+fn Model.color(self, age: Int) -> Ribbon { @lists[age][0] }
+
+// The ages that a color could mean, oldest first.
+fn Model.ages_of(self, ribbon: Ribbon, ages: Ages) -> List<Int> {
+  List
+    .filled_by(oldest_modeled + 1, i => oldest_modeled - i)
+    .filter(age => age >= ages.possible and @color(age) == ribbon)
+}
+
+fn Model.button(self, ribbon: Ribbon, ages: Ages, hanging: [Int]) -> Int? {
+  possible = @ages_of(ribbon, ages)
+
+  // Follow the color forward until it's dropped, to find its last week.
+  var last = try possible.last()
+  for age in reverse -20..last {
+    if not @lists[age].has(ribbon) { break }
+    if @color(age) == ribbon { last = age }
+  }
+
+  if last > 26 and not possible.any(age => hanging.has(age)) { return none }
+  possible.min_by(age => {
+    (
+      (2 * age - ages.first - ages.last).abs(),
+      if ages.first <= age <= ages.last { age } else { -age },
+    )
+  })
+}
+
+type Ago = Int where -1 <= it <= 50
+type ColorCount = Int where 4 <= it <= 12
+data Recoloring { ago: Ago, count: ColorCount, seed: u8 }
+
+test "across any changes, the buttons and taps agree with a week-by-week model" (
+  changes: List<Recoloring>,
+  hanging: List<Ago>,
+  ages: Ages,
+) {
+  var farm = farm_with(hanging.map(age => (aged(north, age), Bunches(5))))
+  var model = Model {}
+  farm.ages = ages
+  model.change(oldest_modeled, Cycle.usual().from(now - oldest_modeled))
+  for change in changes {
+    var colors: List<Ribbon> = Ribbon.all, rng = random.new(change.seed)
+    rng.shuffle(edit colors)
+    colors.truncate(change.count)
+    farm.change_colors(now - change.ago, cycle_from(now - change.ago, colors))
+    model.change(change.ago, colors)
+  }
+
+  for age, _ in model.lists {
+    expect farm.schedule.ribbon_of(now - age) == model.color(age)
+  }
+
+  for ribbon in Ribbon.all {
+    var tapped = copy farm
+    reception = tap(edit tapped, north, ribbon, today)
+    own = model.button(ribbon, ages, hanging) else {
+      expect reception == :ignored
+      continue
+    }
+
+    offered = model.ages_of(ribbon, ages).filter(age => age == own or hanging.any(it => it == age))
+    if offered.size > 1 {
+      expect reception == :which_week(offered.map(age => now - age))
+    } else {
+      expect last_bunch(tapped, today)?.age() == own
+    }
+  }
 }
