@@ -4,7 +4,7 @@ import time { Date }
 import unicode
 import ./ages { Ages }
 import ./journal { Cause, FieldId, Journal, Line, Lot, has_gained }
-import ./ledger { Rise, has_risen, tagged_in }
+import ./ledger { Ledger, Rise, has_risen, tagged_in }
 import ./order { Boxes, Ratio }
 import ./ribbons { Cycle }
 import ./schedule { Schedule }
@@ -202,6 +202,23 @@ pub fn Farm.change_colors(edit self, first: Week?, cycle: Cycle) {
   claim identical(self, Farm { ..old self, schedule: @schedule })
 
   @schedule.change(first, cycle)
+}
+
+// How many hanging bunches that change would give another color.
+pub fn Farm.bunches_recolored(self, accounts: Ledger, first: Week?, cycle: Cycle) -> Int {
+  claim result == accounts.lots.entry_list().sum(it => {
+    is_earlier = first is some(start) and it.key.week < start
+    is_same = cycle.ribbon_of(it.key.week) == @schedule.ribbon_of(it.key.week)
+    if is_earlier or is_same { 0 } else { it.value.hanging() }
+  })
+
+  var changed = copy @schedule, count = 0
+  changed.change(first, cycle)
+  for lot, balance in accounts.lots {
+    if changed.ribbon_of(lot.week) != @schedule.ribbon_of(lot.week) { count += balance.hanging() }
+  }
+
+  count
 }
 
 // Swaps in another farm, for someone who has agreed to lose the one that they'd `seen`.

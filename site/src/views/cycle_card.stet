@@ -128,7 +128,14 @@ view CycleDialog(on.close) {
         </span>
       }
     </Sortable>
-    if @cycle is none {
+    if @cycle is some(cycle) {
+      count = station.farm.bunches_recolored(station.accounts, @first, cycle)
+      if count > 0 {
+        <p class="alert warning" role="status">
+          "{count.with_noun("hanging bunch", "hanging bunches")} would change color."
+        </p>
+      }
+    } else {
       <p class="alert danger" role="alert">"Use at least {fewest_colors} colors."</p>
     }
   </FormDialog>

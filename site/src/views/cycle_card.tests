@@ -127,6 +127,17 @@ test "an order that was set by hand outlasts choosing a week" {
   expect tab.texts(css(".swatch")) == ["Red wk 10", "Blue wk 11", "White wk 12", "Green wk 13"]
 }
 
+test "the dialog says how many hanging bunches would change color, if any" {
+  tab = open_colors()
+  warning = css("dialog .warning")
+  tab.click(role(:checkbox, "Green"))
+  expect tab.texts(warning) == []
+  tab.type("First week", "Every week")
+  expect tab.texts(warning) == ["120 hanging bunches would change color."]
+  tab.type("First week", "Week 8, from Feb 22, 2027")
+  expect tab.texts(warning) == ["40 hanging bunches would change color."]
+}
+
 test "a change for every week recolors the past, and replaces other changes" {
   tab = drop_green()
   click_each(tab, ["Farm", "Change colors"])
