@@ -2,6 +2,7 @@
 import locale
 import extra/sortable { Sortable }
 import ../rules/ribbons { Cycle, Ribbon, fewest_colors }
+import ../rules/schedule { Change }
 import ../rules/weeks { Week, monday_of, number_of }
 import ../station
 import ./form_dialog { FormDialog }
@@ -9,6 +10,9 @@ import ./labels { RibbonTag }
 
 // A change can begin this many weeks ago.
 const weeks_back = 26
+
+// That's a whole turn of any cycle, even one that begins next week.
+const weeks_shown = Ribbon.all.size
 
 pub view CycleCard() {
   var is_editing = false
@@ -18,20 +22,34 @@ pub view CycleCard() {
       <h2>"Ribbon calendar"</h2>
       <button class="small end" on.click={@is_editing = true}>"Change colors"</button>
     </div>
-    <p class="muted">
-      "Beginning with this week's, the colors repeat every {station.farm.schedule.cycle_in(station.now).size()} weeks."
-    </p>
+    <p class="muted">"The coming colors, beginning with this week's."</p>
     <div class="row calendar">
-      for ahead in 0..station.farm.schedule.cycle_in(station.now).size() {
-        <RibbonTag week={station.now + ahead}/>
-      }
+      for ahead in 0..=weeks_shown { <RibbonTag week={station.now + ahead}/> }
     </div>
+    if station.farm.schedule.changes.is_empty() {
+      <p>"They repeat every {station.farm.schedule.cycle_in(station.now).size()} weeks."</p>
+    } else {
+      <ul class="list changes" aria-label="Changes of colors">
+        for change in station.farm.schedule.changes { <ChangeRow change={change}/> }
+      </ul>
+    }
   </div>
 
   // Its weeks are counted from this one, so in a new week it has to start over.
   if @is_editing {
     <CycleDialog key={station.now} on.close={@is_editing = false}/>
   }
+}
+
+view ChangeRow(change: Change) {
+  colors = change.cycle.from(change.first).map(ribbon => ribbon.label)
+
+  <li>
+    <span>
+      <b>"From week {number_of(change.first)}, {locale.date(monday_of(change.first))}:"</b>
+      " {colors.join(", ")}"
+    </span>
+  </li>
 }
 
 // The colors as they stand, beginning with that week's, or for every week, with this week's.

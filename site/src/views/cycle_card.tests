@@ -167,3 +167,18 @@ test "an added color gets its button when its week begins"
   wake(tab)
   expect buttons(tab).has("Green 0 wk") and buttons(tab).has("Lilac 9 wk 0 hanging")
 }
+
+test "Farm shows the coming colors, and when each change begins" {
+  tab = drop_green()
+  tab.click("Farm")
+  expect tab.texts(css(".calendar .tag"))[10..] == ["Black wk 19", "Lilac wk 20", "Orange wk 21"]
+  tab.click("Change colors")
+  tab.type("First week", next_week)
+  list_colors(tab, ["Red", "Blue", "White", "Green"])
+  tab.click("Save")
+  expect tab.texts(css(".calendar .tag"))[..3] == ["Lilac wk 9", "Red wk 10", "Blue wk 11"]
+  expect tab.texts(css(".changes li")) == [
+    "From week 9, Mar 1, 2027: Lilac, Orange, Silver, Pink, Teal, White, Blue, Red, Brown, Yellow, Black",
+    "From week 10, Mar 8, 2027: Red, Blue, White, Green",
+  ]
+}
