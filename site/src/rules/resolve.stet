@@ -49,6 +49,24 @@ pub fn button_week(
     }
   }
 
+  // A dropped color loses its button once its last week is over 26 weeks old and none of it hangs.
+  claim if result is not none
+      and schedule.changes.last() is some(latest)
+      and not latest.cycle.has(ribbon) {
+    (any week: Week { schedule.ribbon_of(week) == ribbon and now - week <= 26 }) or any lot: Lot {
+      schedule.ribbon_of(lot.week) == ribbon and ledger.hanging(lot) > 0
+    }
+  }
+
+  // With no changes, each color has one, at any date after the first weeks of 1970.
+  claim every week: Week {
+    if schedule.changes.is_empty()
+        and now >= schedule.cycle_in(now).size()
+        and schedule.ribbon_of(week) == ribbon {
+      result is not none
+    }
+  }
+
   has_button = is_current(schedule, ages, ribbon, now) or ledger.lots.keys().any(lot => {
     ledger.hanging(lot) > 0
       and now - lot.week >= ages.possible
@@ -61,10 +79,10 @@ pub fn button_week(
 // Whether a color is in use, or was lately. One that's brought back after longer than that waits
 // for a week that isn't ruled out, as a new one does.
 fn is_current(schedule: Schedule, ages: Ages, ribbon: Ribbon, now: Week) -> Bool {
-  latest = schedule.last_week_of(ribbon, now - ages.possible + 1) else return false
+  latest = schedule.last_week_of(ribbon, now, age: ages.possible) else return false
   drop = schedule.changes.first_where(it => it.first > latest and not it.cycle.has(ribbon))
     else return true
-  schedule.last_week_of(ribbon, drop.first) is some(last) and now - last <= weeks_kept
+  schedule.last_week_of(ribbon, drop.first, age: 1) is some(last) and now - last <= weeks_kept
 }
 
 // Of this color's weeks that aren't ruled out, the one that's nearest to cutting age.
@@ -80,7 +98,7 @@ fn likeliest_week(schedule: Schedule, ages: Ages, ribbon: Ribbon, now: Week) -> 
   }
 
   // An overage week only gets less likely with age, so just the latest can win.
-  var best = schedule.last_week_of(ribbon, now - ages.last)
+  var best = schedule.last_week_of(ribbon, now, age: ages.last + 1)
   for candidate in now - ages.last..=now - ages.possible {
     week = Week.of(candidate) else continue
     if schedule.ribbon_of(week) != ribbon { continue }

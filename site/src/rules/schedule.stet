@@ -47,16 +47,34 @@ pub fn Schedule.change(edit self, first: Week?, cycle: Cycle) {
   if is_new { @changes.push(Change { first: start, cycle }) }
 }
 
-// The latest week of this color, among those that are before `end`.
-pub fn Schedule.last_week_of(self, ribbon: Ribbon, end: Int) -> Week? {
-  claim if result is some(found) { found < end and @ribbon_of(found) == ribbon }
+// The latest week of this color, among those that are at least `age` weeks before `now`.
+pub fn Schedule.last_week_of(self, ribbon: Ribbon, now: Week, age: Size) -> Week? {
+  claim if result is some(found) { now - found >= age and @ribbon_of(found) == ribbon }
   claim every week: Week {
-    if week < end and @ribbon_of(week) == ribbon { result is some(found) and week <= found }
+    if now - week >= age and @ribbon_of(week) == ribbon { result is some(found) and week <= found }
   }
 
+  // A cycle that has never changed has had all its colors, unless that was too early for a Week.
+  claim every week: Week {
+    if @changes.is_empty()
+        and now - age >= @cycle_in(now).size() - 100
+        and @ribbon_of(week) == ribbon {
+      result is not none
+    }
+  }
+
+  end = now - age + 1
+  turn = @original.value.size()
+  start = min(@changes.first()?.first else end, end) - turn
+
   // One turn of the original cycle has every color that any earlier week has.
-  unchanged_until = min(@changes.first()?.first else end, end)
-  for candidate in reverse unchanged_until - @original.value.size()..end {
+  prove every week: Week {
+    if week < start or @changes.is_empty() {
+      @ribbon_of(start + (week - start).floor_mod(turn)) == @ribbon_of(week)
+    }
+  }
+
+  for candidate in reverse start..end {
     week = Week.of(candidate) else continue
     if @ribbon_of(week) == ribbon { return week }
   }
