@@ -66,11 +66,25 @@ test "a count that can't be saved is reported, and is still in a backup" {
   expect backup.read(tab.downloads()[0].text())?.recent.size == 2
 }
 
-test "records that can't be read are reported" {
-  tab = open_tab("/")
+fn open_damaged(address: Str = "/") -> BrowserTab {
+  tab = open_tab(address)
   tab.store(:unsent, "farm", "damaged")
   tab.reload()
+  tab
+}
+
+test "records that can't be read are reported, and no screen shows a farm" {
+  tab = open_damaged()
+  for screen in ["Search", "Forecast", "Ledger", "Log", "Farm", "Shed"] {
+    tab.click(role(:link, screen))
+    expect tab.has_text(role(:alert), "couldn't be read")
+    expect tab.count(css("[data-ribbon], .sample, table, .field-name")) == 0
+  }
+
+  for key in ["1", "o"] { tab.press(key) }
+  tab.reload()
   expect tab.has_text(role(:alert), "couldn't be read")
+  expect tab.stored(:unsent, "farm") == "damaged"
 }
 
 test "a backup is restored over records that can't be read, which are set aside" {
