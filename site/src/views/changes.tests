@@ -1,0 +1,61 @@
+// Every way of changing the farm, when the records are no longer the ones that the tab has shown.
+import test_tabs { BrowserTab, css, role, wait }
+import ../rules/helpers { aged, farm_with, north, today }
+import ../rules/shed
+import ./pages { open_farm }
+
+with test_tabs
+
+// The steps lead up to a change, and the last one makes it. "A=B" types B into A.
+table Way   | address: Str | steps: Str {
+  tap       | "/"          | "Red"
+  answer    | "/"          | "Brown,22 weeks old"
+  reject    | "/"          | "Scarred"
+  undo      | "/"          | "Undo"
+  order     | "/"          | "Set order,Boxes ordered=5,Save"
+  loss      | "/search"    | "Write off,Record loss"
+  tagging   | "/ledger"    | "Record tagging,North=5,Save"
+  take_back | "/log"       | "Take back,Save"
+  add       | "/farm"      | "New field=East,Add field"
+  rename    | "/farm"      | "Rename North,Name=Upper,Save"
+  remove    | "/farm"      | "Remove South"
+  colors    | "/farm"      | "Change colors,Green,Save"
+  ages      | "/farm"      | "Change ages,Oldest for export=12,Save"
+  replace   | "/farm"      | "Load the sample,Replace"
+}
+
+fn take_step(tab: BrowserTab, step: Str) {
+  match step.cut('=') {
+    (field, some(text)) => tab.type(field, text)
+    ("22 weeks old", none) => {
+      wait(400ms)
+      tab.click(css(".choice", showing: step))
+    }
+    else => tab.click(step)
+  }
+}
+
+// Takes all but the last step, and returns that.
+fn lead_up_to(way: Way) -> (BrowserTab, Text) {
+  var saved = farm_with([(aged(north, 22), 5)])
+  shed.count_bunch(edit saved, aged(north, 11), today)
+  tab = open_farm(saved, address: way.address)
+  steps = way.steps.split(',').list()
+  for step in steps[..steps.size - 1] { take_step(tab, step) }
+  (tab, steps[steps.size - 1])
+}
+
+test "each of these ways changes the farm" {
+  (tab, last) = lead_up_to(Way.all[each(0..Way.all.size)])
+  before = tab.stored(:unsent, "farm")
+  take_step(tab, last)
+  expect tab.stored(:unsent, "farm") != before
+}
+
+test "no change replaces records that have become unreadable" {
+  (tab, last) = lead_up_to(Way.all[each(0..Way.all.size)])
+  tab.store(:unsent, "farm", "damaged", is_heard: false)
+  take_step(tab, last)
+  expect tab.stored(:unsent, "farm") == "damaged"
+  expect tab.has_text(role(:alert), "couldn't be read")
+}
