@@ -16,15 +16,20 @@ import ./rules/weeks { Week, week_of }
 
 pub var today = Calendar.today()
 
+const store_key = "farm"
+
 // The area :unsent outlasts a crash, so a power cut in the shed doesn't lose the last minute's
 // taps.
-live store = storage.slot("farm", sample_farm(@today), area: :unsent, shows_notice: false)
+live store = storage.slot(store_key, sample_farm(@today), area: :unsent, shows_notice: false)
 
 pub live farm = @store.value
 pub live accounts = Ledger(@farm.journal)
 pub live now = week_of(@today)
 pub live has_save_failed = @store.has_failed
-pub live is_unreadable = @store.is_unreadable
+
+// There's then no farm, and `farm` is only a stand-in. A save can fail over such records only after
+// someone has agreed to replace them, and `farm` is then the replacement.
+pub live is_unreadable = @store.is_unreadable and not @store.has_failed
 
 // Each rule is proved to keep this. Here it's tested of whatever a handler does.
 tested claim @farm.is_sound()
@@ -66,12 +71,20 @@ fn refresh_today() -> Date {
   @today
 }
 
+// Every change but a replacement comes through here. It's none if the change was refused.
+fn change<R: Owned, E>(make_change: pure fn(edit Farm) -> R fails E) -> ignorable R? fails E {
+  // A tab that was frozen hasn't heard what has become of the records.
+  @store.read_again()
+  if @is_unreadable { return none }
+  @store.change(make_change)
+}
+
 pub fn choose_field(id: FieldId) { @chosen_field = id }
 
 pub fn tap_ribbon(ribbon: Ribbon) {
   id = @field?.id else return
   day = refresh_today()
-  if @store.change(it => shed.tap(edit it, id, ribbon, day)) is :which_week(possible) {
+  if change(it => shed.tap(edit it, id, ribbon, day)) is :which_week(possible) {
     @doubt = Doubt { field: id, possible }
   }
 }
@@ -81,60 +94,70 @@ pub fn answer(chosen: Lot?) {
   @doubt = none
   lot = chosen else return
   day = refresh_today()
-  @store.change(it => shed.count_bunch(edit it, lot, day))
+  change(it => shed.count_bunch(edit it, lot, day))
 }
 
 pub fn grade_last(defect: Defect?) {
   day = refresh_today()
-  @store.change(it => shed.grade_last(edit it, defect, day))
+  change(it => shed.grade_last(edit it, defect, day))
 }
 
 pub fn undo_last() -> Line? {
   day = refresh_today()
-  @store.change(it => shed.undo_last(edit it, day))
+  try change(it => shed.undo_last(edit it, day))
 }
 
 pub fn set_order(boxes: Boxes, ratio: Ratio) {
   day = refresh_today()
-  @store.change(it => (it.order, it.ratio) = (Order { day, boxes }, ratio))
+  change(it => (it.order, it.ratio) = (Order { day, boxes }, ratio))
 }
 
 pub fn report_loss(lot: Lot, cause: Cause, bunches: Bunches) {
   day = refresh_today()
-  @store.change(it => it.report_loss(lot, cause, bunches, day))
+  change(it => it.report_loss(lot, cause, bunches, day))
 }
 
 pub fn set_tagged(sheet: Map<Lot, Bunches>) {
-  @store.change(it => {
+  change(it => {
     for lot, bunches in sheet { it.set_tagged(lot, bunches) }
   })
 }
 
 pub fn take_back(line: Line, bunches: u32) -> Bool {
-  @store.change(it => shed.take_back(edit it, line, bunches))
+  change(it => shed.take_back(edit it, line, bunches)) else false
 }
 
 pub fn add_field(name: Str) -> NameProblem? {
-  @store.change(it => it.add_field(name)) catch problem { return problem }
+  change(it => it.add_field(name)) catch problem { return problem }
   none
 }
 
 pub fn rename_field(id: FieldId, name: Str) -> NameProblem? {
-  @store.change(it => it.rename_field(id, name)) catch problem { return problem }
+  change(it => it.rename_field(id, name)) catch problem { return problem }
   none
 }
 
-pub fn remove_field(id: FieldId) { @store.change(it => it.remove_field(id)) }
+pub fn remove_field(id: FieldId) { change(it => it.remove_field(id)) }
 
-pub fn change_colors(first: Week?, cycle: Cycle) {
-  @store.change(it => it.change_colors(first, cycle))
+pub fn change_colors(first: Week?, cycle: Cycle) { change(it => it.change_colors(first, cycle)) }
+
+pub fn set_ages(limits: Ages) { change(it => it.ages = limits) }
+
+// The text that's saved, if it can't be read.
+pub fn unreadable_text() -> Text? {
+  if @is_unreadable { Storage.get(:unsent, store_key) } else { none }
 }
 
-pub fn set_ages(limits: Ages) { @store.change(it => it.ages = limits) }
+// What someone is asked about before it's replaced.
+pub data Records { farm: Farm, unreadable: Text? }
 
-// Returns false if the farm is no longer the one that was `seen`.
-pub fn replace_farm(seen: Farm, replacement: Farm) -> Bool {
-  if not @store.change(it => it.replace(seen, replacement)) { return false }
+pub fn records() -> Records { Records { farm: @farm, unreadable: unreadable_text() } }
+
+// Returns false if the records are no longer the ones that were `seen`.
+pub fn replace_farm(seen: Records, replacement: Farm) -> Bool {
+  @store.read_again()
+  if unreadable_text() != seen.unreadable { return false }
+  if not @store.change(it => it.replace(seen.farm, replacement)) { return false }
   @doubt = none
   @chosen_field = shed.last_bunch(replacement, @today)?.lot.field
   true

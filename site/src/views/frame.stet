@@ -7,7 +7,7 @@ import widgets/tooltips
 import ../station
 import ./keys
 import ./labels { RibbonTag }
-import ./records { Notices }
+import ./records { Notices, Unreadable }
 
 pub view Frame(children: view()) {
   // The shed's keys are heard here, since the focus may still be on the link that led there.
@@ -28,11 +28,15 @@ pub view Frame(children: view()) {
         <Link to="/log"><Icon name={icons.scroll_text}/>"Log"</Link>
         <Link to="/farm"><Icon name={icons.settings}/>"Farm"</Link>
       </nav>
-      <div class="row">
-        <span class="muted caption">"Tagging now"</span><RibbonTag week={station.now}/>
-      </div>
+      if not station.is_unreadable {
+        <div class="row">
+          <span class="muted caption">"Tagging now"</span><RibbonTag week={station.now}/>
+        </div>
+      }
     </header>
-    <main class="flow"><Notices/>children()</main>
+    <main class="flow">
+      if station.is_unreadable { <Unreadable/> } else { <Notices/>children() }
+    </main>
     <dialog.ConfirmDialog/>
     <toasts.ToastList/>
     <tooltips.Tooltips/>

@@ -28,11 +28,6 @@ pub view Notices() {
       "This browser couldn't save the last change. Download a backup from Farm before you close it."
     </p>
   }
-  if station.is_unreadable {
-    <p class="alert danger" role="alert">
-      "The saved records couldn't be read. You can restore a backup from Farm."
-    </p>
-  }
   if station.farm.is_sample {
     <div class="sample">
       <span>
@@ -46,14 +41,35 @@ pub view Notices() {
   }
 }
 
+// This takes the place of every screen.
+pub view Unreadable() {
+  <h1>"Your records need attention"</h1>
+  <p class="alert danger" role="alert">
+    "The saved records couldn't be read, so nothing can be counted. They stay as they are until "
+    "you replace them."
+  </p>
+  <div class="row">
+    <button on.click={download_unreadable()}>"Download the unreadable text"</button>
+    <RestoreButton/>
+    <button on.click={start_empty()}>"Start an empty farm"</button>
+  </div>
+}
+
+fn download_unreadable() {
+  text = station.unreadable_text() else return
+  Files.download(File([text], "ribbon-count-unreadable-{station.today}.txt"))
+}
+
 fn download() {
   Files.download(File([backup.write(station.farm)], "ribbon-count-{station.today}.json"))
 }
 
 // Returns whether the farm was replaced.
 fn offer(replacement: Farm, question: Str) -> Bool {
-  seen = station.farm
-  detail = if seen.is_sample {
+  seen = station.records()
+  detail = if seen.unreadable is not none {
+    "The unreadable records will be replaced. Download them first if you may want them."
+  } else if seen.farm.is_sample {
     "This replaces the sample, and anything that you've added to it."
   } else {
     "This erases your fields and all their records. Only a backup can bring them back."

@@ -1,5 +1,5 @@
 import test_tabs { BrowserTab, css, open_tab, role }
-import ../rules/helpers { aged, farm_with, line_for, north, south }
+import ../rules/helpers { aged, farm_with, line_for, norte_farm, north, south }
 import ./pages { choose_file, click_each, open_farm, store_farm }
 
 with test_tabs
@@ -87,10 +87,58 @@ test "records that can't be read are reported, and no screen shows a farm" {
   expect tab.stored(:unsent, "farm") == "damaged"
 }
 
-test "a backup is restored over records that can't be read, which are set aside" {
+test "unreadable records are downloaded exactly as they were saved" {
+  text = each("damaged", "", " \{\"fields\": [\"Río\r\n")
+  tab = open_tab("/")
+  tab.store(:unsent, "farm", text)
+  tab.click("Download the unreadable text")
+  expect tab.downloads()[0].text() == text
+}
+
+const will_be_replaced =
+  "The unreadable records will be replaced. Download them first if you may want them."
+
+test "unreadable records stay until someone agrees to replace them" {
+  tab = open_damaged()
+  tab.click("Start an empty farm")
+  expect tab.is_visible(will_be_replaced)
+  tab.click("Cancel")
+  expect tab.has_text(role(:alert), "couldn't be read") and tab.stored(:unsent, "farm") == "damaged"
+  choose_file(tab, backup.write(norte_farm()))
+  expect tab.is_visible(will_be_replaced) and tab.stored(:unsent, "farm") == "damaged"
+  click_each(tab, ["Replace", "Ledger"])
+  expect tab.texts(css(".equation dd")) == ["120", "0", "0", "120"]
+  expect tab.count(role(:alert), showing: "couldn't be read") == 0
+}
+
+test "agreeing to replace one thing doesn't replace what has taken its place" {
+  (asked, found) = each(
+    (none, "damaged"),
+    (some("damaged"), "damaged again"),
+    (some("damaged"), backup.write(norte_farm())),
+  )
   tab = open_tab("/farm")
-  tab.store(:unsent, "farm", "damaged")
+  tab.store(:unsent, "farm", asked)
+  tab.click("Start an empty farm")
+  tab.store(:unsent, "farm", found, is_heard: each(true, false))
+  tab.click("Replace")
+  expect tab.stored(:unsent, "farm") == found
+}
+
+test "a farm that replaces unreadable records is kept while storage is full" {
+  tab = open_damaged()
+  tab.set_storage_full(true)
+  click_each(tab, ["Start an empty farm", "Replace"])
+  expect tab.has_text(role(:alert), "couldn't save")
+  tab.set_storage_full(false)
+  tab.type("New field", "Norte")
+  tab.click("Add field")
   tab.reload()
+  expect tab.texts(css(".field-name")) == ["Norte"]
+}
+
+test "a backup is restored over records that can't be read, which are set aside" {
+  tab = open_damaged(address: "/farm")
   choose_file(tab, backup.write(farm_with([])))
   tab.click("Replace")
   tab.reload()
