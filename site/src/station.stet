@@ -1,5 +1,6 @@
 // The page's state: the farm, which is saved in the browser, and today's date. Other files read it
 // here, and change it only by calling these functions.
+import json
 import storage
 import time { Date }
 import ./calendar { Calendar }
@@ -158,6 +159,14 @@ pub fn replace_farm(seen: Records, replacement: Farm) -> Bool {
   @store.read_again()
   if unreadable_text() != seen.unreadable { return false }
   if not @store.change(it => it.replace(seen.farm, replacement)) { return false }
+
+  // The slot won't save over unreadable text without keeping a copy, and there may be no room.
+  if seen.unreadable is some(text)
+      and @has_save_failed
+      and Storage.set_if_unchanged(:unsent, store_key, text, json.encode(@farm)) {
+    @store.set(@farm)
+  }
+
   @doubt = none
   @chosen_field = shed.last_bunch(replacement, @today)?.lot.field
   true

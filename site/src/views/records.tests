@@ -1,6 +1,6 @@
 import test_tabs { BrowserTab, css, open_tab, role }
 import ../rules/helpers { aged, farm_with, line_for, norte_farm, north, south }
-import ./pages { choose_file, click_each, open_farm, store_farm }
+import ./pages { choose_file, click_each, open_farm, store_farm, stored_farm }
 
 with test_tabs
 
@@ -144,4 +144,16 @@ test "a backup is restored over records that can't be read, which are set aside"
   tab.reload()
   expect tab.texts(css(".field-name")) == ["North", "South"]
   expect tab.stored(:unsent, "farm.unread") == "damaged"
+}
+
+test "unreadable records that are too large to set aside can still be replaced" {
+  tab = open_tab("/")
+
+  // Asking for a layout moves the test to Chromium, whose storage has a real limit.
+  _ = tab.bounding_box(css("main"))
+  tab.store(:unsent, "farm", "damaged ".repeat(500_000))
+  click_each(tab, ["Start an empty farm", "Replace"])
+  expect tab.texts(role(:alert)) == []
+  tab.reload()
+  expect stored_farm(tab).fields.is_empty() and tab.is_visible("Your farm")
 }
