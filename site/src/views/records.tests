@@ -1,6 +1,6 @@
 import test_tabs { BrowserTab, css, open_tab, role }
 import ../rules/helpers { aged, farm_with, line_for, norte_farm, north, south }
-import ./pages { choose_file, click_each, open_farm, store_farm, stored_farm }
+import ./pages { choose_file, click_each, open_farm, open_norte, store_farm, stored_farm }
 
 with test_tabs
 
@@ -64,6 +64,30 @@ test "a count that can't be saved is reported, and is still in a backup" {
   click_each(tab, ["North", "Brown", "Brown", "Farm", "Download a backup"])
   expect tab.has_text(role(:alert), "couldn't save")
   expect backup.read(tab.downloads()[0].text())?.recent.size == 2
+}
+
+fn count_two_unsaved() -> BrowserTab {
+  tab = open_norte()
+  tab.set_storage_full(true)
+  click_each(tab, ["Norte", "Orange", "Orange", "Farm"])
+  tab.back()
+  tab.click("Farm")
+  expect tab.is_visible("Your farm") and tab.browser_messages() == []
+  tab
+}
+
+test "with unsaved taps, a reload asks, and moving between screens doesn't" {
+  tab = count_two_unsaved()
+  tab.reload()
+  expect tab.browser_messages() == ["Leave site?"]
+}
+
+test "once the taps are saved after all, a reload doesn't ask" {
+  tab = count_two_unsaved()
+  tab.set_storage_full(false)
+  click_each(tab, ["Shed", "Orange"])
+  tab.reload()
+  expect tab.browser_messages() == [] and tab.texts(css(".fates dd")) == ["3", "0", "0", "0"]
 }
 
 fn open_damaged(address: Str = "/") -> BrowserTab {
