@@ -1,4 +1,4 @@
-// Every way of changing the farm, when the records are no longer the ones that the tab has shown.
+// Every way of changing the farm, against each thing that can go wrong with the saved records.
 import test_tabs { BrowserTab, css, role, wait }
 import ../rules/helpers { aged, farm_with, north, today }
 import ../rules/shed
@@ -45,11 +45,16 @@ fn lead_up_to(way: Way) -> (BrowserTab, Text) {
   (tab, steps[steps.size - 1])
 }
 
-test "each of these ways changes the farm" {
+test "a change is either saved, or else asked about before a reload" {
   (tab, last) = lead_up_to(Way.all[each(0..Way.all.size)])
+  is_full = each(true, false)
   before = tab.stored(:unsent, "farm")
+  tab.set_storage_full(is_full)
   take_step(tab, last)
-  expect tab.stored(:unsent, "farm") != before
+  tab.click(role(:link, "Forecast"))
+  expect (tab.stored(:unsent, "farm") == before) == is_full and tab.browser_messages() == []
+  tab.reload()
+  expect tab.browser_messages() == (if is_full { ["Leave site?"] } else { [] })
 }
 
 test "no change replaces records that have become unreadable" {
