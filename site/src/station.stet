@@ -1,5 +1,6 @@
 // The page's state: the farm, which is saved in the browser, and today's date. Other files read it
 // here, and change it only by calling these functions.
+import browser
 import json
 import storage
 import time { Date }
@@ -64,6 +65,14 @@ task notice_waking {
     await Window.wait_for(["visibilitychange", "focus"])
     @today = Calendar.today()
   }
+}
+
+// The router's own question would be asked between screens too, where nothing is lost.
+task guard_unsaved {
+  run while @has_save_failed
+
+  window.on_beforeunload(event => event.prevent_default())
+  await until not @has_save_failed
 }
 
 // A device that has just woken may not have run those tasks yet, so a change asks the clock itself.
