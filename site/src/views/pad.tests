@@ -1,6 +1,6 @@
 import test_tabs { BrowserTab, css, open_tab, wait }
 import ../rules/helpers { aged, farm_with, north, south }
-import ./pages { click_each, open_farm, store_farm }
+import ./pages { click_each, open_farm, open_norte, store_farm }
 
 with test_tabs
 
@@ -160,4 +160,24 @@ test "a tap for a removed field isn't put down to the next field that's added" {
   tab.press("n")
   tab.click("Log")
   expect tab.is_visible("Nothing has been harvested or lost yet.")
+}
+
+test "a field has to be chosen again once another tab has replaced the farm" {
+  tab = open_norte()
+  tab.click("Norte")
+  click_each(open_tab("/farm"), ["Load the sample", "Replace"])
+  expect tab.is_visible("Choose a field first.") and tab.is_disabled("Silver")
+  click_each(tab, ["El Mango", "Silver"])
+  expect verdict(tab) == "For export | Silver wk 52 | El Mango, 10 weeks old"
+}
+
+test "a tap in a tab that hasn't heard of the new farm counts nothing" {
+  tab = open_norte()
+  tab.click("Norte")
+  other = open_tab("/farm", browser: "office")
+  click_each(other, ["Load the sample", "Replace"])
+  sample = other.stored(:unsent, "farm")
+  tab.store(:unsent, "farm", sample, is_heard: false)
+  tab.click("Silver")
+  expect tab.stored(:unsent, "farm") == sample and tab.is_visible("Choose a field first.")
 }
