@@ -1,8 +1,10 @@
 // Every way of changing the farm, against each thing that can go wrong with the saved records.
-import test_tabs { BrowserTab, css, role, wait }
+import test_tabs { BrowserTab, css, open_tab, role, wait }
+import ../rules/backup
+import ../rules/farm { Farm }
 import ../rules/helpers { aged, farm_with, north, today }
 import ../rules/shed
-import ./pages { open_farm }
+import ./pages { choose_file, open_farm }
 
 with test_tabs
 
@@ -35,11 +37,15 @@ fn take_step(tab: BrowserTab, step: Str) {
   }
 }
 
+fn busy_farm() -> Farm {
+  var made = farm_with([(aged(north, 22), 5)])
+  shed.count_bunch(edit made, aged(north, 11), today)
+  made
+}
+
 // Takes all but the last step, and returns that.
 fn lead_up_to(way: Way) -> (BrowserTab, Text) {
-  var saved = farm_with([(aged(north, 22), 5)])
-  shed.count_bunch(edit saved, aged(north, 11), today)
-  tab = open_farm(saved, address: way.address)
+  tab = open_farm(busy_farm(), address: way.address)
   steps = way.steps.split(',').list()
   for step in steps[..steps.size - 1] { take_step(tab, step) }
   (tab, steps[steps.size - 1])
@@ -63,4 +69,34 @@ test "no change replaces records that have become unreadable" {
   take_step(tab, last)
   expect tab.stored(:unsent, "farm") == "damaged"
   expect tab.has_text(role(:alert), "couldn't be read")
+}
+
+// What another tab saves when it restores a farm that has the same fields and records.
+fn restored_elsewhere() -> Text? {
+  other = open_tab("/farm", browser: "office")
+  choose_file(other, backup.write(busy_farm()))
+  other.click("Replace")
+  other.stored(:unsent, "farm")
+}
+
+test "no change reaches a farm that its tab hasn't heard of" {
+  (tab, last) = lead_up_to(Way.all[each(0..Way.all.size)])
+  restored = restored_elsewhere()
+  tab.store(:unsent, "farm", restored, is_heard: false)
+  take_step(tab, last)
+  expect tab.stored(:unsent, "farm") == restored
+}
+
+test "no dialog that was opened for one farm changes the next" {
+  (tab, last) =
+    lead_up_to(each(Way.answer, :order, :loss, :tagging, :take_back, :rename, :colors, :ages))
+  restored = restored_elsewhere()
+  tab.store(:unsent, "farm", restored)
+  if last == "Save" or last == "Record loss" {
+    expect tab.is_disabled(last)
+  } else {
+    take_step(tab, last)
+  }
+
+  expect tab.stored(:unsent, "farm") == restored
 }
