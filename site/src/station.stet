@@ -2,8 +2,10 @@
 // here, and change it only by calling these functions.
 import browser
 import json
+import page
 import storage
 import time { Date }
+import widgets/toasts
 import ./calendar { Calendar }
 import ./rules/ages { Ages }
 import ./rules/farm { Bunches, Farm, NameProblem, Order }
@@ -36,15 +38,22 @@ pub live is_unreadable = @store.is_unreadable and not @store.has_failed
 // Each rule is proved to keep this. Here it's tested of whatever a handler does.
 tested claim @farm.is_sound()
 
-var chosen_field = shed.last_bunch(@farm, @today)?.lot.field
+data Choice { edition: Text, field: FieldId }
+
+var chosen = last_choice()
+
+fn last_choice() -> Choice? {
+  Choice { edition: @farm.edition, field: try shed.last_bunch(@farm, @today)?.lot.field }
+}
 
 // The field that bunches are arriving from.
-pub live field = @farm.fields.first_where(it => it.id == @chosen_field)
+pub live field =
+  @farm.fields.first_where(it => @chosen == Choice { edition: @farm.edition, field: it.id })
 
 // A week for each color on the pad.
 pub live ribbon_weeks = button_weeks(@accounts, @farm.schedule, @farm.ages, @now)
 
-pub data Doubt { field: FieldId, possible: List<Week> }
+pub data Doubt { edition: Text, field: FieldId, possible: List<Week> }
 
 // A bunch that's waiting for the clerk to say which week it's from.
 pub var doubt: Doubt? = none
@@ -84,25 +93,33 @@ fn refresh_today() -> Date {
 // Every change but a replacement comes through here. It's none if the change was refused.
 fn change<R: Owned, E>(make_change: pure fn(edit Farm) -> R fails E) -> ignorable R? fails E {
   // A tab that was frozen hasn't heard what has become of the records.
+  shown = @farm.edition
   @store.read_again()
   if @is_unreadable { return none }
-  @store.change(make_change)
+  outcome = @store.change(it => if it.edition == shown { some(make_change(edit it)) } else { none })
+  if outcome is none {
+    toasts.show("Another tab has replaced the farm, so that wasn't recorded.", kind: :error)
+  }
+
+  outcome
 }
 
-pub fn choose_field(id: FieldId) { @chosen_field = id }
+pub fn choose_field(id: FieldId) { @chosen = Choice { edition: @farm.edition, field: id } }
 
 pub fn tap_ribbon(ribbon: Ribbon) {
   id = @field?.id else return
   day = refresh_today()
   if change(it => shed.tap(edit it, id, ribbon, day)) is :which_week(possible) {
-    @doubt = Doubt { field: id, possible }
+    @doubt = Doubt { edition: @farm.edition, field: id, possible }
   }
 }
 
 // The answer is none if the bunch isn't to be counted.
-pub fn answer(chosen: Lot?) {
+pub fn answer(picked: Lot?) {
+  is_for_this_farm = @doubt?.edition == @farm.edition
   @doubt = none
-  lot = chosen else return
+  lot = picked else return
+  if not is_for_this_farm { return }
   day = refresh_today()
   change(it => shed.count_bunch(edit it, lot, day))
 }
@@ -167,7 +184,8 @@ pub fn records() -> Records { Records { farm: @farm, unreadable: unreadable_text
 pub fn replace_farm(seen: Records, replacement: Farm) -> Bool {
   @store.read_again()
   if unreadable_text() != seen.unreadable { return false }
-  if not @store.change(it => it.replace(seen.farm, replacement)) { return false }
+  fresh = Farm { ..replacement, edition: page.uuid() }
+  if not @store.change(it => it.replace(seen.farm, fresh)) { return false }
 
   // The slot won't save over unreadable text without keeping a copy, and there may be no room.
   if seen.unreadable is some(text)
@@ -177,6 +195,6 @@ pub fn replace_farm(seen: Records, replacement: Farm) -> Bool {
   }
 
   @doubt = none
-  @chosen_field = shed.last_bunch(replacement, @today)?.lot.field
+  @chosen = last_choice()
   true
 }

@@ -30,6 +30,8 @@ pub data Farm {
   is_sample: Bool = false,
   // Another tab may still name a field that's gone, so new fields get ids above this one.
   highest_former_id: u32 = 0,
+  // It's new each time that the farm is replaced, since two farms' fields may have the same ids.
+  edition: Text = "",
 }
 
 pub Farm is Json { schedule as "cycle" }

@@ -27,6 +27,7 @@ pub fn sample_farm(today: Date) -> Farm {
     ratio: 1.25,
     order: Order { day: today, boxes: 540 },
     is_sample: true,
+    edition: "sample",
   }
 
   var rng = random.new(7)

@@ -92,6 +92,7 @@ test "no dialog that was opened for one farm changes the next" {
     lead_up_to(each(Way.answer, :order, :loss, :tagging, :take_back, :rename, :colors, :ages))
   restored = restored_elsewhere()
   tab.store(:unsent, "farm", restored)
+  expect tab.has_text(css("dialog .alert"), "Another tab has replaced the farm")
   if last == "Save" or last == "Record loss" {
     expect tab.is_disabled(last)
   } else {

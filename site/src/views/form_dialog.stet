@@ -1,5 +1,6 @@
 import router
 import widgets/dialog
+import ../station
 
 // A form in a dialog. Only Cancel drops what's been entered without asking. The form notices typing
 // by itself, and `has_changes` tells it of any other work, such as a drag.
@@ -12,7 +13,9 @@ pub view FormDialog(
   has_changes: Bool = false,
 ) {
   var has_input = false
+  var edition = station.farm.edition
 
+  live is_stale = @edition != station.farm.edition
   live is_unsaved = @has_input or has_changes
 
   task guard_entries {
@@ -39,9 +42,14 @@ pub view FormDialog(
     <form on.input={@has_input = true} on.submit={on.save()}>
       <h2>{title}</h2>
       children()
+      if @is_stale {
+        <p class="alert danger" role="alert">
+          "Another tab has replaced the farm, so this can't be saved."
+        </p>
+      }
       <footer>
         <button type="button" on.click={on.close()}>"Cancel"</button>
-        <button class="primary">{accept}</button>
+        <button class="primary" disabled={@is_stale}>{accept}</button>
       </footer>
     </form>
   </dialog.AlertDialog>

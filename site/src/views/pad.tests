@@ -180,4 +180,5 @@ test "a tap in a tab that hasn't heard of the new farm counts nothing" {
   tab.store(:unsent, "farm", sample, is_heard: false)
   tab.click("Silver")
   expect tab.stored(:unsent, "farm") == sample and tab.is_visible("Choose a field first.")
+  expect tab.is_visible("Another tab has replaced the farm, so that wasn't recorded.")
 }

@@ -19,10 +19,16 @@ pub view Question(doubt: Doubt, on.answer: Lot?) {
     <div class="stack">
       // The focus starts on no answer, so that a key pressed in haste doesn't choose one.
       <h2 tabindex="-1" autofocus>"Which week is this bunch from?"</h2>
-      <p class="muted">
-        "{ribbon_of(doubt.possible[0]).label} could mean {doubt.possible.size} weeks in "
-        "{station.farm.name_of(doubt.field)}. An older bunch has rounder fingers and a faded ribbon."
-      </p>
+      if doubt.edition == station.farm.edition {
+        <p class="muted">
+          "{ribbon_of(doubt.possible[0]).label} could mean {doubt.possible.size} weeks in "
+          "{station.farm.name_of(doubt.field)}. An older bunch has rounder fingers and a faded ribbon."
+        </p>
+      } else {
+        <p class="alert danger" role="alert">
+          "Another tab has replaced the farm, so no answer will count this bunch."
+        </p>
+      }
       for week in doubt.possible {
         lot = Lot { field: doubt.field, week }
         <Choice lot={lot} is_ready={@is_ready} on.choose={on.answer(lot)}/>
