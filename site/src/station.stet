@@ -35,6 +35,26 @@ pub live has_save_failed = @store.has_failed
 // someone has agreed to replace them, and `farm` is then the replacement.
 pub live is_unreadable = @store.is_unreadable and not @store.has_failed
 
+// While a save has failed, the slot keeps its own farm, even if another tab replaces the one that's
+// saved. This tab's can then never be saved.
+pub var is_left_behind = false
+var saved_edition = @farm.edition
+
+live other_tabs = storage.watch(store_key, on.outside_change: catch_up())
+
+// A tab that was frozen hasn't heard what has become of the records, so each change asks too.
+fn catch_up() {
+  @store.read_again()
+  if not @has_save_failed { @saved_edition = @farm.edition }
+  @is_left_behind = @has_save_failed
+    and Storage.get(:unsent, store_key) is some(text)
+    and json.try_decode<Farm>(text) is some(saved)
+    and saved.edition != @saved_edition
+}
+
+// Whether what was meant for a farm of this edition can still be recorded.
+pub fn is_in_use(edition: Str) -> Bool { edition == @farm.edition and not @is_left_behind }
+
 // Each rule is proved to keep this. Here it's tested of whatever a handler does.
 tested claim @farm.is_sound()
 
@@ -47,8 +67,11 @@ fn last_choice() -> Choice? {
 }
 
 // The field that bunches are arriving from.
-pub live field =
-  @farm.fields.first_where(it => @chosen == Choice { edition: @farm.edition, field: it.id })
+pub live field = if @chosen is some(choice) and is_in_use(choice.edition) {
+  @farm.fields.first_where(it => it.id == choice.field)
+} else {
+  none
+}
 
 // A week for each color on the pad.
 pub live ribbon_weeks = button_weeks(@accounts, @farm.schedule, @farm.ages, @now)
@@ -92,11 +115,15 @@ fn refresh_today() -> Date {
 
 // Every change but a replacement comes through here. It's none if the change was refused.
 fn change<R: Owned, E>(make_change: pure fn(edit Farm) -> R fails E) -> ignorable R? fails E {
-  // A tab that was frozen hasn't heard what has become of the records.
   shown = @farm.edition
-  @store.read_again()
+  catch_up()
   if @is_unreadable { return none }
-  outcome = @store.change(it => if it.edition == shown { some(make_change(edit it)) } else { none })
+  outcome = if @is_left_behind {
+    none
+  } else {
+    @store.change(it => if it.edition == shown { some(make_change(edit it)) } else { none })
+  }
+
   if outcome is none {
     toasts.show("Another tab has replaced the farm, so that wasn't recorded.", kind: :error)
   }
@@ -182,8 +209,8 @@ pub fn records() -> Records { Records { farm: @farm, unreadable: unreadable_text
 
 // Returns false if the records are no longer the ones that were `seen`.
 pub fn replace_farm(seen: Records, replacement: Farm) -> Bool {
-  @store.read_again()
-  if unreadable_text() != seen.unreadable { return false }
+  catch_up()
+  if @is_left_behind or unreadable_text() != seen.unreadable { return false }
   fresh = Farm { ..replacement, edition: page.uuid() }
   if not @store.change(it => it.replace(seen.farm, fresh)) { return false }
 

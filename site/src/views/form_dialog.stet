@@ -15,7 +15,7 @@ pub view FormDialog(
   var has_input = false
   var edition = station.farm.edition
 
-  live is_stale = @edition != station.farm.edition
+  live is_stale = not station.is_in_use(@edition)
   live is_unsaved = @has_input or has_changes
 
   task guard_entries {

@@ -19,7 +19,7 @@ pub view Question(doubt: Doubt, on.answer: Lot?) {
     <div class="stack">
       // The focus starts on no answer, so that a key pressed in haste doesn't choose one.
       <h2 tabindex="-1" autofocus>"Which week is this bunch from?"</h2>
-      if doubt.edition == station.farm.edition {
+      if station.is_in_use(doubt.edition) {
         <p class="muted">
           "{ribbon_of(doubt.possible[0]).label} could mean {doubt.possible.size} weeks in "
           "{station.farm.name_of(doubt.field)}. An older bunch has rounder fingers and a faded ribbon."

@@ -23,7 +23,12 @@ pub view RecordsCard() {
 }
 
 pub view Notices() {
-  if station.has_save_failed {
+  if station.is_left_behind {
+    <p class="alert danger" role="alert">
+      "Another tab has replaced the farm, so nothing more is counted here. Download a backup from "
+      "Farm if you want what wasn't saved, and then reload."
+    </p>
+  } else if station.has_save_failed {
     <p class="alert danger" role="alert">
       "This browser couldn't save the last change. Download a backup from Farm before you close it."
     </p>

@@ -90,6 +90,28 @@ test "once the taps are saved after all, a reload doesn't ask" {
   expect tab.browser_messages() == [] and tab.texts(css(".fates dd")) == ["3", "0", "0", "0"]
 }
 
+test "a tab with unsaved taps stops counting once another has replaced the farm" {
+  tab = count_two_unsaved()
+  tab.click("Shed")
+  tab.set_storage_full(false)
+  other = open_tab("/farm", browser: "office")
+  click_each(other, ["Load the sample", "Replace"])
+  sample = other.stored(:unsent, "farm")
+  is_heard = each(true, false)
+  tab.store(:unsent, "farm", sample, is_heard: is_heard)
+  if not is_heard { tab.click("Orange") }
+  expect tab.is_disabled("Orange") and tab.has_text(css("main > .alert"), "replaced the farm")
+  click_each(tab, ["Farm", "Download a backup"])
+  expect backup.read(tab.downloads()[0].text())?.recent.size == 2
+  expect tab.stored(:unsent, "farm") == sample
+}
+
+test "a replacement that can't be saved yet is still this tab's to count in" {
+  tab = count_two_unsaved()
+  click_each(tab, ["Load the sample", "Replace", "Silver"])
+  expect tab.is_visible("La Ceiba, 10 weeks old")
+}
+
 fn open_damaged(address: Str = "/") -> BrowserTab {
   tab = open_tab(address)
   tab.store(:unsent, "farm", "damaged")
