@@ -1,6 +1,7 @@
-import test_tabs { BrowserTab, css, role, wait }
+import test_tabs { BrowserTab, css, open_tab, role, wait }
+import ../rules/backup
 import ../rules/helpers { aged, farm_with, line_for, north, south }
-import ./pages { click_each, open_farm }
+import ./pages { choose_file, click_each, open_farm }
 
 with test_tabs
 
@@ -56,4 +57,18 @@ test "the keyboard can read a band that's too thin for its label" {
   tab.press("tab")
   wait(1s)
   expect tab.texts(role(:tooltip)) == ["Red: 2 bunches"]
+}
+
+test "a restored backup with billions of bunches has a forecast" {
+  var saved = farm_with([])
+  for age in [12, 11] {
+    saved.journal.add(line_for(aged(north, age), :tagged, days_ago: 7 * age), 4_000_000_000)
+  }
+
+  saved.journal.add(line_for(aged(north, 12), :passed, days_ago: 7), 4_000_000_000)
+  tab = open_tab("/farm")
+  choose_file(tab, backup.write(saved))
+  click_each(tab, ["Replace", "Forecast"])
+  expect tab.texts(css("tbody tr")).first()
+    == "Rest of this week 4,000,000,000 4,800,000,000 4,000,000,000 0"
 }
