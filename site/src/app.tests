@@ -1,4 +1,10 @@
 import test_tabs { css, open_blank_tab, open_tab, role, wait }
+import ./rules/backup
+import ./rules/farm { Order }
+import ./rules/helpers { cycle_from, farm_with, line_for, north, now, south, today }
+import ./rules/journal { Event, Line, Lot }
+import ./rules/weeks { Week, monday_of }
+import ./views/pages { choose_file }
 
 with test_tabs
 
@@ -44,4 +50,41 @@ test "the day ends at midnight in Ecuador, and not in UTC" {
   expect tab.is_visible("Change order")
   wait(1h)
   expect tab.is_visible("Set order")
+}
+
+test "every screen shows a backup that has the largest counts, and the farthest weeks" {
+  set_time_limit(120s)
+  var saved = farm_with([])
+  saved.order = Order { day: today, boxes: 99_999 }
+  saved.ratio = 5.00
+  weeks: List<Week> = [-102_790, now - 13, now - 12, now - 11, now - 10, now - 9, 418_985]
+  for week in weeks {
+    saved.change_colors(week, cycle_from(week, [:red, :blue, :white, :green]))
+    for field in [north, south] {
+      saved.journal.add(
+        Line { day: monday_of(week), lot: Lot { field, week }, event: :tagged },
+        u32.max_value(),
+      )
+    }
+
+    for event in [Event.passed, :rejected(:thin), :lost(:wind)] {
+      for days_ago in [0, 7, 14] {
+        saved.journal.add(
+          line_for(Lot { field: north, week }, event, days_ago: days_ago),
+          u32.max_value(),
+        )
+      }
+    }
+  }
+
+  tab = open_tab("/farm")
+  choose_file(tab, backup.write(saved))
+  tab.click("Replace")
+  for screen in ["Search", "Forecast", "Ledger", "Log", "Farm", "Shed"] {
+    tab.click(role(:link, screen))
+    expect tab.count(css("h1")) == 1 and tab.texts(role(:alert)) == []
+  }
+
+  // That's three weeks of export age, each with a full line.
+  expect tab.texts(css(".fates dd")).first() == "12,884,901,885"
 }

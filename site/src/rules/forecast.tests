@@ -42,3 +42,25 @@ test "a lot that's behind catches up this week, and one that's ahead waits" {
 test "nothing is expected of an overage lot" {
   expect first_weeks(Balance { tagged: 200 }, 12) == [0, 0, 0, 0, 0]
 }
+
+// A backup's line can hold any u32, and a lot can have many lines.
+test "a lot that's just like the last is expected to go the same way, at any size" (
+  cuts: [u32; 3],
+  rejected: u32,
+  lost: u32,
+) {
+  past = aged(north, 12)
+  journal = journal_of([
+    (line_for(past, :passed, days_ago: 21), cuts[0]),
+    (line_for(past, :passed, days_ago: 14), cuts[1]),
+    (line_for(past, :passed, days_ago: 7), cuts[2]),
+    (line_for(past, :rejected(:thin), days_ago: 7), rejected),
+    (line_for(past, :lost(:wind)), lost),
+  ])
+
+  pattern = Pattern.learn(journal, Ages {}, now) else return
+  passed = Int(cuts[0]) + cuts[1] + cuts[2]
+  expect pattern.yields(Balance { tagged: passed + rejected + lost }, 9, Ages {})[..3]
+    == [Int(cuts[0]), Int(cuts[1]), Int(cuts[2]) + rejected]
+  expect pattern.passing(passed + rejected) == passed
+}
