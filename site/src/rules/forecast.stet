@@ -52,9 +52,12 @@ spec fn Pattern.cuts_everything(self, ages: Ages) -> Bool {
 // How many of a lot's bunches should have been cut by the time that it's past this age.
 fn Pattern.due_by(self, balance: Balance, age: Int, ages: Ages) -> Int {
   // The losses so far are part of the usual share, unless they've already gone beyond it.
-  in_all = min(balance.tagged * @cut() / (@cut() + @missed), balance.tagged - balance.lost)
-  in_all * @cut_at[..age - ages.first + 1].sum() / @cut()
+  in_all = min(share(balance.tagged, @cut(), @cut() + @missed), balance.tagged - balance.lost)
+  share(in_all, @cut_at[..age - ages.first + 1].sum(), @cut())
 }
+
+// The share fits an Int, but a backup's counts can be so large that the product doesn't.
+fn share(amount: Int, part: Int, whole: Int) -> Int { Int(i128(amount) * part / whole) }
 
 // What a lot that's now of this age should yield in the rest of this week, and in each one after.
 pub fn Pattern.yields(self, balance: Balance, age: Int, ages: Ages) -> List<Size> {
@@ -139,4 +142,4 @@ spec fn lists(parts: [Expected], lot: Lot, weekly: [Size], now: Week) -> Bool {
 }
 
 // How many of these bunches are likely to pass the shed's inspection.
-pub fn Pattern.passing(self, bunches: Size) -> Size { bunches * @passed / @cut() }
+pub fn Pattern.passing(self, bunches: Size) -> Size { share(bunches, @passed, @cut()) }
