@@ -55,6 +55,7 @@ view AgesDialog(on.close) {
       "With few colors, a full bunch shares its ribbon with one that has barely flowered. If fruit "
       "that young never reaches the shed, rule it out. At 0, the clerk is asked about every unfinished week."
     </p>
+    <p>"A change of ages applies to today's bunches too, even those that are already counted."</p>
     if not @problem.is_empty() { <p class="alert danger" role="alert">{@problem}</p> }
   </FormDialog>
 }

@@ -25,6 +25,7 @@ test "fields are added, renamed and removed" {
 test "a lower age limit takes today's bunches out of the order" {
   tab = open_settings()
   click_each(tab, ["Shed", "North", "Red", "Farm", "Change ages"])
+  expect tab.has_text(css("dialog"), "A change of ages applies to today's bunches too")
   tab.type("Oldest for export", "8")
   tab.click("Save")
   expect tab.texts(role(:alert)) == ["The youngest age can't be above the oldest."]
