@@ -79,13 +79,20 @@ pub fn tap(edit farm: Farm, field: FieldId, ribbon: Ribbon, today: Date) -> Rece
   claim if old farm.is_sound() { farm.is_sound() }
   claim keeps_settings(farm, old farm)
 
-  likeliest = button_week(Ledger(farm.journal), farm.schedule, farm.ages, ribbon, week_of(today))
-    else return :ignored
-  receive(edit farm, Lot { field, week: likeliest }, today)
+  accounts = Ledger(farm.journal)
+  likeliest =
+    button_week(accounts, farm.schedule, farm.ages, ribbon, week_of(today)) else return :ignored
+  receive(edit farm, accounts, Lot { field, week: likeliest }, today)
 }
 
 // Takes in a bunch that has the color of the lot `likeliest`, unless that leaves its week in doubt.
-fn receive(edit farm: Farm, likeliest: Lot, today: Date) -> Reception {
+fn receive(edit farm: Farm, accounts: Ledger, likeliest: Lot, today: Date) -> Reception {
+  proved require every lot: Lot {
+    (accounts.hanging(lot) > 0)
+      == (tagged_in(farm.journal, lot)
+        > harvested_from(farm.journal, lot) + lost_from(farm.journal, lot))
+  }
+
   // If another unfinished week has this color, both weeks are offered and nothing is counted.
   claim every week: Week {
     if week != likeliest.week and could_be_from(old farm, likeliest, week, today) {
@@ -121,8 +128,7 @@ fn receive(edit farm: Farm, likeliest: Lot, today: Date) -> Reception {
   claim if old farm.is_sound() { farm.is_sound() }
   claim keeps_settings(farm, old farm)
 
-  possible =
-    possible_weeks(Ledger(farm.journal), farm.schedule, farm.ages, likeliest, week_of(today))
+  possible = possible_weeks(accounts, farm.schedule, farm.ages, likeliest, week_of(today))
   if possible.any(week => week != likeliest.week) { return :which_week(possible) }
   if not farm.has_field(likeliest.field) { return :ignored }
   count_bunch(edit farm, likeliest, today)

@@ -5,18 +5,22 @@ import ./helpers { aged, cycle_from, date, farm_with, line_for, north, now, toda
 import ./ledger { Balance }
 import ./ribbons { Cycle }
 
+fn arrive(edit farm: Farm, likeliest: Lot) -> Reception {
+  receive(edit farm, Ledger(farm.journal), likeliest, today)
+}
+
 test "a color with one unfinished week is counted at once" {
   var farm = farm_with([(aged(north, 10), 5)])
-  expect receive(edit farm, aged(north, 10), today) == :counted
+  expect arrive(edit farm, aged(north, 10)) == :counted
   expect Ledger(farm.journal).hanging(aged(north, 10)) == 4
 }
 
 test "a color is asked about until its other week is finished" {
   var farm = farm_with([(aged(north, 10), 5), (aged(north, 22), 2)])
   count_bunch(edit farm, aged(north, 22), today)
-  expect receive(edit farm, aged(north, 10), today) == :which_week([now - 22, now - 10])
+  expect arrive(edit farm, aged(north, 10)) == :which_week([now - 22, now - 10])
   farm.report_loss(aged(north, 22), :not_found, 1, today)
-  expect receive(edit farm, aged(north, 10), today) == :counted
+  expect arrive(edit farm, aged(north, 10)) == :counted
 }
 
 test "a tap is ignored if the farm hasn't got its field or its color" {
@@ -69,7 +73,7 @@ test "any run of taps agrees with a plain list of the bunches" (taps: List<Tap>)
   for step in taps {
     match step {
       :arrive(age) => {
-        expect receive(edit farm, aged(north, age), today) == :counted
+        expect arrive(edit farm, aged(north, age)) == :counted
         bunches.push(line_for(aged(north, age), :passed))
         in_reach = min(in_reach + 1, 30)
       }
