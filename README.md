@@ -9,14 +9,6 @@ It's written in Stet, whose pages are experimental, and it has been tried only i
     stet prove
     stet release        # writes site/dist, for a host that answers every path with index.html
 
-## Open questions for the owner
-
-1. **Should a change of colors leave the hanging fruit as it was tagged?** Today it's taken as a correction, and recolors every past week, as its dialog says. A farm that really drops a color, say because it has run out, then has the ribbons in its fields read a week too young, and **12-week fruit counts for export**. The alternative is a change that starts from a given week, with the old calendar kept for earlier ones. Until that's settled, change the colors only to correct them.
-2. **Should a color still ask once its overage week has been written off?** Today that week is finished, so a bunch that turns up after all is counted, unasked, for the button's week, which may be of export age. With twelve colors it would be 21 weeks old or more, but with four, just 13. The alternative is to keep asking about weeks that have bunches "not found".
-3. **Should fruit that's never found lower the forecast?** Today it doesn't until it's written off, so a farm that left half of a week hanging is still promised all of the next. The alternative is to count it as missed, which would also punish weeks that the shed never counted.
-4. **What should happen when the browser's storage fills?** It allows about 5 MB, and twenty fields of 200 bunches a week use 1 to 1.5 MB a year. The page then says that it can't save, and the only way to make room is to start an empty farm. The alternative is to close old, finished weeks into totals.
-5. **Should records that can't be read stop the counting?** Today the page warns and shows the sample, so a backup is then of the sample. The next change sets the unreadable text aside in the browser, where the page doesn't offer it, and the warning goes. The alternative is to hold the page until that text has been downloaded.
-
 ## Using it
 
 The page opens on a sample farm, halfway through a packing day. To see it ask a question, choose La Loma and tap the ribbon that's 10 weeks old.
@@ -26,9 +18,27 @@ The page opens on a sample farm, halfway through a packing day. To see it ask a 
 - **Forecast.** See the bunches and boxes that are likely in each of ten weeks.
 - **Ledger.** See the account of every field and week, record tagging, and report a loss from a row's menu.
 - **Log.** See each day's harvest and losses, and take back a mistake that Undo can't reach.
-- **Farm.** Set the fields, the colors and the export ages, and download or restore a backup.
+- **Farm.** Set the fields, the colors and the export ages, see the coming colors, and download or restore a backup.
 
 For a real farm, press **Start your own**, add the fields, match the colors, and record the tagging of the weeks that are now hanging.
+
+## Changing the colors
+
+- A change has a first week, from 26 weeks back to next week, and its list begins with that week's color. Earlier weeks keep their colors. It replaces any other change from that week on.
+- **Every week** is a correction: it recolors past weeks too, and replaces all changes. It's the default only while nothing is tagged. Otherwise the default is this week.
+- Before it's saved, the dialog says how many hanging bunches would change color, if any.
+- A dropped color keeps its button until its last week is over 26 weeks old and none of its fruit hangs, in any field. An added color gets one once it has a week that has begun and isn't ruled out. One that's brought back after losing its button waits in the same way.
+- If another first week is chosen, the list moves on to that week's color and keeps its ticks. An order that was set by hand stays as it is. A list that only goes on as before isn't kept as a change.
+- Backups keep the changes, and older saves and backups open with the colors that they had.
+
+## Keeping the records
+
+- **They stay in one browser, which allows about 5 MB.** Twenty fields of 200 bunches a week use 1 to 1.5 MB a year, so that lasts them three to five years. Old weeks aren't closed into totals, and the only way to make room is to download a backup and start an empty farm.
+- **If a save fails,** the page says so, and closing or reloading it asks first until a later change has saved everything. Moving between screens doesn't ask. A phone may close a tab without asking. If another tab saves meanwhile, this one can't save again, and only a backup keeps its counts.
+- **If the records can't be read,** the page shows no farm and counts nothing. It offers the text as a download, exactly as saved, and replaces it with a backup or an empty farm only once that's agreed. If there's room, the browser then keeps a copy, which the page doesn't offer and which counts toward the 5 MB.
+- **If another tab replaces the farm,** even with its own backup, a field has to be chosen again. A tap, an answer, an open dialog or any other change that was meant for the old farm records nothing. A tab with unsaved changes keeps them for a backup, and takes no more until it's reloaded.
+- Nothing is replaced if the records change while the page is asking whether to replace them.
+- A backup's records whose field is missing are restored under a field such as "Removed field 2". No backup is refused for the size of its counts, up to 4,294,967,295 on a line.
 
 ## The rules, and what's proved
 
@@ -42,36 +52,39 @@ The rules are in site/src/rules, the state is in site/src/station.stet, and the 
 
 It's also proved that these, and adding, renaming or removing a field, keep a farm *sound*: no two fields share an account, every record belongs to a field, and tagging is dated its week's Monday, which the proof about tagging relies on. An empty farm is sound. A backup that decodes is accepted just when it's sound, or lacks only some records' fields, and its field ids are under a billion. It then comes back sound, and unchanged but for those fields. That the sample is sound, and that no handler gets around these rules to spoil that, is only tested, after every event of the page tests. How far back Undo reaches is only tested too. The farm that's already saved in the browser isn't checked for soundness.
 
-**A color that could mean two unfinished weeks prompts a question.** It's proved that each color has a button, which stands for its week that's nearest the middle of the export ages, among those that aren't ruled out as too young. A tap asks, and counts nothing, just when the field has another unfinished week of that color that isn't ruled out. It offers every such week and the button's own, and no other. These proofs need a date after March 1970. That the clerk's answer is the week that gets counted is only tested.
+**A color that could mean two unfinished weeks prompts a question.** It's proved, across any changes of colors, that a button stands for its color's week that's nearest the middle of the export ages, among those that aren't ruled out as too young. A color has a button if such a week is at most 26 weeks old, has fruit hanging, or isn't followed by a change that drops the color. A color that the latest change leaves out has none once its last week is over 26 weeks old and none of it hangs. The other cases, such as a color that's brought back, are only tested, against a week-by-week model. A tap asks, and counts nothing, just when the field has another unfinished week of that color that isn't ruled out. It offers every such week and the button's own, and no other. That the clerk's answer is the week that gets counted is only tested.
 
 **Overage bunches never count toward the export order.** It's proved that the export count is exactly the day's unrejected bunches of export age, that its boxes are rounded down, and that the bunches an order needs are rounded up. Counting an overage bunch leaves that count as it was. So does any tap of a color, until the clerk answers, while overage fruit of that color hangs in the field. The proofs take the ribbon calendar, the export ages and today's date as given. That the page keeps the date right, past midnight or after the device has slept, is only tested, and a sleep only with a fake calendar. For the window's focus, it's just proved that the page listens for it.
+
+**A change of colors never alters the color of a week before its first, nor any count.** It's proved that earlier weeks keep their colors, that later ones follow the new list, and that nothing else in the farm changes. So is the count of hanging bunches that would change color. That the dialog passes on the week and the list that it shows is only tested.
+
+**Records that can't be read are never replaced without the owner's agreeing.** It's proved that the step that swaps in another farm runs only after the person has confirmed. That no other change saves over unreadable records is only tested, for each way of changing the farm. So are the question before unsaved changes are dropped, and that no change reaches a farm that it wasn't meant for.
 
 These are proved as well:
 - The search list has every overage week with fruit hanging, once each and oldest first, and no other.
 - The cutting plan names a field's week at most once, and never asks for more than is hanging or for fruit of the wrong age. It takes the oldest first, and asks for just what's wanted, or else for all that there is.
 - For each field and week of tagging, the forecast promises no more than is hanging, and only at export age. If the pattern that it follows misses no fruit, as a new farm's does, it promises all that's hanging of each week whose last export age is in the next ten. Learning the pattern, the other figures within those limits, and the boxes are only tested.
-- A calendar that's made from a list of colors gives the first to the week that it starts in, and the rest in order.
+- A cycle that's made from a list of colors gives the first to the week that it starts in, and the rest in order.
 - A field that's added gets an id that no field or record has, and that no removed field had, even in a farm that this one replaced. That leaves out fields that were removed before the farm kept track of them.
-- The step that swaps in another farm runs only after the person has confirmed, and swaps just when the farm is still the one that it's told they saw. That it's told the right one is only tested.
+- The step that swaps in another farm swaps just when the farm is still the one that it's told they saw. That it's told the right one is only tested.
 
 **The proofs stop at the rules' functions.** What station.stet and the screens pass to them, what the screens add up and draw, the counts of rejected, overage and young bunches, the forms, saving, writing a backup and the turning of dates into weeks are only tested. No proof covers a call that panics, as on a count that overflows, and the page then undoes that step. The limits on ages, colors and typed numbers are checked at run time.
 
 ## Where the brief was silent
 
+- **A written-off week is finished, and prompts no question.** If its fruit turns up, take back the write-off in the Log first. Otherwise the bunch is counted for the button's week, which may be of export age.
+- Fruit that's never found lowers the forecast only once it's written off.
 - **How young a bunch could a color mean?** By default, any age. With a short cycle, such as eight colors, nearly every tap would then ask, so a farm can rule out fruit under an age that it chooses.
 - **Which week wins a tie?** Between an overage week and one that's too young, the overage one: with the defaults, a button stands for 16 weeks and not 4. Two export ages can tie only if a farm has more of those than colors, and then the younger wins.
 - The button's own week is offered even when it's finished. Otherwise one overage bunch too many would be put down, unasked, to a young week. An excess is always counted and flagged, and never refused.
-- A farm starts with twelve colors, and exports at 9 to 11 weeks. Ages go up on Mondays, by the device's clock. Fruit that's too young doesn't count toward the order either. A change of ages applies to today's bunches too.
+- A farm starts with twelve colors, and exports at 9 to 11 weeks. Ages go up on Mondays, by the device's clock. Fruit that's too young doesn't count toward the order either. A change of ages applies to today's bunches too, as its dialog says.
 - A rejected bunch counts as harvested. One that's also overage is tallied as rejected.
 - Boxes are estimated from the boxes per bunch that are given with the order. An order lasts for one day, and Undo reaches that day's last 30 bunches.
-- A tap counts nothing if another tab has just removed its field or its color. If another tab swaps in the sample, or a backup of a different farm, a field that was chosen may become one of that farm's.
-- Nothing is replaced if the records change while the page is asking whether to replace them.
-- A backup's records whose field is missing are restored under a field such as "Removed field 2".
+- A tap counts nothing if another tab has just removed its field or its color.
 - Once something has been entered in a dialog, Escape, Back and a reload ask before they drop it. Cancel doesn't. A tagging sheet stays on its week while a figure there doesn't read.
 - On the keyboard, X waits for the reason's number until the next key or tap, however long that takes.
 - If the dialog for the colors is open when a new week begins, it starts over.
 - The forecast follows the eight weeks that last passed the export age. It knows nothing of weather, or of fruit that's yet to be tagged.
-- Records stay in one browser. The page says so if a save fails, and what wasn't saved lasts only until that tab is closed or reloaded.
 - The page is in English only.
 
 ## Stet's parts
