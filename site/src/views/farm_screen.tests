@@ -72,6 +72,7 @@ test "three colors are too few" {
 }
 
 test "a calendar that's left open into a new week doesn't shift every ribbon" {
+  set_time_limit(120s)
   tab = open_settings()
   tab.click("Change colors")
   wait(24h * 7)

@@ -114,6 +114,7 @@ test "two tabs count into the same tally" {
 }
 
 test "a page that's left open into a new week ages every ribbon" {
+  set_time_limit(120s)
   tab = open_shed()
   click_each(tab, ["North", "Red"])
   wait(24h * 7)

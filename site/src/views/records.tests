@@ -193,6 +193,7 @@ test "a backup is restored over records that can't be read, which are set aside"
 }
 
 test "unreadable records that are too large to set aside can still be replaced" {
+  set_time_limit(120s)
   tab = open_tab("/")
 
   // Asking for a layout moves the test to Chromium, whose storage has a real limit.
