@@ -18,9 +18,28 @@ The page opens on a sample farm, halfway through a packing day. To see it ask a 
 - **Forecast.** See the bunches and boxes that are likely in each of ten weeks.
 - **Ledger.** See the account of every field and week, record tagging, and report a loss from a row's menu.
 - **Log.** See each day's harvest and losses, and take back a mistake that Undo can't reach.
+- **Recovery.** Close and reopen ribbons, and see or print which fields lose fruit.
 - **Farm.** Set the fields, the colors and the export ages, see the coming colors, and download or restore a backup.
 
 For a real farm, press **Start your own**, add the fields, match the colors, and record the tagging of the weeks that are now hanging.
+
+## Closing a ribbon
+
+A ribbon is one week's tagging in every field. Three rules always hold:
+- Nothing hangs in a closed ribbon, and closing never makes or hides an excess.
+- Reopening leaves every figure as if the same records had been made with the ribbon open.
+- Closed or open, every field and week balances, and an overage bunch never counts toward the order.
+
+**Closing.** Any overage week with records can be closed, alone or with all older such weeks. The page asks first, and gives the ribbons and hanging bunches that this covers. Nothing closes by itself, and changing ages or colors reopens nothing.
+- Whatever would hang in a field is then **unfound**, and counts as lost, in the forecast too. That figure follows every later change, and an excess begins only once it's zero. Write-offs made by hand stay reported losses.
+- A closed ribbon's bunches are judged by age like any others.
+- The Log shows each field's unfound bunches under the day of closing, with no Take back. The Ledger marks closed rows and sorts them last, with any excess still flagged. The tagging and loss dialogs say when their week is closed.
+- Any closed ribbon can be reopened, and its unfound bunches hang again.
+- Backups keep the closings. Older saves and backups open with nothing closed.
+
+**Found late.** The last bunch gets this button, and the key F, whenever its field has unfound fruit in another closed week of its color that's at most 26 weeks old. It offers those weeks, oldest first. Choosing one moves the bunch there with any reason for rejection, and reasons and Undo then apply to it there.
+
+**Recovery** covers one closed ribbon, or the latest 4, 13 or 52 by week of tagging. It's harvested over tagged, rounded down to a tenth of a percent. Rejected and overage bunches are harvested, and no field's week counts for more than was tagged there. The worst field comes first, by the figure shown, with ties in Farm's order. One with nothing tagged comes last, with a dash.
 
 ## Changing the colors
 
@@ -73,7 +92,7 @@ These are proved as well:
 ## Where the brief was silent
 
 - **A written-off week is finished, and prompts no question.** If its fruit turns up, take back the write-off in the Log first. Otherwise the bunch is counted for the button's week, which may be of export age.
-- Fruit that's never found lowers the forecast only once it's written off.
+- Fruit that's never found lowers the forecast only once it's written off, or its ribbon is closed.
 - **How young a bunch could a color mean?** By default, any age. With a short cycle, such as eight colors, nearly every tap would then ask, so a farm can rule out fruit under an age that it chooses.
 - **Which week wins a tie?** Between an overage week and one that's too young, the overage one: with the defaults, a button stands for 16 weeks and not 4. Two export ages can tie only if a farm has more of those than colors, and then the younger wins.
 - The button's own week is offered even when it's finished. Otherwise one overage bunch too many would be put down, unasked, to a young week. An excess is always counted and flagged, and never refused.
