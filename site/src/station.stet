@@ -10,7 +10,6 @@ import ./calendar { Calendar }
 import ./rules/ages { Ages }
 import ./rules/farm { Bunches, Farm, NameProblem, Order }
 import ./rules/journal { Cause, Defect, FieldId, Line, Lot }
-import ./rules/ledger { Ledger }
 import ./rules/order { Boxes, Ratio }
 import ./rules/resolve { button_weeks }
 import ./rules/ribbons { Cycle, Ribbon }
@@ -27,7 +26,7 @@ const store_key = "farm"
 live store = storage.slot(store_key, sample_farm(@today), area: :unsent, shows_notice: false)
 
 pub live farm = @store.value
-pub live accounts = Ledger(@farm.journal)
+pub live accounts = @farm.ledger()
 pub live now = week_of(@today)
 pub live has_save_failed = @store.has_failed
 

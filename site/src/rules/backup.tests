@@ -1,4 +1,4 @@
-import ./helpers { aged, cycle_from, farm_with, line_for, north, today }
+import ./helpers { aged, cycle_from, farm_with, leftover_farm, line_for, north, today }
 import ./ribbons { Cycle }
 import ./sample { sample_farm }
 import ./schedule { Schedule }
@@ -42,4 +42,11 @@ test "a backup keeps the changes of colors, which have to be in order" {
 test "a backup from before colors could change has the colors that it had" {
   text = `{"fields":[],"journal":{"lines":[]},"cycle":{"colors":["red","blue","white","teal"]}}`
   expect read(text)?.schedule == Schedule(cycle_from(0, [:red, :blue, :white, :teal]))
+}
+
+test "a backup keeps the closings, and one from before them has nothing closed" {
+  saved = leftover_farm(closed: [23, 12])
+  expect read(write(saved)) == saved and saved.closings.size == 2
+  earlier = write(leftover_farm()).replace(`,"closings":[]`, "")
+  expect not earlier.contains("closings") and read(earlier) == leftover_farm()
 }

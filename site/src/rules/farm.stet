@@ -4,7 +4,7 @@ import time { Date }
 import unicode
 import ./ages { Ages }
 import ./journal { Cause, FieldId, Journal, Line, Lot, has_gained }
-import ./ledger { Ledger, Rise, has_risen, tagged_in }
+import ./ledger { Closings, Ledger, Rise, has_risen, tagged_in }
 import ./order { Boxes, Ratio }
 import ./ribbons { Cycle }
 import ./schedule { Schedule }
@@ -32,6 +32,8 @@ pub data Farm {
   highest_former_id: u32 = 0,
   // It's new each time that the farm is replaced, since two farms' fields may have the same ids.
   edition: Text = "",
+  // Closing writes nothing in the journal, so what's unfound follows every later change to that.
+  closings: Closings = Map(),
 }
 
 pub Farm is Json { schedule as "cycle" }
@@ -63,6 +65,8 @@ pub fn Farm.empty() -> Farm {
 
   Farm { fields: [], journal: Journal(), schedule: Schedule(Cycle.usual()) }
 }
+
+pub fn Farm.ledger(self) -> Ledger { Ledger(@journal, @closings) }
 
 pub fn Farm.has_field(self, id: FieldId) -> Bool { @fields.any(field => field.id == id) }
 

@@ -55,7 +55,7 @@ test "tagging replaces its figure, while losses add up" {
   var farm = farm_with([(lot, 10), (lot, 12)])
   farm.report_loss(lot, :wind, 2, today)
   farm.report_loss(lot, :wind, 3, today)
-  expect Ledger(farm.journal).balance(lot) == Balance { tagged: 12, lost: 5 }
+  expect farm.ledger().balance(lot) == Balance { tagged: 12, lost: 5 }
 }
 
 test "an order lasts for its day" {
@@ -68,5 +68,5 @@ test "only bunches that still hang, in any field, count as recolored" {
   var farm = farm_with([(aged(north, 3), 10), (aged(south, 3), 5), (aged(north, 4), 100)])
   farm.report_loss(aged(north, 3), :wind, 2, today)
   cycle = cycle_from(now, [:red, :blue, :white, :green])
-  expect farm.bunches_recolored(Ledger(farm.journal), now - 3, cycle) == 13
+  expect farm.bunches_recolored(farm.ledger(), now - 3, cycle) == 13
 }

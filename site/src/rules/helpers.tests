@@ -1,4 +1,5 @@
 import time { Date }
+import ./closing
 import ./farm { Bunches, Farm, Field }
 import ./journal { Event, FieldId, Journal, Line, Lot }
 import ./ribbons { Cycle, Ribbon }
@@ -12,6 +13,7 @@ pub const now: Week = week_of(today)
 
 pub const north = FieldId(1)
 pub const south = FieldId(2)
+pub const loma = FieldId(3)
 
 // The lot that's this many weeks old today.
 pub fn aged(field: FieldId, age: Int) -> Lot { Lot { field, week: now - age } }
@@ -43,5 +45,29 @@ pub fn farm_with(tagged: [(Lot, Bunches)]) -> Farm {
 pub fn norte_farm() -> Farm {
   var made = Farm { ..Farm.empty(), fields: [Field { id: north, name: "Norte" }] }
   for age in [12, 11, 1] { made.set_tagged(aged(north, age), 40) }
+  made
+}
+
+// Three fields, with leftovers in week 39 (Orange, 23 weeks old) and week 50 (Lilac, 12), and all
+// of Norte's week 51 (Orange, 11) still to cut. The ribbons of these ages were closed today.
+pub fn leftover_farm(closed: [Int] = []) -> Farm {
+  var made = Farm.empty()
+  made.fields = [
+    Field { id: north, name: "Norte" },
+    Field { id: south, name: "Sur" },
+    Field { id: loma, name: "Loma" },
+  ]
+
+  for (field, age, tagged, harvested) in [
+    (north, 23, 100, 97), (south, 23, 50, 50),
+    (north, 12, 100, 90), (south, 12, 60, 62), (loma, 12, 30, 29),
+    (north, 11, 100, 0),
+  ] {
+    made.set_tagged(aged(field, age), tagged)
+    made.journal.add(line_for(aged(field, age), :passed, days_ago: 7 * (age - 11)), u32(harvested))
+  }
+
+  made.journal.add(line_for(aged(north, 12), :lost(:wind), days_ago: 14), 4)
+  _ = closing.close(edit made, closed.map(age => Week(now - age)), today)
   made
 }

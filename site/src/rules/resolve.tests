@@ -4,14 +4,14 @@ import ./ribbons { Cycle }
 
 // The ages that a bunch from the north field could have, if its color's likeliest age is this.
 fn ages_for(likeliest: Int, hanging: [Lot], ages: Ages = Ages {}) -> List<Int> {
-  ledger = Ledger(journal_of(hanging.map(lot => (line_for(lot, :tagged), u32(5)))))
+  ledger = Ledger(journal_of(hanging.map(lot => (line_for(lot, :tagged), u32(5)))), Map())
   possible_weeks(ledger, Schedule(Cycle.usual()), ages, aged(north, likeliest), now)
     .map(week => now - week)
 }
 
 // The buttons of a farm that has never changed its colors, and has nothing hanging.
 fn likeliest_weeks(cycle: Cycle, ages: Ages) -> List<Week> {
-  button_weeks(Ledger(Journal()), Schedule(cycle), ages, now)
+  button_weeks(Ledger(Journal(), Map()), Schedule(cycle), ages, now)
 }
 
 test "the likeliest weeks lie on both sides of the export ages" {
@@ -69,7 +69,7 @@ fn green_button(brought_back: Int, ages: Ages = Ages {}, hanging: [Lot] = []) ->
   var schedule = Schedule(cycle_from(now - 41 - 6, Ribbon.all))
   schedule.change(now - 40, cycle_from(now, [:red, :blue, :white, :pink]))
   schedule.change(now - 1, cycle_from(now - brought_back, [:green, :red, :blue, :white]))
-  ledger = Ledger(journal_of(hanging.map(lot => (line_for(lot, :tagged), u32(5)))))
+  ledger = Ledger(journal_of(hanging.map(lot => (line_for(lot, :tagged), u32(5)))), Map())
   now - try button_week(ledger, schedule, ages, :green, now)
 }
 

@@ -8,7 +8,7 @@ fn example() -> Ledger {
 
   farm.report_loss(aged(north, 13), :wind, 4, today)
   farm.report_loss(aged(north, 11), :wind, 1, today)
-  Ledger(farm.journal)
+  farm.ledger()
 }
 
 test "overdue lots come oldest first, and a finished one is left out" {

@@ -2,7 +2,7 @@
 import time { Date }
 import ./farm { Farm }
 import ./journal { Defect, Event, FieldId, Journal, Line, Lot, has_gained }
-import ./ledger { Ledger, Rise, harvested_from, has_risen, lost_from, rise_of, tagged_in }
+import ./ledger { Ledger, Rise, has_risen, left_in, rise_of }
 import ./order { exported_on }
 import ./resolve { button_week, possible_weeks }
 import ./ribbons { Ribbon }
@@ -18,7 +18,7 @@ pub type Reception = counted | which_week(List<Week>) | ignored
 pub fn tap(edit farm: Farm, field: FieldId, ribbon: Ribbon, today: Date) -> Reception {
   // A tap on the farm's own field is ignored only if its color has no button.
   spec button =
-    button_week(Ledger(old farm.journal), old farm.schedule, old farm.ages, ribbon, week_of(today))
+    button_week((old farm).ledger(), old farm.schedule, old farm.ages, ribbon, week_of(today))
   claim if result is :ignored and farm.has_field(field) { button is none }
 
   // A color that could mean two unfinished weeks prompts a question, which offers both.
@@ -79,7 +79,7 @@ pub fn tap(edit farm: Farm, field: FieldId, ribbon: Ribbon, today: Date) -> Rece
   claim if old farm.is_sound() { farm.is_sound() }
   claim keeps_settings(farm, old farm)
 
-  accounts = Ledger(farm.journal)
+  accounts = farm.ledger()
   likeliest =
     button_week(accounts, farm.schedule, farm.ages, ribbon, week_of(today)) else return :ignored
   receive(edit farm, accounts, Lot { field, week: likeliest }, today)
@@ -87,11 +87,7 @@ pub fn tap(edit farm: Farm, field: FieldId, ribbon: Ribbon, today: Date) -> Rece
 
 // Takes in a bunch that has the color of the lot `likeliest`, unless that leaves its week in doubt.
 fn receive(edit farm: Farm, accounts: Ledger, likeliest: Lot, today: Date) -> Reception {
-  proved require every lot: Lot {
-    (accounts.hanging(lot) > 0)
-      == (tagged_in(farm.journal, lot)
-        > harvested_from(farm.journal, lot) + lost_from(farm.journal, lot))
-  }
+  proved require every lot: Lot { (accounts.hanging(lot) > 0) == is_unfinished(farm, lot) }
 
   // If another unfinished week has this color, both weeks are offered and nothing is counted.
   claim every week: Week {
@@ -141,11 +137,13 @@ spec fn could_be_from(farm: Farm, likeliest: Lot, week: Week, today: Date) -> Bo
 
 // The week has this color, isn't ruled out as too young, and is unfinished in this field.
 spec fn could_mean(farm: Farm, field: FieldId, ribbon: Ribbon, week: Week, today: Date) -> Bool {
-  lot = Lot { field, week }
   farm.schedule.ribbon_of(week) == ribbon
     and week_of(today) - week >= farm.ages.possible
-    and tagged_in(farm.journal, lot)
-      > harvested_from(farm.journal, lot) + lost_from(farm.journal, lot)
+    and is_unfinished(farm, Lot { field, week })
+}
+
+spec fn is_unfinished(farm: Farm, lot: Lot) -> Bool {
+  not farm.closings.has(lot.week) and left_in(farm.journal, lot) > 0
 }
 
 // One more bunch has been harvested, on this line, and no other count has changed.

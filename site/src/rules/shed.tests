@@ -6,13 +6,13 @@ import ./ledger { Balance }
 import ./ribbons { Cycle }
 
 fn arrive(edit farm: Farm, likeliest: Lot) -> Reception {
-  receive(edit farm, Ledger(farm.journal), likeliest, today)
+  receive(edit farm, farm.ledger(), likeliest, today)
 }
 
 test "a color with one unfinished week is counted at once" {
   var farm = farm_with([(aged(north, 10), 5)])
   expect arrive(edit farm, aged(north, 10)) == :counted
-  expect Ledger(farm.journal).hanging(aged(north, 10)) == 4
+  expect farm.ledger().hanging(aged(north, 10)) == 4
 }
 
 test "a color is asked about until its other week is finished" {
@@ -96,7 +96,7 @@ test "any run of taps agrees with a plain list of the bunches" (taps: List<Tap>)
   expect bunches.all(line => farm.journal.bunches(line) == bunches.count(other => other == line))
   expect farm.journal.total(line => line.event.is_harvest()) == bunches.size
   harvested = bunches.count(line => line.age() == 10)
-  expect Ledger(farm.journal).balance(aged(north, 10)) == Balance { tagged: 3, harvested }
+  expect farm.ledger().balance(aged(north, 10)) == Balance { tagged: 3, harvested }
 }
 
 test "a loss among the recent bunches can't be undone or rejected" {

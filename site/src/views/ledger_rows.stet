@@ -43,7 +43,9 @@ pub fn rows_of(source: Farm, accounts: Ledger, now: Week) -> List<Row> {
   claim result.all_distinct(row => row.lot())
   claim every row in result {
     balance = accounts.balance(row.lot())
-    row.tagged == balance.tagged and row.harvested == balance.harvested and row.lost == balance.lost
+    row.tagged == balance.tagged
+      and row.harvested == balance.harvested
+      and row.lost == balance.lost + balance.unfound()
   }
 
   // Each row balances, and never has both fruit hanging and an excess.
@@ -66,7 +68,7 @@ pub fn rows_of(source: Farm, accounts: Ledger, now: Week) -> List<Row> {
     age: now - lot.week,
     tagged: balance.tagged,
     harvested: balance.harvested,
-    lost: balance.lost,
+    lost: balance.lost + balance.unfound(),
     hanging: balance.hanging(),
     excess: balance.excess(),
     status: status_of(balance, source.ages.stage(now - lot.week)),

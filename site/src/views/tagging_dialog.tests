@@ -1,6 +1,5 @@
 import test_tabs { BrowserTab, css }
 import ../rules/helpers { farm_with, north, south }
-import ../rules/ledger { Ledger }
 import ./pages { click_each, open_farm, stored_farm }
 
 with test_tabs
@@ -66,7 +65,7 @@ test "a sheet is saved just when every figure reads, and then all of it is" {
   tab.click("Save")
   is_saved = not tab.is_visible("Save")
   expect is_saved == sheet.all((_, figure) => figure.bunches is not none)
-  saved = Ledger(stored_farm(tab).journal)
+  saved = stored_farm(tab).ledger()
   expect sheet.all(
     (lot, figure) => saved.hanging(lot) == (if is_saved { figure.bunches } else { 0 })
   )
