@@ -14,18 +14,17 @@ pub data Pattern {
   cut_at: List<Size>,
   // How many of those weren't rejected.
   passed: Size = 0,
-  // The bunches that were lost, or cut at any other age.
+  // The bunches that were lost, unfound, or cut at any other age.
   missed: Size = 0,
 }
 
 pub fn Pattern.cut(self) -> Size { @cut_at.sum() }
 
 // It's none until some such lot has had a bunch cut at export age.
-pub fn Pattern.learn(journal: Journal, ages: Ages, now: Week) -> Pattern? {
+pub fn Pattern.learn(journal: Journal, ledger: Ledger, ages: Ages, now: Week) -> Pattern? {
   var pattern = Pattern { cut_at: List.filled(ages.last - ages.first + 1, 0) }
   for line, bunches in journal.lines {
-    weeks_past_limit = now - line.lot.week - ages.last
-    if line.event == :tagged or not (1 <= weeks_past_limit <= weeks_learned_from) { continue }
+    if line.event == :tagged or not is_learned_from(line.lot, ages, now) { continue }
     if line.event.is_harvest() and ages.first <= line.age() <= ages.last {
       pattern.cut_at[line.age() - ages.first] += bunches
       if line.event == :passed { pattern.passed += bunches }
@@ -34,7 +33,15 @@ pub fn Pattern.learn(journal: Journal, ages: Ages, now: Week) -> Pattern? {
     }
   }
 
+  for lot, balance in ledger.lots {
+    if is_learned_from(lot, ages, now) { pattern.missed += balance.unfound() }
+  }
+
   if pattern.cut() > 0 { pattern } else { none }
+}
+
+fn is_learned_from(lot: Lot, ages: Ages, now: Week) -> Bool {
+  1 <= now - lot.week - ages.last <= weeks_learned_from
 }
 
 // What a new farm is assumed to do: cut as much at each export age, and lose nothing.

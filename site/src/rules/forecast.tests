@@ -1,7 +1,11 @@
-import ./helpers { aged, journal_of, line_for, north, now }
+import ./helpers { aged, journal_of, leftover_farm, line_for, north, now }
 
 // Nine bunches in ten are cut in time: two at 9 weeks, four at 10 and three at 11.
 const usual = Pattern { cut_at: [20, 40, 30], passed: 85, missed: 10 }
+
+fn learned_from(journal: Journal) -> Pattern? {
+  Pattern.learn(journal, Ledger(journal, Map()), Ages {}, now)
+}
 
 test "the pattern comes from the eight weeks that have just passed the limit" {
   lot = aged(north, 12)
@@ -17,8 +21,14 @@ test "the pattern comes from the eight weeks that have just passed the limit" {
     (line_for(aged(north, 11), :passed), 1000),
   ])
 
-  expect Pattern.learn(journal, Ages {}, now) == usual
-  expect Pattern.learn(Journal(), Ages {}, now) is none
+  expect learned_from(journal) == usual
+  expect learned_from(Journal()) is none
+}
+
+test "unfound fruit is missed, if its ribbon is one of those eight" {
+  farm = leftover_farm(closed: [23, 12])
+  expect learned_from(farm.journal)?.missed == 4
+  expect Pattern.learn(farm.journal, farm.ledger(), farm.ages, now)?.missed == 11
 }
 
 fn first_weeks(balance: Balance, age: Int) -> List<Size> {
@@ -58,7 +68,7 @@ test "a lot that's just like the last is expected to go the same way, at any siz
     (line_for(past, :lost(:wind)), lost),
   ])
 
-  pattern = Pattern.learn(journal, Ages {}, now) else return
+  pattern = learned_from(journal) else return
   passed = Int(cuts[0]) + cuts[1] + cuts[2]
   expect pattern.yields(Balance { tagged: passed + rejected + lost }, 9, Ages {})[..3]
     == [Int(cuts[0]), Int(cuts[1]), Int(cuts[2]) + rejected]

@@ -1,7 +1,7 @@
 import test_tabs { BrowserTab, css, open_tab, role, wait }
 import ../rules/backup
 import ../rules/helpers { aged, farm_with, line_for, north, south }
-import ./pages { choose_file, click_each, open_farm }
+import ./pages { choose_file, click_each, open_farm, open_leftovers }
 
 with test_tabs
 
@@ -71,4 +71,9 @@ test "a restored backup with billions of bunches has a forecast" {
   click_each(tab, ["Replace", "Forecast"])
   expect tab.texts(css("tbody tr")).first()
     == "Rest of this week 4,000,000,000 4,800,000,000 4,000,000,000 0"
+}
+
+test "unfound fruit lowers the forecast" {
+  expect open_leftovers(address: "/forecast", closed: []).texts(css(".chart b")).first() == "97"
+  expect open_leftovers(address: "/forecast").texts(css(".chart b")).first() == "94"
 }

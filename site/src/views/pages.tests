@@ -4,7 +4,7 @@ import test_tabs { BrowserTab, css, open_tab }
 import time { Date }
 import ../calendar { Calendar }
 import ../rules/farm { Farm }
-import ../rules/helpers { cycle_from, norte_farm, now }
+import ../rules/helpers { cycle_from, leftover_farm, norte_farm, now }
 import ../rules/ribbons { Ribbon }
 
 // Opens the page on this farm, with these colors for these ages:
@@ -23,6 +23,13 @@ pub fn open_farm(saved: Farm, address: Str = "/") -> BrowserTab {
 pub fn open_norte(address: Str = "/") -> BrowserTab {
   tab = open_tab(address)
   tab.store(:unsent, "farm", json.encode(norte_farm()))
+  tab
+}
+
+// Opens the page on `leftover_farm`, with its own colors.
+pub fn open_leftovers(address: Str = "/", closed: [Int] = [23, 12]) -> BrowserTab {
+  tab = open_tab(address)
+  tab.store(:unsent, "farm", json.encode(leftover_farm(closed: closed)))
   tab
 }
 
