@@ -1,4 +1,5 @@
 // How weeks and their ribbons are named, on every screen.
+import locale
 import ../rules/ribbons { Ribbon }
 import ../rules/weeks { Week, number_of }
 import ../station
@@ -14,4 +15,13 @@ pub view RibbonTag(week: Week) {
   <span class="tag" data-ribbon={ribbon_of(week).name}>
     <span>"{ribbon_of(week).label} " <small>"wk {number_of(week)}"</small></span>
   </span>
+}
+
+// It draws nothing for a week that's open.
+pub view ClosedNotice(week: Week) {
+  if station.farm.closings.get(week) is some(day) {
+    <p class="alert primary closed">
+      "Week {number_of(week)} was closed on {locale.date(day)}, so what would hang there is unfound."
+    </p>
+  }
 }

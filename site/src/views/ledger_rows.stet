@@ -16,6 +16,12 @@ pub table Status | label: Str      | tone: Literal {
   finished       | "Finished"      | "muted"
 }
 
+// This sorts before the status, so closed rows come last even when they have an excess.
+pub table State | label: Str {
+  open | "Open"
+  closed | "Closed"
+}
+
 pub data Row {
   field_id: FieldId,
   field: Text,
@@ -24,10 +30,13 @@ pub data Row {
   age: Int,
   tagged: Int,
   harvested: Int,
+  // This includes the unfound.
   lost: Int,
+  unfound: Int,
   hanging: Int,
   excess: Int,
   status: Status,
+  state: State,
 }
 
 pub Row is fields.Fields
@@ -60,6 +69,12 @@ pub fn rows_of(source: Farm, accounts: Ledger, now: Week) -> List<Row> {
       and (row.status == :overdue) == (row.hanging > 0 and row.age > source.ages.last)
   }
 
+  claim every row in result {
+    (row.state == :closed) == accounts.balance(row.lot()).is_closed
+      and row.unfound == accounts.unfound(row.lot())
+      and (row.state == :open or row.hanging == 0)
+  }
+
   accounts.lots.map((lot, balance) => Row {
     field_id: lot.field,
     field: source.name_of(lot.field),
@@ -69,9 +84,11 @@ pub fn rows_of(source: Farm, accounts: Ledger, now: Week) -> List<Row> {
     tagged: balance.tagged,
     harvested: balance.harvested,
     lost: balance.lost + balance.unfound(),
+    unfound: balance.unfound(),
     hanging: balance.hanging(),
     excess: balance.excess(),
     status: status_of(balance, source.ages.stage(now - lot.week)),
+    state: if balance.is_closed { :closed } else { :open },
   })
 }
 

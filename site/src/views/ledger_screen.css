@@ -13,3 +13,5 @@ dd { margin: 0; color: inherit; font: 700 clamp(1.2rem, 3vw, 2rem)/1.3 var(--fon
 
 .shares { display: flex; min-width: 7rem; height: .55rem; overflow: hidden; border-radius: 1rem }
 .shares i { background: var(--part) }
+
+.badges { display: inline-flex; gap: .3rem }

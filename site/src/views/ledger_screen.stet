@@ -7,7 +7,7 @@ import ../rules/weeks { Week, number_of }
 import ../station
 import ./frame { Frame }
 import ./labels { RibbonTag, weeks_text }
-import ./ledger_rows { Row, Status, rows_of }
+import ./ledger_rows { Row, State, Status, rows_of }
 import ./loss_dialog { LossDialog }
 import ./tagging_dialog { TaggingDialog }
 
@@ -24,6 +24,12 @@ const columns = [
     value: it.name,
     label: it.label,
   })),
+  column(
+    "state",
+    "Open or closed",
+    options: State.all.map(it => data_table.FilterOption { value: it.name, label: it.label }),
+    hidden: true,
+  ),
   data_table.actions_column("Actions"),
 ]
 
@@ -36,7 +42,7 @@ pub view LedgerScreen() at "/ledger" in Frame {
     @rows,
     row => "{row.field_id}/{row.week}",
     columns,
-    default_sort: "status,-age",
+    default_sort: "state,status,-age",
   )
 
   <title>"Ledger · Banana Ribbon Count"</title>
@@ -60,9 +66,7 @@ pub view LedgerScreen() at "/ledger" in Frame {
         "ribbon" => <RibbonTag week={row.week}/>
         "age" => "{weeks_text(row.age)}"
         "share" => <Shares row={row}/>
-        "status" => <span class="badge {row.status.tone}">
-          {row.status.label} if row.excess > 0 { " of {row.excess}" }
-        </span>
+        "status" => <Badges row={row}/>
         "actions" => <menus.Menu
           class="ghost icon small"
           aria-label="Change {row.field}, week {number_of(row.week)}"
@@ -79,6 +83,21 @@ pub view LedgerScreen() at "/ledger" in Frame {
     <TaggingDialog first_shown={week} on.close={@tagging = none}/>
   }
   if @losing is some(lot) { <LossDialog lot={lot} on.close={@losing = none}/> }
+}
+
+view Badges(row: Row) {
+  <span class="badges">
+    if row.state == :closed {
+      <span class="badge muted">
+        "Closed" if row.unfound > 0 { ", {row.unfound} unfound" }
+      </span>
+    }
+    if row.state == :open or row.excess > 0 {
+      <span class="badge {row.status.tone}">
+        {row.status.label} if row.excess > 0 { " of {row.excess}" }
+      </span>
+    }
+  </span>
 }
 
 // The totals of the rows that pass the table's filters.

@@ -1,6 +1,6 @@
 import test_tabs { BrowserTab, css, wait }
 import ../rules/helpers { aged, farm_with, line_for, north, south }
-import ./pages { click_each, open_farm }
+import ./pages { click_each, open_farm, open_leftovers }
 import ../rules/farm
 
 with test_tabs
@@ -112,4 +112,73 @@ test "a figure that's cleared is no longer tagged" {
   tab.type("North", "")
   tab.click("Save")
   expect lines(tab).first() == "North Blue wk 50 12 weeks 0 0 7 0 Excess of 7"
+}
+
+test "closed rows come last, with their unfound fruit lost and any excess flagged" {
+  tab = open_leftovers(address: "/ledger")
+  expect lines(tab) == [
+    "Norte Orange wk 51 11 weeks 100 0 0 100 Cut by Sunday",
+    "Sur Lilac wk 50 12 weeks 60 62 0 0 Closed Excess of 2",
+    "Norte Orange wk 39 23 weeks 100 97 3 0 Closed, 3 unfound",
+    "Sur Orange wk 39 23 weeks 50 50 0 0 Closed",
+    "Norte Lilac wk 50 12 weeks 100 90 10 0 Closed, 6 unfound",
+    "Loma Lilac wk 50 12 weeks 30 29 1 0 Closed, 1 unfound",
+  ]
+  expect totals(tab) == ["440", "328", "14", "100", "2"]
+}
+
+test "a search finds the closed rows, excess and all" {
+  tab = open_leftovers(address: "/ledger")
+  tab.type(css("input[type=search]"), "closed")
+  wait(1s)
+  expect totals(tab) == ["340", "328", "14", "0", "2"]
+}
+
+test "a bunch of a closed ribbon uses up the unfound before it's an excess" {
+  tab = open_leftovers()
+  click_each(tab, ["Loma", "Lilac"])
+  expect tab.texts(css(".fates dd")) == ["0", "0", "1", "0"]
+    and tab.count(css(".verdict .badge")) == 0
+  tab.click("Ledger")
+  expect lines(tab).has("Loma Lilac wk 50 12 weeks 30 30 0 0 Closed")
+  click_each(tab, ["Shed", "Lilac"])
+  expect tab.texts(css(".verdict .badge")) == ["1 more than tagged"]
+  click_each(tab, ["Undo", "Undo", "Ledger"])
+  expect lines(tab).has("Loma Lilac wk 50 12 weeks 30 29 1 0 Closed, 1 unfound")
+}
+
+test "the loss dialog says that its week is closed, and warns only beyond the unfound" {
+  tab = open_leftovers(address: "/ledger")
+  click_each(tab, ["Change Norte, week 50", "Report a loss"])
+  expect tab.has_text(css("dialog"), "Norte has 6 bunches unfound.")
+  expect tab.has_text(css("dialog .closed"), "Week 50 was closed on Mar 1, 2027")
+  tab.type("Bunches lost", "7")
+  expect tab.texts(css("dialog .warning"))
+    == ["That's 1 more than are unfound, which the ledger will flag."]
+  tab.type("Bunches lost", "6")
+  expect tab.count(css("dialog .warning")) == 0
+  click_each(tab, ["Cancel", "Change Norte, week 51", "Report a loss"])
+  expect tab.count(css("dialog .closed")) == 0
+}
+
+test "the tagging sheet says when the week that it shows is closed" {
+  tab = open_leftovers(address: "/ledger")
+  tab.click("Record tagging")
+  expect tab.count(css("dialog .closed")) == 0
+  tab.type("Week", "Orange, week 39, from Sep 21, 2026")
+  expect tab.has_text(css("dialog .closed"), "Week 39 was closed on Mar 1, 2027")
+}
+
+test "a closed ribbon stays closed when it's of export age again, and its bunches count" {
+  tab = open_leftovers(address: "/farm")
+  tab.click("Change ages")
+  tab.type("Oldest for export", "12")
+  click_each(tab, ["Save", "Shed", "Set order"])
+  tab.type("Boxes ordered", "600")
+  tab.click("Save")
+  expect tab.texts(css(".plan li")) == ["Orange wk 51 Norte 100"]
+  click_each(tab, ["Norte", "Lilac"])
+  expect tab.texts(css(".fates dd")) == ["1", "0", "0", "0"]
+  tab.click("Ledger")
+  expect lines(tab).has("Norte Lilac wk 50 12 weeks 100 91 9 0 Closed, 5 unfound")
 }

@@ -3,15 +3,16 @@ import ../rules/farm { Bunches }
 import ../rules/journal { Cause, Lot }
 import ../station
 import ./form_dialog { FormDialog }
-import ./labels { RibbonTag, bunches_text }
+import ./labels { ClosedNotice, RibbonTag, bunches_text }
 
 type Loss = Bunches where it >= 1, "Give a whole number, from 1 to 99,999."
 
 // A write-off starts from all that's hanging, since it follows a search that found nothing.
 pub view LossDialog(lot: Lot, on.close, is_write_off: Bool = false) {
-  live hanging = station.accounts.hanging(lot)
+  live left = station.accounts.balance(lot).left()
+  live state = if station.farm.closings.has(lot.week) { "unfound" } else { "hanging" }
 
-  var bunches: Loss? = if is_write_off { Loss.of(@hanging) } else { none }
+  var bunches: Loss? = if is_write_off { Loss.of(@left) } else { none }
   var cause: Cause = if is_write_off { :not_found } else { :wind }
 
   fn save() {
@@ -22,8 +23,9 @@ pub view LossDialog(lot: Lot, on.close, is_write_off: Bool = false) {
   <FormDialog title="Report a loss" accept="Record loss" on.save={save()} on.close={on.close()}>
     <p>
       <RibbonTag week={lot.week}/>
-      " {station.farm.name_of(lot.field)} has {bunches_text(@hanging)} hanging."
+      " {station.farm.name_of(lot.field)} has {bunches_text(@left)} {@state}."
     </p>
+    <ClosedNotice week={lot.week}/>
     <label>
       "Bunches lost" <input required autofocus inputmode="numeric" value={edit @bunches}/>
     </label>
@@ -33,9 +35,9 @@ pub view LossDialog(lot: Lot, on.close, is_write_off: Bool = false) {
         for choice in Cause.all { <option value={choice.name}>{choice.label}</option> }
       </select>
     </label>
-    if @bunches is some(lost) and lost > @hanging {
+    if @bunches is some(lost) and lost > @left {
       <p class="alert warning" role="status">
-        "That's {lost - @hanging} more than are hanging, which the ledger will flag."
+        "That's {lost - @left} more than are {@state}, which the ledger will flag."
       </p>
     }
   </FormDialog>

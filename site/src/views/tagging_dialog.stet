@@ -5,7 +5,7 @@ import ../rules/journal { Lot }
 import ../rules/weeks { Week, monday_of, number_of }
 import ../station
 import ./form_dialog { FormDialog }
-import ./labels { ribbon_of, weeks_text }
+import ./labels { ClosedNotice, ribbon_of, weeks_text }
 
 const weeks_offered = 26
 const mistyped = ".sheet-fields :invalid"
@@ -48,6 +48,7 @@ pub view TaggingDialog(first_shown: Week, on.close) {
         }
       </select>
     </label>
+    <ClosedNotice week={@week}/>
     <div class="sheet-fields">
       for lot in station.farm.fields.map(field => Lot { field: field.id, week: @week }) key lot {
         <label>
