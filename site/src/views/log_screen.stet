@@ -3,7 +3,8 @@ import fields
 import locale
 import time { Date }
 import extra/data_table { DataTable, column }
-import ../rules/journal { Event, Line }
+import ../rules/journal { Event, Line, Lot }
+import ../rules/weeks { Week, week_of }
 import ../station
 import ./form_dialog { FormDialog }
 import ./frame { Frame }
@@ -17,7 +18,9 @@ data Row {
   age: Int,
   what: Text,
   bunches: Int,
-  line: Line,
+  week: Week,
+  // Unfound bunches are on no line of the journal, so they can't be taken back.
+  line: Line?,
 }
 
 Row is fields.Fields
@@ -41,24 +44,35 @@ fn describe(what: Event) -> Text {
   }
 }
 
-fn row_for(line: Line, bunches: Int) -> Row? {
-  if line.event == :tagged { return none }
+fn row_for(day: Date, lot: Lot, what: Str, bunches: Int, line: Line?) -> Row {
   Row {
-    id: "{line.day}/{line.lot.field}/{line.lot.week}/{describe(line.event)}",
-    day: line.day,
-    field: station.farm.name_of(line.lot.field),
-    ribbon: ribbon_of(line.lot.week).label,
-    age: line.age(),
-    what: describe(line.event),
+    id: "{day}/{lot.field}/{lot.week}/{what}",
+    day,
+    field: station.farm.name_of(lot.field),
+    ribbon: ribbon_of(lot.week).label,
+    age: week_of(day) - lot.week,
+    what,
     bunches,
+    week: lot.week,
     line,
   }
+}
+
+fn recorded_row(line: Line, bunches: Int) -> Row? {
+  if line.event == :tagged { return none }
+  row_for(line.day, line.lot, describe(line.event), bunches, line)
+}
+
+fn unfound_row(lot: Lot, bunches: Int) -> Row? {
+  if bunches == 0 { return none }
+  row_for(station.farm.closings[lot.week], lot, "Unfound", bunches, none)
 }
 
 pub view LogScreen() at "/log" in Frame {
   var correcting: Line? = none
 
-  live rows = station.farm.journal.lines.filter_map((line, bunches) => row_for(line, bunches))
+  live rows = station.farm.journal.lines.filter_map((line, bunches) => recorded_row(line, bunches))
+    + station.accounts.lots.filter_map((lot, balance) => unfound_row(lot, balance.unfound()))
   live table = data_table.table(@rows, row => row.id, columns, default_sort: "-day,field,-age")
 
   <title>"Log · Banana Ribbon Count"</title>
@@ -79,9 +93,11 @@ pub view LogScreen() at "/log" in Frame {
     view cell(row, name) {
       match name {
         "day" => "{locale.date(row.day)}"
-        "ribbon" => <RibbonTag week={row.line.lot.week}/>
+        "ribbon" => <RibbonTag week={row.week}/>
         "age" => "{weeks_text(row.age)}"
-        "actions" => <button class="small" on.click={@correcting = row.line}>"Take back"</button>
+        "actions" => if row.line is some(line) {
+          <button class="small" on.click={@correcting = line}>"Take back"</button>
+        }
         else => "{@table.cell_text(row, name)}"
       }
     }

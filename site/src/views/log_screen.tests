@@ -1,6 +1,6 @@
 import test_tabs { css, in_row, wait }
 import ../rules/helpers { aged, farm_with, north }
-import ./pages { click_each, open_farm }
+import ./pages { click_each, open_farm, open_leftovers }
 
 with test_tabs
 
@@ -26,4 +26,18 @@ test "bunches that are taken back hang again, but no more than were counted" {
   tab.type("Bunches to take back", "2")
   click_each(tab, ["Save", "Ledger"])
   expect tab.texts(css(".equation dd")) == ["30", "1", "0", "29"]
+}
+
+test "unfound bunches stay under the day of closing, follow later changes and have no Take back" {
+  tab = open_leftovers()
+  wait(24h)
+  click_each(tab, ["Norte", "Lilac", "Log"])
+  expect tab.texts(css("tbody tr"))[..5] == [
+    "Mar 2, 2027 Norte Lilac wk 50 12 weeks Harvested 1 Take back",
+    "Mar 1, 2027 Loma Lilac wk 50 12 weeks Unfound 1",
+    "Mar 1, 2027 Norte Orange wk 39 23 weeks Unfound 3",
+    "Mar 1, 2027 Norte Lilac wk 50 12 weeks Unfound 5",
+    "Feb 22, 2027 Loma Lilac wk 50 11 weeks Harvested 29 Take back",
+  ]
+  expect tab.texts(css("hgroup b")) == ["342 bunches"]
 }
