@@ -8,6 +8,7 @@ import ./views/forecast_screen
 import ./views/frame { Frame }
 import ./views/ledger_screen
 import ./views/log_screen
+import ./views/recovery_screen
 import ./views/search_screen
 import ./views/shed_screen
 

@@ -12,7 +12,7 @@ test "every screen fits a phone and a tablet" {
   set_time_limit(120s)
   tab = open_tab("/")
   tab.resize(each(360, 820), 800)
-  for screen in ["Search", "Forecast", "Ledger", "Log", "Farm", "Shed"] {
+  for screen in ["Search", "Forecast", "Ledger", "Log", "Recovery", "Farm", "Shed"] {
     tab.click(role(:link, screen))
     expect not tab.overflows_horizontally(css("html"))
   }
@@ -26,7 +26,7 @@ test "a phone shows the fields and the last reason without scrolling" {
 }
 
 test "every tooltip is on something that the keyboard can reach" {
-  tab = open_tab(each("/", "/search", "/forecast", "/ledger", "/log", "/farm"))
+  tab = open_tab(each("/", "/search", "/forecast", "/ledger", "/log", "/recovery", "/farm"))
   expect tab.count(css(`[data-tip]:not(button, a[href], input, select, [tabindex="0"])`)) == 0
 }
 
@@ -60,6 +60,7 @@ test "every screen shows a backup that has the largest counts, and the farthest 
   weeks: List<Week> = [-102_790, now - 13, now - 12, now - 11, now - 10, now - 9, 418_985]
   for week in weeks {
     saved.change_colors(week, cycle_from(week, [:red, :blue, :white, :green]))
+    if week < now - 11 { saved.closings[week] = today }
     for field in [north, south] {
       saved.journal.add(
         Line { day: monday_of(week), lot: Lot { field, week }, event: :tagged },
@@ -80,7 +81,7 @@ test "every screen shows a backup that has the largest counts, and the farthest 
   tab = open_tab("/farm")
   choose_file(tab, backup.write(saved))
   tab.click("Replace")
-  for screen in ["Search", "Forecast", "Ledger", "Log", "Farm", "Shed"] {
+  for screen in ["Search", "Forecast", "Ledger", "Log", "Recovery", "Farm", "Shed"] {
     tab.click(role(:link, screen))
     expect tab.count(css("h1")) == 1 and tab.texts(role(:alert)) == []
   }

@@ -26,6 +26,7 @@ pub view Frame(children: view()) {
         <Link to="/forecast"><Icon name={icons.chart_column}/>"Forecast"</Link>
         <Link to="/ledger"><Icon name={icons.book_open}/>"Ledger"</Link>
         <Link to="/log"><Icon name={icons.scroll_text}/>"Log"</Link>
+        <Link to="/recovery"><Icon name={icons.percent}/>"Recovery"</Link>
         <Link to="/farm"><Icon name={icons.settings}/>"Farm"</Link>
       </nav>
       if not station.is_unreadable {

@@ -1,10 +1,16 @@
 // How weeks and their ribbons are named, on every screen.
 import locale
 import ../rules/ribbons { Ribbon }
-import ../rules/weeks { Week, number_of }
+import ../rules/weeks { Week, monday_of, number_of }
 import ../station
 
 pub fn ribbon_of(week: Week) -> Ribbon { station.farm.schedule.ribbon_of(week) }
+
+pub fn ribbon_text(week: Week) -> Text {
+  "{ribbon_of(week).label}, week {number_of(week)}, from {locale.date(monday_of(week))}"
+}
+
+pub fn ribbons_text(count: Int) -> Text { count.with_noun("ribbon", "ribbons") }
 
 pub fn weeks_text(count: Int) -> Text { count.with_noun("week", "weeks") }
 

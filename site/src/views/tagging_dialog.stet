@@ -1,11 +1,10 @@
 // The tagging crew's sheet: how many bunches got a week's ribbon in each field.
-import locale
 import ../rules/farm { Bunches }
 import ../rules/journal { Lot }
-import ../rules/weeks { Week, monday_of, number_of }
+import ../rules/weeks { Week }
 import ../station
 import ./form_dialog { FormDialog }
-import ./labels { ClosedNotice, ribbon_of, weeks_text }
+import ./labels { ClosedNotice, ribbon_text, weeks_text }
 
 const weeks_offered = 26
 const mistyped = ".sheet-fields :invalid"
@@ -44,7 +43,7 @@ pub view TaggingDialog(first_shown: Week, on.close) {
         for choice in reverse min(first_shown, station.now - weeks_offered)..=max(
           first_shown, station.now,
         ) {
-          <option value={choice}>{describe(choice)}</option>
+          <option value={choice}>{ribbon_text(choice)}</option>
         }
       </select>
     </label>
@@ -71,8 +70,4 @@ pub view TaggingDialog(first_shown: Week, on.close) {
     </p>
     <p role="status">"You've changed {weeks_text(@weeks_typed)}."</p>
   </FormDialog>
-}
-
-fn describe(week: Week) -> Text {
-  "{ribbon_of(week).label}, week {number_of(week)}, from {locale.date(monday_of(week))}"
 }
