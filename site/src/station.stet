@@ -8,6 +8,7 @@ import time { Date }
 import widgets/toasts
 import ./calendar { Calendar }
 import ./rules/ages { Ages }
+import ./rules/closing
 import ./rules/farm { Bunches, Farm, NameProblem, Order }
 import ./rules/journal { Cause, Defect, FieldId, Line, Lot }
 import ./rules/order { Boxes, Ratio }
@@ -179,6 +180,15 @@ pub fn set_tagged(sheet: Map<Lot, Bunches>) {
 pub fn take_back(line: Line, bunches: u32) -> Bool {
   change(it => shed.take_back(edit it, line, bunches)) else false
 }
+
+pub fn close_ribbons(weeks: List<Week>) {
+  day = refresh_today()
+  if change(it => closing.close(edit it, weeks, day)) == false {
+    toasts.show("The records have just changed, so not everything was closed.", kind: :error)
+  }
+}
+
+pub fn reopen_ribbon(week: Week) { change(it => closing.reopen(edit it, week)) }
 
 pub fn add_field(name: Str) -> NameProblem? {
   change(it => it.add_field(name)) catch problem { return problem }

@@ -1,8 +1,9 @@
 // Every way of changing the farm, against each thing that can go wrong with the saved records.
 import test_tabs { BrowserTab, css, open_tab, role, wait }
 import ../rules/backup
+import ../rules/closing
 import ../rules/farm { Farm }
-import ../rules/helpers { aged, farm_with, north, today }
+import ../rules/helpers { aged, farm_with, north, now, today }
 import ../rules/shed
 import ./pages { choose_file, open_farm }
 
@@ -18,6 +19,8 @@ table Way   | address: Str | steps: Str {
   loss      | "/search"    | "Write off,Record loss"
   tagging   | "/ledger"    | "Record tagging,North=5,Save"
   take_back | "/log"       | "Take back,Save"
+  close     | "/recovery"  | "Close week 40,Close 1 ribbon"
+  reopen    | "/recovery"  | "Reopen week 39"
   add       | "/farm"      | "New field=East,Add field"
   rename    | "/farm"      | "Rename North,Name=Upper,Save"
   remove    | "/farm"      | "Remove South"
@@ -38,7 +41,8 @@ fn take_step(tab: BrowserTab, step: Str) {
 }
 
 fn busy_farm() -> Farm {
-  var made = farm_with([(aged(north, 22), 5)])
+  var made = farm_with([(aged(north, 22), 5), (aged(north, 23), 5)])
+  _ = closing.close(edit made, [now - 23], today)
   shed.count_bunch(edit made, aged(north, 11), today)
   made
 }
@@ -88,12 +92,13 @@ test "no change reaches a farm that its tab hasn't heard of" {
 }
 
 test "no dialog that was opened for one farm changes the next" {
-  (tab, last) =
-    lead_up_to(each(Way.answer, :order, :loss, :tagging, :take_back, :rename, :colors, :ages))
+  (tab, last) = lead_up_to(
+    each(Way.answer, :order, :loss, :tagging, :take_back, :close, :rename, :colors, :ages)
+  )
   restored = restored_elsewhere()
   tab.store(:unsent, "farm", restored)
   expect tab.has_text(css("dialog .alert"), "Another tab has replaced the farm")
-  if last == "Save" or last == "Record loss" {
+  if last is "Save" | "Record loss" | "Close 1 ribbon" {
     expect tab.is_disabled(last)
   } else {
     take_step(tab, last)

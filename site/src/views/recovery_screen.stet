@@ -6,6 +6,7 @@ import extra/data_table { Query, column }
 import ../rules/recovery { Tally, latest_closed, worst_first }
 import ../rules/weeks { Week, monday_of }
 import ../station
+import ./closings { Closings }
 import ./frame { Frame }
 import ./labels { RibbonTag, ribbon_text, ribbons_text }
 
@@ -39,6 +40,7 @@ pub view RecoveryScreen() at "/recovery" in Frame {
   } else {
     <Report/>
   }
+  <Closings/>
 }
 
 view Report() {
