@@ -1,10 +1,11 @@
 // A made-up farm, halfway through a packing day, for a first visit to try things on.
 import random { Rng }
 import time { Date }
+import ./closing
 import ./farm { Bunches, Farm, Field, Order }
 import ./journal { Cause, Defect, FieldId, Line, Lot }
 import ./shed
-import ./weeks { monday_of, week_of }
+import ./weeks { Week, monday_of, week_of }
 
 const field_names: List<Text> = [
   "La Ceiba", "El Mango", "Río Chico", "Las Palmas", "La Loma", "El Estero",
@@ -12,13 +13,19 @@ const field_names: List<Text> = [
 
 // What the cutters missed in a field, by its age today. Below zero, more came in than was tagged.
 table left_behind(field: u32, age: Int) -> Int {
-  1 | 12 => 1
-  2 | 12 => 11
-  3 | 12 => -2
-  4 | 12 => 4
-  4 | 13 => 6
-  5 | 22 => 2
-  _ | _  => 0
+  1 | 12             => 1
+  2 | 12             => 11
+  3 | 12             => -2
+  4 | 12             => 4
+  4 | 13             => 6
+  5 | 22             => 2
+
+  // These ribbons are closed.
+  1 | 21             => 3
+  2 | 14 or 16 or 19 => 5
+  4 | 14..=21        => 12
+  6 | 15             => 2
+  _ | _              => 0
 }
 
 pub fn sample_farm(today: Date) -> Farm {
@@ -48,6 +55,12 @@ pub fn sample_farm(today: Date) -> Farm {
     }
   }
 
+  // La Loma's oldest ribbon is left open, so that its color asks.
+  for age in 14..=21 {
+    week = week_of(today) - age
+    _ = closing.close(edit farm, [week], wednesday(week, 13))
+  }
+
   pack_morning(edit farm, today, edit rng)
   farm
 }
@@ -58,19 +71,19 @@ fn grow(edit farm: Farm, lot: Lot, age: Int, tagged: Bunches, edit rng: Rng) {
   if age <= 5 { return }
 
   lost = rng.between(2, 9)
-  farm.report_loss(lot, Cause.all[rng.below(4)], lost, wednesday(lot, 5))
+  farm.report_loss(lot, Cause.all[rng.below(4)], lost, wednesday(lot.week, 5))
 
   to_cut = tagged - lost - left_behind(u32(lot.field), age)
   (early, late) = (to_cut * rng.between(15, 25) / 100, to_cut * rng.between(28, 38) / 100)
   for (cut_at, bunches) in [(9, early), (10, to_cut - early - late), (11, late)] {
     if cut_at < age {
-      cut(edit farm, lot, wednesday(lot, cut_at), bunches, edit rng)
+      cut(edit farm, lot, wednesday(lot.week, cut_at), bunches, edit rng)
     }
   }
 }
 
-fn wednesday(lot: Lot, age: Int) -> Date {
-  monday_of(lot.week + age).plus_days(2) else panic("that day is before today")
+fn wednesday(tagged_in: Week, age: Int) -> Date {
+  monday_of(tagged_in + age).plus_days(2) else panic("that day is before today")
 }
 
 fn cut(edit farm: Farm, lot: Lot, day: Date, bunches: Int, edit rng: Rng) {
