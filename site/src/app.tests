@@ -11,7 +11,7 @@ with test_tabs
 test "every screen fits a phone and a tablet" {
   set_time_limit(120s)
   tab = open_tab("/")
-  tab.resize(each(360, 820), 800)
+  tab.resize(each(360, 770, 820), 800)
   for screen in ["Search", "Forecast", "Ledger", "Log", "Recovery", "Farm", "Shed"] {
     tab.click(role(:link, screen))
     expect not tab.overflows_horizontally(css("html"))

@@ -61,7 +61,7 @@ pub view Closings() {
   live rows = all_rows()
   live table = data_table.table(@rows, row => "{row.week}", columns, default_sort: "age")
 
-  <section class="closings stack" tabindex="-1">
+  <section id="closings" class="closings stack" tabindex="-1">
     <hgroup>
       <h2>"Close and reopen ribbons"</h2>
       <p>"Close an overage ribbon once the search is over. What still hangs is then unfound."</p>

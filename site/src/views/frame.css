@@ -13,8 +13,13 @@ nav [aria-current] :global(svg) { color: var(--banana) }
   header { padding-inline: max(2.5rem, 50% - 38.5rem) }
 }
 
-@media (max-width: 68rem) {
+@media (max-width: 72rem) {
   .caption { display: none }
+}
+
+/* Seven links leave no room in a narrow top bar for their icons. */
+@media (48rem < width < 66rem) {
+  nav :global(svg) { display: none }
 }
 
 /* A tablet has the links in the top bar, and no room there for the name. */

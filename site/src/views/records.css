@@ -11,3 +11,7 @@
 }
 
 .sample button { flex: none; background: var(--card) }
+
+@media print {
+  .sample button, .sample .wide-only { display: none }
+}

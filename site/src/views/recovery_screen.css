@@ -5,4 +5,7 @@ label { max-width: 22rem }
 
 @media print {
   .screen-only { display: none }
+
+  /* Twenty fields and a year of ribbons then fit on one sheet. */
+  .report :global(td) { height: auto; padding-block: .15rem }
 }

@@ -31,6 +31,7 @@ pub view RecoveryScreen() at "/recovery" in Frame {
       <h1>"Recovery"</h1>
       <p>"{locale.date(station.today)}: how much of each field's tagged fruit was harvested."</p>
     </hgroup>
+    <a class="button screen-only" href="#closings">"Close or reopen"</a>
     <button class="screen-only" on.click={Window.print()}>
       <Icon name={icons.printer}/>"Print"
     </button>
@@ -58,6 +59,9 @@ view Report() {
     </label>
     <Coverage weeks={@scope.weeks}/>
     <ByField weeks={@scope.weeks}/>
+    <div class="row covered" role="group" aria-label="Ribbons covered">
+      for week in @scope.weeks.reversed() { <RibbonTag week={week}/> }
+    </div>
     <p class="muted">
       "Rejected and overage bunches are harvested. No field's week counts toward recovery for more "
       "than was tagged there."
@@ -76,9 +80,6 @@ view Coverage(weeks: [Week]) {
       "weeks of {locale.date(monday_of(oldest))} to {locale.date(monday_of(newest))}."
     }
   </p>
-  <div class="row covered">
-    for week in weeks.reversed() { <RibbonTag week={week}/> }
-  </div>
 }
 
 data Row { id: Text, name: Text, tally: Tally }

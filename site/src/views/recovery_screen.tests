@@ -1,7 +1,7 @@
-import test_tabs { BrowserTab, css }
+import test_tabs { BrowserTab, css, wait }
 import ../rules/closing
 import ../rules/farm { Bunches }
-import ../rules/helpers { aged, farm_with, north, now, today }
+import ../rules/helpers { aged, farm_with, leftover_farm, north, now, today }
 import ../rules/weeks { Week }
 import ./pages { open_farm, open_leftovers }
 
@@ -63,11 +63,22 @@ test "with nothing closed, there's no report" {
   expect report(tab) == []
 }
 
+test "a long report has a link down to the ribbons" {
+  var saved = leftover_farm(closed: [23])
+  for number in 4..=20 { saved.add_field("Field {number}") }
+  tab = open_farm(saved, address: "/recovery")
+  tab.resize(390, 800)
+  expect tab.bounding_box(css(".closings h2")).y > 800.0
+  tab.click("Close or reopen")
+  wait(1s)
+  expect 50.0 < tab.bounding_box(css(".closings h2")).y < 700.0
+}
+
 test "a printout has the report and what it covers, and no controls" {
   tab = open_leftovers(address: "/recovery")
   tab.resize(700, 1000)
   expect tab.is_visible("Print") and tab.is_visible(css(".report select"))
   tab.set_printing(true)
-  expect tab.texts(css("button, select")) == [] and tab.is_visible(css(".coverage"))
+  expect tab.texts(css("a, button, select")) == [] and tab.is_visible(css(".coverage"))
   expect report(tab).size == 4 and not tab.overflows_horizontally(css("html"))
 }
