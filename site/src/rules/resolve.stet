@@ -9,6 +9,9 @@ import ./weeks { Week }
 // A dropped color keeps its button at least until its last week is older than this.
 const weeks_kept = 26
 
+// A bunch can be found late until its ribbon is older than this.
+const oldest_found_late = 26
+
 // The week that each of the shed's buttons stands for, oldest first.
 pub fn button_weeks(ledger: Ledger, schedule: Schedule, ages: Ages, now: Week) -> List<Week> {
   // No color is there twice, and none that has a button is left out.
@@ -155,4 +158,28 @@ pub fn possible_weeks(
   var found = others.map(lot => lot.week)
   found.push(likeliest.week)
   found.sorted()
+}
+
+// The closed weeks that a bunch could really be from, oldest first, if it was put down to the lot
+// `counted`.
+pub fn late_weeks(ledger: Ledger, schedule: Schedule, counted: Lot, now: Week) -> List<Week> {
+  claim every week: Week {
+    result.has(week)
+      == (week != counted.week
+        and schedule.ribbon_of(week) == schedule.ribbon_of(counted.week)
+        and ledger.unfound(Lot { field: counted.field, week }) > 0
+        and now - week <= 26)
+  }
+
+  claim every i in 1..result.size { result[i - 1] < result[i] }
+
+  others = ledger.lots.keys().filter(lot => {
+    lot.field == counted.field
+      and lot.week != counted.week
+      and now - lot.week <= oldest_found_late
+      and schedule.ribbon_of(lot.week) == schedule.ribbon_of(counted.week)
+      and ledger.unfound(lot) > 0
+  })
+
+  others.map(lot => lot.week).sorted()
 }

@@ -1,4 +1,4 @@
-import ./helpers { aged, cycle_from, journal_of, line_for, north, now, south }
+import ./helpers { aged, cycle_from, journal_of, line_for, north, now, south, today }
 import ./journal { Journal }
 import ./ribbons { Cycle }
 
@@ -62,6 +62,16 @@ test "a week that's ruled out as too young, or is still to come, isn't possible"
   expect ages_for(13, [aged(north, 1)], ages: Ages { possible: 1 }) == [13, 1]
   expect ages_for(13, [aged(north, 1)], ages: Ages { possible: 2 }) == [13]
   expect ages_for(10, [aged(north, -2)]) == [10]
+}
+
+test "a bunch can be found late in its field's other closed weeks of its color, up to 26 weeks old" {
+  four = Schedule(cycle_from(now, [:red, :blue, :white, :green]))
+  lots = [10, 26, 14, 30, 18, 15].map(age => aged(north, age)) + [aged(south, 22)]
+  journal = journal_of(lots.map(lot => (line_for(lot, :tagged), u32(5))))
+  closings = Map.of([10, 14, 15, 22, 26, 30], age => (Week(now - age), today))
+  ledger = Ledger(journal, closings)
+  expect late_weeks(ledger, four, aged(north, 10), now) == [now - 26, now - 14]
+  expect late_weeks(ledger, four, aged(north, 10), now + 1) == [now - 14]
 }
 
 // Green's weeks were 41 weeks ago, and every twelfth before that, until it was dropped.

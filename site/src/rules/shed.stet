@@ -4,7 +4,7 @@ import ./farm { Farm }
 import ./journal { Defect, Event, FieldId, Journal, Line, Lot, has_gained }
 import ./ledger { Ledger, Rise, has_risen, left_in, rise_of }
 import ./order { exported_on }
-import ./resolve { button_week, possible_weeks }
+import ./resolve { button_week, late_weeks, possible_weeks }
 import ./ribbons { Ribbon }
 import ./weeks { Week, week_of }
 
@@ -214,6 +214,48 @@ pub fn grade_last(edit farm: Farm, defect: Defect?, today: Date) {
   graded = Line { ..last, event: defect.map(found => Event.rejected(found)) else :passed }
   farm.journal.add(graded, 1)
   farm.recent.push(graded)
+}
+
+// Moves the last bunch to a closed week, as one that was found late. The clerk was asked about
+// `bunch` while its line held `on_its_line`, and another tab may have counted or undone one since.
+pub fn move_last(edit farm: Farm, bunch: Line, on_its_line: u32, week: Week, today: Date) -> Bool {
+  claim if old farm.is_sound() { farm.is_sound() }
+  claim keeps_settings(farm, old farm)
+
+  spec late = Lot { field: bunch.lot.field, week }
+  claim result
+    == (undoable_bunch(old farm, today) == bunch
+      and old farm.journal.bunches(bunch) == on_its_line
+      and week != bunch.lot.week
+      and farm.schedule.ribbon_of(week) == farm.schedule.ribbon_of(bunch.lot.week)
+      and farm.closings.has(week)
+      and left_in(old farm.journal, late) > 0
+      and week_of(today) - week <= 26)
+
+  // It keeps its grade, and a reason or Undo then applies to it there.
+  spec moved = Line { ..bunch, lot: late }
+  claim if result {
+    has_one_moved(farm.journal, old farm.journal, bunch, moved) and last_bunch(farm, today) == moved
+  } else {
+    identical(farm, old farm)
+  }
+
+  // It never makes an excess there, and an overage week never adds to the order.
+  claim if result { left_in(farm.journal, late) >= 0 }
+  claim if week_of(today) - week > farm.ages.last {
+    exported_on(today, farm.journal, farm.ages) <= exported_on(today, old farm.journal, farm.ages)
+  }
+
+  if last_bunch(farm, today) != bunch or farm.journal.bunches(bunch) != on_its_line { return false }
+  if not late_weeks(farm.ledger(), farm.schedule, bunch.lot, week_of(today)).has(week) {
+    return false
+  }
+
+  if not farm.journal.take_back(bunch, 1) { return false }
+  found = Line { ..bunch, lot: Lot { field: bunch.lot.field, week } }
+  farm.journal.add(found, 1)
+  farm.recent[farm.recent.size - 1] = found
+  true
 }
 
 spec fn has_one_moved(later: Journal, earlier: Journal, from: Line, to: Line) -> Bool {

@@ -1,7 +1,8 @@
 import random
 import ./ages { Ages }
+import ./closing
 import ./farm { Bunches }
-import ./helpers { aged, cycle_from, date, farm_with, line_for, north, now, today }
+import ./helpers { aged, cycle_from, date, farm_with, leftover_farm, line_for, north, now, today }
 import ./ledger { Balance }
 import ./ribbons { Cycle }
 
@@ -62,6 +63,36 @@ test "Undo reaches the last 30 bunches, newest first" {
   for age in reverse 1..=30 { expect undo_last(edit farm, today)?.lot == aged(north, age) }
   expect undo_last(edit farm, today) is none
   expect farm.journal.lines.keys() == [line_for(aged(north, 0), :passed)]
+}
+
+test "a bunch that's found late moves with its reason, while that week has any unfound" {
+  var farm = leftover_farm(closed: [23])
+  scarred = line_for(aged(north, 11), :rejected(:scarred))
+  for found in 1..=4 {
+    count_bunch(edit farm, aged(north, 11), today)
+    grade_last(edit farm, :scarred, today)
+    expect move_last(edit farm, scarred, 1, now - 23, today) == (found <= 3)
+  }
+
+  expect farm.journal.bunches(line_for(aged(north, 23), :rejected(:scarred))) == 3
+  expect undo_last(edit farm, today) == scarred
+  expect undo_last(edit farm, today)?.lot == aged(north, 23)
+}
+
+test "no other bunch is moved than the one that was asked about" {
+  var farm = leftover_farm(closed: [23])
+  for _ in 0..2 { count_bunch(edit farm, aged(north, 11), today) }
+  var day = today
+  match each("another", "undone", "rejected", "midnight") {
+    "another" => count_bunch(edit farm, aged(north, 12), today)
+    "undone" => _ = undo_last(edit farm, today)
+    "rejected" => grade_last(edit farm, :thin, today)
+    else => day = date("2027-03-02")
+  }
+
+  before = farm
+  expect not move_last(edit farm, line_for(aged(north, 11), :passed), 2, now - 23, day)
+  expect farm == before
 }
 
 type CuttingAge = Int where 9 <= it <= 12
@@ -157,11 +188,17 @@ data Recoloring { ago: Ago, count: ColorCount, seed: u8 }
 
 test "across any changes, the buttons and taps agree with a week-by-week model" (
   changes: List<Recoloring>,
-  hanging: List<Ago>,
+  tagged: List<Ago>,
+  closed: List<Ago>,
   ages: Ages,
 ) {
-  var farm = farm_with(hanging.map(age => (aged(north, age), Bunches(5))))
+  var farm = farm_with(tagged.map(age => (aged(north, age), Bunches(5))))
   var model = Model {}
+
+  // They're closed under the usual ages, and stay closed under the new ones.
+  _ = closing.close(edit farm, closed.map(age => Week(now - age)), today)
+  unfound = tagged.filter(age => age > 11 and closed.has(age))
+  hanging = tagged.filter(age => not unfound.has(age))
   farm.ages = ages
   model.change(oldest_modeled, Cycle.usual().from(now - oldest_modeled))
   for change in changes {
@@ -190,5 +227,10 @@ test "across any changes, the buttons and taps agree with a week-by-week model" 
     } else {
       expect last_bunch(tapped, today)?.age() == own
     }
+
+    late = model.ages_of(ribbon, Ages {})
+      .filter(age => age != own and age <= 26 and unfound.any(it => it == age))
+    expect late_weeks(farm.ledger(), farm.schedule, aged(north, own), now)
+      == late.map(age => now - age)
   }
 }
