@@ -156,6 +156,13 @@ pub fn grade_last(defect: Defect?) {
   change(it => shed.grade_last(edit it, defect, day))
 }
 
+pub fn move_last(bunch: Line, on_its_line: u32, week: Week) {
+  day = refresh_today()
+  if change(it => shed.move_last(edit it, bunch, on_its_line, week, day)) == false {
+    toasts.show("The records have just changed, so no bunch was moved.", kind: :error)
+  }
+}
+
 pub fn undo_last() -> Line? {
   day = refresh_today()
   try change(it => shed.undo_last(edit it, day))

@@ -1,7 +1,7 @@
 // A tablet that sleeps from Sunday into Monday. The date changes, and none of its timers run.
 import test_tabs { BrowserTab, css, open_tab, wait }
-import ./rules/helpers { aged, date, farm_with, north, south }
-import ./views/pages { FakeCalendar, click_each, store_farm }
+import ./rules/helpers { aged, date, farm_with, north, now, south }
+import ./views/pages { FakeCalendar, click_each, store_farm, stored_farm }
 
 const sunday = date("2027-02-28")
 const monday = date("2027-03-01")
@@ -63,6 +63,17 @@ test "a stray tap after a sleep doesn't change yesterday's last bunch" {
   click_each(tab, [each("Undo", "Scarred"), "Log"])
   expect tab.texts(css("tbody tr"))
     == ["Feb 28, 2027 North Blue wk 50 11 weeks Harvested 1 Take back"]
+}
+
+test "Found late after a sleep doesn't move yesterday's last bunch" {
+  var saved = farm_with([(aged(north, 12), 5), (aged(north, 24), 1)])
+  _ = closing.close(edit saved, [now - 24], sunday)
+  tab = open_on_sunday()
+  store_farm(tab, saved)
+  click_each(tab, ["Blue", "Found late"])
+  sleep_until_monday()
+  tab.click(css(".choice"))
+  expect stored_farm(tab).ledger().unfound(aged(north, 24)) == 1
 }
 
 test "an order that's saved after a sleep is for the new day" {

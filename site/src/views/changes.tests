@@ -15,6 +15,7 @@ table Way   | address: Str | steps: Str {
   answer    | "/"          | "Brown,22 weeks old"
   reject    | "/"          | "Scarred"
   undo      | "/"          | "Undo"
+  late      | "/"          | "Found late,23 weeks old"
   order     | "/"          | "Set order,Boxes ordered=5,Save"
   loss      | "/search"    | "Write off,Record loss"
   tagging   | "/ledger"    | "Record tagging,North=5,Save"
@@ -32,7 +33,7 @@ table Way   | address: Str | steps: Str {
 fn take_step(tab: BrowserTab, step: Str) {
   match step.cut('=') {
     (field, some(text)) => tab.type(field, text)
-    ("22 weeks old", none) => {
+    ("22 weeks old" | "23 weeks old", none) => {
       wait(400ms)
       tab.click(css(".choice", showing: step))
     }
@@ -93,7 +94,7 @@ test "no change reaches a farm that its tab hasn't heard of" {
 
 test "no dialog that was opened for one farm changes the next" {
   (tab, last) = lead_up_to(
-    each(Way.answer, :order, :loss, :tagging, :take_back, :close, :rename, :colors, :ages)
+    each(Way.answer, :late, :order, :loss, :tagging, :take_back, :close, :rename, :colors, :ages)
   )
   restored = restored_elsewhere()
   tab.store(:unsent, "farm", restored)

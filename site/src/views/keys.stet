@@ -5,10 +5,11 @@ import widgets/shortcuts { Command, Keys }
 import ../rules/journal { Defect, FieldId }
 import ../rules/ribbons { Ribbon }
 import ../station
+import ./found_late
 import ./labels { ribbon_of }
 import ./last_bunch
 
-type Tap = field(FieldId) | ribbon(Ribbon) | defect(Defect) | undo
+type Tap = field(FieldId) | ribbon(Ribbon) | defect(Defect) | undo | found_late
 
 table letter(ribbon: Ribbon) -> Str {
   :white  => "w"
@@ -44,6 +45,7 @@ fn commands() -> List<Command<Tap>> {
     all.push(command(:defect(defect), "Reject: {defect.label.lower_ascii()}", "x {index + 1}"))
   }
 
+  all.push(command(:found_late, "Found late", "f"))
   all.push(command(:undo, "Undo", "z"))
   all
 }
@@ -63,6 +65,7 @@ pub fn press(key: KeyEvent) {
     :ribbon(ribbon) => station.tap_ribbon(ribbon)
     :defect(defect) => last_bunch.toggle(defect)
     :undo => last_bunch.undo()
+    :found_late => found_late.ask()
   }
 }
 

@@ -16,6 +16,11 @@ pub fn weeks_text(count: Int) -> Text { count.with_noun("week", "weeks") }
 
 pub fn bunches_text(count: Int) -> Text { count.with_noun("bunch", "bunches") }
 
+// What a week's bunches are called while no record accounts for them.
+pub fn left_word(week: Week) -> Text {
+  if station.farm.closings.has(week) { "unfound" } else { "hanging" }
+}
+
 // A snip of a week's ribbon, with its color in words for those who can't tell them apart.
 pub view RibbonTag(week: Week) {
   <span class="tag" data-ribbon={ribbon_of(week).name}>

@@ -6,6 +6,7 @@ import ../rules/order { Fate, fate_of }
 import ../rules/shed
 import ../station
 import ./cableway { Cableway }
+import ./found_late { FoundLate }
 import ./labels { RibbonTag, ribbon_of, weeks_text }
 
 live last = shed.last_bunch(station.farm, station.today)
@@ -35,6 +36,7 @@ pub view LastBunch() {
           <p class="muted">"Waiting for a bunch."</p>
         }
       </div>
+      <FoundLate/>
       <button disabled={@last is none} on.click={undo()}><Icon name={icons.undo_2}/>"Undo"</button>
     </div>
     <div class="defects" role="group" aria-label="Reject this bunch">

@@ -3,14 +3,14 @@ import ../rules/farm { Bunches }
 import ../rules/journal { Cause, Lot }
 import ../station
 import ./form_dialog { FormDialog }
-import ./labels { ClosedNotice, RibbonTag, bunches_text }
+import ./labels { ClosedNotice, RibbonTag, bunches_text, left_word }
 
 type Loss = Bunches where it >= 1, "Give a whole number, from 1 to 99,999."
 
 // A write-off starts from all that's hanging, since it follows a search that found nothing.
 pub view LossDialog(lot: Lot, on.close, is_write_off: Bool = false) {
   live left = station.accounts.balance(lot).left()
-  live state = if station.farm.closings.has(lot.week) { "unfound" } else { "hanging" }
+  live state = left_word(lot.week)
 
   var bunches: Loss? = if is_write_off { Loss.of(@left) } else { none }
   var cause: Cause = if is_write_off { :not_found } else { :wind }

@@ -3,7 +3,7 @@ import widgets/dialog
 import ../rules/ages { Stage }
 import ../rules/journal { Lot }
 import ../station { Doubt }
-import ./labels { RibbonTag, ribbon_of, weeks_text }
+import ./labels { RibbonTag, left_word, ribbon_of, weeks_text }
 
 // The answer is none if the bunch isn't to be counted.
 pub view Question(doubt: Doubt, on.answer: Lot?) {
@@ -46,7 +46,7 @@ table consequence(stage: Stage) -> Str {
   :overage             => "Overage, so not for the order"
 }
 
-view Choice(lot: Lot, is_ready: Bool, on.choose) {
+pub view Choice(lot: Lot, on.choose, is_ready: Bool = true) {
   live age = station.now - lot.week
 
   <button class="choice" disabled={not is_ready} on.click={on.choose()}>
@@ -54,7 +54,7 @@ view Choice(lot: Lot, is_ready: Bool, on.choose) {
     <span>
       <b>"{weeks_text(@age)} old"</b>
       <small>
-        "{consequence(station.farm.ages.stage(@age))} · {station.accounts.hanging(lot)} hanging"
+        "{consequence(station.farm.ages.stage(@age))} · {station.accounts.balance(lot).left()} {left_word(lot.week)}"
       </small>
     </span>
   </button>
