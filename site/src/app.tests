@@ -1,8 +1,11 @@
+import json
 import test_tabs { css, open_blank_tab, open_tab, role, wait }
 import ./rules/backup
-import ./rules/farm { Order }
-import ./rules/helpers { cycle_from, farm_with, line_for, north, now, south, today }
+import ./rules/closing
+import ./rules/farm { Farm, Order }
+import ./rules/helpers { aged, cycle_from, farm_with, line_for, north, now, south, today }
 import ./rules/journal { Event, Line, Lot }
+import ./rules/ribbons { Ribbon }
 import ./rules/weeks { Week, monday_of }
 import ./views/pages { choose_file }
 
@@ -23,6 +26,47 @@ test "a phone shows the fields and the last reason without scrolling" {
   tab.resize(390, 800)
   reason = tab.bounding_box("Ripening")
   expect reason.y + reason.height <= tab.bounding_box(css("nav")).y
+}
+
+// Twenty fields. Red is 10 weeks old and hanging, Blue is 11 and wasn't tagged, and each has
+// unfound fruit from the turn before.
+fn large_farm(name: Str, colors: Int) -> Farm {
+  var made = Farm.empty()
+  for number in 1..=20 { made.add_field("{name} {number}") }
+  made.change_colors(none, cycle_from(now - 12, Ribbon.all[..colors]))
+  for field in copy made.fields {
+    for age in [10, 10 + colors, 11 + colors] { made.set_tagged(aged(field.id, age), 200) }
+  }
+
+  _ = closing.close(edit made, [now - 10 - colors, now - 11 - colors], today)
+  made
+}
+
+test "with 20 fields, a phone shows the chosen one, the ribbons and the last bunch's buttons" {
+  set_time_limit(120s)
+  (name, colors, is_sample) =
+    each(("Lote", 8, false), ("Hacienda La Esperanza", 8, false), ("Las Palmas", 12, true))
+  tab = open_tab("/")
+  tab.resize(390, 800)
+  tab.store(:unsent, "farm", json.encode(Farm { ..large_farm(name, colors), is_sample }))
+  tab.click("{name} 20")
+  reasons = tab.bounding_box(css(".defects"))
+  tab.click("Red")
+  expect tab.is_visible("Found late") and tab.bounding_box(css(".defects")) == reasons
+
+  // An excess can give the last bunch another line.
+  tab.click("Blue")
+  if each(true, false) { tab.reload() }
+
+  // The page hasn't scrolled, and everything lies between its bars.
+  (fields, chosen) = (tab.bounding_box(css(".fields")), tab.bounding_box("{name} 20"))
+  expect fields.y > 52.0
+    and fields.y <= chosen.y
+    and chosen.y + chosen.height <= fields.y + fields.height + 1.0
+  boxes = tab.bounding_boxes(css(".ribbon, .defects button, .latest > button"))
+  floor = tab.bounding_box(css("nav")).y
+  expect boxes.size == colors + 8
+  expect boxes.all(box => box.y > chosen.y and box.y + box.height <= floor and box.height >= 44.0)
 }
 
 test "every tooltip is on something that the keyboard can reach" {

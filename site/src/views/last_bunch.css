@@ -18,9 +18,15 @@ button { min-height: 2.75rem; touch-action: manipulation }
 }
 
 @media (max-width: 40rem) {
-  .card { --gap: .5rem; padding: .7rem }
+  /* Undo and Found late stand beside the reasons, so that nothing moves when Found late appears. */
+  .card { display: grid; grid-template-columns: minmax(0, 1fr) 4.9rem; gap: .4rem; padding: .7rem }
+  .card > :global(svg) { grid-area: 4 / 1 / auto / -1 }
+  .latest { display: contents }
+  .verdict { grid-area: 1 / 1 / auto / -1; min-height: 3.1rem }
+  .latest > :global(button) { grid-area: 3 / 2; padding-inline: .2rem; white-space: normal }
+  .latest > .undo { grid-row: 2 }
   .verdict b { font-size: 1.05rem }
-  .defects { display: grid; grid-template-columns: repeat(3, minmax(0, 1fr)) }
-  .defects button { padding-inline: .2rem; white-space: normal }
+  .defects { display: grid; grid-area: 2 / 1 / 4; grid-template-columns: repeat(3, minmax(0, 1fr)) }
+  .defects button { padding-inline: .2rem; line-height: 1.15; white-space: normal }
   .defects span { display: none }
 }

@@ -74,4 +74,18 @@ h3 {
   h2:first-child { display: none }
   .fields button { min-height: 2.75rem }
   .wire { row-gap: .3rem }
+
+  /* The fields get what's left by the bars, the ribbons and the last bunch, and scroll within it. */
+  .many { --around: 19.4rem; display: flex; flex-direction: column; max-height: max(100svh - var(--around), 23rem) }
+  :global(main:has(.sample)) .many { --around: 22.8rem }
+  .many > * { flex: none }
+  .many .fields { flex: 0 1 auto; gap: .2rem; min-height: 2.75rem; margin-bottom: 0; overflow-y: auto; scroll-padding-block: 1.5rem }
+  .many .fields button { flex-basis: auto; min-width: 4.6rem; font-size: .9rem; outline-offset: -2px }
+
+  /* A shadow shows that there's more below. The cover scrolls with the list, and hides it at the end. */
+  .many .fields {
+    background:
+      linear-gradient(var(--card), var(--card)) bottom / 100% 1.6rem no-repeat local,
+      linear-gradient(#0000, light-dark(#0007, #fff7)) bottom / 100% 1.6rem no-repeat scroll;
+  }
 }

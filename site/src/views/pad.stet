@@ -6,12 +6,26 @@ import ../station
 import ./labels { ribbon_of }
 import ./question { Question }
 
+// A phone has room for this many fields above the ribbons, whatever the colors.
+const few_fields = 6
+
 pub view Pad() {
-  <div class="card stack">
+  // On a phone, a long list of fields scrolls by itself.
+  task show_chosen_field {
+    restart on station.field?.id
+
+    if station.field is not none and Window.matches_media("(max-width: 40rem)") {
+      await next_draw()
+      Window.scroll_into_view("chosen-field")
+    }
+  }
+
+  <div class="card stack" class.many={station.farm.fields.size > few_fields}>
     <h2>"Which field?"</h2>
     <div class="fields" role="group" aria-label="Field">
       for field in station.farm.fields {
         <button
+          id={if station.field?.id == field.id { "chosen-field" }}
           aria-pressed={station.field?.id == field.id}
           on.click={station.choose_field(field.id)}
         >

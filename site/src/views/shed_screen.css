@@ -4,3 +4,7 @@
 @media (min-width: 62rem) {
   .shed { grid-template-columns: minmax(0, 1fr) 22rem }
 }
+
+@media (max-width: 40rem) {
+  .stack { --gap: .5rem }
+}
