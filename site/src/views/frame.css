@@ -27,10 +27,6 @@ nav [aria-current] :global(svg) { color: var(--banana) }
   .brand { font-size: 0 }
 }
 
-@media (max-width: 40rem) {
-  main { padding-top: .5rem }
-}
-
 @media print {
   header { display: none }
 }

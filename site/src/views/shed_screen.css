@@ -6,5 +6,6 @@
 }
 
 @media (max-width: 40rem) {
+  :global(.shell > main):has(.shed) { padding-top: .5rem }
   .stack { --gap: .5rem }
 }
