@@ -17,20 +17,19 @@ b { flex: none; padding: .15rem .4rem; font-size: 1.05rem }
   font-size: .78rem;
   white-space: nowrap;
   print-color-adjust: exact;
+  container-type: inline-size;
 }
+
+/* A label has no size unless its band is wide enough. Its letters average less than a digit's width. */
+.band span { font-size: clamp(0px, (100cqi - var(--letters) * 1ch) * 10000, 1em) }
 
 .band:focus-visible { z-index: 1; outline: 2px solid var(--foreground) }
 
-/* On a phone the columns lie on their sides. */
-@media (max-width: 50rem) {
+/* On a phone or a tablet the columns lie on their sides, to have room for their labels. */
+@media (max-width: 62rem) {
   .chart { grid-auto-flow: row; gap: .4rem; padding: 0 2.8rem 0 0 }
   li { display: flex; flex-direction: row-reverse; align-items: center }
   .bands { flex: 1; flex-direction: row-reverse; min-width: 0; height: 1.9rem }
   .week { width: 3.9rem; padding: 0; line-height: 1.1; text-align: start }
-  .band { container-type: inline-size }
   b { align-self: center; font-size: .9rem }
-}
-
-@container (max-width: 4rem) {
-  .band span { opacity: 0 }
 }

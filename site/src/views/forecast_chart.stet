@@ -50,6 +50,7 @@ pub view ForecastChart(expected: [Expected]) {
 
 view Stripe(band: Band, percent: F64) {
   ribbon = ribbon_of(band.tagged_in)
+  label = "{ribbon.label} {band.bunches.with_commas()}"
 
   <div
     class="band"
@@ -58,6 +59,6 @@ view Stripe(band: Band, percent: F64) {
     data-tip="{ribbon.label}: {bunches_text(band.bunches)}"
     style.flex-basis="{percent}%"
   >
-    <span class.sr-only={percent < 8.0}>"{ribbon.label} {band.bunches}"</span>
+    <span class.sr-only={percent < 8.0} style.--letters={label.size}>{label}</span>
   </div>
 }

@@ -1,5 +1,6 @@
 import test_tabs { BrowserTab, css, open_tab, role, wait }
 import ../rules/backup
+import ../rules/farm { Bunches }
 import ../rules/helpers { aged, farm_with, line_for, north, south }
 import ./pages { choose_file, click_each, open_farm, open_leftovers }
 
@@ -76,4 +77,16 @@ test "a restored backup with billions of bunches has a forecast" {
 test "unfound fruit lowers the forecast" {
   expect open_leftovers(address: "/forecast", closed: []).texts(css(".chart b")).first() == "97"
   expect open_leftovers(address: "/forecast").texts(css(".chart b")).first() == "94"
+}
+
+test "a band's label is whole, with its comma, or doesn't show" {
+  set_time_limit(120s)
+  sizes: List<Bunches> = [3936, 3300, 2700, 6000, 900, 1500, 2100, 3000, 4500, 3600]
+  saved = farm_with(List.filled_by(sizes.size, i => (aged(north, 10 - i), sizes[i])))
+  tab = open_farm(saved, address: "/forecast")
+  expect tab.texts(css(".band span")).has("Brown 1,312")
+  tab.resize(each(360, 390, 820, 1280), 800)
+  (bands, labels) = (tab.bounding_boxes(css(".band")), tab.bounding_boxes(css(".band span")))
+  expect labels.size == bands.size and labels.any(label => label.width > 40.0)
+  for i, label in labels { expect label.width <= max(bands[i].width, 1.0) }
 }
