@@ -63,6 +63,15 @@ test "a color with two unfinished weeks asks, until one is finished" {
   expect tab.count(css(".choice")) == 0 and hanging(tab) == ["0", "19", "0"]
 }
 
+test "the question's choices have one width" {
+  tab = open_shed()
+  tab.resize(each(390, 1280), 800)
+  click_each(tab, ["South", "Brown"])
+  wait(1s)
+  widths = tab.bounding_boxes(css(".choice")).map(box => box.width)
+  expect widths.size == 2 and widths[0] == widths[1]
+}
+
 test "the bunch comes off the week that the clerk picks, and no other" {
   (age, fate, left) = each(
     (34, "Overage", ["2", "5", "7"]),
