@@ -25,6 +25,9 @@ pub fn closable_weeks(farm: Farm, now: Week) -> Set<Week> {
 
 // How many bunches hang in these ribbons, in all the fields.
 pub fn hanging_in(ledger: Ledger, weeks: [Week]) -> Int {
+  claim result == ledger.lots.entry_list()
+    .sum(it => if weeks.has(it.key.week) { it.value.hanging() } else { 0 })
+
   var count = 0
   for lot, balance in ledger.lots {
     if weeks.has(lot.week) { count += balance.hanging() }

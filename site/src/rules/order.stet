@@ -49,6 +49,17 @@ pub spec fn exported_on(day: Date, journal: Journal, ages: Ages) -> Int {
     .sum(it => if fills_order(it.key, day, ages) { Int(it.value) } else { 0 })
 }
 
+// A day's export count has risen by these bunches if they fill its order, and else is as it was.
+pub spec fn exports_follow(later: Journal, earlier: Journal, line: Line, bunches: Int) -> Bool {
+  every day: Date {
+    every ages: Ages {
+      exported_on(day, later, ages)
+        == exported_on(day, earlier, ages)
+          + (if fills_order(line, day, ages) { bunches } else { 0 })
+    }
+  }
+}
+
 spec fn fills_order(line: Line, day: Date, ages: Ages) -> Bool {
   line.day == day
     and line.event == :passed

@@ -37,7 +37,9 @@ pub view LastBunch() {
         }
       </div>
       <FoundLate/>
-      <button class="undo" disabled={@last is none} on.click={undo()}><Icon name={icons.undo_2}/>"Undo"</button>
+      <button class="undo" disabled={@last is none} on.click={undo()}>
+        <Icon name={icons.undo_2}/>"Undo"
+      </button>
     </div>
     <div class="defects" role="group" aria-label="Reject this bunch">
       <span class="muted">"Reject it:"</span>

@@ -18,8 +18,8 @@ pub table Status | label: Str      | tone: Literal {
 
 // This sorts before the status, so closed rows come last even when they have an excess.
 pub table State | label: Str {
-  open | "Open"
-  closed | "Closed"
+  open          | "Open"
+  closed        | "Closed"
 }
 
 pub data Row {
