@@ -8,4 +8,5 @@ label { max-width: 22rem }
 
   /* Twenty fields and a year of ribbons then fit on one sheet. */
   .report :global(td) { height: auto; padding-block: .15rem }
+  .covered { zoom: .7 }
 }
