@@ -110,6 +110,15 @@ test "a change of colors closes and reopens nothing" {
   expect stored_farm(tab).schedule != leftover_farm().schedule and closed_ages(tab) == [23]
 }
 
+test "a save from before closings opens with nothing closed" {
+  earlier = json.encode(leftover_farm()).replace(`,"closings":[]`, "")
+  expect not earlier.contains("closings")
+  tab = open_tab("/recovery")
+  tab.store(:unsent, "farm", earlier)
+  tab.reload()
+  expect ribbons(tab).size == 2 and ribbons(tab).all(row => row.contains("Open Close"))
+}
+
 test "a closed ribbon whose records are all gone can still be reopened" {
   var saved = leftover_farm()
   saved.set_tagged(aged(loma, 30), 5)
