@@ -11,7 +11,7 @@ It's written in Stet, whose pages are experimental, and it has been tried only i
 
 ## Using it
 
-The page opens on a sample farm, halfway through a packing day. To see it ask a question, choose La Loma and tap the ribbon that's 10 weeks old.
+The page opens on a sample farm, halfway through a packing day. To see it ask a question, choose La Loma and tap the ribbon that's 10 weeks old. For Found late, choose La Ceiba and tap the one that's 9.
 
 - **Shed.** Tap the field, and then a ribbon for each bunch. To reject that bunch, tap a reason next. The truck fills with today's order, above a list of what to cut for the rest. The keyboard works too.
 - **Search.** See each field's overdue ribbons, print them for the cutters, and write off what they can't find.
@@ -52,7 +52,7 @@ A ribbon is one week's tagging in every field. Three rules always hold:
 
 ## Keeping the records
 
-- **They stay in one browser, which allows about 5 MB.** Twenty fields of 200 bunches a week use 1 to 1.5 MB a year, so that lasts them three to five years. Old weeks aren't closed into totals, and the only way to make room is to download a backup and start an empty farm.
+- **They stay in one browser, which allows about 5 MB.** Twenty fields of 200 bunches a week use 1 to 1.5 MB a year, so that lasts them three to five years. Closing a ribbon keeps all its records, and the only way to make room is to download a backup and start an empty farm.
 - **If a save fails,** the page says so, and closing or reloading it asks first until a later change has saved everything. Moving between screens doesn't ask. A phone may close a tab without asking. If another tab saves meanwhile, this one can't save again, and only a backup keeps its counts.
 - **If the records can't be read,** the page shows no farm and counts nothing. It offers the text as a download, exactly as saved, and replaces it with a backup or an empty farm only once that's agreed. If there's room, the browser then keeps a copy, which the page doesn't offer and which counts toward the 5 MB.
 - **If another tab replaces the farm,** even with its own backup, a field has to be chosen again. A tap, an answer, an open dialog or any other change that was meant for the old farm records nothing. A tab with unsaved changes keeps them for a backup, and takes no more until it's reloaded.
@@ -63,17 +63,20 @@ A ribbon is one week's tagging in every field. Three rules always hold:
 
 The rules are in site/src/rules, the state is in site/src/station.stet, and the screens are in site/src/views.
 
-**For every field and week, the bunches tagged equal those harvested, lost and still hanging, with any excess flagged.** It's proved that the ledger's figures are the sums of what was recorded. The table is given one row for each of its fields and weeks, which has those figures, balances, and has the status Excess just when more has gone than was tagged. Each change is proved to move only what it should:
+**For every field and week, the bunches tagged equal those harvested, lost and still hanging, with any excess flagged.** It's proved that the ledger's figures are the sums of what was recorded. The table is given one row for each of its fields and weeks, which has those figures with the unfound among the lost, balances, and has the status Excess just when more has gone than was tagged. Each change is proved to move only what it should:
 - A counted tap or an answer adds one harvested bunch, and Undo takes back the last one.
 - Rejecting a bunch, or passing it after all, regrades that one bunch and changes no figure of the ledger.
+- Found late moves the last bunch to the chosen week, with its grade, and makes no excess there.
 - Tagging sets one figure, and a loss is added in full, even beyond what's hanging.
 - The log takes back just the bunches that it's asked to, and refuses just when their line has fewer.
 
 It's also proved that these, and adding, renaming or removing a field, keep a farm *sound*: no two fields share an account, every record belongs to a field, and tagging is dated its week's Monday, which the proof about tagging relies on. An empty farm is sound. A backup that decodes is accepted just when it's sound, or lacks only some records' fields, and its field ids are under a billion. It then comes back sound, and unchanged but for those fields. That the sample is sound, and that no handler gets around these rules to spoil that, is only tested, after every event of the page tests. How far back Undo reaches is only tested too. The farm that's already saved in the browser isn't checked for soundness.
 
-**A color that could mean two unfinished weeks prompts a question.** It's proved, across any changes of colors, that a button stands for its color's week that's nearest the middle of the export ages, among those that aren't ruled out as too young. A color has a button if such a week is at most 26 weeks old, has fruit hanging, or isn't followed by a change that drops the color. A color that the latest change leaves out has none once its last week is over 26 weeks old and none of it hangs. The other cases, such as a color that's brought back, are only tested, against a week-by-week model. A tap asks, and counts nothing, just when the field has another unfinished week of that color that isn't ruled out. It offers every such week and the button's own, and no other. That the clerk's answer is the week that gets counted is only tested.
+**Nothing hangs in a closed ribbon, and closing never makes or hides an excess.** It's proved that in a closed ribbon just what would hang is unfound, and that an excess depends on the records alone. Closing closes just the weeks that it's given that are overage, open and have records. Closing and reopening change no record and no other ribbon, so a reopened one has the figures that its records give. The count of bunches hanging in the weeks that are asked about is proved too. Which weeks those are, that the page asks first, that a change of ages reopens nothing, the Log's unfound rows and the Ledger's order are only tested.
 
-**Overage bunches never count toward the export order.** It's proved that the export count is exactly the day's unrejected bunches of export age, that its boxes are rounded down, and that the bunches an order needs are rounded up. Counting an overage bunch leaves that count as it was. So does any tap of a color, until the clerk answers, while overage fruit of that color hangs in the field. The proofs take the ribbon calendar, the export ages and today's date as given. That the page keeps the date right, past midnight or after the device has slept, is only tested, and a sleep only with a fake calendar. For the window's focus, it's just proved that the page listens for it.
+**A color that could mean two unfinished weeks prompts a question.** It's proved, across any changes of colors, that a button stands for its color's week that's nearest the middle of the export ages, among those that aren't ruled out as too young. A color has a button if such a week is at most 26 weeks old, has fruit hanging, or isn't followed by a change that drops the color. A color that the latest change leaves out has none once its last week is over 26 weeks old and none of it hangs. The other cases, such as a color that's brought back, are only tested, against a week-by-week model. A tap asks, and counts nothing, just when the field has another unfinished week of that color that isn't ruled out. It offers every such week and the button's own, and no other. A closed week is never unfinished. That the clerk's answer is the week that gets counted is only tested.
+
+**Overage bunches never count toward the export order.** It's proved that the export count is exactly the day's unrejected bunches of export age, that its boxes are rounded down, and that the bunches an order needs are rounded up. Moving a bunch to an overage week never raises that count, and counting an overage bunch leaves it as it was. So does any tap of a color, until the clerk answers, while overage fruit of that color hangs in the field. The proofs take the ribbon calendar, the export ages and today's date as given. That the page keeps the date right, past midnight or after the device has slept, is only tested, and a sleep only with a fake calendar. For the window's focus, it's just proved that the page listens for it.
 
 **A change of colors never alters the color of a week before its first, nor any count.** It's proved that earlier weeks keep their colors, that later ones follow the new list, and that nothing else in the farm changes. So is the count of hanging bunches that would change color. That the dialog passes on the week and the list that it shows is only tested.
 
@@ -82,7 +85,9 @@ It's also proved that these, and adding, renaming or removing a field, keep a fa
 These are proved as well:
 - The search list has every overage week with fruit hanging, once each and oldest first, and no other.
 - The cutting plan names a field's week at most once, and never asks for more than is hanging or for fruit of the wrong age. It takes the oldest first, and asks for just what's wanted, or else for all that there is.
-- For each field and week of tagging, the forecast promises no more than is hanging, and only at export age. If the pattern that it follows misses no fruit, as a new farm's does, it promises all that's hanging of each week whose last export age is in the next ten. Learning the pattern, the other figures within those limits, and the boxes are only tested.
+- For each field and week of tagging, the forecast promises no more than is hanging, and only at export age. If the pattern that it follows misses no fruit, as a new farm's does, it promises all that's hanging of each week whose last export age is in the next ten. Learning the pattern, with its unfound fruit, the other figures within those limits, and the boxes are only tested.
+- Found late offers just the field's other closed weeks of that color that have unfound fruit and are at most 26 weeks old, oldest first.
+- Recovery's latest ribbons are the latest closed ones by week of tagging. Its figures are the ledger's sums over the ribbons that it's given, with no week recovering more than was tagged, and the percentage is rounded down. Each field is listed once, worst first, and those with nothing tagged last. The order of ties is only tested.
 - A cycle that's made from a list of colors gives the first to the week that it starts in, and the rest in order.
 - A field that's added gets an id that no field or record has, and that no removed field had, even in a farm that this one replaced. That leaves out fields that were removed before the farm kept track of them.
 - The step that swaps in another farm swaps just when the farm is still the one that it's told they saw. That it's told the right one is only tested.
@@ -92,6 +97,12 @@ These are proved as well:
 ## Where the brief was silent
 
 - **A written-off week is finished, and prompts no question.** If its fruit turns up, take back the write-off in the Log first. Otherwise the bunch is counted for the button's week, which may be of export age.
+- A button's own week is offered in a question even when it's closed, if another week of its color is unfinished.
+- Closing covers only the ribbons that were asked about, less any that another tab has since closed or made of export age. A ribbon that's already closed keeps its day. Reopening doesn't ask, and closing again gives a new day.
+- Any last bunch can be found late, and not only one for export. Nothing moves if, while the page asks, the last bunch changes, the day ends, or the week is reopened or runs out of unfound fruit.
+- The Ledger's Excess filter includes closed rows, and its Finished filter has the other closed ones.
+- Recovery goes back to the latest 4 if the one ribbon that it shows is reopened.
+- On a phone, a list of more than six fields scrolls by itself if it would push the last bunch's buttons off the screen.
 - Fruit that's never found lowers the forecast only once it's written off, or its ribbon is closed.
 - **How young a bunch could a color mean?** By default, any age. With a short cycle, such as eight colors, nearly every tap would then ask, so a farm can rule out fruit under an age that it chooses.
 - **Which week wins a tie?** Between an overage week and one that's too young, the overage one: with the defaults, a button stands for 16 weeks and not 4. Two export ages can tie only if a farm has more of those than colors, and then the younger wins.
