@@ -23,6 +23,18 @@ The page opens on a sample farm, halfway through a packing day. To see it ask a 
 
 For a real farm, press **Start your own**, add the fields, match the colors, and record the tagging of the weeks that are now hanging.
 
+## Moving bunches to the right field
+
+**Wrong field**, or the key M, can be used whenever there's a last bunch and the farm has another field. It lists the latest bunches that came in a row from the last bunch's field, as far back as Undo reaches. The clerk chooses how many of the latest to move, starting at 1, and the right field. Two rules always hold:
+- A move never changes how many bunches reached the shed that day, or how many were rejected.
+- A move changes no other field's account, and no tagging or reported loss.
+
+The bunches leave the wrong field as if they had never been counted there, and are harvested today in the right one, which becomes the chosen field.
+- Each keeps its color, any reason for rejection and its place in the order of arrival. An excess is flagged, and never refused. Undo then takes back one bunch, and not the move.
+- **The move asks for a bunch's week wherever a tap of its color in the right field would.** It goes through them in the order that they came, so a week that one of them finishes prompts no question for the next. Nothing moves until every question is answered.
+- **It also asks about a bunch that wasn't counted for its button's week,** as after a question or Found late, and offers the week that it had too. The right field may have no such fruit, but the clerk has seen how old the bunch looks. So no bunch changes its week unasked, and an overage one never slips into the order.
+- If meanwhile the latest bunches change, the day ends, or another tab removes the right field or replaces the farm, nothing moves, and the page says so.
+
 ## Closing a ribbon
 
 A ribbon is one week's tagging in every field. Three rules always hold:
