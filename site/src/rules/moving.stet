@@ -2,7 +2,10 @@
 import time { Date }
 import ./farm { Farm }
 import ./journal { FieldId, Line, Lot }
+import ./ledger { Ledger }
+import ./resolve { button_week, possible_weeks }
 import ./shed { last_bunch }
+import ./weeks { Week, week_of }
 
 // The latest bunches that came in a row from one field, oldest first. Their lines' counts tell two
 // runs apart when one more bunch has only pushed its like out of Undo's reach.
@@ -19,18 +22,70 @@ pub fn latest_run(farm: Farm, today: Date) -> Run {
 }
 
 // The clerk saw this run, and wants its latest `count` bunches moved to the field `to`.
-pub data Move { seen: Run, count: Size, to: FieldId } where 1 <= count <= seen.bunches.size
+pub data Move {
+  seen: Run,
+  count: Size,
+  to: FieldId,
+  // The weeks that the clerk has given so far, by each bunch's place among those that move.
+  answers: Map<Int, Week> = Map(),
+} where 1 <= count <= seen.bunches.size
 
 pub fn Move.bunches(self) -> [Line] { @seen.bunches[@seen.bunches.size - @count..] }
 
-// A move is refused if the run or the right field is no longer as the clerk saw it.
-pub type Outcome = moved | refused
+// The first bunches' weeks are `settled`, and the next could be from any that's `possible`.
+pub data Unsettled { settled: List<Week>, possible: List<Week> }
 
+// A move is refused if the run or the right field is no longer as the clerk saw it.
+pub type Outcome = moved | which_week(Unsettled) | refused
+
+// Moves all of the bunches, or none while one's week is in doubt.
 pub fn move_bunches(edit farm: Farm, move: Move, today: Date) -> Outcome {
   if latest_run(farm, today) != move.seen or not farm.has_field(move.to) { return :refused }
   if move.bunches()[0].lot.field == move.to { return :refused }
-  arrivals = move.bunches().map(bunch => Line { ..bunch, lot: Lot { ..bunch.lot, field: move.to } })
+  accounts = farm.ledger()
+  var arrivals = List<Line>()
+  for index, bunch in move.bunches() {
+    lot = Lot { field: move.to, week: move.answers.get(index) else bunch.lot.week }
+
+    // Another tab may have changed the colors since the clerk answered.
+    if farm.schedule.ribbon_of(lot.week) != farm.schedule.ribbon_of(bunch.lot.week) {
+      return :refused
+    }
+
+    if not move.answers.has(index) {
+      settled = arrivals.map(arrival => arrival.lot.week)
+      possible = weeks_on_arrival(farm, accounts, lot, settled, week_of(today))
+      if possible.any(week => week != lot.week) {
+        return :which_week(Unsettled { settled, possible })
+      }
+    }
+
+    arrivals.push(Line { ..bunch, lot })
+  }
+
   if replace_latest(edit farm, arrivals) { :moved } else { :refused }
+}
+
+// The weeks that a bunch could be from, oldest first, if it's moved to this lot after bunches of
+// the `settled` weeks. They're the ones that a tap would offer there, and the one that it has,
+// since the clerk may have chosen that by the look of the fruit.
+fn weeks_on_arrival(
+  farm: Farm,
+  accounts: Ledger,
+  lot: Lot,
+  settled: [Week],
+  now: Week,
+) -> List<Week> {
+  ribbon = farm.schedule.ribbon_of(lot.week)
+  likeliest = button_week(accounts, farm.schedule, farm.ages, ribbon, now) else lot.week
+  var weeks =
+    possible_weeks(accounts, farm.schedule, farm.ages, Lot { ..lot, week: likeliest }, now)
+  weeks.retain(week => {
+    week == likeliest or accounts.hanging(Lot { ..lot, week }) > settled.count(it => it == week)
+  })
+
+  if not weeks.has(lot.week) { weeks.push(lot.week) }
+  weeks.sorted()
 }
 
 // Puts these bunches in the places of the latest ones. A backup that was edited by hand could list

@@ -1,5 +1,7 @@
-import ./helpers { aged, date, farm_with, line_for, loma, north, south, today }
-import ./journal { Event }
+import ./closing
+import ./farm { Bunches }
+import ./helpers { aged, cycle_from, date, farm_with, line_for, loma, north, now, south, today }
+import ./journal { Defect, Event }
 import ./shed
 
 fn count_each(edit farm: Farm, field: FieldId, ages: [Int]) {
@@ -69,4 +71,115 @@ test "a backup that was edited by hand can't make a move invent a bunch, or shif
   expect run_ages(farm) == [10, 10]
   before = farm
   expect move_bunches(edit farm, latest_to(farm, 2, south), today) == :refused and farm == before
+}
+
+fn asks(settled: [Int], possible: [Int]) -> Outcome {
+  :which_week(Unsettled {
+    settled: settled.map(age => Week(now - age)),
+    possible: possible.map(age => Week(now - age)),
+  })
+}
+
+test "a color with two unfinished weeks in the right field asks, until the move finishes one" {
+  var farm = farm_with([(aged(south, 10), 5), (aged(south, 22), 1)])
+  count_each(edit farm, north, [11, 10, 10, 10])
+  before = farm
+  var move = latest_to(farm, 4, south)
+  expect move_bunches(edit farm, move, today) == asks([11], [22, 10])
+  move.answers[1] = now - 10
+  expect move_bunches(edit farm, move, today) == asks([11, 10], [22, 10]) and farm == before
+  move.answers[2] = now - 22
+  expect move_bunches(edit farm, move, today) == :moved and run_ages(farm) == [11, 10, 22, 10]
+}
+
+test "a bunch that was put down to an overage week doesn't join the order unasked" {
+  var farm = farm_with([(aged(north, 22), 1), (aged(south, 10), 5)])
+  if each(true, false) { _ = closing.close(edit farm, [now - 22], today) }
+  count_each(edit farm, north, [22])
+  var move = latest_to(farm, 1, south)
+  expect move_bunches(edit farm, move, today) == asks([], [22, 10])
+  age = each(22, 10)
+  move.answers[0] = now - age
+  expect move_bunches(edit farm, move, today) == :moved and run_ages(farm) == [age]
+}
+
+test "an answer stands if its week is written off meanwhile, but not if its color changes" {
+  var farm = farm_with([(aged(south, 22), 1)])
+  count_each(edit farm, north, [10])
+  var move = latest_to(farm, 1, south), recolored = copy farm
+  move.answers[0] = now - 22
+  farm.report_loss(aged(south, 22), :not_found, 1, today)
+  expect move_bunches(edit farm, move, today) == :moved and run_ages(farm) == [22]
+  recolored.change_colors(none, cycle_from(now, [:red, :blue, :white, :green, :teal]))
+  expect move_bunches(edit recolored, move, today) == :refused
+}
+
+test "a bunch whose color has lost its button keeps its week" {
+  var farm = farm_with([(aged(north, 36), 1)])
+  farm.change_colors(now - 35, cycle_from(now - 35, [:red, :blue, :white, :green]))
+  count_each(edit farm, north, [36])
+  expect shed.tap(edit farm, south, :lilac, today) == :ignored
+  expect move_bunches(edit farm, latest_to(farm, 1, south), today) == :moved
+  expect run_ages(farm) == [36]
+}
+
+// With four colors, these are two turns of each of two, and one turn too young.
+table Turn | age: Int {
+  young    | 6
+  red      | 10
+  blue     | 11
+  old_red  | 14
+  old_blue | 15
+}
+
+data Arrival { turn: Turn, defect: Defect?, pick: u8 }
+
+// The model is the way that it was done by hand: undo each, and tap its color and reason again.
+test "a move agrees with undoing its bunches and tapping them again" (
+  tagged: List<Turn>,
+  earlier: List<Turn>,
+  first: Arrival,
+  others: List<Arrival>,
+  is_closed: Bool,
+) {
+  var farm = farm_with([])
+  farm.change_colors(none, cycle_from(now - 10, [:red, :white, :green, :blue]))
+  for turn in Turn.all {
+    farm.set_tagged(aged(south, turn.age), Bunches(tagged.count(it => it == turn)))
+  }
+
+  if is_closed { _ = closing.close(edit farm, [now - 14], today) }
+  count_each(edit farm, north, earlier.map(turn => turn.age))
+  arrivals = [first] + others[..min(others.size, 29)]
+  for arrival in arrivals {
+    count_each(edit farm, north, [arrival.turn.age])
+    shed.grade_last(edit farm, arrival.defect, today)
+  }
+
+  var model = copy farm, move = latest_to(farm, arrivals.size, south), settled = List<Int>()
+  for _ in arrivals { _ = shed.undo_last(edit model, today) }
+  for index, arrival in arrivals {
+    var tapped = copy model
+    reception =
+      shed.tap(edit tapped, south, model.schedule.ribbon_of(now - arrival.turn.age), today)
+    var ages = Set.of([arrival.turn.age])
+    if reception is :which_week(weeks) {
+      for week in weeks { ages.add(now - week) }
+    } else {
+      ages.add(run_ages(tapped).last() else panic("it was counted"))
+    }
+
+    offered = ages.map(age => age).sorted().reversed()
+    age = offered[arrival.pick % offered.size]
+    if offered.size > 1 {
+      expect move_bunches(edit farm, move, today) == asks(settled, offered)
+      move.answers[index] = now - age
+    }
+
+    settled.push(age)
+    count_each(edit model, south, [age])
+    shed.grade_last(edit model, arrival.defect, today)
+  }
+
+  expect move_bunches(edit farm, move, today) == :moved and farm == model
 }
