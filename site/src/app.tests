@@ -6,6 +6,7 @@ import ./rules/farm { Farm, Order }
 import ./rules/helpers { aged, cycle_from, farm_with, line_for, north, now, south, today }
 import ./rules/journal { Event, Line, Lot }
 import ./rules/ribbons { Ribbon }
+import ./rules/shed
 import ./rules/weeks { Week, monday_of }
 import ./views/pages { choose_file }
 
@@ -65,8 +66,28 @@ test "with 20 fields, a phone shows the chosen one, the ribbons and the last bun
     and chosen.y + chosen.height <= fields.y + fields.height + 1.0
   boxes = tab.bounding_boxes(css(".ribbon, .defects button, .latest > button"))
   floor = tab.bounding_box(css("nav")).y
-  expect boxes.size == colors + 8
+  expect boxes.size == colors + 9
   expect boxes.all(box => box.y > chosen.y and box.y + box.height <= floor and box.height >= 44.0)
+  expect boxes.all(box => box.width >= 44.0 and box.x + box.width <= 390.0)
+
+  // Short names all show at once.
+  if name == "Lote" { expect tab.bounding_box("Lote 1").y >= fields.y }
+}
+
+test "with 20 fields and 30 bunches, a phone shows Wrong field's buttons and how far back it goes" {
+  set_time_limit(120s)
+  var saved = large_farm("Hacienda La Esperanza", 8)
+  for _ in 0..30 { shed.count_bunch(edit saved, aged(north, 10), today) }
+  tab = open_tab("/")
+  tab.resize(390, 800)
+  tab.store(:unsent, "farm", json.encode(saved))
+  tab.click("Wrong field")
+  tab.type("How many to move", "30")
+  wait(1s)
+  (list, oldest) = (tab.bounding_box(css(".run")), tab.bounding_box(css(".run li:last-child")))
+  expect list.y <= oldest.y and oldest.y + oldest.height <= list.y + list.height
+  (frame, button) = (tab.bounding_box(css("dialog")), tab.bounding_box("Move"))
+  expect button.y + button.height <= frame.y + frame.height <= 800.0
 }
 
 test "every tooltip is on something that the keyboard can reach" {

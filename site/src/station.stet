@@ -11,6 +11,7 @@ import ./rules/ages { Ages }
 import ./rules/closing
 import ./rules/farm { Bunches, Farm, NameProblem, Order }
 import ./rules/journal { Cause, Defect, FieldId, Line, Lot }
+import ./rules/moving { Move, Outcome }
 import ./rules/order { Boxes, Ratio }
 import ./rules/resolve { button_weeks }
 import ./rules/ribbons { Cycle, Ribbon }
@@ -161,6 +162,13 @@ pub fn move_last(bunch: Line, on_its_line: u32, week: Week) {
   if change(it => shed.move_last(edit it, bunch, on_its_line, week, day)) == false {
     toasts.show("The records have just changed, so no bunch was moved.", kind: :error)
   }
+}
+
+pub fn move_bunches(move: Move) -> Outcome? {
+  day = refresh_today()
+  outcome = change(it => moving.move_bunches(edit it, move, day))
+  if outcome == :moved { choose_field(move.to) }
+  outcome
 }
 
 pub fn undo_last() -> Line? {

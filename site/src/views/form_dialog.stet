@@ -11,6 +11,7 @@ pub view FormDialog(
   on.close,
   accept: Str = "Save",
   has_changes: Bool = false,
+  if_replaced: Str = "this can't be saved",
 ) {
   var has_input = false
   var edition = station.farm.edition
@@ -44,7 +45,7 @@ pub view FormDialog(
       children()
       if @is_stale {
         <p class="alert danger" role="alert">
-          "Another tab has replaced the farm, so this can't be saved."
+          "Another tab has replaced the farm, so {if_replaced}."
         </p>
       }
       <footer>

@@ -8,8 +8,9 @@ import ../station
 import ./found_late
 import ./labels { ribbon_of }
 import ./last_bunch
+import ./wrong_field
 
-type Tap = field(FieldId) | ribbon(Ribbon) | defect(Defect) | undo | found_late
+type Tap = field(FieldId) | ribbon(Ribbon) | defect(Defect) | undo | found_late | wrong_field
 
 table letter(ribbon: Ribbon) -> Str {
   :white  => "w"
@@ -46,6 +47,7 @@ fn commands() -> List<Command<Tap>> {
   }
 
   all.push(command(:found_late, "Found late", "f"))
+  all.push(command(:wrong_field, "Wrong field", "m"))
   all.push(command(:undo, "Undo", "z"))
   all
 }
@@ -66,6 +68,7 @@ pub fn press(key: KeyEvent) {
     :defect(defect) => last_bunch.toggle(defect)
     :undo => last_bunch.undo()
     :found_late => found_late.ask()
+    :wrong_field => wrong_field.ask()
   }
 }
 

@@ -8,6 +8,7 @@ import ../station
 import ./cableway { Cableway }
 import ./found_late { FoundLate }
 import ./labels { RibbonTag, ribbon_of, weeks_text }
+import ./wrong_field { WrongField }
 
 live last = shed.last_bunch(station.farm, station.today)
 
@@ -37,6 +38,7 @@ pub view LastBunch() {
         }
       </div>
       <FoundLate/>
+      <WrongField/>
       <button class="undo" disabled={@last is none} on.click={undo()}>
         <Icon name={icons.undo_2}/>"Undo"
       </button>

@@ -2,11 +2,19 @@
 import widgets/dialog
 import ../rules/ages { Stage }
 import ../rules/journal { Lot }
+import ../rules/weeks { Week }
 import ../station { Doubt }
 import ./labels { RibbonTag, left_word, ribbon_of, weeks_text }
 
-// The answer is none if the bunch isn't to be counted.
-pub view Question(doubt: Doubt, on.answer: Lot?) {
+// The answer is none if the bunch isn't to be counted. `ahead` has the week of each bunch that will
+// be counted in this field before it, and isn't yet.
+pub view Question(
+  doubt: Doubt,
+  on.answer: Lot?,
+  children: view(),
+  ahead: [Week] = [],
+  decline: Str = "Don't count it",
+) {
   var is_ready = false
 
   // A clerk who's tapping quickly would otherwise answer with the tap meant for the next bunch.
@@ -19,6 +27,7 @@ pub view Question(doubt: Doubt, on.answer: Lot?) {
     <div class="stack">
       // The focus starts on no answer, so that a key pressed in haste doesn't choose one.
       <h2 tabindex="-1" autofocus>"Which week is this bunch from?"</h2>
+      children()
       if station.is_in_use(doubt.edition) {
         <p class="muted">
           "{ribbon_of(doubt.possible[0]).label} could mean {doubt.possible.size} weeks in "
@@ -31,11 +40,14 @@ pub view Question(doubt: Doubt, on.answer: Lot?) {
       }
       for week in doubt.possible {
         lot = Lot { field: doubt.field, week }
-        <Choice lot={lot} is_ready={@is_ready} on.choose={on.answer(lot)}/>
+        <Choice
+          lot={lot}
+          is_ready={@is_ready}
+          spoken_for={ahead.count(it => it == week)}
+          on.choose={on.answer(lot)}
+        />
       }
-      <button class="ghost" disabled={not @is_ready} on.click={on.answer(none)}>
-        "Don't count it"
-      </button>
+      <button class="ghost" disabled={not @is_ready} on.click={on.answer(none)}>{decline}</button>
     </div>
   </dialog.AlertDialog>
 }
@@ -46,16 +58,15 @@ table consequence(stage: Stage) -> Str {
   :overage             => "Overage, so not for the order"
 }
 
-pub view Choice(lot: Lot, on.choose, is_ready: Bool = true) {
+pub view Choice(lot: Lot, on.choose, is_ready: Bool = true, spoken_for: Int = 0) {
   live age = station.now - lot.week
+  live left = max(station.accounts.balance(lot).left() - spoken_for, 0)
 
   <button class="choice" disabled={not is_ready} on.click={on.choose()}>
     <RibbonTag week={lot.week}/>
     <span>
       <b>"{weeks_text(@age)} old"</b>
-      <small>
-        "{consequence(station.farm.ages.stage(@age))} · {station.accounts.balance(lot).left()} {left_word(lot.week)}"
-      </small>
+      <small>"{consequence(station.farm.ages.stage(@age))} · {@left} {left_word(lot.week)}"</small>
     </span>
   </button>
 }
