@@ -1,5 +1,5 @@
 // A tablet that sleeps from Sunday into Monday. The date changes, and none of its timers run.
-import test_tabs { BrowserTab, css, open_tab, wait }
+import test_tabs { BrowserTab, css, open_tab, role, wait }
 import ./rules/helpers { aged, date, farm_with, north, now, south }
 import ./views/pages { FakeCalendar, click_each, store_farm, stored_farm }
 
@@ -74,6 +74,16 @@ test "Found late after a sleep doesn't move yesterday's last bunch" {
   sleep_until_monday()
   tab.click(css(".choice"))
   expect stored_farm(tab).ledger().unfound(aged(north, 24)) == 1
+}
+
+test "Wrong field after a sleep doesn't move yesterday's bunches" {
+  tab = open_on_sunday()
+  click_each(tab, ["Red", "Wrong field", role(:radio, "South")])
+  before = stored_farm(tab)
+  sleep_until_monday()
+  tab.click("Move")
+  expect stored_farm(tab) == before and tab.is_disabled("Wrong field")
+  expect tab.is_visible("Nothing moved, since the records or the day have just changed.")
 }
 
 test "an order that's saved after a sleep is for the new day" {

@@ -16,6 +16,7 @@ table Way   | address: Str | steps: Str {
   reject    | "/"          | "Scarred"
   undo      | "/"          | "Undo"
   late      | "/"          | "Found late,23 weeks old"
+  move      | "/"          | "Wrong field,South radio,Move"
   order     | "/"          | "Set order,Boxes ordered=5,Save"
   loss      | "/search"    | "Write off,Record loss"
   tagging   | "/ledger"    | "Record tagging,North=5,Save"
@@ -37,6 +38,7 @@ fn take_step(tab: BrowserTab, step: Str) {
       wait(400ms)
       tab.click(css(".choice", showing: step))
     }
+    ("South radio", none) => tab.click(role(:radio, "South"))
     else => tab.click(step)
   }
 }
@@ -94,12 +96,15 @@ test "no change reaches a farm that its tab hasn't heard of" {
 
 test "no dialog that was opened for one farm changes the next" {
   (tab, last) = lead_up_to(
-    each(Way.answer, :late, :order, :loss, :tagging, :take_back, :close, :rename, :colors, :ages)
+    each(
+      Way.answer, :late, :move, :order, :loss, :tagging, :take_back, :close, :rename, :colors,
+      :ages,
+    )
   )
   restored = restored_elsewhere()
   tab.store(:unsent, "farm", restored)
   expect tab.has_text(css("dialog .alert"), "Another tab has replaced the farm")
-  if last is "Save" | "Record loss" | "Close 1 ribbon" {
+  if last is "Save" | "Move" | "Record loss" | "Close 1 ribbon" {
     expect tab.is_disabled(last)
   } else {
     take_step(tab, last)

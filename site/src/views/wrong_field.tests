@@ -215,3 +215,58 @@ test "the count, the field and the week can all be chosen by keyboard" {
   expect tab.is_visible("Took back one bunch: Orange, Sur.")
   expect verdict(tab) == "For export | Silver wk 52 | Sur, 10 weeks old"
 }
+
+test "nothing moves to a field that another tab has removed" {
+  var saved = three_fields()
+  saved.add_field("Vega")
+  tab = open_shed(saved: saved)
+  click_each(tab, ["Norte", "Orange"])
+  choose(tab, 1, "Vega")
+  var later = stored_farm(tab)
+  later.remove_field(saved.fields[3].id)
+  tab.store(:unsent, "farm", json.encode(later), is_heard: each(true, false))
+  tab.click("Move")
+  expect tab.is_visible("Nothing moved, since the records or the day have just changed.")
+  expect stored_farm(tab) == later and tab.texts(css(".fields [aria-pressed=true]")) == ["Norte"]
+}
+
+test "nothing moves if another tab counts a bunch, or the day ends, during a question" {
+  set_time_limit(120s)
+  tab = open_with_overdue_fruit()
+  click_each(tab, ["Norte", "Orange"])
+  move_to(tab, 1, "Sur")
+  wait(400ms)
+  if each(true, false) { open_tab("/").click("Orange") } else { wait(24h) }
+  before = stored_farm(tab)
+  tab.click(css(".choice", showing: "23 weeks old"))
+  expect tab.is_visible("Nothing moved, since the records or the day have just changed.")
+  expect stored_farm(tab) == before and tab.count(css("dialog")) == 0
+}
+
+test "a question can't be answered once another tab has replaced the farm" {
+  tab = open_with_overdue_fruit()
+  click_each(tab, ["Norte", "Orange"])
+  move_to(tab, 1, "Sur")
+  tab.store(:unsent, "farm", json.encode(Farm { ..stored_farm(tab), edition: "restored" }))
+  expect tab.is_visible("Another tab has replaced the farm, so nothing can be moved.")
+  expect tab.count(css(".choice")) == 0 and tab.is_disabled("Move")
+}
+
+test "when two tabs move the same bunches, only the first does" {
+  (first, second) = (open_shed(), open_tab("/"))
+  click_each(first, ["Norte", "Orange", "Orange"])
+  choose(first, 1, "Sur")
+  choose(second, 2, "Loma")
+  for tab in [first, second] { tab.click("Move") }
+  expect second.is_visible("Nothing moved, since the records or the day have just changed.")
+  expect [north, south, loma].map(field => hanging(second, field)[0]) == [9, 9, 1]
+}
+
+test "the dialog doesn't come back after the clerk has left the shed" {
+  tab = open_shed()
+  click_each(tab, ["Log", "Shed", "Norte", "Orange", "Wrong field"])
+  expect tab.count(css("dialog")) == 1
+  tab.back()
+  tab.click("Shed")
+  expect tab.count(css("dialog")) == 0
+}
