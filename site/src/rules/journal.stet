@@ -3,7 +3,7 @@
 import json { Json }
 import time { Date }
 import ./ledger { has_risen, rise_of }
-import ./order { exports_follow }
+import ./order { arrivals_follow, exports_follow }
 import ./weeks { Week, week_of }
 
 pub type FieldId = distinct u32
@@ -75,6 +75,7 @@ pub fn Journal.set(edit self, line: Line, bunches: u32) {
 
   claim has_risen(self, old self, line.lot, rise_of(line.event, bunches - old @bunches(line)))
   claim exports_follow(self, old self, line, bunches - old @bunches(line))
+  claim arrivals_follow(self, old self, line, bunches - old @bunches(line))
 
   if bunches == 0 { _ = @lines.swap_remove(line) } else { @lines[line] = bunches }
 }
