@@ -13,7 +13,7 @@ It's written in Stet, whose pages are experimental, and it has been tried only i
 
 The page opens on a sample farm, halfway through a packing day. To see it ask a question, choose La Loma and tap the ribbon that's 10 weeks old. For Found late, choose La Ceiba and tap the one that's 9.
 
-- **Shed.** Tap the field, and then a ribbon for each bunch. To reject that bunch, tap a reason next. The truck fills with today's order, above a list of what to cut for the rest. The keyboard works too.
+- **Shed.** Tap the field, and then a ribbon for each bunch. To reject that bunch, tap a reason next. If the last few were put down to the wrong field, press Wrong field. The truck fills with today's order, above a list of what to cut for the rest. The keyboard works too.
 - **Search.** See each field's overdue ribbons, print them for the cutters, and write off what they can't find.
 - **Forecast.** See the bunches and boxes that are likely in each of ten weeks.
 - **Ledger.** See the account of every field and week, record tagging, and report a loss from a row's menu.
@@ -79,6 +79,7 @@ The rules are in site/src/rules, the state is in site/src/station.stet, and the 
 - A counted tap or an answer adds one harvested bunch, and Undo takes back the last one.
 - Rejecting a bunch, or passing it after all, regrades that one bunch and changes no figure of the ledger.
 - Found late moves the last bunch to the chosen week, with its grade, and makes no excess there.
+- Wrong field swaps just the chosen bunches for their like in the right field, each with its day, color, grade and place among the latest.
 - Tagging sets one figure, and a loss is added in full, even beyond what's hanging.
 - The log takes back just the bunches that it's asked to, and refuses just when their line has fewer.
 
@@ -86,9 +87,11 @@ It's also proved that these, and adding, renaming or removing a field, keep a fa
 
 **Nothing hangs in a closed ribbon, and closing never makes or hides an excess.** It's proved that in a closed ribbon just what would hang is unfound, and that an excess depends on the records alone. Closing closes just the weeks that it's given that are overage, open and have records. Closing and reopening change no record and no other ribbon, so a reopened one has the figures that its records give. The count of bunches hanging in the weeks that are asked about is proved too. Which weeks those are, that the page asks first, that a change of ages reopens nothing, the Log's unfound rows and the Ledger's order are only tested.
 
-**A color that could mean two unfinished weeks prompts a question.** It's proved, across any changes of colors, that a button stands for its color's week that's nearest the middle of the export ages, among those that aren't ruled out as too young. A color has a button if such a week is at most 26 weeks old, has fruit hanging, or isn't followed by a change that drops the color. A color that the latest change leaves out has none once its last week is over 26 weeks old and none of it hangs. The other cases, such as a color that's brought back, are only tested, against a week-by-week model. A tap asks, and counts nothing, just when the field has another unfinished week of that color that isn't ruled out. It offers every such week and the button's own, and no other. A closed week is never unfinished. That the clerk's answer is the week that gets counted is only tested.
+**A move never changes how many bunches reached the shed that day, or how many were rejected, and changes no other field's account, no tagging and no reported loss.** All of that is proved. So is which bunches make the latest run, and that a move changes all that it should or nothing. It's refused just when the run isn't the one that it's told the clerk saw, the right field is gone or is the same one, an answer has another color than its bunch, or an edited backup lists recent bunches that were never recorded. That the dialog passes on what it shows, that one more bunch of the same kind is noticed, and that the right field becomes the chosen one are only tested.
 
-**Overage bunches never count toward the export order.** It's proved that the export count is exactly the day's unrejected bunches of export age, that its boxes are rounded down, and that the bunches an order needs are rounded up. Moving a bunch to an overage week never raises that count, and counting an overage bunch leaves it as it was. So does any tap of a color, until the clerk answers, while overage fruit of that color hangs in the field. The proofs take the ribbon calendar, the export ages and today's date as given. That the page keeps the date right, past midnight or after the device has slept, is only tested, and a sleep only with a fake calendar. For the window's focus, it's just proved that the page listens for it.
+**A color that could mean two unfinished weeks prompts a question.** It's proved, across any changes of colors, that a button stands for its color's week that's nearest the middle of the export ages, among those that aren't ruled out as too young. A color has a button if such a week is at most 26 weeks old, has fruit hanging, or isn't followed by a change that drops the color. A color that the latest change leaves out has none once its last week is over 26 weeks old and none of it hangs. The other cases, such as a color that's brought back, are only tested, against a week-by-week model. A tap asks, and counts nothing, just when the field has another unfinished week of that color that isn't ruled out. It offers every such week and the button's own, and no other. A closed week is never unfinished. It's also proved that no move goes ahead while a bunch that has no answer could be from another week than it has: its button's, or one that's still unfinished in the right field after the bunches before it. The question offers just those and the week that it has. That the clerk's answer is the week that gets counted is only tested.
+
+**Overage bunches never count toward the export order.** It's proved that the export count is exactly the day's unrejected bunches of export age, that its boxes are rounded down, and that the bunches an order needs are rounded up. Finding a bunch late in an overage week never raises that count, and counting an overage bunch leaves it as it was. So does any tap of a color, until the clerk answers, while overage fruit of that color hangs in the field, and any move to another field that needed no answer. The proofs take the ribbon calendar, the export ages and today's date as given. That the page keeps the date right, past midnight or after the device has slept, is only tested, and a sleep only with a fake calendar. For the window's focus, it's just proved that the page listens for it.
 
 **A change of colors never alters the color of a week before its first, nor any count.** It's proved that earlier weeks keep their colors, that later ones follow the new list, and that nothing else in the farm changes. So is the count of hanging bunches that would change color. That the dialog passes on the week and the list that it shows is only tested.
 
@@ -104,7 +107,7 @@ These are proved as well:
 - A field that's added gets an id that no field or record has, and that no removed field had, even in a farm that this one replaced. That leaves out fields that were removed before the farm kept track of them.
 - The step that swaps in another farm swaps just when the farm is still the one that it's told they saw. That it's told the right one is only tested.
 
-**The proofs stop at the rules' functions.** What station.stet and the screens pass to them, what the screens add up and draw, the counts of rejected, overage and young bunches, the forms, saving, writing a backup and the turning of dates into weeks are only tested. No proof covers a call that panics, as on a count that overflows, and the page then undoes that step. The limits on ages, colors and typed numbers are checked at run time.
+**The proofs stop at the rules' functions.** What station.stet and the screens pass to them, what the screens add up and draw, the counts of overage and young bunches, the forms, saving, writing a backup and the turning of dates into weeks are only tested. No proof covers a call that panics, as on a count that overflows, and the page then undoes that step. The limits on ages, colors and typed numbers are checked at run time.
 
 ## Where the brief was silent
 
@@ -112,6 +115,8 @@ These are proved as well:
 - A button's own week is offered in a question even when it's closed, if another week of its color is unfinished.
 - Closing covers only the ribbons that were asked about, less any that another tab has since closed or made of export age. A ribbon that's already closed keeps its day. Reopening doesn't ask, and closing again gives a new day.
 - Any last bunch can be found late, and not only one for export. Nothing moves if, while the page asks, the last bunch changes, the day ends, or the week is reopened or runs out of unfound fruit.
+- Wrong field is disabled, and not hidden, while it can't be used. No field is chosen in advance. Going back from one of its questions forgets the answers so far.
+- An answer stands even if another tab finishes that week before the move is made. Nothing moves if the week no longer has the bunch's color.
 - The Ledger's Excess filter includes closed rows, and its Finished filter has the other closed ones.
 - Recovery goes back to the latest 4 if the one ribbon that it shows is reopened.
 - On a phone, a list of more than six fields scrolls by itself if it would push the last bunch's buttons off the screen.
