@@ -87,7 +87,7 @@ It's also proved that these, and adding, renaming or removing a field, keep a fa
 
 **Nothing hangs in a closed ribbon, and closing never makes or hides an excess.** It's proved that in a closed ribbon just what would hang is unfound, and that an excess depends on the records alone. Closing closes just the weeks that it's given that are overage, open and have records. Closing and reopening change no record and no other ribbon, so a reopened one has the figures that its records give. The count of bunches hanging in the weeks that are asked about is proved too. Which weeks those are, that the page asks first, that a change of ages reopens nothing, the Log's unfound rows and the Ledger's order are only tested.
 
-**A move never changes how many bunches reached the shed that day, or how many were rejected, and changes no other field's account, no tagging and no reported loss.** All of that is proved. So is which bunches make the latest run, and that a move changes all that it should or nothing. It's refused just when the run isn't the one that it's told the clerk saw, the right field is gone or is the same one, an answer has another color than its bunch, or an edited backup lists recent bunches that were never recorded. That the dialog passes on what it shows, that one more bunch of the same kind is noticed, and that the right field becomes the chosen one are only tested.
+**A move never changes how many bunches reached the shed that day, or how many were rejected, and changes no other field's account, no tagging and no reported loss.** All of that is proved. So is which bunches make the latest run, and that a move changes all that it should or nothing. It's refused if the run isn't the one that it's told the clerk saw, the right field is gone or is the same one, or an answer has another color than its bunch, and otherwise only if an edited backup lists recent bunches that were never recorded. That the dialog passes on what it shows, that one more bunch of the same kind is noticed, and that the right field becomes the chosen one are only tested.
 
 **A color that could mean two unfinished weeks prompts a question.** It's proved, across any changes of colors, that a button stands for its color's week that's nearest the middle of the export ages, among those that aren't ruled out as too young. A color has a button if such a week is at most 26 weeks old, has fruit hanging, or isn't followed by a change that drops the color. A color that the latest change leaves out has none once its last week is over 26 weeks old and none of it hangs. The other cases, such as a color that's brought back, are only tested, against a week-by-week model. A tap asks, and counts nothing, just when the field has another unfinished week of that color that isn't ruled out. It offers every such week and the button's own, and no other. A closed week is never unfinished. It's also proved that no move goes ahead while a bunch that has no answer could be from another week than it has: its button's, or one that's still unfinished in the right field after the bunches before it. The question offers just those and the week that it has. That the clerk's answer is the week that gets counted is only tested.
 
