@@ -75,39 +75,69 @@ A ribbon is one week's tagging in every field. Three rules always hold:
 
 The rules are in site/src/rules, the state is in site/src/station.stet, and the screens are in site/src/views.
 
-**For every field and week, the bunches tagged equal those harvested, lost and still hanging, with any excess flagged.** It's proved that the ledger's figures are the sums of what was recorded. The table is given one row for each of its fields and weeks, which has those figures with the unfound among the lost, balances, and has the status Excess just when more has gone than was tagged. Each change is proved to move only what it should:
+**The proofs cover the rules, and not the page around them.** These gaps apply to everything below, and are only tested:
+- That the screens and dialogs hand the rules what the clerk saw and chose, such as the answer to a question, and show the results correctly. That includes any totals that a screen adds up itself.
+- Keeping the list of the latest 30 bunches, which Undo, the reasons, Found late and Wrong field work from. It's proved that a newly counted bunch comes last, but not that earlier ones stay in order, or that one that's taken back leaves the list.
+- Saving, writing a backup, and keeping today's date and week right, past midnight or after the device has slept. Sleep is tested only with a fake calendar.
+
+The limits on ages, colors and typed numbers are checked as the page runs. No proof covers a step that fails, as on a count that overflows, and the page then undoes that step.
+
+**For every field and week, the bunches tagged equal those harvested, lost and still hanging, with any excess flagged.** It's proved that the Ledger has one row for each field and week with records, and that its figures are the sums of those records, with the unfound among the lost. Each row balances, and says Excess just when more has gone than was tagged. These changes are proved to move only what they should:
 - A counted tap or an answer adds one harvested bunch, and Undo takes back the last one.
-- Rejecting a bunch, or passing it after all, regrades that one bunch and changes no figure of the ledger.
-- Found late moves the last bunch to the chosen week, with its grade, and makes no excess there.
-- Wrong field swaps just the chosen bunches for their like in the right field, each with its day, color, grade and place among the latest.
+- Rejecting a bunch, or passing it after all, regrades that one bunch and changes no figure of the Ledger.
+- Found late moves the last bunch to the chosen week, with any reason for rejection, and makes no excess there.
 - Tagging sets one figure, and a loss is added in full, even beyond what's hanging.
-- The log takes back just the bunches that it's asked to, and refuses just when their line has fewer.
+- The Log takes back just as many bunches as it's asked to, and refuses only if their row has fewer.
 
-It's also proved that these, and adding, renaming or removing a field, keep a farm *sound*: no two fields share an account, every record belongs to a field, and tagging is dated its week's Monday, which the proof about tagging relies on. An empty farm is sound. A backup that decodes is accepted just when it's sound, or lacks only some records' fields, and its field ids are under a billion. It then comes back sound, and unchanged but for those fields. That the sample is sound, and that no handler gets around these rules to spoil that, is only tested, after every event of the page tests. How far back Undo reaches is only tested too. The farm that's already saved in the browser isn't checked for soundness.
+**A color that could mean two unfinished weeks prompts a question.** These are proved, across any changes of colors:
+- A button stands for the week of its color that's nearest the middle of the export ages, leaving out weeks that are ruled out as too young.
+- A tap asks, and counts nothing, just when the field has another unfinished week of that color that isn't ruled out. It offers those weeks and the button's own, and no other. A closed week is never unfinished.
+- A move takes its bunches in order, and asks about each that a tap in the right field would ask about, or that wasn't counted for its button's week. It offers the weeks that a tap would and the one that the bunch had, and nothing moves until all are answered.
+- A color has a button if it has a week that isn't ruled out, and that week is at most 26 weeks old, has fruit hanging, or isn't followed by a change that drops the color.
+- A color that the latest change leaves out loses its button once its last week is over 26 weeks old and none of it hangs.
 
-**Nothing hangs in a closed ribbon, and closing never makes or hides an excess.** It's proved that in a closed ribbon just what would hang is unfound, and that an excess depends on the records alone. Closing closes just the weeks that it's given that are overage, open and have records. Closing and reopening change no record and no other ribbon, so a reopened one has the figures that its records give. The count of bunches hanging in the weeks that are asked about is proved too. Which weeks those are, that the page asks first, that a change of ages reopens nothing, the Log's unfound rows and the Ledger's order are only tested.
+Whether a color has a button in other cases, as when it's brought back, is only tested.
 
-**A move never changes how many bunches reached the shed that day, or how many were rejected, and changes no other field's account, no tagging and no reported loss.** All of that is proved. So is which bunches make the latest run, and that a move changes all that it should or nothing. It's refused if the run isn't the one that it's told the clerk saw, the right field is gone or is the same one, or an answer has another color than its bunch, and otherwise only if an edited backup lists recent bunches that were never recorded. That the dialog passes on what it shows, that one more bunch of the same kind is noticed, and that the right field becomes the chosen one are only tested.
+**Overage bunches never count toward the export order.** What's proved goes by the week that a bunch is counted for, and by the colors and ages that the farm has set. An old bunch whose week is closed, written off or otherwise finished prompts no question, so it can still be counted for a week of export age.
+- The export count is exactly the day's unrejected bunches of export age. Its boxes are rounded down, and the bunches that an order needs are rounded up.
+- Counting a bunch for an overage week, or finding it late in one, never raises that count.
+- While overage fruit of a color hangs in a field, a tap of that color there adds nothing to it without the clerk's answer.
+- A move that asks no question leaves it as it was.
 
-**A color that could mean two unfinished weeks prompts a question.** It's proved, across any changes of colors, that a button stands for its color's week that's nearest the middle of the export ages, among those that aren't ruled out as too young. A color has a button if such a week is at most 26 weeks old, has fruit hanging, or isn't followed by a change that drops the color. A color that the latest change leaves out has none once its last week is over 26 weeks old and none of it hangs. The other cases, such as a color that's brought back, are only tested, against a week-by-week model. A tap asks, and counts nothing, just when the field has another unfinished week of that color that isn't ruled out. It offers every such week and the button's own, and no other. A closed week is never unfinished. It's also proved that no move goes ahead while a bunch that has no answer could be from another week than it has: its button's, or one that's still unfinished in the right field after the bunches before it. The question offers just those and the week that it has. That the clerk's answer is the week that gets counted is only tested.
+The day's counts of overage and young bunches are only tested.
 
-**Overage bunches never count toward the export order.** It's proved that the export count is exactly the day's unrejected bunches of export age, that its boxes are rounded down, and that the bunches an order needs are rounded up. Finding a bunch late in an overage week never raises that count, and counting an overage bunch leaves it as it was. So does any tap of a color, until the clerk answers, while overage fruit of that color hangs in the field, and any move to another field that needed no answer. The proofs take the ribbon calendar, the export ages and today's date as given. That the page keeps the date right, past midnight or after the device has slept, is only tested, and a sleep only with a fake calendar. For the window's focus, it's just proved that the page listens for it.
+**A move never changes how many bunches reached the shed that day, or how many were rejected. It changes no other field's account, no tagging and no reported loss.** All of that is proved, and so are these:
+- Wrong field offers just the latest bunches that came in a row from one field today.
+- All the chosen bunches move, or none does. Each keeps its day, color, any reason for rejection and its place in the order of arrival.
+- A move is refused if the latest bunches have changed, the right field is gone or is the same one, or an answer has another color than its bunch. Otherwise it's refused only if a listed bunch is missing from the records, and never for an excess.
 
-**A change of colors never alters the color of a week before its first, nor any count.** It's proved that earlier weeks keep their colors, that later ones follow the new list, and that nothing else in the farm changes. So is the count of hanging bunches that would change color. That the dialog passes on the week and the list that it shows is only tested.
+It's only tested that ordinary use never lists such a missing bunch, that one more bunch just like the others is noticed as a change, and that the right field becomes the chosen one.
 
-**Records that can't be read are never replaced without the owner's agreeing.** It's proved that the step that swaps in another farm runs only after the person has confirmed. That no other change saves over unreadable records is only tested, for each way of changing the farm. So are the question before unsaved changes are dropped, and that no change reaches a farm that it wasn't meant for.
+**Nothing hangs in a closed ribbon, and closing never makes or hides an excess.** Both are proved, and so are these:
+- In a closed ribbon, just what would hang is unfound.
+- Of the chosen weeks, just those that are overage, open and have records are closed. The count of their hanging bunches is right.
+- Closing and reopening change no record and no other ribbon, so a reopened one has the figures that its records give.
+
+Which weeks "with all older" chooses, that the page asks first, that a change of ages reopens nothing, the Log's unfound rows and the Ledger's order are only tested.
+
+**A change of colors never alters the color of a week before its first, nor any count.** That's proved. So is that the weeks from the first on follow the new list in order, that nothing else in the farm changes, and the count of hanging bunches that would change color.
+
+**Records that can't be read are never replaced without the owner's agreeing.** It's proved that a backup, the sample or an empty farm takes their place only after someone has confirmed. That no other change saves over them is only tested, for each way of changing the farm.
+
+**Nothing is replaced if the records change while the page is asking.** That's proved of a farm that can be read. It's only tested that the page asks before unsaved changes are dropped, and that no change reaches a farm that it wasn't meant for.
+
+**The records hang together:** no two fields share an account, every record belongs to a field, and tagging is dated its week's Monday, so that it can be corrected.
+- It's proved that an empty farm does, and that counting, moving, tagging, losses, taking back, and adding, renaming or removing a field keep it so.
+- It's proved that a readable backup is accepted just when it hangs together, or lacks only some records' fields, and its field ids are under a billion. It comes back unchanged but for gaining those fields.
+- It's proved that a new field never gets the id of another, even a removed one or one of a farm that was replaced. That leaves out fields that were removed before the page kept track of them.
+- That the sample hangs together is only tested. The farm that's already saved in the browser isn't checked.
 
 These are proved as well:
-- The search list has every overage week with fruit hanging, once each and oldest first, and no other.
-- The cutting plan names a field's week at most once, and never asks for more than is hanging or for fruit of the wrong age. It takes the oldest first, and asks for just what's wanted, or else for all that there is.
-- For each field and week of tagging, the forecast promises no more than is hanging, and only at export age. If the pattern that it follows misses no fruit, as a new farm's does, it promises all that's hanging of each week whose last export age is in the next ten. Learning the pattern, with its unfound fruit, the other figures within those limits, and the boxes are only tested.
-- Found late offers just the field's other closed weeks of that color that have unfound fruit and are at most 26 weeks old, oldest first.
-- Recovery's latest ribbons are the latest closed ones by week of tagging. Its figures are the ledger's sums over the ribbons that it's given, with no week recovering more than was tagged, and the percentage is rounded down. Each field is listed once, worst first, and those with nothing tagged last. The order of ties is only tested.
-- A cycle that's made from a list of colors gives the first to the week that it starts in, and the rest in order.
-- A field that's added gets an id that no field or record has, and that no removed field had, even in a farm that this one replaced. That leaves out fields that were removed before the farm kept track of them.
-- The step that swaps in another farm swaps just when the farm is still the one that it's told they saw. That it's told the right one is only tested.
-
-**The proofs stop at the rules' functions.** What station.stet and the screens pass to them, what the screens add up and draw, the counts of overage and young bunches, the forms, saving, writing a backup and the turning of dates into weeks are only tested. No proof covers a call that panics, as on a count that overflows, and the page then undoes that step. The limits on ages, colors and typed numbers are checked at run time.
+- **Search** has every overage week with fruit hanging, once each and oldest first, and no other is called overdue. Its "Cut by Sunday" rows and the order of its fields are only tested.
+- **The cutting plan** names a field's week at most once, and never asks for more than is hanging or for fruit of the wrong age. It takes the oldest first, and asks for just what's wanted, or else for all that there is.
+- **The forecast** promises no more of a field's week than is hanging, and only at export age. If it supposes that no fruit is missed, as for a new farm, it promises all that's hanging of each week whose last export age is in the next ten. How it learns from past weeks, its other figures and its boxes are only tested.
+- **Found late** offers just the field's other closed weeks of that color that have unfound fruit and are at most 26 weeks old, oldest first.
+- **Recovery** finds the latest closed ribbons by week of tagging. Its figures are the Ledger's sums, with no field's week recovering more than was tagged, and the percentage is rounded down. Each field is listed once, worst first, and those with nothing tagged last. The order of ties is only tested.
 
 ## Where the brief was silent
 
