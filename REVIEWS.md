@@ -33,3 +33,30 @@ I saw each of these, and each may be meant.
 4. **Should the dialog for colors say when it drops a planned change?** Drop Green from next week. Open Change colors again, and press Save without touching anything. The planned change is gone, with no warning.
 5. **Should a slip of the finger be able to undo a rejection, or change the field?** A double click on Scarred leaves the bunch for export. X and then 7, which is no reason's number, rejects nothing and chooses the seventh field.
 6. **Should a tab say when it can never save again?** With storage full, count in one tab, and Undo in another. The first then can't save, even once there's room, as README.md says. It goes on counting under the usual notice of a failed save, which doesn't say that it's for good.
+
+## January 8, 2027, second review, at 0d2f334
+
+I tried the released page in Chromium, mostly away from the shed's taps and moves, which the first review covered. I found one bug, in the forecast. No proved rule was broken.
+
+- 40 random farms, with 4 to 12 colors, up to three changes of colors, export ages from 0 to 26 and closed ribbons, agreed with a model of my own. It checked 240 taps and 67 questions, the day's counts and boxes, Recovery's percentages and order, and the totals of the cutting plan, Search, the Ledger and the Log. The forecast's chart and table agreed with each other.
+- I tried the tagging sheet with odd figures, over several weeks and while another tab counted, the Ledger's and the Log's filters with names that resemble each other, and printing Search in dark mode.
+- I tried keys under open dialogs, held keys, double taps on answers, midnight on a Sunday, week 53, and losing the network.
+- A backup that was restored over an empty farm, restored twice, or saved again with a byte order mark and Windows line ends, gave the same seven screens. One with a line twice was refused.
+- A farm that had just replaced another survived a killed browser. After such a crash the page shows older counts for 0.1 to 0.3 seconds, and a tap in that moment is lost without warning. Only a script was quick enough, so I don't count it as a bug.
+
+### Bugs
+
+**1. Raising the export ages makes most or all of the hanging fruit vanish from the forecast.**
+- Input: on the sample, go to Farm, change the export ages from 9 to 11 weeks to 11 to 13, and open Forecast.
+- Right answer: the same fruit, a week or two later. The farm cut 97% of its fruit at the ages that were then in force, and a change of ages loses no bunch. The fourth to tenth weeks had 1,323 to 1,523 bunches each before the change, and ages of 12 to 14 give them 967 to 1,564.
+- What it did: it gave those weeks 409 to 511 bunches each, and said that "32% was cut at export age". Ages of 10 to 12 lose about a fifth. The dialog for the ages says nothing of the forecast.
+- At its worst: one field has tagged 200 a week for 23 weeks, and has cut 40, 100 and 60 of them at 9, 10 and 11 weeks. Just one bunch, of the ribbon that's now 16 weeks old, was cut at 12 weeks and not 11. Change the ages to 12 to 14. Forecast says "No tagged fruit is due in the next 10 weeks", though 2,220 bunches hang and 1,620 of them reach export age in that time. Three weeks on, with nothing more recorded, it says the same while the shed lists 334 of them to cut that day. Without that one late bunch, it forecasts 200 a week.
+
+### For the owner to decide
+
+I saw each of these, and each may be meant.
+
+1. **Should a new farm's forecast learn from the leftovers that it began with?** The tagging sheet says to give what was still hanging of a week that was partly cut. On a Friday, enter 200 for each week up to 8 weeks old, 160 and 60 for the next two, and 5 each for 11 to 14 weeks old. Count the 5 that are 11 weeks old, and close the three overage ribbons. On Monday the forecast falls from 200 a week to 50, on the strength of 20 bunches. It says that "25% was cut at export age", but not of how few.
+2. **Should a reload keep a field that was chosen but has no bunch yet?** Tap Norte, White and Sur, reload, and tap White. The page has gone back to Norte with no warning, and counts the bunch there. It's like the first review's bug 1, but needs no crash.
+3. **Should a reason that's typed under a question be kept?** Where Blue asks, type B, X and 4 without looking up, and then answer with the export week. The X and 4 are dropped, and the scarred bunch counts for export.
+4. **Should a question that's left open overnight count toward the next day's order?** Tap a color that asks on Friday evening, and answer on Saturday. The bunch is harvested on Saturday and fills Saturday's order. Wrong field and Found late both refuse once the day has ended.
