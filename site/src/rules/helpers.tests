@@ -71,3 +71,21 @@ pub fn leftover_farm(closed: [Int] = []) -> Farm {
   _ = closing.close(edit made, closed.map(age => Week(now - age)), today)
   made
 }
+
+// One field, which has tagged 200 in each of 23 weeks, and has cut 40, 100 and 60 of them at 9, 10
+// and 11 weeks old. Just one bunch was late, and was cut at 12.
+pub fn steady_farm() -> Farm {
+  var made = Farm { ..Farm.empty(), fields: [Field { id: north, name: "Norte" }] }
+  for age in 0..23 {
+    lot = aged(north, age)
+    late = if age == 16 { 1 } else { 0 }
+    made.set_tagged(lot, 200)
+    for (cut_at, bunches) in [(9, 40), (10, 100), (11, 60 - late), (12, late)] {
+      if cut_at < age {
+        made.journal.add(line_for(lot, :passed, days_ago: 7 * (age - cut_at)), u32(bunches))
+      }
+    }
+  }
+
+  made
+}

@@ -1,7 +1,7 @@
 import test_tabs { BrowserTab, css, in_row, open_tab, role, wait }
 import ../calendar { Calendar }
 import ../rules/helpers { date, farm_with, now, today }
-import ./pages { FakeCalendar, choose_file, click_each, open_farm, open_norte }
+import ./pages { FakeCalendar, choose_file, click_each, open_farm, open_norte, wake }
 
 with test_tabs
 
@@ -44,9 +44,6 @@ test "a dropped color's weeks keep their buttons, after a reload and in a backup
     expect shed.texts(css("tbody .tag")) == ["Lilac wk 50", "Orange wk 51", "Green wk 8"]
   }
 }
-
-// Months of timers would take too long to run, so these tests set the date and wake the page.
-fn wake(tab: BrowserTab) { tab.fire_event(css("html"), "visibilitychange") }
 
 test "a dropped color keeps its button while its fruit hangs"
     with Calendar = FakeCalendar { day: today } {

@@ -58,3 +58,6 @@ pub shared type FakeCalendar { pub day: Date }
 pub FakeCalendar is Calendar {
   fn today(self) -> Date { @day }
 }
+
+// Months of timers would take too long to run, so a test sets the date and wakes the page.
+pub fn wake(tab: BrowserTab) { tab.fire_event(css("html"), "visibilitychange") }
