@@ -219,7 +219,10 @@ pub fn remove_field(id: FieldId) { change(it => it.remove_field(id)) }
 
 pub fn change_colors(first: Week?, cycle: Cycle) { change(it => it.change_colors(first, cycle)) }
 
-pub fn set_ages(limits: Ages) { change(it => it.ages = limits) }
+pub fn set_ages(limits: Ages) {
+  week = week_of(refresh_today())
+  change(it => it.change_ages(limits, week))
+}
 
 // The text that's saved, if it can't be read.
 pub fn unreadable_text() -> Text? {

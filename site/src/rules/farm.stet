@@ -3,6 +3,7 @@ import json { Json }
 import time { Date }
 import unicode
 import ./ages { Ages }
+import ./forecast { is_learned_from }
 import ./journal { Cause, FieldId, Journal, Line, Lot, has_gained }
 import ./ledger { Closings, Ledger, Rise, has_risen, tagged_in }
 import ./order { Boxes, Ratio }
@@ -194,6 +195,21 @@ pub fn Farm.report_loss(edit self, lot: Lot, cause: Cause, bunches: Bunches, tod
 
   if not @has_field(lot.field) { return }
   @journal.add(Line { day: today, lot, event: :lost(cause) }, u32(bunches))
+}
+
+pub fn Farm.change_ages(edit self, ages: Ages, now: Week) {
+  claim identical(self, Farm { ..old self, ages })
+
+  // The forecast never again learns from a ribbon that had reached the earlier export ages.
+  claim if (ages.first, ages.last) != (old @ages.first, old @ages.last) {
+    every week: Week {
+      every later: Week {
+        if now - week >= old @ages.first { not is_learned_from(self, week, later) }
+      }
+    }
+  }
+
+  @ages = ages
 }
 
 // The cycle applies from the week `first` on, or with none, to every week.

@@ -1,6 +1,7 @@
 // The likely harvest of the coming weeks, supposing that they go as the last few did.
 import ./ages { Ages }
-import ./journal { Journal, Lot }
+import ./farm { Farm }
+import ./journal { Lot }
 import ./ledger { Balance, Ledger }
 import ./weeks { Week }
 
@@ -21,10 +22,19 @@ pub data Pattern {
 pub fn Pattern.cut(self) -> Size { @cut_at.sum() }
 
 // It's none until some such lot has had a bunch cut at export age.
-pub fn Pattern.learn(journal: Journal, ledger: Ledger, ages: Ages, now: Week) -> Pattern? {
+pub fn Pattern.learn(farm: Farm, ledger: Ledger, now: Week) -> Pattern? {
+  // Nothing is held against any other ribbon, nor is a bunch that was cut at export age.
+  claim if result is some(learned) {
+    learned.missed
+      == missed_on_record(farm, now)
+        + ledger.lots.entry_list()
+          .sum(it => if is_learned_from(farm, it.key.week, now) { it.value.unfound() } else { 0 })
+  }
+
+  ages = farm.ages
   var pattern = Pattern { cut_at: List.filled(ages.last - ages.first + 1, 0) }
-  for line, bunches in journal.lines {
-    if line.event == :tagged or not is_learned_from(line.lot, ages, now) { continue }
+  for line, bunches in farm.journal.lines {
+    if line.event == :tagged or not is_learned_from(farm, line.lot.week, now) { continue }
     if line.event.is_harvest() and ages.first <= line.age() <= ages.last {
       pattern.cut_at[line.age() - ages.first] += bunches
       if line.event == :passed { pattern.passed += bunches }
@@ -34,14 +44,26 @@ pub fn Pattern.learn(journal: Journal, ledger: Ledger, ages: Ages, now: Week) ->
   }
 
   for lot, balance in ledger.lots {
-    if is_learned_from(lot, ages, now) { pattern.missed += balance.unfound() }
+    if is_learned_from(farm, lot.week, now) { pattern.missed += balance.unfound() }
   }
 
   if pattern.cut() > 0 { pattern } else { none }
 }
 
-fn is_learned_from(lot: Lot, ages: Ages, now: Week) -> Bool {
-  1 <= now - lot.week - ages.last <= weeks_learned_from
+pub fn is_learned_from(farm: Farm, week: Week, now: Week) -> Bool {
+  1 <= now - week - farm.ages.last <= weeks_learned_from
+}
+
+spec fn missed_on_record(farm: Farm, now: Week) -> Int {
+  farm.journal.lines.entry_list().sum(it => {
+    is_missed = match it.key.event {
+      :tagged => false
+      :lost(_) => true
+      :passed | :rejected(_) => it.key.age() < farm.ages.first or it.key.age() > farm.ages.last
+    }
+
+    if is_missed and is_learned_from(farm, it.key.lot.week, now) { Int(it.value) } else { 0 }
+  })
 }
 
 // What a new farm is assumed to do: cut as much at each export age, and lose nothing.

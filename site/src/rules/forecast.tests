@@ -1,10 +1,12 @@
-import ./helpers { aged, journal_of, leftover_farm, line_for, north, now }
+import ./helpers { aged, farm_with, journal_of, leftover_farm, line_for, north, now }
+import ./journal { Journal, Line }
+import ./weeks { monday_of }
 
 // Nine bunches in ten are cut in time: two at 9 weeks, four at 10 and three at 11.
 const usual = Pattern { cut_at: [20, 40, 30], passed: 85, missed: 10 }
 
 fn learned_from(journal: Journal) -> Pattern? {
-  Pattern.learn(journal, Ledger(journal, Map()), Ages {}, now)
+  Pattern.learn(Farm { ..Farm.empty(), journal }, Ledger(journal, Map()), now)
 }
 
 test "the pattern comes from the eight weeks that have just passed the limit" {
@@ -28,7 +30,7 @@ test "the pattern comes from the eight weeks that have just passed the limit" {
 test "unfound fruit is missed, if its ribbon is one of those eight" {
   farm = leftover_farm(closed: [23, 12])
   expect learned_from(farm.journal)?.missed == 4
-  expect Pattern.learn(farm.journal, farm.ledger(), farm.ages, now)?.missed == 11
+  expect Pattern.learn(farm, farm.ledger(), now)?.missed == 11
 }
 
 fn first_weeks(balance: Balance, age: Int) -> List<Size> {
@@ -73,4 +75,49 @@ test "a lot that's just like the last is expected to go the same way, at any siz
   expect pattern.yields(Balance { tagged: passed + rejected + lost }, 9, Ages {})[..3]
     == [Int(cuts[0]), Int(cuts[1]), Int(cuts[2]) + rejected]
   expect pattern.passing(passed + rejected) == passed
+}
+
+type Weeks = Int where 0 <= it <= 20
+data Season { ages: Ages, weeks: Weeks }
+type Seasons = List<Season> where it.size <= 5
+
+// Tags this week's ribbon, cuts a third of what hangs at export age, and all that's at its end.
+fn work_week(edit farm: Farm, week: Week) {
+  farm.set_tagged(Lot { field: north, week }, 90)
+  for lot, balance in farm.ledger().lots {
+    bunches = match farm.ages.stage(week - lot.week) {
+      :growing => 0
+      :ready => balance.hanging() / 3
+      :last_week | :overage => balance.hanging()
+    }
+
+    farm.journal.add(Line { day: monday_of(week), lot, event: :passed }, u32(bunches))
+  }
+}
+
+fn expect_all_is_promised(farm: Farm, week: Week) {
+  accounts = farm.ledger()
+  pattern = Pattern.learn(farm, accounts, week) else Pattern.even(farm.ages)
+  expected = pattern.forecast(accounts, farm.ages, week)
+  for lot, balance in accounts.lots {
+    if week <= lot.week + farm.ages.last < week + weeks_ahead {
+      expect expected.filter(it => it.lot == lot).sum(it => it.bunches) == balance.hanging()
+    }
+  }
+}
+
+test "a farm that always cuts on time is promised all its fruit, however its ages change" (
+  seasons: Seasons,
+) {
+  var farm = farm_with([]), week = now
+  for season in [Season { ages: Ages {}, weeks: 20 }] + seasons {
+    farm.change_ages(season.ages, week)
+    for _ in 0..season.weeks {
+      expect_all_is_promised(farm, week)
+      work_week(edit farm, week)
+      week += 1
+    }
+  }
+
+  expect_all_is_promised(farm, week)
 }

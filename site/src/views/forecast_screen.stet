@@ -9,7 +9,7 @@ import ../station
 import ./forecast_chart { ForecastChart, week_title }
 import ./frame { Frame }
 
-live learned = Pattern.learn(station.farm.journal, station.accounts, station.farm.ages, station.now)
+live learned = Pattern.learn(station.farm, station.accounts, station.now)
 live pattern = @learned else Pattern.even(station.farm.ages)
 live expected = @pattern.forecast(station.accounts, station.farm.ages, station.now)
 
