@@ -62,6 +62,20 @@ A ribbon is one week's tagging in every field. Three rules always hold:
 - If another first week is chosen, the list moves on to that week's color and keeps its ticks. An order that was set by hand stays as it is. A list that only goes on as before isn't kept as a change.
 - Backups keep the changes, and older saves and backups open with the colors that they had.
 
+## Changing the export ages
+
+One rule always holds: **the forecast never holds it against a ribbon that it was cut under earlier export ages.**
+- After the youngest or oldest export age changes, the forecast learns only from ribbons that were then younger than both the old and the new youngest age. A later change never brings an excluded ribbon back.
+- Until one of those has passed the export age with a bunch cut in time, it supposes an even cut and no more losses, and says that the ages were changed. It says the same whenever it later has no ribbon to learn from. The dialog for the ages mentions this beforehand.
+- Saving the same export ages, or changing only what's ruled out, excludes nothing. Backups keep the exclusion.
+
+The rule has limits:
+- An even cut allows for no more losses or rejections, so it may run high. After a change from 9 to 11 weeks to 10 to 12, that lasts five weeks. The forecast then rests on one ribbon, and takes seven more weeks to reach eight. It says how many it goes by.
+- A change that was made by mistake excludes ribbons too, even if it's changed back at once. So does one on a new farm, for any past weeks that are entered afterward. Only an earlier backup undoes it.
+- Fruit that lower ages make overage leaves the forecast, and is listed in Search.
+- The week of the change is taken from the device's clock.
+- Older saves and backups have no record of a change, so they exclude nothing.
+
 ## Keeping the records
 
 - **They stay in one browser, which allows about 5 MB.** Twenty fields of 200 bunches a week use 1 to 1.5 MB a year, so that lasts them three to five years. Closing a ribbon keeps all its records, and the only way to make room is to download a backup and start an empty farm.
@@ -122,6 +136,12 @@ Which weeks "with all older" chooses, that the page asks first, that a change of
 
 **A change of colors never alters the color of a week before its first, nor any count.** That's proved. So is that the weeks from the first on follow the new list in order, that nothing else in the farm changes, and the count of hanging bunches that would change color.
 
+**The forecast never holds it against a ribbon that it was cut under earlier export ages.** These are proved:
+- A change of export ages excludes just the ribbons that aren't younger than both youngest ages, and brings none back. Any other change of ages excludes nothing.
+- What the forecast counts as missed is just the lost, the unfound and the fruit that was cut outside export age, in the ribbons that it learns from. None of those is an excluded one.
+
+It's only tested that a farm that always cuts on time is promised all its fruit across any changes of ages, and that the forecast goes back to learning.
+
 **Records that can't be read are never replaced without the owner's agreeing.** It's proved that a backup, the sample or an empty farm takes their place only after someone has confirmed. That no other change saves over them is only tested, for each way of changing the farm.
 
 **Nothing is replaced if the records change while the page is asking.** That's proved of a farm that can be read. It's only tested that the page asks before unsaved changes are dropped, and that no change reaches a farm that it wasn't meant for.
@@ -135,7 +155,7 @@ Which weeks "with all older" chooses, that the page asks first, that a change of
 These are proved as well:
 - **Search** has every overage week with fruit hanging, once each and oldest first, and no other is called overdue. Its "Cut by Sunday" rows and the order of its fields are only tested.
 - **The cutting plan** names a field's week at most once, and never asks for more than is hanging or for fruit of the wrong age. It takes the oldest first, and asks for just what's wanted, or else for all that there is.
-- **The forecast** promises no more of a field's week than is hanging, and only at export age. If it supposes that no fruit is missed, as for a new farm, it promises all that's hanging of each week whose last export age is in the next ten. How it learns from past weeks, its other figures and its boxes are only tested.
+- **The forecast** promises no more of a field's week than is hanging, and only at export age. If it supposes that no fruit is missed, as for a new farm, it promises all that's hanging of each week whose last export age is in the next ten. Its other figures and its boxes are only tested, as are the shares that it learns for each age.
 - **Found late** offers just the field's other closed weeks of that color that have unfound fruit and are at most 26 weeks old, oldest first.
 - **Recovery** finds the latest closed ribbons by week of tagging. Its figures are the Ledger's sums, with no field's week recovering more than was tagged, and the percentage is rounded down. Each field is listed once, worst first, and those with nothing tagged last. The order of ties is only tested.
 
@@ -161,7 +181,7 @@ These are proved as well:
 - Once something has been entered in a dialog, Escape, Back and a reload ask before they drop it. Cancel doesn't. A tagging sheet stays on its week while a figure there doesn't read.
 - On the keyboard, X waits for the reason's number until the next key or tap, however long that takes.
 - If the dialog for the colors is open when a new week begins, it starts over.
-- The forecast follows the eight weeks that last passed the export age. It knows nothing of weather, or of fruit that's yet to be tagged.
+- The forecast follows the eight weeks that last passed the export age, less any that a change of ages has excluded. It knows nothing of weather, or of fruit that's yet to be tagged.
 - The page is in English only.
 
 ## Stet's parts

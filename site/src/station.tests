@@ -104,6 +104,15 @@ test "a loss that's recorded after a sleep has the new date" {
     == ["Mar 1, 2027 South Blue wk 38 24 weeks Lost: not found 1 Take back"]
 }
 
+test "ages that are saved after a sleep exclude the ribbon that has just reached export age" {
+  tab = open_on_sunday()
+  click_each(tab, ["Farm", "Change ages"])
+  tab.type("Oldest for export", "12")
+  sleep_until_monday()
+  tab.click("Save")
+  expect stored_farm(tab).last_excluded == now - 9
+}
+
 test "a tap after a sleep means its color's likeliest week on the new day" {
   tab = open_on_sunday()
   expect tab.texts(css(".overage button")).first() == "Orange 16 wk"

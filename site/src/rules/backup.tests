@@ -1,4 +1,5 @@
-import ./helpers { aged, cycle_from, farm_with, leftover_farm, line_for, north, today }
+import ./ages { Ages }
+import ./helpers { aged, cycle_from, farm_with, leftover_farm, line_for, north, now, today }
 import ./ribbons { Cycle }
 import ./sample { sample_farm }
 import ./schedule { Schedule }
@@ -49,4 +50,12 @@ test "a backup keeps the closings, and one from before them has nothing closed" 
   expect read(write(saved)) == saved and saved.closings.size == 2
   earlier = write(leftover_farm()).replace(`,"closings":[]`, "")
   expect not earlier.contains("closings") and read(earlier) == leftover_farm()
+}
+
+test "a backup keeps the excluded ribbons, and one from before them excludes none" {
+  var saved = farm_with([])
+  saved.change_ages(Ages { first: 12, last: 14 }, now)
+  expect read(write(saved))?.last_excluded == now - 9
+  earlier = write(saved).replace(`,"last_excluded":` + "{now - 9}", "")
+  expect earlier != write(saved) and read(earlier) == Farm { ..saved, last_excluded: none }
 }

@@ -35,6 +35,8 @@ pub data Farm {
   edition: Text = "",
   // Closing writes nothing in the journal, so what's unfound follows every later change to that.
   closings: Closings = Map(),
+  // The forecast learns from no ribbon up to this one, since the export ages have changed.
+  last_excluded: Week? = none,
 }
 
 pub Farm is Json { schedule as "cycle" }
@@ -197,16 +199,31 @@ pub fn Farm.report_loss(edit self, lot: Lot, cause: Cause, bunches: Bunches, tod
   @journal.add(Line { day: today, lot, event: :lost(cause) }, u32(bunches))
 }
 
+pub fn Farm.is_excluded(self, week: Int) -> Bool { @last_excluded is some(last) and week <= last }
+
 pub fn Farm.change_ages(edit self, ages: Ages, now: Week) {
-  claim identical(self, Farm { ..old self, ages })
+  claim identical(self, Farm { ..old self, ages, last_excluded: @last_excluded })
+
+  // New export ages exclude each ribbon that isn't younger than both, and none is brought back.
+  spec is_new = ages.first != old @ages.first or ages.last != old @ages.last
+  claim every week: Week {
+    is_younger = now - week < ages.first and now - week < old @ages.first
+    @is_excluded(week) == ((old self).is_excluded(week) or (is_new and not is_younger))
+  }
 
   // The forecast never again learns from a ribbon that had reached the earlier export ages.
-  claim if (ages.first, ages.last) != (old @ages.first, old @ages.last) {
+  claim if is_new {
     every week: Week {
       every later: Week {
         if now - week >= old @ages.first { not is_learned_from(self, week, later) }
       }
     }
+  }
+
+  if (ages.first, ages.last) != (@ages.first, @ages.last)
+      and Week.of(now - min(ages.first, @ages.first)) is some(youngest)
+      and not @is_excluded(youngest) {
+    @last_excluded = youngest
   }
 
   @ages = ages

@@ -5,7 +5,7 @@ import ./journal { Lot }
 import ./ledger { Balance, Ledger }
 import ./weeks { Week }
 
-pub const weeks_learned_from = 8
+const weeks_learned_from = 8
 pub const weeks_ahead = 10
 
 // How the lots that have lately passed the export age turned out. It goes by the bunches that are
@@ -50,8 +50,17 @@ pub fn Pattern.learn(farm: Farm, ledger: Ledger, now: Week) -> Pattern? {
   if pattern.cut() > 0 { pattern } else { none }
 }
 
-pub fn is_learned_from(farm: Farm, week: Week, now: Week) -> Bool {
-  1 <= now - week - farm.ages.last <= weeks_learned_from
+pub fn is_learned_from(farm: Farm, week: Int, now: Week) -> Bool {
+  claim if farm.is_excluded(week) { not result }
+
+  1 <= now - week - farm.ages.last <= weeks_learned_from and not farm.is_excluded(week)
+}
+
+// There are fewer than usual for a while after the export ages have changed.
+pub fn ribbons_learned_from(farm: Farm, now: Week) -> Int {
+  List
+    .filled_by(weeks_learned_from, back => now - farm.ages.last - 1 - back)
+    .count(week => is_learned_from(farm, week, now))
 }
 
 spec fn missed_on_record(farm: Farm, now: Week) -> Int {

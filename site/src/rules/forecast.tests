@@ -1,4 +1,4 @@
-import ./helpers { aged, farm_with, journal_of, leftover_farm, line_for, north, now }
+import ./helpers { aged, farm_with, journal_of, leftover_farm, line_for, north, now, steady_farm }
 import ./journal { Journal, Line }
 import ./weeks { monday_of }
 
@@ -75,6 +75,18 @@ test "a lot that's just like the last is expected to go the same way, at any siz
   expect pattern.yields(Balance { tagged: passed + rejected + lost }, 9, Ages {})[..3]
     == [Int(cuts[0]), Int(cuts[1]), Int(cuts[2]) + rejected]
   expect pattern.passing(passed + rejected) == passed
+}
+
+test "going back to the earlier ages brings no ribbon back" {
+  var farm = steady_farm()
+  farm.change_ages(Ages { first: 5, last: 7 }, now)
+  farm.change_ages(Ages {}, now)
+  farm.change_ages(Ages { first: 12, last: 14 }, now + 1)
+  farm.change_ages(Ages {}, now + 1)
+  expect Pattern.learn(farm, farm.ledger(), now + 1) is none
+
+  // The first to pass the export age is the one that was 4 weeks old.
+  expect [7, 8, 9, 15, 16].map(ahead => ribbons_learned_from(farm, now + ahead)) == [0, 1, 2, 8, 8]
 }
 
 type Weeks = Int where 0 <= it <= 20

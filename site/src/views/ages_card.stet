@@ -56,6 +56,10 @@ view AgesDialog(on.close) {
       "that young never reaches the shed, rule it out. At 0, the clerk is asked about every unfinished week."
     </p>
     <p>"A change of ages applies to today's bunches too, even those that are already counted."</p>
+    <p>
+      "With new export ages, the forecast supposes an even cut and no more losses, until it has "
+      "learned from a ribbon that's now too young for both the old ages and the new."
+    </p>
     if not @problem.is_empty() { <p class="alert danger" role="alert">{@problem}</p> }
   </FormDialog>
 }

@@ -2,7 +2,7 @@
 import fields
 import locale
 import extra/data_table { column }
-import ../rules/forecast { Pattern, weeks_ahead, weeks_learned_from }
+import ../rules/forecast { Pattern, ribbons_learned_from, weeks_ahead }
 import ../rules/order { boxes_from }
 import ../rules/weeks { Week }
 import ../station
@@ -33,13 +33,23 @@ pub view ForecastScreen() at "/forecast" in Frame {
 }
 
 fn basis() -> Text {
-  past = @learned
-    else return "No week has run its course yet, so this supposes an even cut at each export age, and no more losses."
+  past = @learned else {
+    reason = if station.farm.last_excluded is none {
+      "No week has run its course yet, so"
+    } else {
+      "The export ages were changed, and no recent ribbon has run its course under the new ones. So"
+    }
+
+    return "{reason} this supposes an even cut at each export age, and no more losses."
+  }
+
+  count = ribbons_learned_from(station.farm, station.now)
+  ribbons = if count == 1 { "ribbon" } else { "{count} ribbons" }
   shares = List.filled_by(
     past.cut_at.size,
     i => "{percent(past.cut_at[i], past.cut())} at {station.farm.ages.first + i} weeks",
   )
-  "Of the fruit accounted for in the last {weeks_learned_from} ribbons, {percent(past.cut(), past.cut() + past.missed)} "
+  "Of the fruit accounted for in the last {ribbons}, {percent(past.cut(), past.cut() + past.missed)} "
     + "was cut at export age: {locale.list(shares)}. This supposes that the next will go the same way."
 }
 
