@@ -89,3 +89,14 @@ pub fn steady_farm() -> Farm {
 
   made
 }
+
+// Norte and Sur each have 10 Orange (11 weeks old) and 10 Silver (10) hanging, and Loma has none.
+pub fn shed_farm() -> Farm {
+  var made = Farm.empty()
+  for name in ["Norte", "Sur", "Loma"] { made.add_field(name) }
+  for field in [north, south] {
+    for age in [11, 10] { made.set_tagged(aged(field, age), 10) }
+  }
+
+  made
+}

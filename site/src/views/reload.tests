@@ -1,0 +1,84 @@
+// Which field the page comes back on, after a reload or a crash.
+import json
+import test_tabs { BrowserTab, TabStorageArea, css, open_blank_tab, open_tab }
+import ../rules/helpers { aged, north, shed_farm }
+import ./pages { click_each, stored_farm }
+
+with test_tabs
+
+fn open_shed() -> BrowserTab {
+  tab = open_tab("/")
+  tab.store(:unsent, "farm", json.encode(shed_farm()))
+  tab
+}
+
+fn chosen(tab: BrowserTab) -> Text? { tab.texts(css(".fields [aria-pressed=true]")).first() }
+
+data Stored { area: TabStorageArea, key: Text, text: Text? }
+
+fn all_stored(tab: BrowserTab) -> List<Stored> {
+  var all = List<Stored>()
+  for area in [TabStorageArea.local, :session, :unsent] {
+    for key in tab.stored_keys(area) { all.push(Stored { area, key, text: tab.stored(area, key) }) }
+  }
+
+  all
+}
+
+// A browser that's killed starts again with what had reached the disk, which may include the tab's
+// own storage. The latest of :unsent is put back once the page has opened.
+fn crash(tab: BrowserTab, on_disk: [Stored], restores_tab: Bool) -> BrowserTab {
+  latest = all_stored(tab)
+  for it in latest { tab.store(it.area, it.key, none, is_heard: false) }
+  for it in on_disk { tab.store(it.area, it.key, it.text, is_heard: false) }
+  tab.close()
+  next = open_blank_tab()
+  for it in on_disk {
+    if restores_tab and it.area == :session { next.store(it.area, it.key, it.text) }
+  }
+
+  next.visit("/")
+  for it in latest {
+    if it.area == :unsent { next.store(it.area, it.key, it.text) }
+  }
+
+  next
+}
+
+test "a reload keeps the field that was chosen last, even before its first bunch" {
+  tab = open_shed()
+  click_each(tab, ["Norte", "Orange", "Sur"])
+  tab.reload()
+  expect chosen(tab) == "Sur" and stored_farm(tab).ledger().hanging(aged(north, 11)) == 9
+  click_each(tab, ["Sur", "Orange"])
+  tab.reload()
+  expect chosen(tab) == "Sur"
+}
+
+test "after a crash, all the bunches are back and a field has to be chosen" {
+  tab = open_shed()
+  click_each(tab, ["Norte", "Orange"])
+  on_disk = all_stored(tab)
+  click_each(tab, ["Sur", "Orange", "Orange", "Silver"])
+  next = crash(tab, on_disk, each(true, false))
+  expect next.texts(css(".fates dd")).first() == "4"
+  expect chosen(next) is none and next.is_disabled("Orange")
+}
+
+test "a reload keeps this tab's field, whatever another tab has counted" {
+  (tab, other) = (open_shed(), open_tab("/"))
+  click_each(tab, ["Norte", "Orange"])
+  click_each(other, ["Sur", "Orange"])
+  for each_tab in [tab, other] { each_tab.reload() }
+  expect chosen(tab) == "Norte" and chosen(other) == "Sur"
+}
+
+test "the sample opens on its last bunch's field, until another has been chosen" {
+  tab = open_tab("/")
+  tab.reload()
+  expect chosen(tab) == "La Ceiba"
+  on_disk = all_stored(tab)
+  tab.click("El Mango")
+  if each(true, false) { tab.click("Orange") }
+  expect chosen(crash(tab, on_disk, each(true, false))) is none
+}
