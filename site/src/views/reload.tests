@@ -1,6 +1,6 @@
 // Which field the page comes back on, after a reload or a crash.
 import json
-import test_tabs { BrowserTab, TabStorageArea, css, open_blank_tab, open_tab }
+import test_tabs { BrowserTab, TabStorageArea, css, open_blank_tab, open_tab, role }
 import ../rules/helpers { aged, north, shed_farm }
 import ./pages { click_each, stored_farm }
 
@@ -81,4 +81,56 @@ test "the sample opens on its last bunch's field, until another has been chosen"
   tab.click("El Mango")
   if each(true, false) { tab.click("Orange") }
   expect chosen(crash(tab, on_disk, each(true, false))) is none
+}
+
+type Field = Int where 0 <= it <= 2
+type Lag = Int where 0 <= it <= 4
+
+type Step =
+  | choose(Field)
+  | count
+  | undo
+  | move
+  | count_elsewhere(Field)
+  | reload
+  | crash(steps_lost: Lag, restores_tab: Bool)
+
+type Steps = List<Step> where it.size <= 12
+
+const names: List<Text> = ["Norte", "Sur", "Loma"]
+
+test "the page is never on a field that the clerk has left, and only a crash forgets it" (
+  steps: Steps,
+) {
+  set_time_limit(120s)
+  var tab = open_shed(), wanted = "", has_crashed = false, history = List<List<Stored>>()
+  for step in [Step.choose(0), :count] + steps {
+    history.push(all_stored(tab))
+    match step {
+      :choose(field) => {
+        tab.click(names[field])
+        (wanted, has_crashed) = (names[field], false)
+      }
+      :count => if tab.is_enabled("Orange") { tab.click("Orange") }
+      :undo => if tab.is_enabled("Undo") { tab.click("Undo") }
+      :move => if tab.is_enabled("Wrong field") {
+        tab.click("Wrong field")
+        right = tab.texts(css(".others label"))[0]
+        click_each(tab, [role(:radio, right), "Move"])
+        (wanted, has_crashed) = (right, false)
+      }
+      :count_elsewhere(field) => {
+        other = open_tab("/")
+        click_each(other, [names[field], "Silver"])
+        other.close()
+      }
+      :reload => tab.reload()
+      :crash(steps_lost, restores_tab) => {
+        tab = crash(tab, history[max(history.size - 1 - steps_lost, 0)], restores_tab)
+        has_crashed = true
+      }
+    }
+
+    expect chosen(tab) == wanted or (has_crashed and chosen(tab) is none)
+  }
 }
