@@ -23,6 +23,13 @@ The page opens on a sample farm, halfway through a packing day. To see it ask a 
 
 For a real farm, press **Start your own**, add the fields, match the colors, and record the tagging of the weeks that are now hanging.
 
+## The chosen field
+
+One rule always holds: **after a reload or a crash, no bunch is counted in a field that the clerk had left for another.**
+- Each tab has its own field, and keeps it across a reload, even before its first bunch. Another tab's counting never switches it to a different one.
+- After a crash, no field is chosen. Nor is one in a new tab, which the page can't tell from the first tab after a crash, or after a reload that takes over 30 seconds.
+- A first visit finds the sample on La Ceiba, until a field is chosen or counted in, in any tab. A tab that restores a backup or loads the sample starts on the field of its last bunch, if that came today.
+
 ## Moving bunches to the right field
 
 **Wrong field**, or the key M, can be used whenever there's a last bunch and the farm has another field. It lists the latest bunches that came in a row from the last bunch's field, as far back as Undo reaches. The clerk chooses how many of the latest to move, starting at 1, and the right field. Two rules always hold:
@@ -92,6 +99,7 @@ The rules are in site/src/rules, the state is in site/src/station.stet, and the 
 **The proofs cover the rules, and not the page around them.** These gaps apply to everything below, and are only tested:
 - That the screens and dialogs hand the rules what the clerk saw and chose, such as the answer to a question, and show the results correctly. That includes any totals that a screen adds up itself.
 - Keeping the list of the latest 30 bunches, which Undo, the reasons, Found late and Wrong field work from. It's proved that a newly counted bunch comes last, but not that earlier ones stay in order, or that one that's taken back leaves the list.
+- Which field the page comes back on. The tests imitate a crash by opening the page on older storage.
 - Saving, writing a backup, and keeping today's date and week right, past midnight or after the device has slept. Sleep is tested only with a fake calendar.
 
 The limits on ages, colors and typed numbers are checked as the page runs. No proof covers a step that fails, as on a count that overflows, and the page then undoes that step.

@@ -7,6 +7,7 @@ import storage
 import time { Date }
 import widgets/toasts
 import ./calendar { Calendar }
+import ./handover { Choice }
 import ./rules/ages { Ages }
 import ./rules/closing
 import ./rules/farm { Bunches, Farm, NameProblem, Order }
@@ -59,16 +60,22 @@ pub fn is_in_use(edition: Str) -> Bool { edition == @farm.edition and not @is_le
 // Each rule is proved to keep this. Here it's tested of whatever a handler does.
 tested claim @farm.is_sound()
 
-data Choice { edition: Text, field: FieldId }
+// The last bunch can't say which field to come back on, since the clerk may have left that one.
+var chosen = handover.receive()
 
-var chosen = last_choice()
+// A first visit finds the sample in the middle of a field. A crash can make a later visit look like
+// the first, until this is put back.
+live has_ever_chosen = storage.slot("has-chosen", false, area: :unsent, shows_notice: false)
+var first_visit = if @store.found is none { last_choice() } else { none }
+
+live choice = if @chosen is none and not @has_ever_chosen.value { @first_visit } else { @chosen }
 
 fn last_choice() -> Choice? {
   Choice { edition: @farm.edition, field: try shed.last_bunch(@farm, @today)?.lot.field }
 }
 
 // The field that bunches are arriving from.
-pub live field = if @chosen is some(choice) and is_in_use(choice.edition) {
+pub live field = if @choice is some(choice) and is_in_use(choice.edition) {
   @farm.fields.first_where(it => it.id == choice.field)
 } else {
   none
@@ -108,6 +115,14 @@ task guard_unsaved {
   await until not @has_save_failed
 }
 
+task hand_over_field {
+  window.on_pagehide(_ => if @choice is some(choice) { handover.leave(choice) })
+
+  // Back can return to this very page, which still knows its field.
+  window.on_pageshow(_ => handover.withdraw())
+  await until false
+}
+
 // A device that has just woken may not have run those tasks yet, so a change asks the clock itself.
 fn refresh_today() -> Date {
   @today = Calendar.today()
@@ -132,10 +147,16 @@ fn change<R: Owned, E>(make_change: pure fn(edit Farm) -> R fails E) -> ignorabl
   outcome
 }
 
-pub fn choose_field(id: FieldId) { @chosen = Choice { edition: @farm.edition, field: id } }
+pub fn choose_field(id: FieldId) {
+  @chosen = Choice { edition: @farm.edition, field: id }
+  if not @has_ever_chosen.value { @has_ever_chosen.set(true) }
+}
 
 pub fn tap_ribbon(ribbon: Ribbon) {
   id = @field?.id else return
+
+  // Counting in the sample's first field is as good as choosing it.
+  if @chosen is none { choose_field(id) }
   day = refresh_today()
   if change(it => shed.tap(edit it, id, ribbon, day)) is :which_week(possible) {
     @doubt = Doubt { edition: @farm.edition, field: id, possible }

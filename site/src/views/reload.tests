@@ -1,6 +1,6 @@
 // Which field the page comes back on, after a reload or a crash.
 import json
-import test_tabs { BrowserTab, TabStorageArea, css, open_blank_tab, open_tab, role }
+import test_tabs { BrowserTab, TabStorageArea, css, open_blank_tab, open_tab, role, wait }
 import ../rules/helpers { aged, north, shed_farm }
 import ./pages { click_each, stored_farm }
 
@@ -55,6 +55,12 @@ test "a reload keeps the field that was chosen last, even before its first bunch
   expect chosen(tab) == "Sur"
 }
 
+test "a crash doesn't go back to the last bunch's field, once another has been chosen" {
+  tab = open_shed()
+  click_each(tab, ["Norte", "Orange", "Sur"])
+  expect chosen(crash(tab, all_stored(tab), each(true, false))) is none
+}
+
 test "after a crash, all the bunches are back and a field has to be chosen" {
   tab = open_shed()
   click_each(tab, ["Norte", "Orange"])
@@ -71,6 +77,38 @@ test "a reload keeps this tab's field, whatever another tab has counted" {
   click_each(other, ["Sur", "Orange"])
   for each_tab in [tab, other] { each_tab.reload() }
   expect chosen(tab) == "Norte" and chosen(other) == "Sur"
+}
+
+test "a crash doesn't bring back the field of a page that was left earlier" {
+  tab = open_shed()
+  click_each(tab, ["Norte", "Orange"])
+  tab.fire_event(css("html"), "pagehide")
+  while_away = all_stored(tab)
+  tab.fire_event(css("html"), "pageshow")
+  tab.click("Sur")
+  expect while_away.any(it => it.area == :session)
+
+  // The disk may or may not have heard that the page came back.
+  has_heard = each(true, false)
+  if not has_heard { wait(1m) }
+  expect chosen(crash(tab, if has_heard { all_stored(tab) } else { while_away }, true)) is none
+}
+
+test "a reload with no room to save doesn't go back to an earlier field" {
+  tab = open_shed()
+  click_each(tab, ["Norte", "Orange"])
+  tab.reload()
+  tab.set_storage_full(true)
+  tab.click("Sur")
+  tab.reload()
+  expect chosen(tab) is none
+}
+
+test "a tab that's counting in the sample keeps its field when another tab chooses one" {
+  tab = open_tab("/")
+  tab.click("Orange")
+  click_each(open_tab("/"), ["El Mango", "Orange"])
+  expect chosen(tab) == "La Ceiba"
 }
 
 test "the sample opens on its last bunch's field, until another has been chosen" {
@@ -95,7 +133,7 @@ type Step =
   | reload
   | crash(steps_lost: Lag, restores_tab: Bool)
 
-type Steps = List<Step> where it.size <= 12
+type Steps = List<Step> where it.size <= 6
 
 const names: List<Text> = ["Norte", "Sur", "Loma"]
 

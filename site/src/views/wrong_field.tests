@@ -236,7 +236,7 @@ test "nothing moves if another tab counts a bunch, or the day ends, during a que
   click_each(tab, ["Norte", "Orange"])
   move_to(tab, 1, "Sur")
   wait(400ms)
-  if each(true, false) { open_tab("/").click("Orange") } else { wait(24h) }
+  if each(true, false) { click_each(open_tab("/"), ["Norte", "Orange"]) } else { wait(24h) }
   before = stored_farm(tab)
   tab.click(css(".choice", showing: "23 weeks old"))
   expect tab.is_visible("Nothing moved, since the records or the day have just changed.")
