@@ -1,7 +1,8 @@
+import json
 import test_tabs { BrowserTab, css, in_row, open_tab, role, wait }
 import ../calendar { Calendar }
-import ../rules/helpers { date, farm_with, now, today }
-import ./pages { FakeCalendar, choose_file, click_each, open_farm, open_norte, wake }
+import ../rules/helpers { cycle_from, date, farm_with, now, shed_farm, today }
+import ./pages { FakeCalendar, choose_file, click_each, open_farm, open_norte, stored_farm, wake }
 
 with test_tabs
 
@@ -178,4 +179,59 @@ test "Farm shows the coming colors, and when each change begins" {
     "From week 9, Mar 1, 2027: Lilac, Orange, Silver, Pink, Teal, White, Blue, Red, Brown, Yellow, Black",
     "From week 10, Mar 8, 2027: Red, Blue, White, Green",
   ]
+}
+
+fn drop_green_next_week() -> BrowserTab {
+  tab = open_tab("/farm")
+  tab.store(:unsent, "farm", json.encode(shed_farm()))
+  tab.click("Change colors")
+  tab.type("First week", next_week)
+  click_each(tab, [role(:checkbox, "Green"), "Save", "Change colors"])
+  tab
+}
+
+fn displaced(tab: BrowserTab) -> List<Text> { tab.texts(css("dialog .displaced p")) }
+
+const week_10_removed = "The change from week 10, Mar 8, 2027, would be removed."
+
+test "the dialog says when saving would remove a planned change, which is still allowed" {
+  tab = drop_green_next_week()
+  expect displaced(tab) == [week_10_removed]
+  tab.type("First week", "Every week")
+  expect displaced(tab) == [week_10_removed]
+  tab.type("First week", next_week)
+  expect displaced(tab) == []
+  tab.click("Cancel")
+  expect tab.texts(css(".calendar .tag")).has("Lilac wk 20")
+  click_each(tab, ["Change colors", "Save"])
+  expect tab.texts(css(".calendar .tag")).has("Green wk 20") and tab.count(css(".changes li")) == 0
+}
+
+test "the dialog says when saving would alter a change, or undo it in its own week" {
+  tab = drop_green_next_week()
+  tab.type("First week", next_week)
+  tab.click(role(:checkbox, "Red"))
+  expect displaced(tab) == ["The change from week 10, Mar 8, 2027, would be altered."]
+  list_colors(tab, [
+    "Orange", "Silver", "Pink", "Teal", "White", "Blue", "Red", "Brown", "Yellow", "Black", "Green",
+    "Lilac",
+  ])
+  expect displaced(tab) == [week_10_removed]
+}
+
+test "a change that another tab has just saved isn't removed until the dialog has said so" {
+  tab = open_colors()
+  var planned = stored_farm(tab)
+  planned.change_colors(now + 1, cycle_from(now + 1, [:red, :blue, :white, :green]))
+  is_heard = each(true, false)
+  tab.store(:unsent, "farm", json.encode(planned), is_heard: is_heard)
+  if not is_heard {
+    tab.click("Save")
+    expect stored_farm(tab) == planned
+    expect tab.is_visible("The colors have just changed, so nothing was saved.")
+  }
+
+  expect displaced(tab) == [week_10_removed]
+  tab.click("Save")
+  expect stored_farm(tab).schedule.changes.is_empty()
 }
