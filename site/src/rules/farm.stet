@@ -8,7 +8,7 @@ import ./journal { Cause, FieldId, Journal, Line, Lot, has_gained }
 import ./ledger { Closings, Ledger, Rise, has_risen, tagged_in }
 import ./order { Boxes, Ratio }
 import ./ribbons { Cycle }
-import ./schedule { Schedule }
+import ./schedule { Change, Schedule }
 import ./weeks { Week, monday_of }
 
 pub const longest_name = 24
@@ -230,7 +230,12 @@ pub fn Farm.change_ages(edit self, ages: Ages, now: Week) {
 }
 
 // The cycle applies from the week `first` on, or with none, to every week.
-pub fn Farm.change_colors(edit self, first: Week?, cycle: Cycle) {
+pub fn Farm.change_colors(edit self, first: Week?, cycle: Cycle, warned_of: [Change] = []) {
+  // No saved change is removed or altered, unless the owner was warned of it.
+  claim every saved in old @schedule.changes {
+    @schedule.changes.has(saved) or warned_of.has(saved)
+  }
+
   // Fruit that was tagged before the change keeps its color, and no count moves.
   claim every week: Week {
     is_earlier = first is some(start) and week < start

@@ -29,9 +29,9 @@ test "a field that's added after a removal has an account of its own" {
     == [("South", true), ("East", false)]
 }
 
-type Change = add | remove(u8) | start_over
+type Step = add | remove(u8) | start_over
 
-test "a new field never has the id of an earlier one" (changes: List<Change>) {
+test "a new field never has the id of an earlier one" (changes: List<Step>) {
   var farm = farm_with([]), given = Set.of([north, south])
   for step, change in changes {
     match change {
