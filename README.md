@@ -65,6 +65,7 @@ A ribbon is one week's tagging in every field. Three rules always hold:
 - A change has a first week, from 26 weeks back to next week, and its list begins with that week's color. Earlier weeks keep their colors. It replaces any other change from that week on.
 - **Every week** is a correction: it recolors past weeks too, and replaces all changes. It's the default only while nothing is tagged. Otherwise the default is this week.
 - Before it's saved, the dialog says how many hanging bunches would change color, if any.
+- **No saved change is removed without the dialog saying so first.** It gives the first week of each one that saving would remove or alter. If another tab has saved one that it hadn't shown, nothing is saved, and it stays open with the new warning.
 - A dropped color keeps its button until its last week is over 26 weeks old and none of its fruit hangs, in any field. An added color gets one once it has a week that has begun and isn't ruled out. One that's brought back after losing its button waits in the same way.
 - If another first week is chosen, the list moves on to that week's color and keeps its ticks. An order that was set by hand stays as it is. A list that only goes on as before isn't kept as a change.
 - Backups keep the changes, and older saves and backups open with the colors that they had.
@@ -143,6 +144,8 @@ It's only tested that ordinary use never lists such a missing bunch, that one mo
 Which weeks "with all older" chooses, that the page asks first, that a change of ages reopens nothing, the Log's unfound rows and the Ledger's order are only tested.
 
 **A change of colors never alters the color of a week before its first, nor any count.** That's proved. So is that the weeks from the first on follow the new list in order, that nothing else in the farm changes, and the count of hanging bunches that would change color.
+
+**No saved change of colors is removed without the dialog saying so first.** It's proved that a change of colors removes or alters no saved one but those that were warned of, that it's refused only for that reason, and that the list to warn of is just right. That the dialog shows that list, and whether it says "removed" or "altered", is only tested. Replacing the whole farm has its own question.
 
 **The forecast never holds it against a ribbon that it was cut under earlier export ages.** These are proved:
 - A change of export ages excludes just the ribbons that aren't younger than both youngest ages, and brings none back. Any other change of ages excludes nothing.

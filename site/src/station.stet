@@ -17,6 +17,7 @@ import ./rules/order { Boxes, Ratio }
 import ./rules/resolve { button_weeks }
 import ./rules/ribbons { Cycle, Ribbon }
 import ./rules/sample { sample_farm }
+import ./rules/schedule { Change }
 import ./rules/shed
 import ./rules/weeks { Week, week_of }
 
@@ -238,7 +239,11 @@ pub fn rename_field(id: FieldId, name: Str) -> NameProblem? {
 
 pub fn remove_field(id: FieldId) { change(it => it.remove_field(id)) }
 
-pub fn change_colors(first: Week?, cycle: Cycle) { change(it => it.change_colors(first, cycle)) }
+// Returns false if there's more to warn of first.
+pub fn change_colors(first: Week?, cycle: Cycle, warned_of: [Change]) -> Bool {
+  change(it => it.change_colors(first, cycle, warned_of: warned_of)) catch _ { return false }
+  true
+}
 
 pub fn set_ages(limits: Ages) {
   week = week_of(refresh_today())

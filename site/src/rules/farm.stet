@@ -229,7 +229,10 @@ pub fn Farm.change_ages(edit self, ages: Ages, now: Week) {
   @ages = ages
 }
 
-// The cycle applies from the week `first` on, or with none, to every week.
+pub data Unwarned {}
+
+// The cycle applies from the week `first` on, or with none, to every week. It fails if that would
+// displace a change that isn't among those `warned_of`, as one that another tab has just saved.
 pub fn Farm.change_colors(edit self, first: Week?, cycle: Cycle, warned_of: [Change] = []) {
   // No saved change is removed or altered, unless the owner was warned of it.
   claim every saved in old @schedule.changes {
@@ -238,13 +241,16 @@ pub fn Farm.change_colors(edit self, first: Week?, cycle: Cycle, warned_of: [Cha
 
   // Fruit that was tagged before the change keeps its color, and no count moves.
   claim every week: Week {
-    is_earlier = first is some(start) and week < start
+    is_kept = fails or (first is some(start) and week < start)
     @schedule.ribbon_of(week)
-      == (if is_earlier { (old @schedule).ribbon_of(week) } else { cycle.ribbon_of(week) })
+      == (if is_kept { (old @schedule).ribbon_of(week) } else { cycle.ribbon_of(week) })
   }
 
   claim identical(self, Farm { ..old self, schedule: @schedule })
+  claim if fails { identical(self, old self) }
+  claim succeeds == (old @schedule).displaced_by(first, cycle).all(it => warned_of.has(it))
 
+  if @schedule.displaced_by(first, cycle).any(it => not warned_of.has(it)) { fail Unwarned {} }
   @schedule.change(first, cycle)
 }
 

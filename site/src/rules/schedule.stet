@@ -41,10 +41,26 @@ pub fn Schedule.change(edit self, first: Week?, cycle: Cycle) {
     return
   }
 
-  // Going on as before isn't a change.
-  is_new = cycle != @cycle_in(start - 1)
+  is_new = @is_new_in(start, cycle)
   @changes.retain(change => change.first < start)
   if is_new { @changes.push(Change { first: start, cycle }) }
+}
+
+// Going on as before isn't a change.
+pub fn Schedule.is_new_in(self, week: Week, cycle: Cycle) -> Bool { cycle != @cycle_in(week - 1) }
+
+// The saved changes that following this cycle would remove or alter.
+pub fn Schedule.displaced_by(self, first: Week?, cycle: Cycle) -> List<Change> {
+  // One from an earlier week stays, and so does one that's only being saved again.
+  claim every it: Change {
+    is_earlier = first is some(start) and it.first < start
+    is_repeated = first == it.first and cycle == it.cycle and cycle != @cycle_in(it.first - 1)
+    result.has(it) == (@changes.has(it) and not is_earlier and not is_repeated)
+  }
+
+  var changed = copy self
+  changed.change(first, cycle)
+  @changes.filter(it => not changed.changes.has(it))
 }
 
 // The latest week of this color, among those that are at least `age` weeks before `now`.

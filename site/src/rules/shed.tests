@@ -205,7 +205,8 @@ test "across any changes, the buttons and taps agree with a week-by-week model" 
     var colors: List<Ribbon> = Ribbon.all, rng = random.new(change.seed)
     rng.shuffle(edit colors)
     colors.truncate(change.count)
-    farm.change_colors(now - change.ago, cycle_from(now - change.ago, colors))
+    warned_of = copy farm.schedule.changes
+    farm.change_colors(now - change.ago, cycle_from(now - change.ago, colors), warned_of: warned_of)
     model.change(change.ago, colors)
   }
 

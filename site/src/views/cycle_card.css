@@ -12,3 +12,5 @@ fieldset { display: grid; grid-template-columns: repeat(auto-fill, minmax(5.4rem
   font-size: .85rem;
   white-space: nowrap;
 }
+
+.displaced { display: grid; gap: .2rem }

@@ -1,6 +1,7 @@
 // Shows the ribbon calendar, and changes its colors and their order.
 import locale
 import extra/sortable { Sortable }
+import widgets/toasts
 import ../rules/ribbons { Cycle, Ribbon, fewest_colors }
 import ../rules/schedule { Change }
 import ../rules/weeks { Week, monday_of, number_of }
@@ -41,12 +42,16 @@ pub view CycleCard() {
   }
 }
 
+fn beginning(change: Change) -> Text {
+  "week {number_of(change.first)}, {locale.date(monday_of(change.first))}"
+}
+
 view ChangeRow(change: Change) {
   colors = change.cycle.from(change.first).map(ribbon => ribbon.label)
 
   <li>
     <span>
-      <b>"From week {number_of(change.first)}, {locale.date(monday_of(change.first))}:"</b>
+      <b>"From {beginning(change)}:"</b>
       " {colors.join(", ")}"
     </span>
   </li>
@@ -75,6 +80,11 @@ view CycleDialog(on.close) {
 
   live start = @first else station.now
   live cycle = Cycle.starting(@start, @colors)
+  live displaced: List<Change> = if @cycle is some(cycle) {
+    station.farm.schedule.displaced_by(@first, cycle)
+  } else {
+    []
+  }
 
   // The list moves on to the chosen week's color, with the same ticks. An order that was set by
   // hand stays as it is.
@@ -95,8 +105,11 @@ view CycleDialog(on.close) {
   }
 
   fn save() {
-    station.change_colors(@first, @cycle else return)
-    on.close()
+    if station.change_colors(@first, @cycle else return, @displaced) {
+      on.close()
+    } else {
+      toasts.show("The colors have just changed, so nothing was saved.", kind: :error)
+    }
   }
 
   <FormDialog
@@ -147,6 +160,16 @@ view CycleDialog(on.close) {
       }
     </Sortable>
     if @cycle is some(cycle) {
+      if not @displaced.is_empty() {
+        <div class="alert warning displaced" role="status">
+          for change in @displaced {
+            is_altered =
+              @first == change.first and station.farm.schedule.is_new_in(change.first, cycle)
+            fate = if is_altered { "altered" } else { "removed" }
+            <p>"The change from {beginning(change)}, would be {fate}."</p>
+          }
+        </div>
+      }
       count = station.farm.bunches_recolored(station.accounts, @first, cycle)
       if count > 0 {
         <p class="alert warning" role="status">

@@ -2,6 +2,7 @@ import json
 import test_tabs { BrowserTab, css, in_row, open_tab, role, wait }
 import ../calendar { Calendar }
 import ../rules/helpers { cycle_from, date, farm_with, now, shed_farm, today }
+import ../rules/ribbons { Ribbon }
 import ./pages { FakeCalendar, choose_file, click_each, open_farm, open_norte, stored_farm, wake }
 
 with test_tabs
@@ -234,4 +235,21 @@ test "a change that another tab has just saved isn't removed until the dialog ha
   expect displaced(tab) == [week_10_removed]
   tab.click("Save")
   expect stored_farm(tab).schedule.changes.is_empty()
+}
+
+test "the dialog names each change that would go, and no earlier one" {
+  var saved = shed_farm()
+  for (first, color) in [(now - 2, Ribbon.pink), (now, Ribbon.teal), (now + 1, Ribbon.black)] {
+    saved.change_colors(first, cycle_from(first, [:red, :blue, :white, color]))
+  }
+
+  tab = open_tab("/farm")
+  tab.store(:unsent, "farm", json.encode(saved))
+  tab.click("Change colors")
+  expect displaced(tab) == [week_10_removed]
+  tab.type("First week", "Week 8, from Feb 22, 2027")
+  expect displaced(tab)
+    == ["The change from week 9, Mar 1, 2027, would be removed.", week_10_removed]
+  tab.click("Save")
+  expect stored_farm(tab).schedule.changes == saved.schedule.changes[..1]
 }
