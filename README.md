@@ -180,6 +180,7 @@ These are proved as well:
 - An answer stands even if another tab finishes that week before the move is made. Nothing moves if the week no longer has the bunch's color.
 - The Ledger's Excess filter includes closed rows, and its Finished filter has the other closed ones.
 - Recovery goes back to the latest 4 if the one ribbon that it shows is reopened.
+- **No message covers a field, a ribbon, a reason or the last bunch's buttons.** On a wide screen, messages are listed over the order's column. On a phone or an upright tablet they lie on the top bar, where they may hide a tablet's last link, and one shows at a time. That's the latest to say that something was refused, for as long as it lasts, and otherwise the latest of all.
 - On a phone, a list of more than six fields scrolls by itself if it would push the last bunch's buttons off the screen.
 - Fruit that's never found lowers the forecast only once it's written off, or its ribbon is closed.
 - **How young a bunch could a color mean?** By default, any age. With a short cycle, such as eight colors, nearly every tap would then ask, so a farm can rule out fruit under an age that it chooses.

@@ -42,7 +42,18 @@ h2 { font-size: 1.1rem }
 .lots li { display: flex; align-items: center; gap: .6rem; margin: 0 }
 .lots li > b { margin-inline-start: auto; font-variant-numeric: tabular-nums }
 
-/* At the bottom of a phone, a toast would cover the clerk's buttons. */
-@media (max-width: 40rem) {
-  .toasts { --toasts-inset: .25rem .5rem auto auto }
+/* With no side column for them, toasts could cover the clerk's buttons anywhere but on the top bar.
+   So they lie there in one pile. */
+@media (width < 62rem) {
+  .toasts { --toasts-inset: 0 .5rem auto auto; display: grid; grid-template: 100% / 100%; height: 3.25rem; padding: 3px 0; overflow: hidden }
+  .toast { grid-area: 1 / 1; z-index: 0; margin: 0; padding-block: 0; overflow: hidden; box-shadow: none; font-size: .85rem; line-height: 1.1 }
+
+  /* The list has the newest first. That one lies on top, unless there's a refusal. */
+  .toast:first-child { z-index: 1 }
+  .toast[data-kind=error]:not([data-kind=error] ~ *) { z-index: 2 }
+}
+
+/* A tablet's links are in the top bar too, so leave them what room there is. */
+@media (48rem <= width < 62rem) {
+  .toasts { max-width: calc(100vw - 33.5rem) }
 }
