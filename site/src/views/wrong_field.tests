@@ -270,3 +270,18 @@ test "the dialog doesn't come back after the clerk has left the shed" {
   tab.click("Shed")
   expect tab.count(css("dialog")) == 0
 }
+
+test "a move's question doesn't say that a rejected bunch counts toward the order" {
+  (is_scarred, consequence, counts) = each(
+    (true, "Rejected, so not for the order", "0 1 0 0"),
+    (false, "Counts toward the order", "1 0 0 0"),
+  )
+  tab = open_with_overdue_fruit()
+  click_each(tab, ["Norte", "Orange"])
+  if is_scarred { tab.click("Scarred") }
+  move_to(tab, 1, "Sur")
+  expect tab.texts(css(".choice b + small"))
+    == ["Overage, so not for the order · 2 hanging", "{consequence} · 10 hanging"]
+  pick(tab, 11)
+  expect fates(tab) == counts
+}
