@@ -187,7 +187,7 @@ These are proved as well:
 - **Which week wins a tie?** Between an overage week and one that's too young, the overage one: with the defaults, a button stands for 16 weeks and not 4. Two export ages can tie only if a farm has more of those than colors, and then the younger wins.
 - The button's own week is offered even when it's finished. Otherwise one overage bunch too many would be put down, unasked, to a young week. An excess is always counted and flagged, and never refused.
 - A farm starts with twelve colors, and exports at 9 to 11 weeks. Ages go up on Mondays, by the device's clock. Fruit that's too young doesn't count toward the order either. A change of ages applies to today's bunches too, as its dialog says.
-- A rejected bunch counts as harvested. One that's also overage is tallied as rejected.
+- A rejected bunch counts as harvested. One that's also overage is tallied as rejected. When a move or Found late asks for its week, a choice of export age says that it's rejected, and so isn't for the order.
 - Boxes are estimated from the boxes per bunch that are given with the order. An order lasts for one day, and Undo reaches that day's last 30 bunches.
 - A tap counts nothing if another tab has just removed its field or its color.
 - Once something has been entered in a dialog, Escape, Back and a reload ask before they drop it. Cancel doesn't. A tagging sheet stays on its week while a figure there doesn't read.

@@ -54,7 +54,11 @@ pub view FoundLate() {
           </p>
         }
         for week in asked.weeks {
-          <Choice lot={Lot { field: asked.bunch.lot.field, week }} on.choose={choose(week)}/>
+          <Choice
+            lot={Lot { field: asked.bunch.lot.field, week }}
+            is_rejected={asked.bunch.event is :rejected(_)}
+            on.choose={choose(week)}
+          />
         }
         <button class="ghost" on.click={@asked = none}>"Cancel"</button>
       </div>

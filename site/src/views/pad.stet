@@ -46,7 +46,7 @@ pub view Pad() {
     </div>
   </div>
   if station.doubt is some(doubt) {
-    <Question doubt={doubt} on.answer={station.answer(value)}/>
+    <Question doubt={doubt} is_rejected={false} on.answer={station.answer(value)}/>
   }
 }
 

@@ -10,6 +10,7 @@ import ./labels { RibbonTag, left_word, ribbon_of, weeks_text }
 // be counted in this field before it, and isn't yet.
 pub view Question(
   doubt: Doubt,
+  is_rejected: Bool,
   on.answer: Lot?,
   children: view(),
   ahead: [Week] = [],
@@ -42,6 +43,7 @@ pub view Question(
         lot = Lot { field: doubt.field, week }
         <Choice
           lot={lot}
+          is_rejected={is_rejected}
           is_ready={@is_ready}
           spoken_for={ahead.count(it => it == week)}
           on.choose={on.answer(lot)}
@@ -52,21 +54,29 @@ pub view Question(
   </dialog.AlertDialog>
 }
 
-table consequence(stage: Stage) -> Str {
-  :growing             => "Too young for the order"
-  :ready or :last_week => "Counts toward the order"
-  :overage             => "Overage, so not for the order"
+table consequence(stage: Stage, is_rejected: Bool) -> Str {
+  :growing             | _     => "Too young for the order"
+  :ready or :last_week | false => "Counts toward the order"
+  :ready or :last_week | true  => "Rejected, so not for the order"
+  :overage             | _     => "Overage, so not for the order"
 }
 
-pub view Choice(lot: Lot, on.choose, is_ready: Bool = true, spoken_for: Int = 0) {
+pub view Choice(
+  lot: Lot,
+  is_rejected: Bool,
+  on.choose,
+  is_ready: Bool = true,
+  spoken_for: Int = 0,
+) {
   live age = station.now - lot.week
+  live stage = station.farm.ages.stage(@age)
   live left = max(station.accounts.balance(lot).left() - spoken_for, 0)
 
   <button class="choice" disabled={not is_ready} on.click={on.choose()}>
     <RibbonTag week={lot.week}/>
     <span>
       <b>"{weeks_text(@age)} old"</b>
-      <small>"{consequence(station.farm.ages.stage(@age))} · {@left} {left_word(lot.week)}"</small>
+      <small>"{consequence(@stage, is_rejected)} · {@left} {left_word(lot.week)}"</small>
     </span>
   </button>
 }

@@ -124,6 +124,7 @@ view MoveDialog(offer: Offer, on.close) {
     <Question
       key={place}
       doubt={Doubt { edition: offer.edition, field: move.to, possible: unsettled.possible }}
+      is_rejected={bunch.event is :rejected(_)}
       ahead={unsettled.settled}
       decline="Go back"
       on.answer={answer(value?.week)}
