@@ -151,7 +151,7 @@ Which weeks "with all older" chooses, that the page asks first, that a change of
 - A change of export ages excludes just the ribbons that aren't younger than both youngest ages, and brings none back. Any other change of ages excludes nothing.
 - What the forecast counts as missed is just the lost, the unfound and the fruit that was cut outside export age, in the ribbons that it learns from. None of those is an excluded one.
 
-It's only tested that a farm that always cuts on time is promised all its fruit across any changes of ages, and that the forecast goes back to learning.
+It's only tested that a farm that always cuts on time is promised all its fruit across any changes of ages, and that the forecast learns from the latest eight ribbons that are left.
 
 **Records that can't be read are never replaced without the owner's agreeing.** It's proved that a backup, the sample or an empty farm takes their place only after someone has confirmed. That no other change saves over them is only tested, for each way of changing the farm.
 
@@ -180,7 +180,7 @@ These are proved as well:
 - An answer stands even if another tab finishes that week before the move is made. Nothing moves if the week no longer has the bunch's color.
 - The Ledger's Excess filter includes closed rows, and its Finished filter has the other closed ones.
 - Recovery goes back to the latest 4 if the one ribbon that it shows is reopened.
-- **No message covers a field, a ribbon, a reason or the last bunch's buttons.** On a wide screen, messages are listed over the order's column. On a phone or an upright tablet they lie on the top bar, where they may hide a tablet's last link, and one shows at a time. That's the latest to say that something was refused, for as long as it lasts, and otherwise the latest of all.
+- **No message covers a field, a ribbon, a reason or the last bunch's buttons.** On a wide screen, messages are listed over the order's column. On a phone or a narrow tablet they lie on the top bar, where they may hide a tablet's last link, and one shows at a time. That's the latest to say that something was refused, for as long as it lasts, and otherwise the latest of all.
 - On a phone, a list of more than six fields scrolls by itself if it would push the last bunch's buttons off the screen.
 - Fruit that's never found lowers the forecast only once it's written off, or its ribbon is closed.
 - **How young a bunch could a color mean?** By default, any age. With a short cycle, such as eight colors, nearly every tap would then ask, so a farm can rule out fruit under an age that it chooses.

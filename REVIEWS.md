@@ -1,5 +1,7 @@
 # Reviews
 
+The three bugs below have since been fixed, and the owner has settled every question. The dialog for colors now warns before it drops a change, and a reload keeps a newly chosen field. The rest stay as they are.
+
 ## January 8, 2027, at 3fc2fa6
 
 I tried the released page in Chromium, by mouse, touch and keyboard, at five screen sizes. I found two small bugs, and each puts a bunch in the wrong field. No count was lost, and no proved rule was broken.
