@@ -5,7 +5,7 @@ import ./rules/closing
 import ./rules/farm { Farm, Order }
 import ./rules/helpers { aged, cycle_from, farm_with, line_for, north, now, south, today }
 import ./rules/journal { Event, Line, Lot }
-import ./rules/ribbons { Ribbon }
+import ./rules/ribbons { Cycle }
 import ./rules/shed
 import ./rules/weeks { Week, monday_of }
 import ./views/pages { choose_file }
@@ -29,12 +29,12 @@ test "a phone shows the fields and the last reason without scrolling" {
   expect reason.y + reason.height <= tab.bounding_box(css("nav")).y
 }
 
-// Twenty fields. Red is 10 weeks old and hanging, Blue is 11 and wasn't tagged, and each has
+// Twenty fields. Silver is 10 weeks old and hanging, Orange is 11 and wasn't tagged, and each has
 // unfound fruit from the turn before.
 fn large_farm(name: Str, colors: Int) -> Farm {
   var made = Farm.empty()
   for number in 1..=20 { made.add_field("{name} {number}") }
-  made.change_colors(none, cycle_from(now - 12, Ribbon.all[..colors]))
+  made.change_colors(none, cycle_from(now - 12, Cycle.usual().from(now - 12)[..colors]))
   for field in copy made.fields {
     for age in [10, 10 + colors, 11 + colors] { made.set_tagged(aged(field.id, age), 200) }
   }
@@ -52,11 +52,11 @@ test "with 20 fields, a phone shows the chosen one, the ribbons and the last bun
   tab.store(:unsent, "farm", json.encode(Farm { ..large_farm(name, colors), is_sample }))
   tab.click("{name} 20")
   reasons = tab.bounding_box(css(".defects"))
-  tab.click("Red")
+  tab.click("Silver")
   expect tab.is_visible("Found late") and tab.bounding_box(css(".defects")) == reasons
 
   // An excess can give the last bunch another line.
-  tab.click("Blue")
+  tab.click("Orange")
   if each(true, false) { tab.reload() }
 
   // The page hasn't scrolled, and everything lies between its bars.

@@ -8,7 +8,7 @@ const monday = date("2027-03-01")
 
 with test_tabs, Calendar = FakeCalendar { day: sunday }
 
-// Blue is 11 weeks old on Sunday, and overage on Monday. In South it could mean two weeks.
+// Lilac is 11 weeks old on Sunday, and overage on Monday. In South it could mean two weeks.
 // The tab isn't reloaded, since a page that's unloading panics when it calls the fake.
 fn open_on_sunday() -> BrowserTab {
   tab = open_tab("/")
@@ -23,16 +23,16 @@ fn fates(tab: BrowserTab) -> Text { tab.texts(css(".fates div")).join(", ") }
 
 test "a tap after a sleep doesn't count overage fruit for export" {
   tab = open_on_sunday()
-  tab.click("Blue")
+  tab.click("Lilac")
   expect fates(tab) == "For export 1, Rejected 0, Overage 0, Too young 0"
   sleep_until_monday()
-  tab.click("Blue")
+  tab.click("Lilac")
   expect fates(tab) == "For export 0, Rejected 0, Overage 1, Too young 0"
 }
 
 test "an answer after a sleep doesn't count overage fruit for export" {
   tab = open_on_sunday()
-  click_each(tab, ["South", "Blue"])
+  click_each(tab, ["South", "Lilac"])
   wait(400ms)
   sleep_until_monday()
   tab.click(css(".choice", showing: "11 weeks old"))
@@ -43,9 +43,9 @@ test "the ribbons age as soon as the page is shown again" {
   tab = open_on_sunday()
   tab.hide()
   sleep_until_monday()
-  expect tab.texts(css(".export b")) == ["Blue", "Red", "Brown"]
+  expect tab.texts(css(".export b")) == ["Lilac", "Orange", "Silver"]
   tab.show()
-  expect tab.texts(css(".export b")) == ["Red", "Brown", "Yellow"]
+  expect tab.texts(css(".export b")) == ["Orange", "Silver", "Pink"]
 }
 
 // Showing a tab gives it the focus too, which a tablet that wakes needn't do.
@@ -53,16 +53,16 @@ test "the ribbons age when the page becomes visible without the focus" {
   tab = open_on_sunday()
   sleep_until_monday()
   tab.fire_event(css("html"), "visibilitychange")
-  expect tab.texts(css(".export b")) == ["Red", "Brown", "Yellow"]
+  expect tab.texts(css(".export b")) == ["Orange", "Silver", "Pink"]
 }
 
 test "a stray tap after a sleep doesn't change yesterday's last bunch" {
   tab = open_on_sunday()
-  tab.click("Blue")
+  tab.click("Lilac")
   sleep_until_monday()
   click_each(tab, [each("Undo", "Scarred"), "Log"])
   expect tab.texts(css("tbody tr"))
-    == ["Feb 28, 2027 North Blue wk 50 11 weeks Harvested 1 Take back"]
+    == ["Feb 28, 2027 North Lilac wk 50 11 weeks Harvested 1 Take back"]
 }
 
 test "Found late after a sleep doesn't move yesterday's last bunch" {
@@ -70,7 +70,7 @@ test "Found late after a sleep doesn't move yesterday's last bunch" {
   _ = closing.close(edit saved, [now - 24], sunday)
   tab = open_on_sunday()
   store_farm(tab, saved)
-  click_each(tab, ["Blue", "Found late"])
+  click_each(tab, ["Lilac", "Found late"])
   sleep_until_monday()
   tab.click(css(".choice"))
   expect stored_farm(tab).ledger().unfound(aged(north, 24)) == 1
@@ -78,7 +78,7 @@ test "Found late after a sleep doesn't move yesterday's last bunch" {
 
 test "Wrong field after a sleep doesn't move yesterday's bunches" {
   tab = open_on_sunday()
-  click_each(tab, ["Red", "Wrong field", role(:radio, "South")])
+  click_each(tab, ["Orange", "Wrong field", role(:radio, "South")])
   before = stored_farm(tab)
   sleep_until_monday()
   tab.click("Move")
@@ -91,7 +91,7 @@ test "an order that's saved after a sleep is for the new day" {
   tab.click("Set order")
   tab.type("Boxes ordered", "10")
   sleep_until_monday()
-  click_each(tab, ["Save", "Red"])
+  click_each(tab, ["Save", "Orange"])
   expect tab.texts(css(".progress")) == ["1 of 10 boxes"]
 }
 
@@ -101,7 +101,7 @@ test "a loss that's recorded after a sleep has the new date" {
   sleep_until_monday()
   click_each(tab, ["Record loss", "Log"])
   expect tab.texts(css("tbody tr"))
-    == ["Mar 1, 2027 South Blue wk 38 24 weeks Lost: not found 1 Take back"]
+    == ["Mar 1, 2027 South Lilac wk 38 24 weeks Lost: not found 1 Take back"]
 }
 
 test "ages that are saved after a sleep exclude the ribbon that has just reached export age" {
@@ -115,8 +115,8 @@ test "ages that are saved after a sleep exclude the ribbon that has just reached
 
 test "a tap after a sleep means its color's likeliest week on the new day" {
   tab = open_on_sunday()
-  expect tab.texts(css(".overage button")).first() == "Orange 16 wk"
+  expect tab.texts(css(".overage button")).first() == "Red 16 wk"
   sleep_until_monday()
-  tab.click("Orange")
+  tab.click("Red")
   expect tab.is_visible("North, 5 weeks old")
 }

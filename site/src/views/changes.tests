@@ -11,8 +11,8 @@ with test_tabs
 
 // The steps lead up to a change, and the last one makes it. "A=B" types B into A.
 table Way   | address: Str | steps: Str {
-  tap       | "/"          | "North,Red"
-  answer    | "/"          | "North,Brown,22 weeks old"
+  tap       | "/"          | "North,Orange"
+  answer    | "/"          | "North,Silver,22 weeks old"
   reject    | "/"          | "Scarred"
   undo      | "/"          | "Undo"
   late      | "/"          | "Found late,23 weeks old"

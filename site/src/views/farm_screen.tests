@@ -24,7 +24,7 @@ test "fields are added, renamed and removed" {
 
 test "a lower age limit takes today's bunches out of the order" {
   tab = open_settings()
-  click_each(tab, ["Shed", "North", "Red", "Farm", "Change ages"])
+  click_each(tab, ["Shed", "North", "Orange", "Farm", "Change ages"])
   expect tab.has_text(css("dialog"), "A change of ages applies to today's bunches too")
   tab.type("Oldest for export", "8")
   tab.click("Save")
@@ -38,8 +38,8 @@ test "with eight colors, a young week is asked about until it's ruled out" {
   tab = open_settings()
   tab.click("Change colors")
   tab.type("First week", "Every week")
-  for color in ["Orange", "Silver", "Pink", "Teal"] { tab.click(role(:checkbox, color)) }
-  click_each(tab, ["Save", "Shed", "North", "Green"])
+  for color in ["Red", "Brown", "Yellow", "Black"] { tab.click(role(:checkbox, color)) }
+  click_each(tab, ["Save", "Shed", "North", "White"])
   expect tab.texts(css(".choice b")) == ["11 weeks old", "3 weeks old"]
 
   tab.press("escape")
@@ -48,12 +48,13 @@ test "with eight colors, a young week is asked about until it's ruled out" {
   tab.click("Save")
   expect tab.texts(role(:alert)) == ["Fruit of export age can't be ruled out."]
   tab.type("Rule out fruit under", "6")
-  click_each(tab, ["Save", "Shed", "Green"])
+  click_each(tab, ["Save", "Shed", "White"])
   expect tab.is_visible("North, 11 weeks old")
 }
 
 test "the colors are put in order, and only Save keeps that" {
-  (button, first_two) = each(("Save", "Red wk 9, Blue wk 10"), ("Cancel", "Blue wk 9, Red wk 10"))
+  (button, first_two) =
+    each(("Save", "Orange wk 9, Lilac wk 10"), ("Cancel", "Lilac wk 9, Orange wk 10"))
   tab = open_settings()
   tab.click("Change colors")
   tab.press_in(css(".order li:first-child button"), "space")
@@ -76,6 +77,6 @@ test "a calendar that's left open into a new week doesn't shift every ribbon" {
   tab = open_settings()
   tab.click("Change colors")
   wait(24h * 7)
-  click_each(tab, ["Save", "Shed", "North", "Red"])
+  click_each(tab, ["Save", "Shed", "North", "Orange"])
   expect tab.is_visible("North, 12 weeks old")
 }

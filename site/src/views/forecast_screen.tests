@@ -34,7 +34,7 @@ test "the forecast follows the farm's own pattern" {
     "Mar 22 0 0 0 0",
   ]
   expect tab.texts(css(".chart li"))[..3]
-    == ["40 Yellow 40 Rest of this week", "140 Black 20 Yellow 120 Mar 8", "60 Black 60 Mar 15"]
+    == ["40 Pink 40 Rest of this week", "140 Teal 20 Pink 120 Mar 8", "60 Teal 60 Mar 15"]
 }
 
 test "the chart is drawn to scale" {
@@ -44,7 +44,7 @@ test "the chart is drawn to scale" {
 
 test "a bunch that's cut comes off the rest of this week" {
   tab = open_forecast()
-  click_each(tab, ["Shed", "North", "Yellow", "Forecast"])
+  click_each(tab, ["Shed", "North", "Pink", "Forecast"])
   expect tab.texts(css(".chart b"))[..3] == ["39", "140", "60"]
 }
 
@@ -61,7 +61,7 @@ test "the keyboard can read a band that's too thin for its label" {
   tab.press_in(role(:link, "Farm"), "tab")
   tab.press("tab")
   wait(1s)
-  expect tab.texts(role(:tooltip)) == ["Red: 2 bunches"]
+  expect tab.texts(role(:tooltip)) == ["Orange: 2 bunches"]
 }
 
 test "a restored backup with billions of bunches has a forecast" {
@@ -88,7 +88,7 @@ test "a band's label is whole, with its comma, or doesn't show" {
   sizes: List<Bunches> = [3936, 3300, 2700, 6000, 900, 1500, 2100, 3000, 4500, 3600]
   saved = farm_with(List.filled_by(sizes.size, i => (aged(north, 10 - i), sizes[i])))
   tab = open_farm(saved, address: "/forecast")
-  expect tab.texts(css(".band span")).has("Brown 1,312")
+  expect tab.texts(css(".band span")).has("Silver 1,312")
   tab.resize(each(360, 390, 820, 1280), 800)
   (bands, labels) = (tab.bounding_boxes(css(".band")), tab.bounding_boxes(css(".band span")))
   expect labels.size == bands.size and labels.any(label => label.width > 40.0)

@@ -49,7 +49,7 @@ test "colors that have been put in order outlast Escape" {
   tab.press_in(css(".order li:first-child button"), "space")
   for key in ["right", "space", "escape"] { tab.press(key) }
   click_each(tab, ["Keep editing", "Save"])
-  expect tab.texts(css(".calendar .tag")).first() == "Red wk 9"
+  expect tab.texts(css(".calendar .tag")).first() == "Orange wk 9"
 }
 
 test "Escape closes a form that hasn't been touched" {

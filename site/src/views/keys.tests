@@ -7,7 +7,7 @@ with test_tabs
 test "bunches are counted, rejected and undone from the keyboard" {
   tab = open_farm(farm_with([]), address: "/log")
   tab.click("Shed")
-  for key in ["r", "2", "r", "n", "x", "4", "y", "z"] { tab.press(key) }
+  for key in ["o", "2", "o", "s", "x", "4", "p", "z"] { tab.press(key) }
   expect tab.texts(css(".fates dd")) == ["1", "1", "0", "0"]
   expect tab.texts(css("[aria-pressed=true]")) == ["South", "Scarred"]
 }
@@ -15,10 +15,10 @@ test "bunches are counted, rejected and undone from the keyboard" {
 test "a held key counts once, and no key counts behind a question" {
   tab = open_farm(farm_with([(aged(south, 22), 1)]))
   tab.press("2")
-  tab.key_down("r")
-  tab.key_repeat("r")
-  tab.key_up("r")
-  for key in ["n", "r"] { tab.press(key) }
+  tab.key_down("o")
+  tab.key_repeat("o")
+  tab.key_up("o")
+  for key in ["s", "o"] { tab.press(key) }
   tab.press("escape")
   expect tab.texts(css(".fates dd")) == ["1", "0", "0", "0"]
 }
@@ -27,13 +27,13 @@ test "the keys count nothing on another screen" {
   tab = open_farm(farm_with([]))
   tab.press("2")
   tab.click("Log")
-  tab.press("r")
+  tab.press("o")
   expect tab.is_visible("Nothing has been harvested or lost yet.")
 }
 
 test "a clerk who looks the bunch over after X still rejects it" {
   tab = open_farm(farm_with([]))
-  for key in ["1", "n", "x"] { tab.press(key) }
+  for key in ["1", "s", "x"] { tab.press(key) }
   wait(2s)
   tab.press("2")
   expect tab.texts(css("[aria-pressed=true]")) == ["North", "Too thick"]
@@ -42,11 +42,11 @@ test "a clerk who looks the bunch over after X still rejects it" {
 
 test "keys mean the same however slowly they're pressed" {
   (keys, pressed, fates) = each(
-    ("1 n x 2", "North, Too thick", "0 1 0 0"),
-    ("1 n x 1 2 r", "South", "1 1 0 0"),
-    ("2 r x 6 x 6", "South", "1 0 0 0"),
-    ("1 n x r 2", "South", "2 0 0 0"),
-    ("1 n r x 4 z", "North", "1 0 0 0"),
+    ("1 s x 2", "North, Too thick", "0 1 0 0"),
+    ("1 s x 1 2 o", "South", "1 1 0 0"),
+    ("2 o x 6 x 6", "South", "1 0 0 0"),
+    ("1 s x o 2", "South", "2 0 0 0"),
+    ("1 s o x 4 z", "North", "1 0 0 0"),
   )
   pause = each(0s, 2s, 10m)
   tab = open_farm(farm_with([]))
@@ -61,9 +61,21 @@ test "keys mean the same however slowly they're pressed" {
 
 test "an X is forgotten once the clerk goes on by tapping" {
   tab = open_farm(farm_with([]))
-  for key in ["1", "n", "x"] { tab.press(key) }
-  tab.click("Red")
+  for key in ["1", "s", "x"] { tab.press(key) }
+  tab.click("Orange")
   tab.press("2")
   expect tab.texts(css("[aria-pressed=true]")) == ["South"]
   expect tab.texts(css(".fates dd")) == ["2", "0", "0", "0"]
+}
+
+test "each color has its own key" {
+  tab = open_farm(farm_with([]))
+  tab.press("1")
+  for (key, color) in [
+    ("w", "White"), ("b", "Blue"), ("r", "Red"), ("n", "Brown"), ("y", "Yellow"), ("k", "Black"),
+    ("g", "Green"), ("l", "Lilac"), ("o", "Orange"), ("s", "Silver"), ("p", "Pink"), ("t", "Teal"),
+  ] {
+    tab.press(key)
+    expect tab.texts(css(".verdict .tag"))[0].starts_with(color)
+  }
 }

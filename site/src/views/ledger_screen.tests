@@ -21,9 +21,9 @@ fn totals(tab: BrowserTab) -> List<Text> { tab.texts(css(".equation dd")) }
 test "every row balances, and one field's excess doesn't hide another's fruit" {
   tab = open_ledger()
   expect lines(tab) == [
-    "South Brown wk 52 10 weeks 20 23 0 0 Excess of 3",
-    "North Blue wk 50 12 weeks 30 0 7 23 Overdue",
-    "North Brown wk 52 10 weeks 100 42 0 58 Export age",
+    "South Silver wk 52 10 weeks 20 23 0 0 Excess of 3",
+    "North Lilac wk 50 12 weeks 30 0 7 23 Overdue",
+    "North Silver wk 52 10 weeks 100 42 0 58 Export age",
   ]
   expect totals(tab) == ["150", "65", "7", "81", "3"]
 }
@@ -34,7 +34,7 @@ test "correcting the tagging clears an excess" {
   expect tab.value("North") == "100" and tab.value("South") == "20"
   tab.type("South", "23")
   tab.press("enter")
-  expect lines(tab).last() == "South Brown wk 52 10 weeks 23 23 0 0 Finished"
+  expect lines(tab).last() == "South Silver wk 52 10 weeks 23 23 0 0 Finished"
   expect totals(tab) == ["153", "65", "7", "81"]
 }
 
@@ -43,7 +43,7 @@ test "a loss comes off what's hanging" {
   click_each(tab, ["Change North, week 52", "Report a loss"])
   tab.type("Bunches lost", "8")
   tab.click("Record loss")
-  expect lines(tab).last() == "North Brown wk 52 10 weeks 100 42 8 50 Export age"
+  expect lines(tab).last() == "North Silver wk 52 10 weeks 100 42 8 50 Export age"
   tab.click("Log")
   expect tab.count(css("tbody tr"), showing: "Lost: wind") == 2
 }
@@ -53,7 +53,7 @@ test "a loss of more than is hanging is recorded in full, and flagged" {
   click_each(tab, ["Change North, week 50", "Report a loss"])
   tab.type("Bunches lost", "25")
   tab.click("Record loss")
-  expect lines(tab).first() == "North Blue wk 50 12 weeks 30 0 32 0 Excess of 2"
+  expect lines(tab).first() == "North Lilac wk 50 12 weeks 30 0 32 0 Excess of 2"
   expect totals(tab) == ["150", "65", "32", "58", "5"]
 }
 
@@ -72,13 +72,13 @@ test "several weeks are tagged at one sitting" {
   expect tab.is_visible("Nothing has been tagged yet.")
   tab.click("Record tagging")
   tab.type("North", "50")
-  tab.type("Week", "Red, week 51, from Dec 14, 2026")
+  tab.type("Week", "Orange, week 51, from Dec 14, 2026")
   expect tab.value("North") == ""
   tab.type("South", "60")
   tab.click("Save")
   expect lines(tab) == [
-    "South Red wk 51 11 weeks 60 0 0 60 Cut by Sunday",
-    "North Blue wk 9 0 weeks 50 0 0 50 Growing",
+    "South Orange wk 51 11 weeks 60 0 0 60 Cut by Sunday",
+    "North Lilac wk 9 0 weeks 50 0 0 50 Growing",
   ]
 }
 
@@ -111,7 +111,7 @@ test "a figure that's cleared is no longer tagged" {
   click_each(tab, ["Change North, week 50", "Correct the tagging"])
   tab.type("North", "")
   tab.click("Save")
-  expect lines(tab).first() == "North Blue wk 50 12 weeks 0 0 7 0 Excess of 7"
+  expect lines(tab).first() == "North Lilac wk 50 12 weeks 0 0 7 0 Excess of 7"
 }
 
 test "closed rows come last, with their unfound fruit lost and any excess flagged" {

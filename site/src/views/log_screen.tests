@@ -7,19 +7,19 @@ with test_tabs
 test "the log lists each day's taps, newest day first" {
   tab = open_farm(farm_with([(aged(north, 10), 30)]), address: "/log")
   expect tab.is_visible("Nothing has been harvested or lost yet.")
-  click_each(tab, ["Shed", "North", "Brown", "Brown"])
+  click_each(tab, ["Shed", "North", "Silver", "Silver"])
   wait(24h)
-  click_each(tab, ["South", "Red", "Scarred", "Log"])
+  click_each(tab, ["South", "Orange", "Scarred", "Log"])
   expect tab.texts(css("tbody tr")) == [
-    "Mar 2, 2027 South Red wk 51 11 weeks Rejected: scarred 1 Take back",
-    "Mar 1, 2027 North Brown wk 52 10 weeks Harvested 2 Take back",
+    "Mar 2, 2027 South Orange wk 51 11 weeks Rejected: scarred 1 Take back",
+    "Mar 1, 2027 North Silver wk 52 10 weeks Harvested 2 Take back",
   ]
   expect tab.texts(css("hgroup b")) == ["3 bunches"]
 }
 
 test "bunches that are taken back hang again, but no more than were counted" {
   tab = open_farm(farm_with([(aged(north, 10), 30)]))
-  click_each(tab, ["North", "Brown", "Brown", "Brown", "Log", in_row("Harvested", "Take back")])
+  click_each(tab, ["North", "Silver", "Silver", "Silver", "Log", in_row("Harvested", "Take back")])
   tab.type("Bunches to take back", each("4", "0"))
   tab.click("Save")
   expect tab.is_visible("Give a number from 1 to 3.")

@@ -20,17 +20,19 @@ fn open_with_order(typed_boxes: Str, ratio: Str) -> BrowserTab {
 
 test "overage, young and rejected bunches don't count toward the order" {
   tab = open_with_order("10", "1.5")
-  click_each(tab, ["North", "Brown", "Brown", "Brown", "Brown", "Scarred", "Blue", "Blue", "Black"])
+  click_each(tab, [
+    "North", "Silver", "Silver", "Silver", "Silver", "Scarred", "Lilac", "Lilac", "Teal",
+  ])
   expect tab.texts(css(".fates div")) == ["For export 3", "Rejected 1", "Overage 2", "Too young 1"]
   expect tab.texts(css(".progress")) == ["4 of 10 boxes"]
   expect tab.count(css(".box.loaded")) == 24 and tab.count(css(".box")) == 60
   expect tab.texts(css(".advice")) == ["4 bunches to go, at 1.50 boxes each. Oldest first:"]
-  expect tab.texts(css(".plan li")) == ["Red wk 51 South 2", "Brown wk 52 North 2"]
+  expect tab.texts(css(".plan li")) == ["Orange wk 51 South 2", "Silver wk 52 North 2"]
 }
 
 test "the order is filled by its last bunch, and Undo opens it again" {
   tab = open_with_order("3", "2")
-  click_each(tab, ["North", "Brown", "Brown"])
+  click_each(tab, ["North", "Silver", "Silver"])
   expect tab.texts(css(".advice")) == ["The order is filled. Tell the cutters to stop."]
   expect tab.texts(css(".progress")) == ["4 of 3 boxes"] and tab.count(css(".box.loaded")) == 60
   tab.click("Undo")
@@ -39,7 +41,7 @@ test "the order is filled by its last bunch, and Undo opens it again" {
 
 test "overage fruit isn't offered to make up a shortfall" {
   tab = open_with_order("15", "1")
-  expect tab.texts(css(".plan li")) == ["Red wk 51 South 2", "Brown wk 52 North 8"]
+  expect tab.texts(css(".plan li")) == ["Orange wk 51 South 2", "Silver wk 52 North 8"]
   expect tab.is_visible("The fields are 5 bunches short at export age.")
 }
 
@@ -52,7 +54,7 @@ test "an order that makes no sense isn't saved" {
 
 test "a new day starts with no order and no count" {
   tab = open_with_order("10", "1")
-  click_each(tab, ["North", "Brown"])
+  click_each(tab, ["North", "Silver"])
   wait(15h)
   expect tab.texts(css(".progress")) == ["0 packed, with no order yet"]
 }

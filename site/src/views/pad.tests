@@ -21,9 +21,9 @@ fn verdict(tab: BrowserTab) -> Text { tab.texts(css(".verdict > *")).join(" | ")
 
 test "a tap on a color takes one bunch off that field's week" {
   tab = open_shed()
-  expect tab.is_disabled("Brown") and tab.is_disabled("Undo") and tab.is_disabled("Scarred")
-  click_each(tab, ["North", "Brown", "Brown"])
-  expect verdict(tab) == "For export | Brown wk 52 | North, 10 weeks old"
+  expect tab.is_disabled("Silver") and tab.is_disabled("Undo") and tab.is_disabled("Scarred")
+  click_each(tab, ["North", "Silver", "Silver"])
+  expect verdict(tab) == "For export | Silver wk 52 | North, 10 weeks old"
   expect hanging(tab) == ["2", "28", "0"]
   tab.click("South")
   expect hanging(tab) == ["0", "20", "0"]
@@ -31,7 +31,7 @@ test "a tap on a color takes one bunch off that field's week" {
 
 test "a reason rejects the last bunch, and can be changed or withdrawn" {
   tab = open_shed()
-  click_each(tab, ["North", "Brown", "Scarred", "Too thin"])
+  click_each(tab, ["North", "Silver", "Scarred", "Too thin"])
   expect verdict(tab).starts_with("Rejected")
   expect tab.texts(css(".defects [aria-pressed=true]")) == ["Too thin"]
   tab.click("Too thin")
@@ -40,33 +40,33 @@ test "a reason rejects the last bunch, and can be changed or withdrawn" {
 
 test "a bunch beyond those tagged is counted, and flagged" {
   tab = open_shed()
-  click_each(tab, ["North", "Red", "Red"])
-  expect verdict(tab) == "For export | Red wk 51 | North, 11 weeks old"
-  tab.click("Red")
-  expect verdict(tab) == "For export | Red wk 51 | North, 11 weeks old | 1 more than tagged"
+  click_each(tab, ["North", "Orange", "Orange"])
+  expect verdict(tab) == "For export | Orange wk 51 | North, 11 weeks old"
+  tab.click("Orange")
+  expect verdict(tab) == "For export | Orange wk 51 | North, 11 weeks old | 1 more than tagged"
 }
 
 test "a color with two unfinished weeks asks, until one is finished" {
   tab = open_shed()
-  click_each(tab, ["South", "Brown"])
+  click_each(tab, ["South", "Silver"])
   expect tab.texts(css(".choice")) == [
-    "Brown wk 40 22 weeks old Overage, so not for the order · 1 hanging",
-    "Brown wk 52 10 weeks old Counts toward the order · 20 hanging",
+    "Silver wk 40 22 weeks old Overage, so not for the order · 1 hanging",
+    "Silver wk 52 10 weeks old Counts toward the order · 20 hanging",
   ]
 
   older = css(".choice", showing: "22 weeks")
   expect tab.is_disabled(older)
   wait(400ms)
   tab.click(older)
-  expect verdict(tab) == "Overage | Brown wk 40 | South, 22 weeks old"
-  tab.click("Brown")
+  expect verdict(tab) == "Overage | Silver wk 40 | South, 22 weeks old"
+  tab.click("Silver")
   expect tab.count(css(".choice")) == 0 and hanging(tab) == ["0", "19", "0"]
 }
 
 test "the question's choices have one width" {
   tab = open_shed()
   tab.resize(each(390, 1280), 800)
-  click_each(tab, ["South", "Brown"])
+  click_each(tab, ["South", "Silver"])
   wait(1s)
   widths = tab.bounding_boxes(css(".choice")).map(box => box.width)
   expect widths.size == 2 and widths[0] == widths[1]
@@ -79,11 +79,11 @@ test "the bunch comes off the week that the clerk picks, and no other" {
     (10, "For export", ["3", "5", "6"]),
   )
   tab = open_farm(farm_with([(aged(south, 10), 7), (aged(south, 34), 3), (aged(south, 22), 5)]))
-  click_each(tab, ["South", "Brown"])
+  click_each(tab, ["South", "Silver"])
   wait(400ms)
   tab.click(css(".choice", showing: "{age} weeks old"))
   expect verdict(tab).starts_with(fate) and verdict(tab).ends_with("South, {age} weeks old")
-  tab.click("Brown")
+  tab.click("Silver")
   expect tab.texts(css(".choice b + small")) == [
     "Overage, so not for the order · {left[0]} hanging",
     "Overage, so not for the order · {left[1]} hanging",
@@ -93,9 +93,9 @@ test "the bunch comes off the week that the clerk picks, and no other" {
 
 test "a question that isn't answered counts nothing" {
   tab = open_shed()
-  click_each(tab, ["South", "Brown"])
+  click_each(tab, ["South", "Silver"])
   wait(400ms)
-  click_each(tab, ["Don't count it", "Brown"])
+  click_each(tab, ["Don't count it", "Silver"])
   wait(400ms)
   tab.press("enter")
   tab.press("escape")
@@ -104,17 +104,17 @@ test "a question that isn't answered counts nothing" {
 
 test "Undo takes bunches back one by one, even after a reload" {
   tab = open_shed()
-  click_each(tab, ["North", "Red", "Brown", "Scarred"])
+  click_each(tab, ["North", "Orange", "Silver", "Scarred"])
   tab.reload()
   tab.click("Undo")
-  expect tab.is_visible("Took back one bunch: Brown, North.") and hanging(tab) == ["1", "30", "0"]
+  expect tab.is_visible("Took back one bunch: Silver, North.") and hanging(tab) == ["1", "30", "0"]
   tab.click("Undo")
   expect hanging(tab) == ["2", "30", "0"] and tab.is_disabled("Undo")
 }
 
 test "two tabs count into the same tally" {
   (first, second) = (open_shed(), open_tab("/"))
-  for target in ["North", "Brown", "Brown"] {
+  for target in ["North", "Silver", "Silver"] {
     first.click(target)
     second.click(target)
   }
@@ -125,23 +125,23 @@ test "two tabs count into the same tally" {
 test "a page that's left open into a new week ages every ribbon" {
   set_time_limit(120s)
   tab = open_shed()
-  click_each(tab, ["North", "Red"])
+  click_each(tab, ["North", "Orange"])
   wait(24h * 7)
   expect verdict(tab) == "Waiting for a bunch."
-  tab.click("Red")
-  expect verdict(tab) == "Overage | Red wk 51 | North, 12 weeks old"
+  tab.click("Orange")
+  expect verdict(tab) == "Overage | Orange wk 51 | North, 12 weeks old"
 }
 
 test "each ribbon shows its age, under the right heading" {
   tab = open_shed()
-  expect tab.texts(css(".export button")) == ["Red 11 wk", "Brown 10 wk", "Yellow 9 wk"]
-  expect tab.texts(css(".overage button")).last() == "Blue 12 wk"
-  expect tab.texts(css(".young button")).first() == "Black 8 wk"
+  expect tab.texts(css(".export button")) == ["Orange 11 wk", "Silver 10 wk", "Pink 9 wk"]
+  expect tab.texts(css(".overage button")).last() == "Lilac 12 wk"
+  expect tab.texts(css(".young button")).first() == "Teal 8 wk"
 }
 
 test "an answer counts nothing once another tab has emptied the farm" {
   tab = open_shed()
-  click_each(tab, ["South", "Brown"])
+  click_each(tab, ["South", "Silver"])
   click_each(open_tab("/farm"), ["Start an empty farm", "Replace"])
   wait(400ms)
   click_each(tab, [css(".choice", showing: "10 weeks"), "Log"])
@@ -154,7 +154,7 @@ test "a tap counts nothing for a field that was removed while its tab was frozen
   tab.click("South")
   saved.remove_field(south)
   store_farm(tab, saved, is_heard: false)
-  tab.click("Brown")
+  tab.click("Silver")
   expect tab.is_visible("Choose a field first.") and verdict(tab) == "Waiting for a bunch."
   tab.click("Log")
   expect tab.is_visible("Nothing has been harvested or lost yet.")
@@ -167,7 +167,7 @@ test "a tap for a removed field isn't put down to the next field that's added" {
   saved.remove_field(south)
   saved.add_field("East")
   store_farm(tab, saved, is_heard: each(true, false))
-  tab.press("n")
+  tab.press("s")
   tab.click("Log")
   expect tab.is_visible("Nothing has been harvested or lost yet.")
 }

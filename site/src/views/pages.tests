@@ -4,14 +4,12 @@ import test_tabs { BrowserTab, css, open_tab }
 import time { Date }
 import ../calendar { Calendar }
 import ../rules/farm { Farm }
-import ../rules/helpers { cycle_from, leftover_farm, norte_farm, now }
-import ../rules/ribbons { Ribbon }
+import ../rules/helpers { leftover_farm, norte_farm }
 
-// Opens the page on this farm, with these colors for these ages:
+// A farm has the usual colors, unless its test changes them. These are their ages in weeks:
 //
-//     13 and 1  White      10 and 22  Brown
-//     12 and 0  Blue        9         Yellow
-//     11        Red         8         Black
+//     13 and 1  Green      11 and 23  Orange     9  Pink
+//     12 and 0  Lilac      10 and 22  Silver     8  Teal
 pub fn open_farm(saved: Farm, address: Str = "/") -> BrowserTab {
   tab = open_tab(address)
   store_farm(tab, saved)
@@ -19,24 +17,22 @@ pub fn open_farm(saved: Farm, address: Str = "/") -> BrowserTab {
   tab
 }
 
-// Opens the page on `norte_farm`, with its own colors.
+// Opens the page on `norte_farm`.
 pub fn open_norte(address: Str = "/") -> BrowserTab {
   tab = open_tab(address)
   tab.store(:unsent, "farm", json.encode(norte_farm()))
   tab
 }
 
-// Opens the page on `leftover_farm`, with its own colors.
+// Opens the page on `leftover_farm`.
 pub fn open_leftovers(address: Str = "/", closed: [Int] = [23, 12]) -> BrowserTab {
   tab = open_tab(address)
   tab.store(:unsent, "farm", json.encode(leftover_farm(closed: closed)))
   tab
 }
 
-// Saves a farm with the colors of `open_farm`, as another tab would. A tab that's frozen doesn't
-// hear of it.
-pub fn store_farm(tab: BrowserTab, take saved: Farm, is_heard: Bool = true) {
-  saved.change_colors(none, cycle_from(now - 13, Ribbon.all))
+// Saves a farm as another tab would. A tab that's frozen doesn't hear of it.
+pub fn store_farm(tab: BrowserTab, saved: Farm, is_heard: Bool = true) {
   tab.store(:unsent, "farm", json.encode(saved), is_heard: is_heard)
 }
 

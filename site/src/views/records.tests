@@ -19,7 +19,7 @@ test "a visitor leaves the sample, sets up a farm and counts its first bunch" {
 
 test "a backup moves the farm to another browser" {
   tab = open_farm(farm_with([(aged(north, 10), 30)]))
-  click_each(tab, ["North", "Brown", "Farm", "Download a backup"])
+  click_each(tab, ["North", "Silver", "Farm", "Download a backup"])
   other = open_tab("/farm", browser: "office")
   choose_file(other, tab.downloads()[0].body)
   click_each(other, ["Replace", "Ledger"])
@@ -61,7 +61,7 @@ test "agreeing to replace the sample doesn't erase a farm that another tab has b
 test "a count that can't be saved is reported, and is still in a backup" {
   tab = open_farm(farm_with([]))
   tab.set_storage_full(true)
-  click_each(tab, ["North", "Brown", "Brown", "Farm", "Download a backup"])
+  click_each(tab, ["North", "Silver", "Silver", "Farm", "Download a backup"])
   expect tab.has_text(role(:alert), "couldn't save")
   expect backup.read(tab.downloads()[0].text())?.recent.size == 2
 }

@@ -20,19 +20,19 @@ test "the field with most overdue fruit comes first, with its oldest ribbon on t
   expect tab.is_visible("Mar 1, 2027: 6 bunches overdue, and 40 that will be on Monday.")
   expect tab.texts(css(".heading")) == ["South 5 overdue", "North 1 overdue"]
   expect tab.texts(css(".lots li")) == [
-    "White wk 49 2 bunches 13 weeks old Write off",
-    "Blue wk 50 3 bunches 12 weeks old Write off",
-    "Blue wk 50 1 bunch 12 weeks old Write off",
-    "Red wk 51 40 bunches Cut by Sunday to export",
+    "Green wk 49 2 bunches 13 weeks old Write off",
+    "Lilac wk 50 3 bunches 12 weeks old Write off",
+    "Lilac wk 50 1 bunch 12 weeks old Write off",
+    "Orange wk 51 40 bunches Cut by Sunday to export",
   ]
-  expect tab.count(css(".bunch")) == 6 and tab.count(css(".bunch[data-ribbon=white]")) == 2
+  expect tab.count(css(".bunch")) == 6 and tab.count(css(".bunch[data-ribbon=green]")) == 2
 }
 
 test "an overdue bunch that reaches the shed is no longer searched for" {
   tab = open_search()
   tab.click("Shed")
   expect tab.texts(css(".summary span")) == ["South: 5", "North: 1"]
-  click_each(tab, ["North", "Blue"])
+  click_each(tab, ["North", "Lilac"])
   expect tab.texts(css(".summary span")) == ["South: 5"]
   tab.click("Where to search")
   expect tab.texts(css(".heading")) == ["South 5 overdue", "North None overdue"]

@@ -4,8 +4,8 @@ import ./pages { click_each, open_farm, stored_farm }
 
 with test_tabs
 
-const this_week = "Blue, week 9, from Mar 1, 2027"
-const earlier_week = "Red, week 51, from Dec 14, 2026"
+const this_week = "Lilac, week 9, from Mar 1, 2027"
+const earlier_week = "Orange, week 51, from Dec 14, 2026"
 
 fn open_sheet() -> BrowserTab {
   tab = open_farm(farm_with([]), address: "/ledger")
@@ -25,8 +25,8 @@ test "a mistyped figure has to be corrected before another week is chosen" {
   tab.type("North", "70")
   tab.click("Save")
   expect tab.texts(css("tbody tr")) == [
-    "North Red wk 51 11 weeks 70 0 0 70 Cut by Sunday",
-    "North Blue wk 9 0 weeks 120 0 0 120 Growing",
+    "North Orange wk 51 11 weeks 70 0 0 70 Cut by Sunday",
+    "North Lilac wk 9 0 weeks 120 0 0 120 Growing",
   ]
 }
 
