@@ -1,4 +1,3 @@
-import json
 import test_tabs { css, open_blank_tab, open_tab, role, wait }
 import ./rules/backup
 import ./rules/closing
@@ -8,7 +7,7 @@ import ./rules/journal { Event, Line, Lot }
 import ./rules/ribbons { Cycle }
 import ./rules/shed
 import ./rules/weeks { Week, monday_of }
-import ./views/pages { choose_file }
+import ./views/pages { choose_file, open_farm }
 
 with test_tabs
 
@@ -47,9 +46,8 @@ test "with 20 fields, a phone shows the chosen one, the ribbons and the last bun
   set_time_limit(120s)
   (name, colors, is_sample) =
     each(("Lote", 8, false), ("Hacienda La Esperanza", 8, false), ("Las Palmas", 12, true))
-  tab = open_tab("/")
+  tab = open_farm(Farm { ..large_farm(name, colors), is_sample })
   tab.resize(390, 800)
-  tab.store(:unsent, "farm", json.encode(Farm { ..large_farm(name, colors), is_sample }))
   tab.click("{name} 20")
   reasons = tab.bounding_box(css(".defects"))
   tab.click("Silver")
@@ -78,9 +76,8 @@ test "with 20 fields and 30 bunches, a phone shows Wrong field's buttons and how
   set_time_limit(120s)
   var saved = large_farm("Hacienda La Esperanza", 8)
   for _ in 0..30 { shed.count_bunch(edit saved, aged(north, 10), today) }
-  tab = open_tab("/")
+  tab = open_farm(saved)
   tab.resize(390, 800)
-  tab.store(:unsent, "farm", json.encode(saved))
   tab.click("Wrong field")
   tab.type("How many to move", "30")
   wait(1s)

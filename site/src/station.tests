@@ -1,7 +1,7 @@
 // A tablet that sleeps from Sunday into Monday. The date changes, and none of its timers run.
-import test_tabs { BrowserTab, css, open_tab, role, wait }
+import test_tabs { BrowserTab, css, role, wait }
 import ./rules/helpers { aged, date, farm_with, north, now, south }
-import ./views/pages { FakeCalendar, click_each, store_farm, stored_farm }
+import ./views/pages { FakeCalendar, click_each, open_farm, store_farm, stored_farm }
 
 const sunday = date("2027-02-28")
 const monday = date("2027-03-01")
@@ -9,10 +9,9 @@ const monday = date("2027-03-01")
 with test_tabs, Calendar = FakeCalendar { day: sunday }
 
 // Lilac is 11 weeks old on Sunday, and overage on Monday. In South it could mean two weeks.
-// The tab isn't reloaded, since a page that's unloading panics when it calls the fake.
+// These tests don't reload, since a page that's unloading panics when it calls the fake.
 fn open_on_sunday() -> BrowserTab {
-  tab = open_tab("/")
-  store_farm(tab, farm_with([(aged(north, 12), 5), (aged(south, 12), 5), (aged(south, 24), 1)]))
+  tab = open_farm(farm_with([(aged(north, 12), 5), (aged(south, 12), 5), (aged(south, 24), 1)]))
   tab.click("North")
   tab
 }

@@ -5,7 +5,7 @@ import ../rules/closing
 import ../rules/farm { Farm }
 import ../rules/helpers { aged, farm_with, north, now, today }
 import ../rules/shed
-import ./pages { choose_file, open_farm }
+import ./pages { choose_file, open_farm, store_text, stored_text }
 
 with test_tabs
 
@@ -61,20 +61,20 @@ fn lead_up_to(way: Way) -> (BrowserTab, Text) {
 test "a change is either saved, or else asked about before a reload" {
   (tab, last) = lead_up_to(Way.all[each(0..Way.all.size)])
   is_full = each(true, false)
-  before = tab.stored(:unsent, "farm")
+  before = stored_text(tab)
   tab.set_storage_full(is_full)
   take_step(tab, last)
   tab.click(role(:link, "Forecast"))
-  expect (tab.stored(:unsent, "farm") == before) == is_full and tab.browser_messages() == []
+  expect (stored_text(tab) == before) == is_full and tab.browser_messages() == []
   tab.reload()
   expect tab.browser_messages() == (if is_full { ["Leave site?"] } else { [] })
 }
 
 test "no change replaces records that have become unreadable" {
   (tab, last) = lead_up_to(Way.all[each(0..Way.all.size)])
-  tab.store(:unsent, "farm", "damaged", is_heard: false)
+  store_text(tab, "damaged", is_heard: false)
   take_step(tab, last)
-  expect tab.stored(:unsent, "farm") == "damaged"
+  expect stored_text(tab) == "damaged"
   expect tab.has_text(role(:alert), "couldn't be read")
 }
 
@@ -83,15 +83,15 @@ fn restored_elsewhere() -> Text? {
   other = open_tab("/farm", browser: "office")
   choose_file(other, backup.write(busy_farm()))
   other.click("Replace")
-  other.stored(:unsent, "farm")
+  stored_text(other)
 }
 
 test "no change reaches a farm that its tab hasn't heard of" {
   (tab, last) = lead_up_to(Way.all[each(0..Way.all.size)])
   restored = restored_elsewhere()
-  tab.store(:unsent, "farm", restored, is_heard: false)
+  store_text(tab, restored, is_heard: false)
   take_step(tab, last)
-  expect tab.stored(:unsent, "farm") == restored
+  expect stored_text(tab) == restored
 }
 
 test "no dialog that was opened for one farm changes the next" {
@@ -102,7 +102,7 @@ test "no dialog that was opened for one farm changes the next" {
     )
   )
   restored = restored_elsewhere()
-  tab.store(:unsent, "farm", restored)
+  store_text(tab, restored)
   expect tab.has_text(css("dialog .alert"), "Another tab has replaced the farm")
   if last is "Save" | "Move" | "Record loss" | "Close 1 ribbon" {
     expect tab.is_disabled(last)
@@ -110,5 +110,5 @@ test "no dialog that was opened for one farm changes the next" {
     take_step(tab, last)
   }
 
-  expect tab.stored(:unsent, "farm") == restored
+  expect stored_text(tab) == restored
 }

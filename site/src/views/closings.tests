@@ -3,7 +3,9 @@ import test_tabs { BrowserTab, css, in_row, open_tab, role }
 import ../rules/ages { Ages }
 import ../rules/backup
 import ../rules/helpers { aged, leftover_farm, loma, north, now, today }
-import ./pages { choose_file, click_each, open_leftovers, stored_farm }
+import ./pages {
+  choose_file, click_each, open_farm, open_leftovers, open_text, store_farm, stored_farm,
+}
 
 with test_tabs
 
@@ -96,7 +98,7 @@ test "no ribbon is closed that wasn't asked about, or that's no longer overage" 
   changed.set_tagged(aged(north, 30), 5)
   changed.ages = Ages { last: 12 }
   is_heard = each(true, false)
-  tab.store(:unsent, "farm", json.encode(changed), is_heard: is_heard)
+  store_farm(tab, changed, is_heard: is_heard)
   tab.click(if is_heard { "Close 1 ribbon" } else { "Close 2 ribbons" })
   expect closed_ages(tab) == [23]
   expect tab.is_visible("The records have just changed, so not everything was closed.") != is_heard
@@ -113,9 +115,7 @@ test "a change of colors closes and reopens nothing" {
 test "a save from before closings opens with nothing closed" {
   earlier = json.encode(leftover_farm()).replace(`,"closings":[]`, "")
   expect not earlier.contains("closings")
-  tab = open_tab("/recovery")
-  tab.store(:unsent, "farm", earlier)
-  tab.reload()
+  tab = open_text(earlier, address: "/recovery")
   expect ribbons(tab).size == 2 and ribbons(tab).all(row => row.contains("Open Close"))
 }
 
@@ -124,8 +124,7 @@ test "a closed ribbon whose records are all gone can still be reopened" {
   saved.set_tagged(aged(loma, 30), 5)
   _ = closing.close(edit saved, [now - 30], today)
   saved.set_tagged(aged(loma, 30), 0)
-  tab = open_tab("/recovery")
-  tab.store(:unsent, "farm", json.encode(saved))
+  tab = open_farm(saved, address: "/recovery")
   expect tab.texts(css(".report tbody tr")).last() == "Whole farm – 0 0 0 0 0"
   tab.click("Reopen week 32")
   expect closed_ages(tab) == [] and ribbons(tab).size == 2

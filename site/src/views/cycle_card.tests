@@ -1,14 +1,13 @@
-import json
 import test_tabs { BrowserTab, css, in_row, open_tab, role, wait }
 import ../calendar { Calendar }
-import ../rules/helpers { cycle_from, date, farm_with, now, shed_farm, today }
+import ../rules/helpers { cycle_from, date, farm_with, norte_farm, now, shed_farm, today }
 import ../rules/ribbons { Ribbon }
-import ./pages { FakeCalendar, choose_file, click_each, open_farm, open_norte, stored_farm, wake }
+import ./pages { FakeCalendar, choose_file, click_each, open_farm, store_farm, stored_farm, wake }
 
 with test_tabs
 
 fn open_colors() -> BrowserTab {
-  tab = open_norte(address: "/farm")
+  tab = open_farm(norte_farm(), address: "/farm")
   tab.click("Change colors")
   tab
 }
@@ -183,8 +182,7 @@ test "Farm shows the coming colors, and when each change begins" {
 }
 
 fn drop_green_next_week() -> BrowserTab {
-  tab = open_tab("/farm")
-  tab.store(:unsent, "farm", json.encode(shed_farm()))
+  tab = open_farm(shed_farm(), address: "/farm")
   tab.click("Change colors")
   tab.type("First week", next_week)
   click_each(tab, [role(:checkbox, "Green"), "Save", "Change colors"])
@@ -225,7 +223,7 @@ test "a change that another tab has just saved isn't removed until the dialog ha
   var planned = stored_farm(tab)
   planned.change_colors(now + 1, cycle_from(now + 1, [:red, :blue, :white, :green]))
   is_heard = each(true, false)
-  tab.store(:unsent, "farm", json.encode(planned), is_heard: is_heard)
+  store_farm(tab, planned, is_heard: is_heard)
   if not is_heard {
     tab.click("Save")
     expect stored_farm(tab) == planned
@@ -243,8 +241,7 @@ test "the dialog names each change that would go, and no earlier one" {
     saved.change_colors(first, cycle_from(first, [:red, :blue, :white, color]))
   }
 
-  tab = open_tab("/farm")
-  tab.store(:unsent, "farm", json.encode(saved))
+  tab = open_farm(saved, address: "/farm")
   tab.click("Change colors")
   expect displaced(tab) == [week_10_removed]
   tab.type("First week", "Week 8, from Feb 22, 2027")

@@ -1,11 +1,10 @@
-import json
 import test_tabs { BrowserTab, css, open_tab, role, wait }
 import ../calendar { Calendar }
 import ../rules/backup
 import ../rules/farm { Bunches }
 import ../rules/helpers { aged, date, farm_with, line_for, north, south, steady_farm, today }
 import ./pages {
-  FakeCalendar, choose_file, click_each, open_farm, open_leftovers, stored_farm, wake,
+  FakeCalendar, choose_file, click_each, open_farm, open_leftovers, store_farm, stored_farm, wake,
 }
 
 with test_tabs
@@ -95,12 +94,6 @@ test "a band's label is whole, with its comma, or doesn't show" {
   for i, label in labels { expect label.width <= max(bands[i].width, 1.0) }
 }
 
-fn open_steady() -> BrowserTab {
-  tab = open_tab("/forecast")
-  tab.store(:unsent, "farm", json.encode(steady_farm()))
-  tab
-}
-
 fn change_ages(tab: BrowserTab, youngest: Int, oldest: Int, ruled_out_under: Int = 0) {
   click_each(tab, ["Farm", "Change ages"])
   tab.type("Youngest for export", "{youngest}")
@@ -115,7 +108,7 @@ const since_the_change = "The export ages were changed, and no recent ribbon has
   + "under the new ones. So this supposes an even cut at each export age, and no more losses."
 
 test "saving the same export ages, or ruling out young fruit, leaves the forecast alone" {
-  tab = open_steady()
+  tab = open_farm(steady_farm(), address: "/forecast")
   expect ten_weeks(tab) == "197 199 199 199 199 199 199 199 199 199"
   for ruled_out_under in [0, 4] {
     change_ages(tab, 9, 11, ruled_out_under: ruled_out_under)
@@ -125,7 +118,7 @@ test "saving the same export ages, or ruling out young fruit, leaves the forecas
 }
 
 test "raising the export ages keeps the hanging fruit, after a reload and in a backup" {
-  tab = open_steady()
+  tab = open_farm(steady_farm(), address: "/forecast")
   change_ages(tab, 12, 14)
   expect ten_weeks(tab) == "0 0 26 193 200 200 200 200 200 200"
   tab.reload()
@@ -140,20 +133,20 @@ test "raising the export ages keeps the hanging fruit, after a reload and in a b
 }
 
 test "lowering the export ages keeps the hanging fruit" {
-  tab = open_steady()
+  tab = open_farm(steady_farm(), address: "/forecast")
   change_ages(tab, 8, 10)
   expect ten_weeks(tab) == "359 200 200 200 200 200 200 200 200 134"
 }
 
 test "the forecast learns again from the first ribbon that was too young for both sets of ages"
     with Calendar = FakeCalendar { day: today } {
-  tab = open_steady()
+  tab = open_farm(steady_farm(), address: "/forecast")
   change_ages(tab, 10, 12)
   var later = stored_farm(tab)
   teal = aged(north, 8)
   later.journal.add(line_for(teal, :passed, days_ago: -14), 150)
   later.journal.add(line_for(teal, :lost(:wind), days_ago: -14), 50)
-  tab.store(:unsent, "farm", json.encode(later))
+  store_farm(tab, later)
   Calendar.day = date("2027-03-29")
   wake(tab)
   expect tab.texts(css(".basis")) == [since_the_change] and ten_weeks(tab).starts_with("199 ")
@@ -167,7 +160,7 @@ test "the forecast learns again from the first ribbon that was too young for bot
 }
 
 test "the dialog for the ages says what a change does to the forecast" {
-  tab = open_steady()
+  tab = open_farm(steady_farm(), address: "/forecast")
   click_each(tab, ["Farm", "Change ages"])
   expect tab.has_text(css("dialog"), "the forecast supposes an even cut")
 }

@@ -1,8 +1,7 @@
-import json
 import test_tabs { BrowserTab, css, open_tab }
 import ../rules/closing
 import ../rules/helpers { aged, cycle_from, farm_with, north, now, today }
-import ./pages { click_each, open_leftovers, stored_farm }
+import ./pages { click_each, open_farm, open_leftovers, stored_farm }
 
 with test_tabs
 
@@ -43,8 +42,7 @@ test "Found late works by keyboard, oldest week first, and the keys go on counti
   var saved = farm_with([(aged(north, 10), 9), (aged(north, 18), 2), (aged(north, 26), 1)])
   saved.change_colors(none, cycle_from(now - 10, [:red, :blue, :white, :green]))
   _ = closing.close(edit saved, [now - 18, now - 26], today)
-  tab = open_tab("/")
-  tab.store(:unsent, "farm", json.encode(saved))
+  tab = open_farm(saved)
   for key in ["f", "1", "r"] { tab.press(key) }
   if each(true, false) { tab.press("f") } else { tab.press_in("Found late", "enter") }
   expect tab.texts(css(".choice b")) == ["26 weeks old", "18 weeks old"]

@@ -1,10 +1,9 @@
 // Where the page's passing messages lie, however many come.
-import json
 import test_tabs { BrowserTab, css, open_blank_tab, role, wait }
 import ../rules/closing
 import ../rules/farm { Farm }
 import ../rules/helpers { aged, north, now, shed_farm, south, today }
-import ./pages { click_each, stored_farm }
+import ./pages { click_each, store_farm, stored_farm }
 
 with test_tabs
 
@@ -13,7 +12,7 @@ fn open_on_touch_screen(saved: Farm, width: Int, height: Int) -> BrowserTab {
   tab.add_touch_screen()
   tab.visit("/")
   tab.resize(width, height)
-  tab.store(:unsent, "farm", json.encode(saved))
+  store_farm(tab, saved)
   tab
 }
 
@@ -76,12 +75,12 @@ test "no message covers a button of the shed's, and the latest refusal is seen" 
   for edition in 0..12 {
     tab.press("1")
     replaced = Farm { ..stored_farm(tab), edition: "{edition}" }
-    tab.store(:unsent, "farm", json.encode(replaced), is_heard: false)
+    store_farm(tab, replaced, is_heard: false)
     tab.press("o")
   }
 
   tab.press("m")
-  tab.store(:unsent, "farm", json.encode(Farm { ..stored_farm(tab), recent: [] }), is_heard: false)
+  store_farm(tab, Farm { ..stored_farm(tab), recent: [] }, is_heard: false)
   click_each(tab, [role(:radio, "Norte"), "Move"])
   for key in ["2", "o", "o", "o", "z", "z", "z"] { tab.press(key) }
   expect tab.count(css(".toast[data-kind=error]")) == 13

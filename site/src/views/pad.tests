@@ -1,16 +1,18 @@
 import test_tabs { BrowserTab, css, open_tab, wait }
-import ../rules/helpers { aged, farm_with, north, south }
-import ./pages { click_each, open_farm, open_norte, store_farm }
+import ../rules/farm { Farm }
+import ../rules/helpers { aged, farm_with, norte_farm, north, south }
+import ./pages { click_each, open_farm, store_farm, store_text, stored_text }
 
 with test_tabs
 
-fn open_shed() -> BrowserTab {
-  open_farm(farm_with([
+// Silver could mean two weeks in South.
+fn pad_farm() -> Farm {
+  farm_with([
     (aged(north, 11), 2),
     (aged(north, 10), 30),
     (aged(south, 10), 20),
     (aged(south, 22), 1),
-  ]))
+  ])
 }
 
 fn hanging(tab: BrowserTab) -> List<Text> {
@@ -20,7 +22,7 @@ fn hanging(tab: BrowserTab) -> List<Text> {
 fn verdict(tab: BrowserTab) -> Text { tab.texts(css(".verdict > *")).join(" | ") }
 
 test "a tap on a color takes one bunch off that field's week" {
-  tab = open_shed()
+  tab = open_farm(pad_farm())
   expect tab.is_disabled("Silver") and tab.is_disabled("Undo") and tab.is_disabled("Scarred")
   click_each(tab, ["North", "Silver", "Silver"])
   expect verdict(tab) == "For export | Silver wk 52 | North, 10 weeks old"
@@ -30,7 +32,7 @@ test "a tap on a color takes one bunch off that field's week" {
 }
 
 test "a reason rejects the last bunch, and can be changed or withdrawn" {
-  tab = open_shed()
+  tab = open_farm(pad_farm())
   click_each(tab, ["North", "Silver", "Scarred", "Too thin"])
   expect verdict(tab).starts_with("Rejected")
   expect tab.texts(css(".defects [aria-pressed=true]")) == ["Too thin"]
@@ -39,7 +41,7 @@ test "a reason rejects the last bunch, and can be changed or withdrawn" {
 }
 
 test "a bunch beyond those tagged is counted, and flagged" {
-  tab = open_shed()
+  tab = open_farm(pad_farm())
   click_each(tab, ["North", "Orange", "Orange"])
   expect verdict(tab) == "For export | Orange wk 51 | North, 11 weeks old"
   tab.click("Orange")
@@ -47,7 +49,7 @@ test "a bunch beyond those tagged is counted, and flagged" {
 }
 
 test "a color with two unfinished weeks asks, until one is finished" {
-  tab = open_shed()
+  tab = open_farm(pad_farm())
   click_each(tab, ["South", "Silver"])
   expect tab.texts(css(".choice")) == [
     "Silver wk 40 22 weeks old Overage, so not for the order · 1 hanging",
@@ -64,7 +66,7 @@ test "a color with two unfinished weeks asks, until one is finished" {
 }
 
 test "the question's choices have one width" {
-  tab = open_shed()
+  tab = open_farm(pad_farm())
   tab.resize(each(390, 1280), 800)
   click_each(tab, ["South", "Silver"])
   wait(1s)
@@ -92,7 +94,7 @@ test "the bunch comes off the week that the clerk picks, and no other" {
 }
 
 test "a question that isn't answered counts nothing" {
-  tab = open_shed()
+  tab = open_farm(pad_farm())
   click_each(tab, ["South", "Silver"])
   wait(400ms)
   click_each(tab, ["Don't count it", "Silver"])
@@ -103,7 +105,7 @@ test "a question that isn't answered counts nothing" {
 }
 
 test "Undo takes bunches back one by one, even after a reload" {
-  tab = open_shed()
+  tab = open_farm(pad_farm())
   click_each(tab, ["North", "Orange", "Silver", "Scarred"])
   tab.reload()
   tab.click("Undo")
@@ -113,7 +115,7 @@ test "Undo takes bunches back one by one, even after a reload" {
 }
 
 test "two tabs count into the same tally" {
-  (first, second) = (open_shed(), open_tab("/"))
+  (first, second) = (open_farm(pad_farm()), open_tab("/"))
   for target in ["North", "Silver", "Silver"] {
     first.click(target)
     second.click(target)
@@ -124,7 +126,7 @@ test "two tabs count into the same tally" {
 
 test "a page that's left open into a new week ages every ribbon" {
   set_time_limit(120s)
-  tab = open_shed()
+  tab = open_farm(pad_farm())
   click_each(tab, ["North", "Orange"])
   wait(24h * 7)
   expect verdict(tab) == "Waiting for a bunch."
@@ -133,14 +135,14 @@ test "a page that's left open into a new week ages every ribbon" {
 }
 
 test "each ribbon shows its age, under the right heading" {
-  tab = open_shed()
+  tab = open_farm(pad_farm())
   expect tab.texts(css(".export button")) == ["Orange 11 wk", "Silver 10 wk", "Pink 9 wk"]
   expect tab.texts(css(".overage button")).last() == "Lilac 12 wk"
   expect tab.texts(css(".young button")).first() == "Teal 8 wk"
 }
 
 test "an answer counts nothing once another tab has emptied the farm" {
-  tab = open_shed()
+  tab = open_farm(pad_farm())
   click_each(tab, ["South", "Silver"])
   click_each(open_tab("/farm"), ["Start an empty farm", "Replace"])
   wait(400ms)
@@ -173,7 +175,7 @@ test "a tap for a removed field isn't put down to the next field that's added" {
 }
 
 test "a field has to be chosen again once another tab has replaced the farm" {
-  tab = open_norte()
+  tab = open_farm(norte_farm())
   tab.click("Norte")
   click_each(open_tab("/farm"), ["Load the sample", "Replace"])
   expect tab.is_visible("Choose a field first.") and tab.is_disabled("Silver")
@@ -182,13 +184,13 @@ test "a field has to be chosen again once another tab has replaced the farm" {
 }
 
 test "a tap in a tab that hasn't heard of the new farm counts nothing" {
-  tab = open_norte()
+  tab = open_farm(norte_farm())
   tab.click("Norte")
   other = open_tab("/farm", browser: "office")
   click_each(other, ["Load the sample", "Replace"])
-  sample = other.stored(:unsent, "farm")
-  tab.store(:unsent, "farm", sample, is_heard: false)
+  sample = stored_text(other)
+  store_text(tab, sample, is_heard: false)
   tab.click("Silver")
-  expect tab.stored(:unsent, "farm") == sample and tab.is_visible("Choose a field first.")
+  expect stored_text(tab) == sample and tab.is_visible("Choose a field first.")
   expect tab.is_visible("Another tab has replaced the farm, so that wasn't recorded.")
 }

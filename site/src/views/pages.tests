@@ -4,7 +4,7 @@ import test_tabs { BrowserTab, css, open_tab }
 import time { Date }
 import ../calendar { Calendar }
 import ../rules/farm { Farm }
-import ../rules/helpers { leftover_farm, norte_farm }
+import ../rules/helpers { leftover_farm, today }
 
 // A farm has the usual colors, unless its test changes them. These are their ages in weeks:
 //
@@ -13,32 +13,35 @@ import ../rules/helpers { leftover_farm, norte_farm }
 pub fn open_farm(saved: Farm, address: Str = "/") -> BrowserTab {
   tab = open_tab(address)
   store_farm(tab, saved)
-  tab.reload()
   tab
 }
 
-// Opens the page on `norte_farm`.
-pub fn open_norte(address: Str = "/") -> BrowserTab {
-  tab = open_tab(address)
-  tab.store(:unsent, "farm", json.encode(norte_farm()))
-  tab
-}
-
-// Opens the page on `leftover_farm`.
 pub fn open_leftovers(address: Str = "/", closed: [Int] = [23, 12]) -> BrowserTab {
+  open_farm(leftover_farm(closed: closed), address: address)
+}
+
+// Loads the page afresh on saved text, which needn't be a farm.
+pub fn open_text(saved: Str, address: Str = "/") -> BrowserTab {
   tab = open_tab(address)
-  tab.store(:unsent, "farm", json.encode(leftover_farm(closed: closed)))
+  store_text(tab, saved)
+  tab.reload()
   tab
 }
 
 // Saves a farm as another tab would. A tab that's frozen doesn't hear of it.
 pub fn store_farm(tab: BrowserTab, saved: Farm, is_heard: Bool = true) {
-  tab.store(:unsent, "farm", json.encode(saved), is_heard: is_heard)
+  store_text(tab, json.encode(saved), is_heard: is_heard)
+}
+
+pub fn store_text(tab: BrowserTab, saved: Str?, is_heard: Bool = true) {
+  tab.store(:unsent, "farm", saved, is_heard: is_heard)
 }
 
 pub fn stored_farm(tab: BrowserTab) -> Farm {
-  json.decode<Farm>(tab.stored(:unsent, "farm") else panic("nothing is saved"))
+  json.decode<Farm>(stored_text(tab) else panic("nothing is saved"))
 }
+
+pub fn stored_text(tab: BrowserTab) -> Text? { tab.stored(:unsent, "farm") }
 
 pub fn click_each(tab: BrowserTab, targets: [Str]) {
   for target in targets { tab.click(target) }

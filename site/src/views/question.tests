@@ -1,9 +1,8 @@
-import json
-import test_tabs { css, open_tab, role, wait }
+import test_tabs { css, role, wait }
 import ../rules/ages { Ages }
 import ../rules/closing
 import ../rules/helpers { aged, now, shed_farm, south, today }
-import ./pages { click_each }
+import ./pages { click_each, open_farm }
 
 with test_tabs
 
@@ -21,8 +20,7 @@ test "each choice of a week says what then becomes of the bunch, whatever asks" 
   if is_late { _ = closing.close(edit saved, [now - 23], today) }
   saved.change_ages(Ages { first, last }, now)
 
-  tab = open_tab("/")
-  tab.store(:unsent, "farm", json.encode(saved))
+  tab = open_farm(saved)
   click_each(tab, [if asker is :move | :rejected_move { "Norte" } else { "Sur" }, "Orange"])
   if asker is :rejected_move | :rejected_found_late { tab.click("Scarred") }
   match asker {

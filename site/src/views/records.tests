@@ -1,6 +1,8 @@
 import test_tabs { BrowserTab, css, open_tab, role }
 import ../rules/helpers { aged, farm_with, line_for, norte_farm, north, south }
-import ./pages { choose_file, click_each, open_farm, open_norte, store_farm, stored_farm }
+import ./pages {
+  choose_file, click_each, open_farm, open_text, store_farm, store_text, stored_farm, stored_text,
+}
 
 with test_tabs
 
@@ -67,7 +69,7 @@ test "a count that can't be saved is reported, and is still in a backup" {
 }
 
 fn count_two_unsaved() -> BrowserTab {
-  tab = open_norte()
+  tab = open_farm(norte_farm())
   tab.set_storage_full(true)
   click_each(tab, ["Norte", "Orange", "Orange", "Farm"])
   tab.back()
@@ -96,14 +98,14 @@ test "a tab with unsaved taps stops counting once another has replaced the farm"
   tab.set_storage_full(false)
   other = open_tab("/farm", browser: "office")
   click_each(other, ["Load the sample", "Replace"])
-  sample = other.stored(:unsent, "farm")
+  sample = stored_text(other)
   is_heard = each(true, false)
-  tab.store(:unsent, "farm", sample, is_heard: is_heard)
+  store_text(tab, sample, is_heard: is_heard)
   if not is_heard { tab.click("Orange") }
   expect tab.is_disabled("Orange") and tab.has_text(css("main > .alert"), "replaced the farm")
   click_each(tab, ["Farm", "Download a backup"])
   expect backup.read(tab.downloads()[0].text())?.recent.size == 2
-  expect tab.stored(:unsent, "farm") == sample
+  expect stored_text(tab) == sample
 }
 
 test "a replacement that can't be saved yet is still this tab's to count in" {
@@ -112,15 +114,8 @@ test "a replacement that can't be saved yet is still this tab's to count in" {
   expect tab.is_visible("La Ceiba, 10 weeks old")
 }
 
-fn open_damaged(address: Str = "/") -> BrowserTab {
-  tab = open_tab(address)
-  tab.store(:unsent, "farm", "damaged")
-  tab.reload()
-  tab
-}
-
 test "records that can't be read are reported, and no screen shows a farm" {
-  tab = open_damaged()
+  tab = open_text("damaged")
   for screen in ["Search", "Forecast", "Ledger", "Log", "Farm", "Shed"] {
     tab.click(role(:link, screen))
     expect tab.has_text(role(:alert), "couldn't be read")
@@ -130,13 +125,13 @@ test "records that can't be read are reported, and no screen shows a farm" {
   for key in ["1", "o"] { tab.press(key) }
   tab.reload()
   expect tab.has_text(role(:alert), "couldn't be read")
-  expect tab.stored(:unsent, "farm") == "damaged"
+  expect stored_text(tab) == "damaged"
 }
 
 test "unreadable records are downloaded exactly as they were saved" {
   text = each("damaged", "", " \{\"fields\": [\"Río\r\n")
   tab = open_tab("/")
-  tab.store(:unsent, "farm", text)
+  store_text(tab, text)
   tab.click("Download the unreadable text")
   expect tab.downloads()[0].text() == text
 }
@@ -145,13 +140,13 @@ const will_be_replaced =
   "The unreadable records will be replaced. Download them first if you may want them."
 
 test "unreadable records stay until someone agrees to replace them" {
-  tab = open_damaged()
+  tab = open_text("damaged")
   tab.click("Start an empty farm")
   expect tab.is_visible(will_be_replaced)
   tab.click("Cancel")
-  expect tab.has_text(role(:alert), "couldn't be read") and tab.stored(:unsent, "farm") == "damaged"
+  expect tab.has_text(role(:alert), "couldn't be read") and stored_text(tab) == "damaged"
   choose_file(tab, backup.write(norte_farm()))
-  expect tab.is_visible(will_be_replaced) and tab.stored(:unsent, "farm") == "damaged"
+  expect tab.is_visible(will_be_replaced) and stored_text(tab) == "damaged"
   click_each(tab, ["Replace", "Ledger"])
   expect tab.texts(css(".equation dd")) == ["120", "0", "0", "120"]
   expect tab.count(role(:alert), showing: "couldn't be read") == 0
@@ -164,15 +159,15 @@ test "agreeing to replace one thing doesn't replace what has taken its place" {
     (some("damaged"), backup.write(norte_farm())),
   )
   tab = open_tab("/farm")
-  tab.store(:unsent, "farm", asked)
+  store_text(tab, asked)
   tab.click("Start an empty farm")
-  tab.store(:unsent, "farm", found, is_heard: each(true, false))
+  store_text(tab, found, is_heard: each(true, false))
   tab.click("Replace")
-  expect tab.stored(:unsent, "farm") == found
+  expect stored_text(tab) == found
 }
 
 test "a farm that replaces unreadable records is kept while storage is full" {
-  tab = open_damaged()
+  tab = open_text("damaged")
   tab.set_storage_full(true)
   click_each(tab, ["Start an empty farm", "Replace"])
   expect tab.has_text(role(:alert), "couldn't save")
@@ -184,7 +179,7 @@ test "a farm that replaces unreadable records is kept while storage is full" {
 }
 
 test "a backup is restored over records that can't be read, which are set aside" {
-  tab = open_damaged(address: "/farm")
+  tab = open_text("damaged", address: "/farm")
   choose_file(tab, backup.write(farm_with([])))
   tab.click("Replace")
   tab.reload()
@@ -198,7 +193,7 @@ test "unreadable records that are too large to set aside can still be replaced" 
 
   // Asking for a layout moves the test to Chromium, whose storage has a real limit.
   _ = tab.bounding_box(css("main"))
-  tab.store(:unsent, "farm", "damaged ".repeat(500_000))
+  store_text(tab, "damaged ".repeat(500_000))
   click_each(tab, ["Start an empty farm", "Replace"])
   expect tab.texts(role(:alert)) == []
   tab.reload()

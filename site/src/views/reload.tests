@@ -1,16 +1,9 @@
 // Which field the page comes back on, after a reload or a crash.
-import json
 import test_tabs { BrowserTab, TabStorageArea, css, open_blank_tab, open_tab, role, wait }
 import ../rules/helpers { aged, north, shed_farm }
-import ./pages { click_each, stored_farm }
+import ./pages { click_each, open_farm, store_farm, stored_farm }
 
 with test_tabs
-
-fn open_shed() -> BrowserTab {
-  tab = open_tab("/")
-  tab.store(:unsent, "farm", json.encode(shed_farm()))
-  tab
-}
 
 fn chosen(tab: BrowserTab) -> Text? { tab.texts(css(".fields [aria-pressed=true]")).first() }
 
@@ -46,7 +39,7 @@ fn crash(tab: BrowserTab, on_disk: [Stored], restores_tab: Bool) -> BrowserTab {
 }
 
 test "a reload keeps the field that was chosen last, even before its first bunch" {
-  tab = open_shed()
+  tab = open_farm(shed_farm())
   click_each(tab, ["Norte", "Orange", "Sur"])
   tab.reload()
   expect chosen(tab) == "Sur" and stored_farm(tab).ledger().hanging(aged(north, 11)) == 9
@@ -56,13 +49,13 @@ test "a reload keeps the field that was chosen last, even before its first bunch
 }
 
 test "a crash doesn't go back to the last bunch's field, once another has been chosen" {
-  tab = open_shed()
+  tab = open_farm(shed_farm())
   click_each(tab, ["Norte", "Orange", "Sur"])
   expect chosen(crash(tab, all_stored(tab), each(true, false))) is none
 }
 
 test "after a crash, all the bunches are back and a field has to be chosen" {
-  tab = open_shed()
+  tab = open_farm(shed_farm())
   click_each(tab, ["Norte", "Orange"])
   on_disk = all_stored(tab)
   click_each(tab, ["Sur", "Orange", "Orange", "Silver"])
@@ -72,7 +65,7 @@ test "after a crash, all the bunches are back and a field has to be chosen" {
 }
 
 test "a reload keeps this tab's field, whatever another tab has counted" {
-  (tab, other) = (open_shed(), open_tab("/"))
+  (tab, other) = (open_farm(shed_farm()), open_tab("/"))
   click_each(tab, ["Norte", "Orange"])
   click_each(other, ["Sur", "Orange"])
   for each_tab in [tab, other] { each_tab.reload() }
@@ -80,7 +73,7 @@ test "a reload keeps this tab's field, whatever another tab has counted" {
 }
 
 test "a crash doesn't bring back the field of a page that was left earlier" {
-  tab = open_shed()
+  tab = open_farm(shed_farm())
   click_each(tab, ["Norte", "Orange"])
   tab.fire_event(css("html"), "pagehide")
   while_away = all_stored(tab)
@@ -95,7 +88,7 @@ test "a crash doesn't bring back the field of a page that was left earlier" {
 }
 
 test "a reload with no room to save doesn't go back to an earlier field" {
-  tab = open_shed()
+  tab = open_farm(shed_farm())
   click_each(tab, ["Norte", "Orange"])
   tab.reload()
   tab.set_storage_full(true)
@@ -109,6 +102,13 @@ test "a tab that's counting in the sample keeps its field when another tab choos
   tab.click("Orange")
   click_each(open_tab("/"), ["El Mango", "Orange"])
   expect chosen(tab) == "La Ceiba"
+}
+
+test "a first visit's field isn't carried over to another farm" {
+  tab = open_tab("/")
+  store_farm(tab, shed_farm())
+  if each(true, false) { tab.reload() }
+  expect chosen(tab) is none and tab.is_disabled("Orange")
 }
 
 test "the sample opens on its last bunch's field, until another has been chosen" {
@@ -141,7 +141,7 @@ test "the page is never on a field that the clerk has left, and only a crash for
   steps: Steps,
 ) {
   set_time_limit(120s)
-  var tab = open_shed(), wanted = "", has_crashed = false, history = List<List<Stored>>()
+  var tab = open_farm(shed_farm()), wanted = "", has_crashed = false, history = List<List<Stored>>()
   for step in [Step.choose(0), :count] + steps {
     history.push(all_stored(tab))
     match step {

@@ -1,32 +1,19 @@
-import json
 import test_tabs { BrowserTab, css, open_tab, role, wait }
 import ../rules/closing
 import ../rules/farm { Farm, Field }
-import ../rules/helpers { aged, loma, north, now, south, today }
+import ../rules/helpers { aged, loma, norte_farm, north, now, shed_farm, south, today }
 import ../rules/journal { FieldId }
-import ./pages { click_each, open_norte, stored_farm }
+import ./pages { click_each, open_farm, store_farm, stored_farm }
 
 with test_tabs
 
-// Lilac is 12 weeks old and closed, Orange is 11 and Silver is 10.
-fn three_fields() -> Farm {
-  var made = Farm.empty()
-  for name in ["Norte", "Sur", "Loma"] { made.add_field(name) }
-  for field in [north, south] {
-    for (age, bunches) in [(12, 2), (11, 10), (10, 10)] {
-      made.set_tagged(aged(field, age), bunches)
-    }
-  }
-
+// Beside what `shed_farm` has, Norte and Sur each have 2 unfound Lilac, and Loma has 1 Orange.
+fn move_farm() -> Farm {
+  var made = shed_farm()
+  for field in [north, south] { made.set_tagged(aged(field, 12), 2) }
   made.set_tagged(aged(loma, 11), 1)
   _ = closing.close(edit made, [now - 12], today)
   made
-}
-
-fn open_shed(saved: Farm = three_fields()) -> BrowserTab {
-  tab = open_tab("/")
-  tab.store(:unsent, "farm", json.encode(saved))
-  tab
 }
 
 // For export, rejected, overage and too young.
@@ -51,7 +38,7 @@ fn move_to(tab: BrowserTab, count: Int, field: Str) {
 }
 
 test "the latest bunches move with their colors and reasons, and counting goes on in that field" {
-  tab = open_shed()
+  tab = open_farm(move_farm())
   expect tab.is_disabled("Wrong field")
   click_each(tab, ["Norte", "Orange", "Orange", "Scarred", "Silver"])
   choose(tab, 2, "Sur")
@@ -68,7 +55,7 @@ test "the latest bunches move with their colors and reasons, and counting goes o
 }
 
 test "reasons and Undo apply to the moved bunches, one at a time" {
-  tab = open_shed()
+  tab = open_farm(move_farm())
   click_each(tab, ["Norte", "Orange", "Orange", "Scarred", "Silver"])
   move_to(tab, 2, "Sur")
   tab.click("Too thin")
@@ -79,7 +66,7 @@ test "reasons and Undo apply to the moved bunches, one at a time" {
 }
 
 test "only the last field's run is listed, cancelling changes nothing, and an excess is flagged" {
-  tab = open_shed()
+  tab = open_farm(move_farm())
   click_each(tab, ["Sur", "Silver", "Norte", "Orange", "Orange", "Orange", "Wrong field"])
   expect tab.count(css(".run li")) == 3 and tab.value("How many to move") == "1"
   expect tab.texts(css(".others label")) == ["Sur", "Loma"]
@@ -93,7 +80,7 @@ test "only the last field's run is listed, cancelling changes nothing, and an ex
 }
 
 test "a closed ribbon's bunch is moved by keyboard, and the unfound follow" {
-  tab = open_shed()
+  tab = open_farm(move_farm())
   for key in ["m", "1", "l"] { tab.press(key) }
   if each(true, false) { tab.press("m") } else { tab.press_in("Wrong field", "enter") }
 
@@ -109,7 +96,7 @@ test "a closed ribbon's bunch is moved by keyboard, and the unfound follow" {
 
 test "a move reaches 30 bunches, outlasts a reload, and can't be made the next day" {
   set_time_limit(120s)
-  tab = open_shed()
+  tab = open_farm(move_farm())
   tab.click("Norte")
   for _ in 0..32 { tab.click("Orange") }
   choose(tab, 30, "Sur")
@@ -126,7 +113,7 @@ test "a move reaches 30 bunches, outlasts a reload, and can't be made the next d
 }
 
 test "nothing moves if another tab changes the latest bunches meanwhile" {
-  tab = open_shed()
+  tab = open_farm(move_farm())
   click_each(tab, ["Norte", "Orange"])
   choose(tab, 1, "Sur")
   click_each(open_tab("/"), ["Undo", "Norte", "Silver"])
@@ -137,7 +124,7 @@ test "nothing moves if another tab changes the latest bunches meanwhile" {
 }
 
 test "a farm with one field has nowhere to move a bunch" {
-  tab = open_norte()
+  tab = open_farm(norte_farm())
   click_each(tab, ["Norte", "Orange"])
   tab.press("m")
   expect tab.is_disabled("Wrong field") and tab.count(css("dialog")) == 0
@@ -145,9 +132,9 @@ test "a farm with one field has nowhere to move a bunch" {
 
 // Sur also has two bunches of Orange that are 23 weeks old.
 fn open_with_overdue_fruit() -> BrowserTab {
-  var saved = three_fields()
+  var saved = move_farm()
   saved.set_tagged(aged(south, 23), 2)
-  open_shed(saved: saved)
+  open_farm(saved)
 }
 
 fn pick(tab: BrowserTab, age: Int) {
@@ -193,10 +180,10 @@ test "going back from a question moves nothing, and forgets the answers" {
 }
 
 test "a bunch that was found late is asked about, and can be found late in the right field" {
-  var saved = three_fields()
+  var saved = move_farm()
   for field in [north, south] { saved.set_tagged(aged(field, 23), 1) }
   _ = closing.close(edit saved, [now - 23], today)
-  tab = open_shed(saved: saved)
+  tab = open_farm(saved)
   click_each(tab, ["Norte", "Orange", "Found late", css(".choice")])
   move_to(tab, 1, "Sur")
   expect tab.texts(css(".choice b")) == ["23 weeks old", "11 weeks old"]
@@ -217,14 +204,14 @@ test "the count, the field and the week can all be chosen by keyboard" {
 }
 
 test "nothing moves to a field that another tab has removed" {
-  var saved = three_fields()
+  var saved = move_farm()
   saved.add_field("Vega")
-  tab = open_shed(saved: saved)
+  tab = open_farm(saved)
   click_each(tab, ["Norte", "Orange"])
   choose(tab, 1, "Vega")
   var later = stored_farm(tab)
   later.remove_field(saved.fields[3].id)
-  tab.store(:unsent, "farm", json.encode(later), is_heard: each(true, false))
+  store_farm(tab, later, is_heard: each(true, false))
   tab.click("Move")
   expect tab.is_visible("Nothing moved, since the records or the day have just changed.")
   expect stored_farm(tab) == later and tab.texts(css(".fields [aria-pressed=true]")) == ["Norte"]
@@ -247,13 +234,13 @@ test "a question can't be answered once another tab has replaced the farm" {
   tab = open_with_overdue_fruit()
   click_each(tab, ["Norte", "Orange"])
   move_to(tab, 1, "Sur")
-  tab.store(:unsent, "farm", json.encode(Farm { ..stored_farm(tab), edition: "restored" }))
+  store_farm(tab, Farm { ..stored_farm(tab), edition: "restored" })
   expect tab.is_visible("Another tab has replaced the farm, so nothing can be moved.")
   expect tab.count(css(".choice")) == 0 and tab.is_disabled("Move")
 }
 
 test "when two tabs move the same bunches, only the first does" {
-  (first, second) = (open_shed(), open_tab("/"))
+  (first, second) = (open_farm(move_farm()), open_tab("/"))
   click_each(first, ["Norte", "Orange", "Orange"])
   choose(first, 1, "Sur")
   choose(second, 2, "Loma")
@@ -263,7 +250,7 @@ test "when two tabs move the same bunches, only the first does" {
 }
 
 test "the dialog doesn't come back after the clerk has left the shed" {
-  tab = open_shed()
+  tab = open_farm(move_farm())
   click_each(tab, ["Log", "Shed", "Norte", "Orange", "Wrong field"])
   expect tab.count(css("dialog")) == 1
   tab.back()
