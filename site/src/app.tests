@@ -7,7 +7,7 @@ import ./rules/journal { Event, Line, Lot }
 import ./rules/ribbons { Cycle }
 import ./rules/shed
 import ./rules/weeks { Week, monday_of }
-import ./views/pages { choose_file, open_farm }
+import ./views/pages { Screen, fates, open_farm, restore_elsewhere }
 
 with test_tabs
 
@@ -15,8 +15,8 @@ test "every screen fits a phone and a tablet" {
   set_time_limit(120s)
   tab = open_tab("/")
   tab.resize(each(360, 770, 820), 800)
-  for screen in ["Search", "Forecast", "Ledger", "Log", "Recovery", "Farm", "Shed"] {
-    tab.click(role(:link, screen))
+  for screen in Screen.all {
+    tab.click(role(:link, screen.link))
     expect not tab.overflows_horizontally(css("html"))
   }
 }
@@ -88,7 +88,7 @@ test "with 20 fields and 30 bunches, a phone shows Wrong field's buttons and how
 }
 
 test "every tooltip is on something that the keyboard can reach" {
-  tab = open_tab(each("/", "/search", "/forecast", "/ledger", "/log", "/recovery", "/farm"))
+  tab = open_tab(Screen.all[each(0..Screen.all.size)].address)
   expect tab.count(css(`[data-tip]:not(button, a[href], input, select, [tabindex="0"])`)) == 0
 }
 
@@ -140,14 +140,12 @@ test "every screen shows a backup that has the largest counts, and the farthest 
     }
   }
 
-  tab = open_tab("/farm")
-  choose_file(tab, backup.write(saved))
-  tab.click("Replace")
-  for screen in ["Search", "Forecast", "Ledger", "Log", "Recovery", "Farm", "Shed"] {
-    tab.click(role(:link, screen))
+  tab = restore_elsewhere(backup.write(saved))
+  for screen in Screen.all {
+    tab.click(role(:link, screen.link))
     expect tab.count(css("h1")) == 1 and tab.texts(role(:alert)) == []
   }
 
   // That's three weeks of export age, each with a full line.
-  expect tab.texts(css(".fates dd")).first() == "12,884,901,885"
+  expect fates(tab).starts_with("12,884,901,885 ")
 }

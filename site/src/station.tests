@@ -1,7 +1,9 @@
 // A tablet that sleeps from Sunday into Monday. The date changes, and none of its timers run.
-import test_tabs { BrowserTab, css, role, wait }
+import test_tabs { BrowserTab, css, role }
 import ./rules/helpers { aged, date, farm_with, north, now, south }
-import ./views/pages { FakeCalendar, click_each, open_farm, store_farm, stored_farm }
+import ./views/pages {
+  FakeCalendar, answer_with, click_each, fates, open_farm, store_farm, stored_farm,
+}
 
 const sunday = date("2027-02-28")
 const monday = date("2027-03-01")
@@ -18,24 +20,21 @@ fn open_on_sunday() -> BrowserTab {
 
 fn sleep_until_monday() { Calendar.day = monday }
 
-fn fates(tab: BrowserTab) -> Text { tab.texts(css(".fates div")).join(", ") }
-
 test "a tap after a sleep doesn't count overage fruit for export" {
   tab = open_on_sunday()
   tab.click("Lilac")
-  expect fates(tab) == "For export 1, Rejected 0, Overage 0, Too young 0"
+  expect fates(tab) == "1 0 0 0"
   sleep_until_monday()
   tab.click("Lilac")
-  expect fates(tab) == "For export 0, Rejected 0, Overage 1, Too young 0"
+  expect fates(tab) == "0 0 1 0"
 }
 
 test "an answer after a sleep doesn't count overage fruit for export" {
   tab = open_on_sunday()
   click_each(tab, ["South", "Lilac"])
-  wait(400ms)
   sleep_until_monday()
-  tab.click(css(".choice", showing: "11 weeks old"))
-  expect fates(tab) == "For export 0, Rejected 0, Overage 1, Too young 0"
+  answer_with(tab, 11)
+  expect fates(tab) == "0 0 1 0"
 }
 
 test "the ribbons age as soon as the page is shown again" {

@@ -1,11 +1,11 @@
 // Every way of changing the farm, against each thing that can go wrong with the saved records.
-import test_tabs { BrowserTab, css, open_tab, role, wait }
+import test_tabs { BrowserTab, css, role }
 import ../rules/backup
 import ../rules/closing
 import ../rules/farm { Farm }
 import ../rules/helpers { aged, farm_with, north, now, today }
 import ../rules/shed
-import ./pages { choose_file, open_farm, store_text, stored_text }
+import ./pages { answer_with, open_farm, restore_elsewhere, store_text, stored_text, week_aged }
 
 with test_tabs
 
@@ -34,10 +34,8 @@ table Way   | address: Str | steps: Str {
 fn take_step(tab: BrowserTab, step: Str) {
   match step.cut('=') {
     (field, some(text)) => tab.type(field, text)
-    ("22 weeks old" | "23 weeks old", none) => {
-      wait(400ms)
-      tab.click(css(".choice", showing: step))
-    }
+    ("22 weeks old", none) => answer_with(tab, 22)
+    ("23 weeks old", none) => tab.click(week_aged(23))
     ("South radio", none) => tab.click(role(:radio, "South"))
     else => tab.click(step)
   }
@@ -79,16 +77,11 @@ test "no change replaces records that have become unreadable" {
 }
 
 // What another tab saves when it restores a farm that has the same fields and records.
-fn restored_elsewhere() -> Text? {
-  other = open_tab("/farm", browser: "office")
-  choose_file(other, backup.write(busy_farm()))
-  other.click("Replace")
-  stored_text(other)
-}
+fn same_farm_restored() -> Text? { stored_text(restore_elsewhere(backup.write(busy_farm()))) }
 
 test "no change reaches a farm that its tab hasn't heard of" {
   (tab, last) = lead_up_to(Way.all[each(0..Way.all.size)])
-  restored = restored_elsewhere()
+  restored = same_farm_restored()
   store_text(tab, restored, is_heard: false)
   take_step(tab, last)
   expect stored_text(tab) == restored
@@ -101,7 +94,7 @@ test "no dialog that was opened for one farm changes the next" {
       :ages,
     )
   )
-  restored = restored_elsewhere()
+  restored = same_farm_restored()
   store_text(tab, restored)
   expect tab.has_text(css("dialog .alert"), "Another tab has replaced the farm")
   if last is "Save" | "Move" | "Record loss" | "Close 1 ribbon" {

@@ -4,7 +4,8 @@ import ../rules/ages { Ages }
 import ../rules/backup
 import ../rules/helpers { aged, leftover_farm, loma, north, now, today }
 import ./pages {
-  choose_file, click_each, open_farm, open_leftovers, open_text, store_farm, stored_farm,
+  click_each, fates, open_farm, open_leftovers, open_text, restore_elsewhere, store_farm,
+  stored_farm,
 }
 
 with test_tabs
@@ -41,7 +42,7 @@ test "closing asks first, and then nothing is overdue and the color no longer as
 
   click_each(tab, ["Shed", "Norte", "Orange"])
   expect tab.texts(css(".summary span")) == ["No field has any."]
-  expect tab.texts(css(".fates dd")) == ["1", "0", "0", "0"]
+  expect fates(tab) == "1 0 0 0"
 }
 
 test "the unfound follow a loss, new tagging and a take-back, and hang again once reopened" {
@@ -77,10 +78,8 @@ test "a bunch that another tab counts while it asks isn't unfound, here or in a 
   match each("as it is", "reloaded", "restored") {
     "reloaded" => tab.reload()
     "restored" => {
-      text = backup.write(stored_farm(tab))
-      tab = open_tab("/farm", browser: "office")
-      choose_file(tab, text)
-      click_each(tab, ["Replace", "Recovery"])
+      tab = restore_elsewhere(backup.write(stored_farm(tab)))
+      tab.click("Recovery")
     }
     else => {}
   }

@@ -1,8 +1,11 @@
-import test_tabs { BrowserTab, css, in_row, open_tab, role, wait }
+import test_tabs { BrowserTab, css, in_row, role }
 import ../calendar { Calendar }
 import ../rules/helpers { cycle_from, date, farm_with, norte_farm, now, shed_farm, today }
 import ../rules/ribbons { Ribbon }
-import ./pages { FakeCalendar, choose_file, click_each, open_farm, store_farm, stored_farm, wake }
+import ./pages {
+  FakeCalendar, answer_with, click_each, download_backup, fates, open_farm, restore_elsewhere,
+  store_farm, stored_farm, wake,
+}
 
 with test_tabs
 
@@ -15,7 +18,7 @@ fn open_colors() -> BrowserTab {
 test "dropping a color leaves overage fruit overage" {
   tab = open_colors()
   click_each(tab, [role(:checkbox, "Green"), "Save", "Shed", "Norte", "Lilac"])
-  expect tab.texts(css(".fates div")) == ["For export 0", "Rejected 0", "Overage 1", "Too young 0"]
+  expect fates(tab) == "0 0 1 0"
 }
 
 fn buttons(tab: BrowserTab) -> List<Text> { tab.texts(css(".ribbon")) }
@@ -29,18 +32,15 @@ fn drop_green() -> BrowserTab {
 test "a dropped color's weeks keep their buttons, after a reload and in a backup" {
   tab = drop_green()
   tab.reload()
-  click_each(tab, ["Farm", "Download a backup", "Shed"])
-  other = open_tab("/farm", browser: "office")
-  choose_file(other, tab.downloads()[0].body)
-  click_each(other, ["Replace", "Shed"])
-  for shed in [tab, other] {
+  for shed in [tab, restore_elsewhere(download_backup(tab))] {
+    shed.click("Shed")
     expect buttons(shed) == [
       "Brown 16 wk", "Yellow 15 wk", "Black 14 wk", "Green 13 wk", "Lilac 12 wk", "Orange 11 wk",
       "Silver 10 wk", "Pink 9 wk", "Teal 8 wk", "White 7 wk", "Blue 6 wk", "Red 5 wk",
     ]
 
     click_each(shed, ["Norte", "Lilac"])
-    expect shed.texts(css(".fates dd")) == ["0", "0", "1", "0"]
+    expect fates(shed) == "0 0 1 0"
     shed.click("Ledger")
     expect shed.texts(css("tbody .tag")) == ["Lilac wk 50", "Orange wk 51", "Green wk 8"]
   }
@@ -91,9 +91,8 @@ test "a color that two weeks running have is asked about"
   click_each(tab, ["Norte", "Green"])
   expect tab.texts(css(".choice .tag, .choice b"))
     == ["Green wk 8", "12 weeks old", "Green wk 9", "11 weeks old"]
-  wait(400ms)
-  tab.click(css(".choice", showing: "12 weeks old"))
-  expect tab.texts(css(".fates dd")) == ["0", "0", "1", "0"]
+  answer_with(tab, 12)
+  expect fates(tab) == "0 0 1 0"
 }
 
 const next_week = "Next week, from Mar 8, 2027"

@@ -1,6 +1,6 @@
 import test_tabs { BrowserTab, css, role, wait }
 import ../rules/helpers { aged, farm_with, north }
-import ./pages { click_each, open_farm }
+import ./pages { click_each, fates, open_farm }
 
 with test_tabs
 
@@ -31,7 +31,7 @@ test "a lower age limit takes today's bunches out of the order" {
   expect tab.texts(role(:alert)) == ["The youngest age can't be above the oldest."]
   tab.type("Oldest for export", "10")
   click_each(tab, ["Save", "Shed"])
-  expect tab.texts(css(".fates dd")) == ["0", "0", "1", "0"]
+  expect fates(tab) == "0 0 1 0"
 }
 
 test "with eight colors, a young week is asked about until it's ruled out" {

@@ -1,10 +1,11 @@
-import test_tabs { BrowserTab, css, open_tab, role, wait }
+import test_tabs { BrowserTab, css, role, wait }
 import ../calendar { Calendar }
 import ../rules/backup
 import ../rules/farm { Bunches }
 import ../rules/helpers { aged, date, farm_with, line_for, north, south, steady_farm, today }
 import ./pages {
-  FakeCalendar, choose_file, click_each, open_farm, open_leftovers, store_farm, stored_farm, wake,
+  FakeCalendar, click_each, download_backup, open_farm, open_leftovers, restore_elsewhere,
+  store_farm, stored_farm, wake,
 }
 
 with test_tabs
@@ -70,9 +71,8 @@ test "a restored backup with billions of bunches has a forecast" {
   }
 
   saved.journal.add(line_for(aged(north, 12), :passed, days_ago: 7), 4_000_000_000)
-  tab = open_tab("/farm")
-  choose_file(tab, backup.write(saved))
-  click_each(tab, ["Replace", "Forecast"])
+  tab = restore_elsewhere(backup.write(saved))
+  tab.click("Forecast")
   expect tab.texts(css("tbody tr")).first()
     == "Rest of this week 4,000,000,000 4,800,000,000 4,000,000,000 0"
 }
@@ -122,11 +122,8 @@ test "raising the export ages keeps the hanging fruit, after a reload and in a b
   change_ages(tab, 12, 14)
   expect ten_weeks(tab) == "0 0 26 193 200 200 200 200 200 200"
   tab.reload()
-  click_each(tab, ["Farm", "Download a backup", "Forecast"])
-  other = open_tab("/farm", browser: "office")
-  choose_file(other, tab.downloads()[0].body)
-  click_each(other, ["Replace", "Forecast"])
-  for shown in [tab, other] {
+  for shown in [tab, restore_elsewhere(download_backup(tab))] {
+    shown.click("Forecast")
     expect ten_weeks(shown) == "0 0 26 193 200 200 200 200 200 200"
     expect shown.texts(css(".basis")) == [since_the_change]
   }

@@ -1,12 +1,9 @@
 import test_tabs { BrowserTab, css, open_tab }
 import ../rules/closing
 import ../rules/helpers { aged, cycle_from, farm_with, north, now, today }
-import ./pages { click_each, open_farm, open_leftovers, stored_farm }
+import ./pages { click_each, fates, open_farm, open_leftovers, stored_farm }
 
 with test_tabs
-
-// For export, rejected, overage and too young.
-fn fates(tab: BrowserTab) -> Text { tab.texts(css(".fates dd")).join(" ") }
 
 // Norte's harvested, unfound and hanging, in the ribbon of this age.
 fn norte(tab: BrowserTab, age: Int) -> List<Int> {

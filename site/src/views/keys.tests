@@ -1,6 +1,6 @@
 import test_tabs { css, wait }
 import ../rules/helpers { aged, farm_with, south }
-import ./pages { open_farm }
+import ./pages { fates, open_farm }
 
 with test_tabs
 
@@ -8,7 +8,7 @@ test "bunches are counted, rejected and undone from the keyboard" {
   tab = open_farm(farm_with([]), address: "/log")
   tab.click("Shed")
   for key in ["o", "2", "o", "s", "x", "4", "p", "z"] { tab.press(key) }
-  expect tab.texts(css(".fates dd")) == ["1", "1", "0", "0"]
+  expect fates(tab) == "1 1 0 0"
   expect tab.texts(css("[aria-pressed=true]")) == ["South", "Scarred"]
 }
 
@@ -20,7 +20,7 @@ test "a held key counts once, and no key counts behind a question" {
   tab.key_up("o")
   for key in ["s", "o"] { tab.press(key) }
   tab.press("escape")
-  expect tab.texts(css(".fates dd")) == ["1", "0", "0", "0"]
+  expect fates(tab) == "1 0 0 0"
 }
 
 test "the keys count nothing on another screen" {
@@ -37,11 +37,11 @@ test "a clerk who looks the bunch over after X still rejects it" {
   wait(2s)
   tab.press("2")
   expect tab.texts(css("[aria-pressed=true]")) == ["North", "Too thick"]
-  expect tab.texts(css(".fates dd")) == ["0", "1", "0", "0"]
+  expect fates(tab) == "0 1 0 0"
 }
 
 test "keys mean the same however slowly they're pressed" {
-  (keys, pressed, fates) = each(
+  (keys, pressed, counts) = each(
     ("1 s x 2", "North, Too thick", "0 1 0 0"),
     ("1 s x 1 2 o", "South", "1 1 0 0"),
     ("2 o x 6 x 6", "South", "1 0 0 0"),
@@ -56,7 +56,7 @@ test "keys mean the same however slowly they're pressed" {
   }
 
   expect tab.texts(css("[aria-pressed=true]")).join(", ") == pressed
-  expect tab.texts(css(".fates dd")).join(" ") == fates
+  expect fates(tab) == counts
 }
 
 test "an X is forgotten once the clerk goes on by tapping" {
@@ -65,7 +65,7 @@ test "an X is forgotten once the clerk goes on by tapping" {
   tab.click("Orange")
   tab.press("2")
   expect tab.texts(css("[aria-pressed=true]")) == ["South"]
-  expect tab.texts(css(".fates dd")) == ["2", "0", "0", "0"]
+  expect fates(tab) == "2 0 0 0"
 }
 
 test "each color has its own key" {

@@ -1,6 +1,6 @@
 import test_tabs { BrowserTab, css, wait }
 import ../rules/helpers { aged, farm_with, line_for, north, south }
-import ./pages { click_each, open_farm, open_leftovers }
+import ./pages { click_each, fates, open_farm, open_leftovers }
 import ../rules/farm
 
 with test_tabs
@@ -137,8 +137,7 @@ test "a search finds the closed rows, excess and all" {
 test "a bunch of a closed ribbon uses up the unfound before it's an excess" {
   tab = open_leftovers()
   click_each(tab, ["Loma", "Lilac"])
-  expect tab.texts(css(".fates dd")) == ["0", "0", "1", "0"]
-    and tab.count(css(".verdict .badge")) == 0
+  expect fates(tab) == "0 0 1 0" and tab.count(css(".verdict .badge")) == 0
   tab.click("Ledger")
   expect lines(tab).has("Loma Lilac wk 50 12 weeks 30 30 0 0 Closed")
   click_each(tab, ["Shed", "Lilac"])
@@ -178,7 +177,7 @@ test "a closed ribbon stays closed when it's of export age again, and its bunche
   tab.click("Save")
   expect tab.texts(css(".plan li")) == ["Orange wk 51 Norte 100"]
   click_each(tab, ["Norte", "Lilac"])
-  expect tab.texts(css(".fates dd")) == ["1", "0", "0", "0"]
+  expect fates(tab) == "1 0 0 0"
   tab.click("Ledger")
   expect lines(tab).has("Norte Lilac wk 50 12 weeks 100 91 9 0 Closed, 5 unfound")
 }

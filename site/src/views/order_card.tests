@@ -1,6 +1,6 @@
 import test_tabs { BrowserTab, css, wait }
 import ../rules/helpers { aged, farm_with, north, south }
-import ./pages { click_each, open_farm }
+import ./pages { click_each, fates, open_farm }
 
 with test_tabs
 
@@ -23,7 +23,7 @@ test "overage, young and rejected bunches don't count toward the order" {
   click_each(tab, [
     "North", "Silver", "Silver", "Silver", "Silver", "Scarred", "Lilac", "Lilac", "Teal",
   ])
-  expect tab.texts(css(".fates div")) == ["For export 3", "Rejected 1", "Overage 2", "Too young 1"]
+  expect fates(tab) == "3 1 2 1"
   expect tab.texts(css(".progress")) == ["4 of 10 boxes"]
   expect tab.count(css(".box.loaded")) == 24 and tab.count(css(".box")) == 60
   expect tab.texts(css(".advice")) == ["4 bunches to go, at 1.50 boxes each. Oldest first:"]

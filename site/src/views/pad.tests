@@ -1,7 +1,10 @@
 import test_tabs { BrowserTab, css, open_tab, wait }
 import ../rules/farm { Farm }
 import ../rules/helpers { aged, farm_with, norte_farm, north, south }
-import ./pages { click_each, open_farm, store_farm, store_text, stored_text }
+import ./pages {
+  answer_with, click_each, open_farm, sample_as_loaded, store_farm, store_text, stored_text,
+  verdict, wait_to_answer,
+}
 
 with test_tabs
 
@@ -18,8 +21,6 @@ fn pad_farm() -> Farm {
 fn hanging(tab: BrowserTab) -> List<Text> {
   tab.texts(css(".export .left")).map(it => it.replace(" hanging", ""))
 }
-
-fn verdict(tab: BrowserTab) -> Text { tab.texts(css(".verdict > *")).join(" | ") }
 
 test "a tap on a color takes one bunch off that field's week" {
   tab = open_farm(pad_farm())
@@ -56,10 +57,7 @@ test "a color with two unfinished weeks asks, until one is finished" {
     "Silver wk 52 10 weeks old Counts toward the order · 20 hanging",
   ]
 
-  older = css(".choice", showing: "22 weeks")
-  expect tab.is_disabled(older)
-  wait(400ms)
-  tab.click(older)
+  answer_with(tab, 22)
   expect verdict(tab) == "Overage | Silver wk 40 | South, 22 weeks old"
   tab.click("Silver")
   expect tab.count(css(".choice")) == 0 and hanging(tab) == ["0", "19", "0"]
@@ -82,8 +80,7 @@ test "the bunch comes off the week that the clerk picks, and no other" {
   )
   tab = open_farm(farm_with([(aged(south, 10), 7), (aged(south, 34), 3), (aged(south, 22), 5)]))
   click_each(tab, ["South", "Silver"])
-  wait(400ms)
-  tab.click(css(".choice", showing: "{age} weeks old"))
+  answer_with(tab, age)
   expect verdict(tab).starts_with(fate) and verdict(tab).ends_with("South, {age} weeks old")
   tab.click("Silver")
   expect tab.texts(css(".choice b + small")) == [
@@ -96,9 +93,9 @@ test "the bunch comes off the week that the clerk picks, and no other" {
 test "a question that isn't answered counts nothing" {
   tab = open_farm(pad_farm())
   click_each(tab, ["South", "Silver"])
-  wait(400ms)
+  wait_to_answer()
   click_each(tab, ["Don't count it", "Silver"])
-  wait(400ms)
+  wait_to_answer()
   tab.press("enter")
   tab.press("escape")
   expect verdict(tab) == "Waiting for a bunch." and hanging(tab) == ["0", "20", "0"]
@@ -145,8 +142,8 @@ test "an answer counts nothing once another tab has emptied the farm" {
   tab = open_farm(pad_farm())
   click_each(tab, ["South", "Silver"])
   click_each(open_tab("/farm"), ["Start an empty farm", "Replace"])
-  wait(400ms)
-  click_each(tab, [css(".choice", showing: "10 weeks"), "Log"])
+  answer_with(tab, 10)
+  tab.click("Log")
   expect tab.is_visible("Nothing has been harvested or lost yet.")
 }
 
@@ -186,9 +183,7 @@ test "a field has to be chosen again once another tab has replaced the farm" {
 test "a tap in a tab that hasn't heard of the new farm counts nothing" {
   tab = open_farm(norte_farm())
   tab.click("Norte")
-  other = open_tab("/farm", browser: "office")
-  click_each(other, ["Load the sample", "Replace"])
-  sample = stored_text(other)
+  sample = sample_as_loaded()
   store_text(tab, sample, is_heard: false)
   tab.click("Silver")
   expect stored_text(tab) == sample and tab.is_visible("Choose a field first.")

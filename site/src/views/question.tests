@@ -1,8 +1,8 @@
-import test_tabs { css, role, wait }
+import test_tabs { css, role }
 import ../rules/ages { Ages }
 import ../rules/closing
 import ../rules/helpers { aged, now, shed_farm, south, today }
-import ./pages { click_each, open_farm }
+import ./pages { answer_with, click_each, fates, open_farm, week_aged }
 
 with test_tabs
 
@@ -29,10 +29,8 @@ test "each choice of a week says what then becomes of the bunch, whatever asks" 
     :found_late | :rejected_found_late => tab.click("Found late")
   }
 
-  choice = css(".choice", showing: "{age} weeks old")
-  said = tab.texts(choice)[0]
-  wait(400ms)
-  tab.click(choice)
-  expect said.contains("Counts toward the order") == (tab.texts(css(".fates dd"))[0] == "1")
+  said = tab.texts(week_aged(age))[0]
+  if is_late { tab.click(week_aged(age)) } else { answer_with(tab, age) }
+  expect said.contains("Counts toward the order") == fates(tab).starts_with("1 ")
   if said.contains("Rejected") { expect tab.texts(css(".verdict > b")) == ["Rejected"] }
 }

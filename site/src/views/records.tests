@@ -1,7 +1,8 @@
 import test_tabs { BrowserTab, css, open_tab, role }
 import ../rules/helpers { aged, farm_with, line_for, norte_farm, north, south }
 import ./pages {
-  choose_file, click_each, open_farm, open_text, store_farm, store_text, stored_farm, stored_text,
+  Screen, choose_file, click_each, download_backup, fates, open_farm, open_text, restore_elsewhere,
+  sample_as_loaded, store_farm, store_text, stored_farm, stored_text,
 }
 
 with test_tabs
@@ -21,10 +22,9 @@ test "a visitor leaves the sample, sets up a farm and counts its first bunch" {
 
 test "a backup moves the farm to another browser" {
   tab = open_farm(farm_with([(aged(north, 10), 30)]))
-  click_each(tab, ["North", "Silver", "Farm", "Download a backup"])
-  other = open_tab("/farm", browser: "office")
-  choose_file(other, tab.downloads()[0].body)
-  click_each(other, ["Replace", "Ledger"])
+  click_each(tab, ["North", "Silver"])
+  other = restore_elsewhere(download_backup(tab))
+  other.click("Ledger")
   expect other.texts(css(".equation dd")) == ["30", "1", "0", "29"]
 }
 
@@ -32,9 +32,7 @@ test "a backup is restored even if an earlier version counted a bunch for a remo
   var saved = farm_with([(aged(north, 10), 30)])
   saved.remove_field(south)
   saved.journal.add(line_for(aged(south, 10), :passed), 1)
-  tab = open_tab("/farm")
-  choose_file(tab, backup.write(saved))
-  tab.click("Replace")
+  tab = restore_elsewhere(backup.write(saved))
   expect tab.texts(css(".field-name")) == ["North", "Removed field 2"]
   tab.click("Ledger")
   expect tab.texts(css(".equation dd")) == ["30", "1", "0", "30", "1"]
@@ -63,9 +61,9 @@ test "agreeing to replace the sample doesn't erase a farm that another tab has b
 test "a count that can't be saved is reported, and is still in a backup" {
   tab = open_farm(farm_with([]))
   tab.set_storage_full(true)
-  click_each(tab, ["North", "Silver", "Silver", "Farm", "Download a backup"])
+  click_each(tab, ["North", "Silver", "Silver"])
+  expect backup.read(download_backup(tab))?.recent.size == 2
   expect tab.has_text(role(:alert), "couldn't save")
-  expect backup.read(tab.downloads()[0].text())?.recent.size == 2
 }
 
 fn count_two_unsaved() -> BrowserTab {
@@ -89,22 +87,19 @@ test "once the taps are saved after all, a reload doesn't ask" {
   tab.set_storage_full(false)
   click_each(tab, ["Shed", "Orange"])
   tab.reload()
-  expect tab.browser_messages() == [] and tab.texts(css(".fates dd")) == ["3", "0", "0", "0"]
+  expect tab.browser_messages() == [] and fates(tab) == "3 0 0 0"
 }
 
 test "a tab with unsaved taps stops counting once another has replaced the farm" {
   tab = count_two_unsaved()
   tab.click("Shed")
   tab.set_storage_full(false)
-  other = open_tab("/farm", browser: "office")
-  click_each(other, ["Load the sample", "Replace"])
-  sample = stored_text(other)
+  sample = sample_as_loaded()
   is_heard = each(true, false)
   store_text(tab, sample, is_heard: is_heard)
   if not is_heard { tab.click("Orange") }
   expect tab.is_disabled("Orange") and tab.has_text(css("main > .alert"), "replaced the farm")
-  click_each(tab, ["Farm", "Download a backup"])
-  expect backup.read(tab.downloads()[0].text())?.recent.size == 2
+  expect backup.read(download_backup(tab))?.recent.size == 2
   expect stored_text(tab) == sample
 }
 
@@ -116,8 +111,8 @@ test "a replacement that can't be saved yet is still this tab's to count in" {
 
 test "records that can't be read are reported, and no screen shows a farm" {
   tab = open_text("damaged")
-  for screen in ["Search", "Forecast", "Ledger", "Log", "Farm", "Shed"] {
-    tab.click(role(:link, screen))
+  for screen in Screen.all {
+    tab.click(role(:link, screen.link))
     expect tab.has_text(role(:alert), "couldn't be read")
     expect tab.count(css("[data-ribbon], .sample, table, .field-name")) == 0
   }

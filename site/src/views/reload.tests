@@ -1,11 +1,9 @@
 // Which field the page comes back on, after a reload or a crash.
 import test_tabs { BrowserTab, TabStorageArea, css, open_blank_tab, open_tab, role, wait }
 import ../rules/helpers { aged, north, shed_farm }
-import ./pages { click_each, open_farm, store_farm, stored_farm }
+import ./pages { chosen_field, click_each, fates, open_farm, store_farm, stored_farm }
 
 with test_tabs
-
-fn chosen(tab: BrowserTab) -> Text? { tab.texts(css(".fields [aria-pressed=true]")).first() }
 
 data Stored { area: TabStorageArea, key: Text, text: Text? }
 
@@ -42,16 +40,16 @@ test "a reload keeps the field that was chosen last, even before its first bunch
   tab = open_farm(shed_farm())
   click_each(tab, ["Norte", "Orange", "Sur"])
   tab.reload()
-  expect chosen(tab) == "Sur" and stored_farm(tab).ledger().hanging(aged(north, 11)) == 9
+  expect chosen_field(tab) == "Sur" and stored_farm(tab).ledger().hanging(aged(north, 11)) == 9
   click_each(tab, ["Sur", "Orange"])
   tab.reload()
-  expect chosen(tab) == "Sur"
+  expect chosen_field(tab) == "Sur"
 }
 
 test "a crash doesn't go back to the last bunch's field, once another has been chosen" {
   tab = open_farm(shed_farm())
   click_each(tab, ["Norte", "Orange", "Sur"])
-  expect chosen(crash(tab, all_stored(tab), each(true, false))) is none
+  expect chosen_field(crash(tab, all_stored(tab), each(true, false))) is none
 }
 
 test "after a crash, all the bunches are back and a field has to be chosen" {
@@ -60,8 +58,8 @@ test "after a crash, all the bunches are back and a field has to be chosen" {
   on_disk = all_stored(tab)
   click_each(tab, ["Sur", "Orange", "Orange", "Silver"])
   next = crash(tab, on_disk, each(true, false))
-  expect next.texts(css(".fates dd")).first() == "4"
-  expect chosen(next) is none and next.is_disabled("Orange")
+  expect fates(next) == "4 0 0 0"
+  expect chosen_field(next) is none and next.is_disabled("Orange")
 }
 
 test "a reload keeps this tab's field, whatever another tab has counted" {
@@ -69,7 +67,7 @@ test "a reload keeps this tab's field, whatever another tab has counted" {
   click_each(tab, ["Norte", "Orange"])
   click_each(other, ["Sur", "Orange"])
   for each_tab in [tab, other] { each_tab.reload() }
-  expect chosen(tab) == "Norte" and chosen(other) == "Sur"
+  expect chosen_field(tab) == "Norte" and chosen_field(other) == "Sur"
 }
 
 test "a crash doesn't bring back the field of a page that was left earlier" {
@@ -84,7 +82,8 @@ test "a crash doesn't bring back the field of a page that was left earlier" {
   // The disk may or may not have heard that the page came back.
   has_heard = each(true, false)
   if not has_heard { wait(1m) }
-  expect chosen(crash(tab, if has_heard { all_stored(tab) } else { while_away }, true)) is none
+  expect chosen_field(crash(tab, if has_heard { all_stored(tab) } else { while_away }, true))
+    is none
 }
 
 test "a reload with no room to save doesn't go back to an earlier field" {
@@ -94,31 +93,31 @@ test "a reload with no room to save doesn't go back to an earlier field" {
   tab.set_storage_full(true)
   tab.click("Sur")
   tab.reload()
-  expect chosen(tab) is none
+  expect chosen_field(tab) is none
 }
 
 test "a tab that's counting in the sample keeps its field when another tab chooses one" {
   tab = open_tab("/")
   tab.click("Orange")
   click_each(open_tab("/"), ["El Mango", "Orange"])
-  expect chosen(tab) == "La Ceiba"
+  expect chosen_field(tab) == "La Ceiba"
 }
 
 test "a first visit's field isn't carried over to another farm" {
   tab = open_tab("/")
   store_farm(tab, shed_farm())
   if each(true, false) { tab.reload() }
-  expect chosen(tab) is none and tab.is_disabled("Orange")
+  expect chosen_field(tab) is none and tab.is_disabled("Orange")
 }
 
 test "the sample opens on its last bunch's field, until another has been chosen" {
   tab = open_tab("/")
   tab.reload()
-  expect chosen(tab) == "La Ceiba"
+  expect chosen_field(tab) == "La Ceiba"
   on_disk = all_stored(tab)
   tab.click("El Mango")
   if each(true, false) { tab.click("Orange") }
-  expect chosen(crash(tab, on_disk, each(true, false))) is none
+  expect chosen_field(crash(tab, on_disk, each(true, false))) is none
 }
 
 type Field = Int where 0 <= it <= 2
@@ -169,6 +168,6 @@ test "the page is never on a field that the clerk has left, and only a crash for
       }
     }
 
-    expect chosen(tab) == wanted or (has_crashed and chosen(tab) is none)
+    expect chosen_field(tab) == wanted or (has_crashed and chosen_field(tab) is none)
   }
 }

@@ -3,7 +3,10 @@ import ../rules/closing
 import ../rules/farm { Farm, Field }
 import ../rules/helpers { aged, loma, norte_farm, north, now, shed_farm, south, today }
 import ../rules/journal { FieldId }
-import ./pages { click_each, open_farm, store_farm, stored_farm }
+import ./pages {
+  answer_with, chosen_field, click_each, fates, open_farm, store_farm, stored_farm, verdict,
+  wait_to_answer, week_aged,
+}
 
 with test_tabs
 
@@ -15,11 +18,6 @@ fn move_farm() -> Farm {
   _ = closing.close(edit made, [now - 12], today)
   made
 }
-
-// For export, rejected, overage and too young.
-fn fates(tab: BrowserTab) -> Text { tab.texts(css(".fates dd")).join(" ") }
-
-fn verdict(tab: BrowserTab) -> Text { tab.texts(css(".verdict > *")).join(" | ") }
 
 // A field's Orange and Silver.
 fn hanging(tab: BrowserTab, field: FieldId) -> List<Int> {
@@ -72,7 +70,7 @@ test "only the last field's run is listed, cancelling changes nothing, and an ex
   expect tab.texts(css(".others label")) == ["Sur", "Loma"]
   before = stored_farm(tab)
   click_each(tab, ["Move", role(:radio, "Sur"), "Cancel"])
-  expect stored_farm(tab) == before and tab.texts(css(".fields [aria-pressed=true]")) == ["Norte"]
+  expect stored_farm(tab) == before and chosen_field(tab) == "Norte"
   move_to(tab, 3, "Loma")
   expect verdict(tab) == "For export | Orange wk 51 | Loma, 11 weeks old | 2 more than tagged"
   expect hanging(tab, north) == [10, 10] and hanging(tab, south) == [10, 9]
@@ -120,7 +118,7 @@ test "nothing moves if another tab changes the latest bunches meanwhile" {
   tab.click("Move")
   expect tab.is_visible("Nothing moved, since the records or the day have just changed.")
   expect hanging(tab, north) == [10, 9] and hanging(tab, south) == [10, 10]
-  expect tab.texts(css(".fields [aria-pressed=true]")) == ["Norte"]
+  expect chosen_field(tab) == "Norte"
 }
 
 test "a farm with one field has nowhere to move a bunch" {
@@ -137,23 +135,16 @@ fn open_with_overdue_fruit() -> BrowserTab {
   open_farm(saved)
 }
 
-fn pick(tab: BrowserTab, age: Int) {
-  choice = css(".choice", showing: "{age} weeks old")
-  expect tab.is_disabled(choice)
-  wait(400ms)
-  tab.click(choice)
-}
-
 test "each bunch that could be from two weeks in the right field is asked about" {
   tab = open_with_overdue_fruit()
   click_each(tab, ["Norte", "Orange", "Silver", "Orange", "Scarred", "Orange", "Orange"])
   before = stored_farm(tab)
   move_to(tab, 5, "Sur")
   expect tab.texts(css(".asked")) == ["5 Orange wk 51 It was counted as 11 weeks old in Norte."]
-  pick(tab, 23)
+  answer_with(tab, 23)
   expect tab.texts(css(".asked"))
     == ["3 Orange wk 51 Scarred It was counted as 11 weeks old in Norte."]
-  pick(tab, 11)
+  answer_with(tab, 11)
   expect stored_farm(tab) == before
     and tab.texts(css(".choice")) == [
       "Orange wk 39 23 weeks old Overage, so not for the order · 1 hanging",
@@ -161,7 +152,7 @@ test "each bunch that could be from two weeks in the right field is asked about"
     ]
 
   // That finishes the old week, so the last bunch needs no question.
-  pick(tab, 23)
+  answer_with(tab, 23)
   expect tab.is_visible("Moved 5 bunches to Sur.") and tab.count(css("dialog")) == 0
   expect fates(tab) == "2 1 2 0" and hanging(tab, south) == [8, 9]
   expect hanging(tab, north) == [10, 10]
@@ -171,8 +162,8 @@ test "going back from a question moves nothing, and forgets the answers" {
   tab = open_with_overdue_fruit()
   click_each(tab, ["Norte", "Orange", "Orange"])
   move_to(tab, 2, "Sur")
-  pick(tab, 23)
-  wait(400ms)
+  answer_with(tab, 23)
+  wait_to_answer()
   if each(true, false) { tab.click("Go back") } else { tab.press("escape") }
   expect hanging(tab, north) == [8, 10] and tab.value("How many to move") == "2"
   click_each(tab, [role(:radio, "Loma"), "Move"])
@@ -188,7 +179,7 @@ test "a bunch that was found late is asked about, and can be found late in the r
   move_to(tab, 1, "Sur")
   expect tab.texts(css(".choice b")) == ["23 weeks old", "11 weeks old"]
   age = each(23, 11)
-  pick(tab, age)
+  answer_with(tab, age)
   if age == 11 { click_each(tab, ["Found late", css(".choice")]) }
   expect verdict(tab) == "Overage | Orange wk 39 | Sur, 23 weeks old"
   expect [north, south].map(field => stored_farm(tab).ledger().unfound(aged(field, 23))) == [1, 0]
@@ -197,7 +188,7 @@ test "a bunch that was found late is asked about, and can be found late in the r
 test "the count, the field and the week can all be chosen by keyboard" {
   tab = open_with_overdue_fruit()
   for key in ["3", "s", "o", "m", "down", "tab", "down", "enter"] { tab.press(key) }
-  wait(400ms)
+  wait_to_answer()
   for key in ["tab", "enter", "z"] { tab.press(key) }
   expect tab.is_visible("Took back one bunch: Orange, Sur.")
   expect verdict(tab) == "For export | Silver wk 52 | Sur, 10 weeks old"
@@ -214,7 +205,7 @@ test "nothing moves to a field that another tab has removed" {
   store_farm(tab, later, is_heard: each(true, false))
   tab.click("Move")
   expect tab.is_visible("Nothing moved, since the records or the day have just changed.")
-  expect stored_farm(tab) == later and tab.texts(css(".fields [aria-pressed=true]")) == ["Norte"]
+  expect stored_farm(tab) == later and chosen_field(tab) == "Norte"
 }
 
 test "nothing moves if another tab counts a bunch, or the day ends, during a question" {
@@ -222,10 +213,10 @@ test "nothing moves if another tab counts a bunch, or the day ends, during a que
   tab = open_with_overdue_fruit()
   click_each(tab, ["Norte", "Orange"])
   move_to(tab, 1, "Sur")
-  wait(400ms)
+  wait_to_answer()
   if each(true, false) { click_each(open_tab("/"), ["Norte", "Orange"]) } else { wait(24h) }
   before = stored_farm(tab)
-  tab.click(css(".choice", showing: "23 weeks old"))
+  tab.click(week_aged(23))
   expect tab.is_visible("Nothing moved, since the records or the day have just changed.")
   expect stored_farm(tab) == before and tab.count(css("dialog")) == 0
 }
@@ -269,6 +260,6 @@ test "a move's question doesn't say that a rejected bunch counts toward the orde
   move_to(tab, 1, "Sur")
   expect tab.texts(css(".choice b + small"))
     == ["Overage, so not for the order · 2 hanging", "{consequence} · 10 hanging"]
-  pick(tab, 11)
+  answer_with(tab, 11)
   expect fates(tab) == counts
 }
