@@ -100,3 +100,20 @@ pub fn shed_farm() -> Farm {
 
   made
 }
+
+// North has 2 Orange and 30 Silver hanging. South has 20 Silver, and 1 more that's 22 weeks old.
+pub fn two_field_farm() -> Farm {
+  farm_with([
+    (aged(north, 11), 2),
+    (aged(north, 10), 30),
+    (aged(south, 10), 20),
+    (aged(south, 22), 1),
+  ])
+}
+
+// Sur has also tagged 2 Orange in week 39, which are 23 weeks old.
+pub fn with_old_fruit(take farm: Farm, is_closed: Bool = false) -> Farm {
+  farm.set_tagged(aged(south, 23), 2)
+  if is_closed { _ = closing.close(edit farm, [now - 23], today) }
+  farm
+}

@@ -1,4 +1,4 @@
-import test_tabs { BrowserTab, css, in_row, role }
+import test_tabs { BrowserTab, css, in_row, role, wait }
 import ../calendar { Calendar }
 import ../rules/helpers { cycle_from, date, farm_with, norte_farm, now, shed_farm, today }
 import ../rules/ribbons { Ribbon }
@@ -248,4 +248,38 @@ test "the dialog names each change that would go, and no earlier one" {
     == ["The change from week 9, Mar 1, 2027, would be removed.", week_10_removed]
   tab.click("Save")
   expect stored_farm(tab).schedule.changes == saved.schedule.changes[..1]
+}
+
+test "the colors are put in order, and only Save keeps that" {
+  (button, first_two) =
+    each(("Save", "Orange wk 9, Lilac wk 10"), ("Cancel", "Lilac wk 9, Orange wk 10"))
+  tab = open_colors()
+  tab.press_in(css(".order li:first-child button"), "space")
+  tab.press("right")
+  tab.press("space")
+  tab.click(button)
+  expect tab.texts(css(".calendar .tag"))[..2].join(", ") == first_two
+}
+
+test "three colors are too few" {
+  tab = open_colors()
+  for color in tab.texts(css("fieldset label"))[3..] { tab.click(role(:checkbox, color)) }
+  tab.click("Save")
+  expect tab.texts(role(:alert)) == ["Use at least 4 colors."]
+}
+
+test "a calendar that's left open into a new week doesn't shift every ribbon" {
+  set_time_limit(120s)
+  tab = open_colors()
+  wait(24h * 7)
+  click_each(tab, ["Save", "Shed", "Norte", "Orange"])
+  expect tab.is_visible("Norte, 12 weeks old")
+}
+
+test "colors that have been put in order outlast Escape" {
+  tab = open_colors()
+  tab.press_in(css(".order li:first-child button"), "space")
+  for key in ["right", "space", "escape"] { tab.press(key) }
+  click_each(tab, ["Keep editing", "Save"])
+  expect tab.texts(css(".calendar .tag")).first() == "Orange wk 9"
 }

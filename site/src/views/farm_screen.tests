@@ -1,4 +1,4 @@
-import test_tabs { BrowserTab, css, role, wait }
+import test_tabs { BrowserTab, css, role }
 import ../rules/helpers { aged, farm_with, north }
 import ./pages { click_each, fates, open_farm }
 
@@ -50,33 +50,4 @@ test "with eight colors, a young week is asked about until it's ruled out" {
   tab.type("Rule out fruit under", "6")
   click_each(tab, ["Save", "Shed", "White"])
   expect tab.is_visible("North, 11 weeks old")
-}
-
-test "the colors are put in order, and only Save keeps that" {
-  (button, first_two) =
-    each(("Save", "Orange wk 9, Lilac wk 10"), ("Cancel", "Lilac wk 9, Orange wk 10"))
-  tab = open_settings()
-  tab.click("Change colors")
-  tab.press_in(css(".order li:first-child button"), "space")
-  tab.press("right")
-  tab.press("space")
-  tab.click(button)
-  expect tab.texts(css(".calendar .tag"))[..2].join(", ") == first_two
-}
-
-test "three colors are too few" {
-  tab = open_settings()
-  tab.click("Change colors")
-  for color in tab.texts(css("fieldset label"))[3..] { tab.click(role(:checkbox, color)) }
-  tab.click("Save")
-  expect tab.texts(role(:alert)) == ["Use at least 4 colors."]
-}
-
-test "a calendar that's left open into a new week doesn't shift every ribbon" {
-  set_time_limit(120s)
-  tab = open_settings()
-  tab.click("Change colors")
-  wait(24h * 7)
-  click_each(tab, ["Save", "Shed", "North", "Orange"])
-  expect tab.is_visible("North, 12 weeks old")
 }

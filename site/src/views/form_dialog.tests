@@ -44,14 +44,6 @@ test "the browser asks before a reload just when something has been typed" {
   expect tab.browser_messages() == ["Leave site?"]
 }
 
-test "colors that have been put in order outlast Escape" {
-  tab = open_form("Farm", "Change colors")
-  tab.press_in(css(".order li:first-child button"), "space")
-  for key in ["right", "space", "escape"] { tab.press(key) }
-  click_each(tab, ["Keep editing", "Save"])
-  expect tab.texts(css(".calendar .tag")).first() == "Orange wk 9"
-}
-
 test "Escape closes a form that hasn't been touched" {
   form = Form.all[each(0..6)]
   tab = open_form(form.screen, form.button)

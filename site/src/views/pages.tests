@@ -67,6 +67,11 @@ pub fn fates(tab: BrowserTab) -> Text {
 // What the shed says of the last bunch.
 pub fn verdict(tab: BrowserTab) -> Text { tab.texts(css(".verdict > *")).join(" | ") }
 
+// What the chosen field has hanging under each ribbon of export age, oldest first.
+pub fn on_ribbons(tab: BrowserTab) -> List<Text> {
+  tab.texts(css(".export .left")).map(it => it.replace(" hanging", ""))
+}
+
 pub fn chosen_field(tab: BrowserTab) -> Text? {
   pressed = tab.texts(css(".fields [aria-pressed=true]"))
   expect pressed.size <= 1

@@ -1,10 +1,72 @@
-import test_tabs { css, role }
+import test_tabs { css, open_tab, role, wait }
 import ../rules/ages { Ages }
-import ../rules/closing
-import ../rules/helpers { aged, now, shed_farm, south, today }
-import ./pages { answer_with, click_each, fates, open_farm, week_aged }
+import ../rules/helpers { aged, farm_with, now, shed_farm, south, two_field_farm, with_old_fruit }
+import ./pages {
+  answer_with, click_each, fates, on_ribbons, open_farm, verdict, wait_to_answer, week_aged,
+}
 
 with test_tabs
+
+test "a color with two unfinished weeks asks, until one is finished" {
+  tab = open_farm(two_field_farm())
+  click_each(tab, ["South", "Silver"])
+  expect tab.texts(css(".choice")) == [
+    "Silver wk 40 22 weeks old Overage, so not for the order · 1 hanging",
+    "Silver wk 52 10 weeks old Counts toward the order · 20 hanging",
+  ]
+
+  answer_with(tab, 22)
+  expect verdict(tab) == "Overage | Silver wk 40 | South, 22 weeks old"
+  tab.click("Silver")
+  expect tab.count(css(".choice")) == 0 and on_ribbons(tab) == ["0", "19", "0"]
+}
+
+test "the question's choices have one width" {
+  tab = open_farm(two_field_farm())
+  tab.resize(each(390, 1280), 800)
+  click_each(tab, ["South", "Silver"])
+  wait(1s)
+  widths = tab.bounding_boxes(css(".choice")).map(box => box.width)
+  expect widths.size == 2 and widths[0] == widths[1]
+}
+
+test "the bunch comes off the week that the clerk picks, and no other" {
+  (age, fate, left) = each(
+    (34, "Overage", ["2", "5", "7"]),
+    (22, "Overage", ["3", "4", "7"]),
+    (10, "For export", ["3", "5", "6"]),
+  )
+  tab = open_farm(farm_with([(aged(south, 10), 7), (aged(south, 34), 3), (aged(south, 22), 5)]))
+  click_each(tab, ["South", "Silver"])
+  answer_with(tab, age)
+  expect verdict(tab).starts_with(fate) and verdict(tab).ends_with("South, {age} weeks old")
+  tab.click("Silver")
+  expect tab.texts(css(".choice b + small")) == [
+    "Overage, so not for the order · {left[0]} hanging",
+    "Overage, so not for the order · {left[1]} hanging",
+    "Counts toward the order · {left[2]} hanging",
+  ]
+}
+
+test "a question that isn't answered counts nothing" {
+  tab = open_farm(two_field_farm())
+  click_each(tab, ["South", "Silver"])
+  wait_to_answer()
+  click_each(tab, ["Don't count it", "Silver"])
+  wait_to_answer()
+  tab.press("enter")
+  tab.press("escape")
+  expect verdict(tab) == "Waiting for a bunch." and on_ribbons(tab) == ["0", "20", "0"]
+}
+
+test "an answer counts nothing once another tab has emptied the farm" {
+  tab = open_farm(two_field_farm())
+  click_each(tab, ["South", "Silver"])
+  click_each(open_tab("/farm"), ["Start an empty farm", "Replace"])
+  answer_with(tab, 10)
+  tab.click("Log")
+  expect tab.is_visible("Nothing has been harvested or lost yet.")
+}
 
 type Asker = tap | move | rejected_move | found_late | rejected_found_late
 
@@ -15,9 +77,7 @@ test "each choice of a week says what then becomes of the bunch, whatever asks" 
   (first, last) = each((9, 11), (0, 23), (12, 14))
   is_late = asker is :found_late | :rejected_found_late
   age = if is_late { 23 } else { each(23, 11) }
-  var saved = shed_farm()
-  saved.set_tagged(aged(south, 23), 2)
-  if is_late { _ = closing.close(edit saved, [now - 23], today) }
+  var saved = with_old_fruit(shed_farm(), is_closed: is_late)
   saved.change_ages(Ages { first, last }, now)
 
   tab = open_farm(saved)
@@ -33,4 +93,19 @@ test "each choice of a week says what then becomes of the bunch, whatever asks" 
   if is_late { tab.click(week_aged(age)) } else { answer_with(tab, age) }
   expect said.contains("Counts toward the order") == fates(tab).starts_with("1 ")
   if said.contains("Rejected") { expect tab.texts(css(".verdict > b")) == ["Rejected"] }
+}
+
+test "a move's question doesn't say that a rejected bunch counts toward the order" {
+  (is_scarred, consequence, counts) = each(
+    (true, "Rejected, so not for the order", "0 1 0 0"),
+    (false, "Counts toward the order", "1 0 0 0"),
+  )
+  tab = open_farm(with_old_fruit(shed_farm()))
+  click_each(tab, ["Norte", "Orange"])
+  if is_scarred { tab.click("Scarred") }
+  click_each(tab, ["Wrong field", role(:radio, "Sur"), "Move"])
+  expect tab.texts(css(".choice b + small"))
+    == ["Overage, so not for the order · 2 hanging", "{consequence} · 10 hanging"]
+  answer_with(tab, 11)
+  expect fates(tab) == counts
 }

@@ -1,7 +1,9 @@
 import test_tabs { BrowserTab, css, open_tab, role, wait }
 import ../rules/closing
 import ../rules/farm { Farm, Field }
-import ../rules/helpers { aged, loma, norte_farm, north, now, shed_farm, south, today }
+import ../rules/helpers {
+  aged, loma, norte_farm, north, now, shed_farm, south, today, with_old_fruit,
+}
 import ../rules/journal { FieldId }
 import ./pages {
   answer_with, chosen_field, click_each, fates, open_farm, store_farm, stored_farm, verdict,
@@ -128,15 +130,8 @@ test "a farm with one field has nowhere to move a bunch" {
   expect tab.is_disabled("Wrong field") and tab.count(css("dialog")) == 0
 }
 
-// Sur also has two bunches of Orange that are 23 weeks old.
-fn open_with_overdue_fruit() -> BrowserTab {
-  var saved = move_farm()
-  saved.set_tagged(aged(south, 23), 2)
-  open_farm(saved)
-}
-
 test "each bunch that could be from two weeks in the right field is asked about" {
-  tab = open_with_overdue_fruit()
+  tab = open_farm(with_old_fruit(move_farm()))
   click_each(tab, ["Norte", "Orange", "Silver", "Orange", "Scarred", "Orange", "Orange"])
   before = stored_farm(tab)
   move_to(tab, 5, "Sur")
@@ -159,7 +154,7 @@ test "each bunch that could be from two weeks in the right field is asked about"
 }
 
 test "going back from a question moves nothing, and forgets the answers" {
-  tab = open_with_overdue_fruit()
+  tab = open_farm(with_old_fruit(move_farm()))
   click_each(tab, ["Norte", "Orange", "Orange"])
   move_to(tab, 2, "Sur")
   answer_with(tab, 23)
@@ -186,7 +181,7 @@ test "a bunch that was found late is asked about, and can be found late in the r
 }
 
 test "the count, the field and the week can all be chosen by keyboard" {
-  tab = open_with_overdue_fruit()
+  tab = open_farm(with_old_fruit(move_farm()))
   for key in ["3", "s", "o", "m", "down", "tab", "down", "enter"] { tab.press(key) }
   wait_to_answer()
   for key in ["tab", "enter", "z"] { tab.press(key) }
@@ -210,7 +205,7 @@ test "nothing moves to a field that another tab has removed" {
 
 test "nothing moves if another tab counts a bunch, or the day ends, during a question" {
   set_time_limit(120s)
-  tab = open_with_overdue_fruit()
+  tab = open_farm(with_old_fruit(move_farm()))
   click_each(tab, ["Norte", "Orange"])
   move_to(tab, 1, "Sur")
   wait_to_answer()
@@ -222,7 +217,7 @@ test "nothing moves if another tab counts a bunch, or the day ends, during a que
 }
 
 test "a question can't be answered once another tab has replaced the farm" {
-  tab = open_with_overdue_fruit()
+  tab = open_farm(with_old_fruit(move_farm()))
   click_each(tab, ["Norte", "Orange"])
   move_to(tab, 1, "Sur")
   store_farm(tab, Farm { ..stored_farm(tab), edition: "restored" })
@@ -247,19 +242,4 @@ test "the dialog doesn't come back after the clerk has left the shed" {
   tab.back()
   tab.click("Shed")
   expect tab.count(css("dialog")) == 0
-}
-
-test "a move's question doesn't say that a rejected bunch counts toward the order" {
-  (is_scarred, consequence, counts) = each(
-    (true, "Rejected, so not for the order", "0 1 0 0"),
-    (false, "Counts toward the order", "1 0 0 0"),
-  )
-  tab = open_with_overdue_fruit()
-  click_each(tab, ["Norte", "Orange"])
-  if is_scarred { tab.click("Scarred") }
-  move_to(tab, 1, "Sur")
-  expect tab.texts(css(".choice b + small"))
-    == ["Overage, so not for the order · 2 hanging", "{consequence} · 10 hanging"]
-  answer_with(tab, 11)
-  expect fates(tab) == counts
 }
