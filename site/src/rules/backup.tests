@@ -59,3 +59,21 @@ test "a backup keeps the excluded ribbons, and one from before them excludes non
   earlier = write(saved).replace(`,"last_excluded":` + "{now - 9}", "")
   expect earlier != write(saved) and read(earlier) == Farm { ..saved, last_excluded: none }
 }
+
+// The page wrote this in January 2027. It has every part of a farm.
+const saved_before = `{"fields":[{"id":1,"name":"North"}],"journal":{"lines":[`
+  + `[{"day":"2026-12-07","lot":{"field":1,"week":2971},"event":"tagged"},5],`
+  + `[{"day":"2027-03-01","lot":{"field":1,"week":2971},"event":{"lost":"wind"}},1],`
+  + `[{"day":"2027-03-01","lot":{"field":1,"week":2971},"event":{"rejected":"thin"}},1]]},`
+  + `"cycle":{"colors":["white","blue","red","brown","yellow","black","green","lilac","orange",`
+  + `"silver","pink","teal"],`
+  + `"changes":[{"first":2983,"cycle":{"colors":["blue","white","green","red"]}}]},`
+  + `"ages":{"first":8,"last":10,"possible":4},"ratio":1.20,`
+  + `"order":{"day":"2027-03-01","boxes":50},`
+  + `"recent":[{"day":"2027-03-01","lot":{"field":1,"week":2971},"event":{"rejected":"thin"}}],`
+  + `"is_sample":false,"highest_former_id":2,"edition":"",`
+  + `"closings":[[2971,"2027-03-01"]],"last_excluded":2975}`
+
+test "an earlier backup is written again just as it was" {
+  expect read(saved_before).map(write) == saved_before
+}

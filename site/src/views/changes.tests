@@ -80,11 +80,23 @@ test "no change replaces records that have become unreadable" {
 fn same_farm_restored() -> Text? { stored_text(restore_elsewhere(backup.write(busy_farm()))) }
 
 test "no change reaches a farm that its tab hasn't heard of" {
-  (tab, last) = lead_up_to(Way.all[each(0..Way.all.size)])
+  way = Way.all[each(0..Way.all.size)]
+  (tab, last) = lead_up_to(way)
   restored = same_farm_restored()
   store_text(tab, restored, is_heard: false)
   take_step(tab, last)
   expect stored_text(tab) == restored
+
+  // The page says so once, and only the Log's dialog stays open.
+  expect tab.texts(css(".toast span")) == [
+    if way == :replace {
+      "The records have just changed, so nothing was replaced."
+    } else {
+      "Another tab has replaced the farm, so that wasn't recorded."
+    },
+  ]
+
+  expect tab.is_visible(css("dialog")) == (way == :take_back)
 }
 
 test "no dialog that was opened for one farm changes the next" {

@@ -1,7 +1,7 @@
 import test_tabs { BrowserTab, css, role, wait }
 import ../calendar { Calendar }
 import ../rules/backup
-import ../rules/farm { Bunches }
+import ../rules/farm { Bunches, Farm }
 import ../rules/helpers { aged, date, farm_with, line_for, north, south, steady_farm, today }
 import ./pages {
   FakeCalendar, click_each, download_backup, open_farm, open_leftovers, restore_elsewhere,
@@ -160,4 +160,23 @@ test "the dialog for the ages says what a change does to the forecast" {
   tab = open_farm(steady_farm(), address: "/forecast")
   click_each(tab, ["Farm", "Change ages"])
   expect tab.has_text(css("dialog"), "the forecast supposes an even cut")
+}
+
+test "a new farm's leftovers can lower its forecast" with Calendar = FakeCalendar { day: today } {
+  var saved = Farm.empty()
+  saved.add_field("Norte")
+  for age in 0..=8 { saved.set_tagged(aged(north, age), 200) }
+  for (age, bunches) in [(9, 160), (10, 60), (11, 5), (12, 5), (13, 5), (14, 5)] {
+    saved.set_tagged(aged(north, age), bunches)
+  }
+
+  tab = open_farm(saved)
+  tab.click("Norte")
+  for _ in 0..5 { tab.click("Orange") }
+  click_each(tab, ["Recovery", "Close with all older: week 50", "Close 3 ribbons", "Forecast"])
+  expect ten_weeks(tab) == "93 139 187 200 200 200 200 200 200 200"
+  Calendar.day = date("2027-03-08")
+  wake(tab)
+  expect ten_weeks(tab) == "15 40 50 50 50 50 50 50 50 50"
+  expect tab.has_text(css(".basis"), "25% was cut at export age")
 }

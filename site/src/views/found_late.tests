@@ -1,7 +1,9 @@
 import test_tabs { BrowserTab, css, open_tab }
 import ../rules/closing
-import ../rules/helpers { aged, cycle_from, farm_with, north, now, today }
-import ./pages { click_each, fates, open_farm, open_leftovers, stored_farm }
+import ../rules/helpers {
+  aged, cycle_from, farm_with, north, now, shed_farm, today, with_old_fruit,
+}
+import ./pages { click_each, fates, open_farm, open_leftovers, stored_farm, week_aged }
 
 with test_tabs
 
@@ -67,4 +69,23 @@ test "nothing moves if another tab changes the last bunch, or the week, while it
   tab.click(css(".choice"))
   expect stored_farm(tab) == before
   expect tab.is_visible("The records have just changed, so no bunch was moved.")
+}
+
+test "the dialog is still there when the clerk comes back to the shed" {
+  tab = open_farm(with_old_fruit(shed_farm(), is_closed: true))
+  click_each(tab, ["Log", "Shed", "Sur", "Orange", "Found late"])
+  tab.back()
+  click_each(tab, ["Shed", css(".choice", showing: "wk 39")])
+  expect fates(tab) == "0 0 1 0"
+}
+
+test "the dialog outlasts this tab's own replacing of the farm, but moves nothing" {
+  tab = open_farm(with_old_fruit(shed_farm(), is_closed: true), address: "/farm")
+  click_each(tab, ["Shed", "Sur", "Orange", "Found late"])
+  tab.back()
+  click_each(tab, ["Load the sample", "Replace"])
+  expect tab.is_visible("Another tab has replaced the farm, so this bunch can't be moved.")
+  before = stored_farm(tab)
+  tab.click(week_aged(23))
+  expect stored_farm(tab) == before and tab.count(css("dialog, .toast")) == 0
 }

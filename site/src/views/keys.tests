@@ -1,6 +1,6 @@
 import test_tabs { css, wait }
-import ../rules/helpers { aged, farm_with, south }
-import ./pages { fates, open_farm }
+import ../rules/helpers { aged, farm_with, shed_farm, south, with_old_fruit }
+import ./pages { answer_with, chosen_field, fates, open_farm }
 
 with test_tabs
 
@@ -78,4 +78,26 @@ test "each color has its own key" {
     tab.press(key)
     expect tab.texts(css(".verdict .tag"))[0].starts_with(color)
   }
+}
+
+test "keys that are typed under a question are dropped" {
+  tab = open_farm(with_old_fruit(shed_farm()))
+  for key in ["2", "o", "x", "4"] { tab.press(key) }
+  answer_with(tab, 11)
+  expect fates(tab) == "1 0 0 0"
+  for key in ["x", "4"] { tab.press(key) }
+  expect fates(tab) == "0 1 0 0"
+}
+
+test "the first nine fields have keys, and X then 7 chooses the seventh" {
+  var saved = shed_farm()
+  for number in 4..=10 { saved.add_field("Lote {number}") }
+  tab = open_farm(saved)
+  tab.click("Count by keyboard")
+  expect tab.texts(css("dialog dt"))[..9] == saved.fields[..9].map(field => field.name)
+  expect tab.texts(css("dialog dd"))[..9].join(" ") == "1 2 3 4 5 6 7 8 9"
+  expect not tab.has_text(css("dialog"), "Lote 10")
+  tab.click("Close")
+  for key in ["1", "o", "x", "7"] { tab.press(key) }
+  expect fates(tab) == "1 0 0 0" and chosen_field(tab) == "Lote 7"
 }

@@ -2,7 +2,8 @@ import test_tabs { css, open_tab, role, wait }
 import ../rules/ages { Ages }
 import ../rules/helpers { aged, farm_with, now, shed_farm, south, two_field_farm, with_old_fruit }
 import ./pages {
-  answer_with, click_each, fates, on_ribbons, open_farm, verdict, wait_to_answer, week_aged,
+  answer_with, chosen_field, click_each, fates, on_ribbons, open_farm, sample_as_loaded, store_text,
+  stored_text, verdict, wait_to_answer, week_aged,
 }
 
 with test_tabs
@@ -66,6 +67,37 @@ test "an answer counts nothing once another tab has emptied the farm" {
   answer_with(tab, 10)
   tab.click("Log")
   expect tab.is_visible("Nothing has been harvested or lost yet.")
+}
+
+test "a tap's question is still there when the clerk comes back to the shed" {
+  tab = open_farm(with_old_fruit(shed_farm()))
+  click_each(tab, ["Log", "Shed", "Sur", "Orange"])
+  tab.back()
+  tab.click("Shed")
+  expect tab.texts(css(".choice b")) == ["23 weeks old", "11 weeks old"] and fates(tab) == "0 0 0 0"
+}
+
+test "a tap's question is dropped when its own tab replaces the farm" {
+  tab = open_farm(with_old_fruit(shed_farm()), address: "/farm")
+  click_each(tab, ["Shed", "Sur", "Orange"])
+  tab.back()
+  click_each(tab, ["Load the sample", "Replace"])
+  expect chosen_field(tab) == "La Ceiba" and tab.count(css("dialog")) == 0
+}
+
+test "an answer for a replaced farm gets a message only in a tab that has unsaved taps" {
+  has_unsaved = each(true, false)
+  tab = open_farm(with_old_fruit(shed_farm()))
+  tab.set_storage_full(has_unsaved)
+  click_each(tab, ["Sur", "Silver", "Orange"])
+  tab.set_storage_full(false)
+  sample = sample_as_loaded()
+  store_text(tab, sample)
+  expect tab.is_visible("Another tab has replaced the farm, so no answer will count this bunch.")
+  answer_with(tab, 11)
+  expect tab.is_visible("Another tab has replaced the farm, so that wasn't recorded.")
+    == has_unsaved
+  expect stored_text(tab) == sample and tab.count(css("dialog")) == 0
 }
 
 type Asker = tap | move | rejected_move | found_late | rejected_found_late

@@ -123,6 +123,14 @@ test "records that can't be read are reported, and no screen shows a farm" {
   expect stored_text(tab) == "damaged"
 }
 
+test "with records that can't be read, Recovery offers only the ways out" {
+  tab = open_text("damaged", address: "/recovery")
+  expect tab.texts(css("h1")) == ["Your records need attention"] and tab.count(css("table")) == 0
+  expect tab.texts(css("main .row > *"))
+    == ["Download the unreadable text", "Restore a backup", "Start an empty farm"]
+  expect tab.count(css("main > :not(h1, .alert, .row)")) == 0
+}
+
 test "unreadable records are downloaded exactly as they were saved" {
   text = each("damaged", "", " \{\"fields\": [\"Río\r\n")
   tab = open_tab("/")

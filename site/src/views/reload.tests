@@ -1,7 +1,10 @@
-// Which field the page comes back on, after a reload or a crash.
+// Which field the page starts on: in a new tab, in a backup, and after a reload or a crash.
 import test_tabs { BrowserTab, TabStorageArea, css, open_blank_tab, open_tab, role, wait }
 import ../rules/helpers { aged, north, shed_farm }
-import ./pages { chosen_field, click_each, fates, open_farm, store_farm, stored_farm }
+import ./pages {
+  chosen_field, click_each, download_backup, fates, open_farm, restore_elsewhere, store_farm,
+  stored_farm,
+}
 
 with test_tabs
 
@@ -118,6 +121,31 @@ test "the sample opens on its last bunch's field, until another has been chosen"
   tab.click("El Mango")
   if each(true, false) { tab.click("Orange") }
   expect chosen_field(crash(tab, on_disk, each(true, false))) is none
+}
+
+test "a restored backup starts on the field of its last bunch, if that came today" {
+  set_time_limit(120s)
+  tab = open_farm(shed_farm())
+  click_each(tab, ["Norte", "Orange", "Sur"])
+  backup = download_backup(tab)
+  is_next_day = each(false, true)
+  if is_next_day { wait(24h) }
+  other = restore_elsewhere(backup)
+  other.click("Shed")
+  if is_next_day {
+    expect chosen_field(other) is none and fates(other) == "0 0 0 0"
+  } else {
+    expect chosen_field(other) == "Norte" and fates(other) == "1 0 0 0"
+  }
+}
+
+test "a new tab has no field, but can reject the last bunch" {
+  tab = open_farm(shed_farm())
+  click_each(tab, ["Norte", "Orange"])
+  second = open_tab("/")
+  expect chosen_field(second) is none and second.is_disabled("Orange")
+  second.click("Scarred")
+  expect fates(tab) == "0 1 0 0" and chosen_field(tab) == "Norte"
 }
 
 type Field = Int where 0 <= it <= 2

@@ -243,3 +243,14 @@ test "the dialog doesn't come back after the clerk has left the shed" {
   tab.click("Shed")
   expect tab.count(css("dialog")) == 0
 }
+
+test "a move doesn't offer Found late, which only the last bunch gets" {
+  tab = open_farm(with_old_fruit(shed_farm(), is_closed: true))
+  click_each(tab, ["Norte", "Orange", "Silver"])
+  move_to(tab, 2, "Sur")
+  expect tab.count(css("dialog")) == 0 and fates(tab) == "2 0 0 0"
+  expect not tab.is_visible("Found late")
+  tab.click("Undo")
+  expect verdict(tab) == "For export | Orange wk 51 | Sur, 11 weeks old"
+  expect tab.is_visible("Found late")
+}
