@@ -179,9 +179,9 @@ pub fn grade_last(defect: Defect?) {
   change(it => shed.grade_last(edit it, defect, day))
 }
 
-pub fn move_last(bunch: Line, on_its_line: u32, week: Week) {
+pub fn find_late(bunch: Line, on_its_line: u32, week: Week) {
   day = refresh_today()
-  if change(it => shed.move_last(edit it, bunch, on_its_line, week, day)) == false {
+  if change(it => shed.find_late(edit it, bunch, on_its_line, week, day)) == false {
     toasts.show("The records have just changed, so no bunch was moved.", kind: :error)
   }
 }

@@ -2,7 +2,7 @@
 import time { Date }
 import ./farm { Farm }
 import ./journal { Defect, Event, FieldId, Journal, Line, Lot, has_gained }
-import ./ledger { Ledger, Rise, has_risen, left_in, rise_of }
+import ./ledger { Rise, has_risen, left_in, rise_of }
 import ./order { exported_on }
 import ./resolve { button_week, late_weeks, possible_weeks }
 import ./ribbons { Ribbon }
@@ -62,6 +62,11 @@ pub fn tap(edit farm: Farm, field: FieldId, ribbon: Ribbon, today: Date) -> Rece
     }
   }
 
+  // Nor does a tap on a button that stands for an overage week.
+  claim if button is some(own) and week_of(today) - own > farm.ages.last {
+    exported_on(today, farm.journal, farm.ages) == exported_on(today, old farm.journal, farm.ages)
+  }
+
   // It counts one bunch for the button's own week, which a reason or Undo then applies to, or else
   // changes nothing.
   claim if result is :counted {
@@ -79,71 +84,22 @@ pub fn tap(edit farm: Farm, field: FieldId, ribbon: Ribbon, today: Date) -> Rece
   claim if old farm.is_sound() { farm.is_sound() }
   claim keeps_settings(farm, old farm)
 
-  accounts = farm.ledger()
-  likeliest =
-    button_week(accounts, farm.schedule, farm.ages, ribbon, week_of(today)) else return :ignored
-  receive(edit farm, accounts, Lot { field, week: likeliest }, today)
-}
-
-// Takes in a bunch that has the color of the lot `likeliest`, unless that leaves its week in doubt.
-fn receive(edit farm: Farm, accounts: Ledger, likeliest: Lot, today: Date) -> Reception {
-  proved require every lot: Lot { (accounts.hanging(lot) > 0) == is_unfinished(farm, lot) }
-
-  // If another unfinished week has this color, both weeks are offered and nothing is counted.
-  claim every week: Week {
-    if week != likeliest.week and could_be_from(old farm, likeliest, week, today) {
-      result is :which_week(offered) and offered.has(week) and offered.has(likeliest.week)
-    }
-  }
-
-  claim if result is not :counted { identical(farm, old farm) }
-  claim if result is :ignored { not farm.has_field(likeliest.field) }
-
-  // The clerk is never stopped for less, and a tap that isn't questioned counts just one bunch.
-  claim if result is :which_week(offered) {
-    any week in offered {
-      week != likeliest.week and could_be_from(old farm, likeliest, week, today)
-    }
-  }
-
-  claim if result is :counted {
-    counted = Line { day: today, lot: likeliest, event: :passed }
-    has_one_more(farm.journal, old farm.journal, counted) and last_bunch(farm, today) == counted
-  }
-
-  claim if result is :which_week(offered) {
-    every week in offered {
-      week == likeliest.week or could_be_from(old farm, likeliest, week, today)
-    }
-  }
-
-  claim if week_of(today) - likeliest.week > farm.ages.last {
-    exported_on(today, farm.journal, farm.ages) == exported_on(today, old farm.journal, farm.ages)
-  }
-
-  claim if old farm.is_sound() { farm.is_sound() }
-  claim keeps_settings(farm, old farm)
-
-  possible = possible_weeks(accounts, farm.schedule, farm.ages, likeliest, week_of(today))
-  if possible.any(week => week != likeliest.week) { return :which_week(possible) }
-  if not farm.has_field(likeliest.field) { return :ignored }
-  count_bunch(edit farm, likeliest, today)
+  (accounts, now) = (farm.ledger(), week_of(today))
+  likeliest = button_week(accounts, farm.schedule, farm.ages, ribbon, now) else return :ignored
+  lot = Lot { field, week: likeliest }
+  possible = possible_weeks(accounts, farm.schedule, farm.ages, lot, now)
+  if possible.any(week => week != likeliest) { return :which_week(possible) }
+  if not farm.has_field(field) { return :ignored }
+  count_bunch(edit farm, lot, today)
   :counted
-}
-
-spec fn could_be_from(farm: Farm, likeliest: Lot, week: Week, today: Date) -> Bool {
-  could_mean(farm, likeliest.field, farm.schedule.ribbon_of(likeliest.week), week, today)
 }
 
 // The week has this color, isn't ruled out as too young, and is unfinished in this field.
 spec fn could_mean(farm: Farm, field: FieldId, ribbon: Ribbon, week: Week, today: Date) -> Bool {
   farm.schedule.ribbon_of(week) == ribbon
     and week_of(today) - week >= farm.ages.possible
-    and is_unfinished(farm, Lot { field, week })
-}
-
-spec fn is_unfinished(farm: Farm, lot: Lot) -> Bool {
-  not farm.closings.has(lot.week) and left_in(farm.journal, lot) > 0
+    and not farm.closings.has(week)
+    and left_in(farm.journal, Lot { field, week }) > 0
 }
 
 // One more bunch has been harvested, on this line, and no other count has changed.
@@ -216,9 +172,9 @@ pub fn grade_last(edit farm: Farm, defect: Defect?, today: Date) {
   farm.recent.push(graded)
 }
 
-// Moves the last bunch to a closed week, as one that was found late. The clerk was asked about
-// `bunch` while its line held `on_its_line`, and another tab may have counted or undone one since.
-pub fn move_last(edit farm: Farm, bunch: Line, on_its_line: u32, week: Week, today: Date) -> Bool {
+// Puts the last bunch down to a closed week of its color. The clerk was asked about `bunch` while
+// its line held `on_its_line`, and another tab may have counted or undone one since.
+pub fn find_late(edit farm: Farm, bunch: Line, on_its_line: u32, week: Week, today: Date) -> Bool {
   claim if old farm.is_sound() { farm.is_sound() }
   claim keeps_settings(farm, old farm)
 

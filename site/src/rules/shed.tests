@@ -6,22 +6,18 @@ import ./helpers { aged, cycle_from, date, farm_with, leftover_farm, line_for, n
 import ./ledger { Balance }
 import ./ribbons { Cycle }
 
-fn arrive(edit farm: Farm, likeliest: Lot) -> Reception {
-  receive(edit farm, farm.ledger(), likeliest, today)
-}
-
 test "a color with one unfinished week is counted at once" {
   var farm = farm_with([(aged(north, 10), 5)])
-  expect arrive(edit farm, aged(north, 10)) == :counted
+  expect tap(edit farm, north, :silver, today) == :counted
   expect farm.ledger().hanging(aged(north, 10)) == 4
 }
 
 test "a color is asked about until its other week is finished" {
   var farm = farm_with([(aged(north, 10), 5), (aged(north, 22), 2)])
   count_bunch(edit farm, aged(north, 22), today)
-  expect arrive(edit farm, aged(north, 10)) == :which_week([now - 22, now - 10])
+  expect tap(edit farm, north, :silver, today) == :which_week([now - 22, now - 10])
   farm.report_loss(aged(north, 22), :not_found, 1, today)
-  expect arrive(edit farm, aged(north, 10)) == :counted
+  expect tap(edit farm, north, :silver, today) == :counted
 }
 
 test "a tap is ignored if the farm hasn't got its field or its color" {
@@ -71,7 +67,7 @@ test "a bunch that's found late moves with its reason, while that week has any u
   for found in 1..=4 {
     count_bunch(edit farm, aged(north, 11), today)
     grade_last(edit farm, :scarred, today)
-    expect move_last(edit farm, scarred, 1, now - 23, today) == (found <= 3)
+    expect find_late(edit farm, scarred, 1, now - 23, today) == (found <= 3)
   }
 
   expect farm.journal.bunches(line_for(aged(north, 23), :rejected(:scarred))) == 3
@@ -91,7 +87,7 @@ test "no other bunch is moved than the one that was asked about" {
   }
 
   before = farm
-  expect not move_last(edit farm, line_for(aged(north, 11), :passed), 2, now - 23, day)
+  expect not find_late(edit farm, line_for(aged(north, 11), :passed), 2, now - 23, day)
   expect farm == before
 }
 
@@ -104,7 +100,7 @@ test "any run of taps agrees with a plain list of the bunches" (taps: List<Tap>)
   for step in taps {
     match step {
       :arrive(age) => {
-        expect arrive(edit farm, aged(north, age)) == :counted
+        expect tap(edit farm, north, farm.schedule.ribbon_of(now - age), today) == :counted
         bunches.push(line_for(aged(north, age), :passed))
         in_reach = min(in_reach + 1, 30)
       }

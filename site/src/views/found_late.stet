@@ -32,7 +32,7 @@ pub fn ask() { @asked = @offer }
 fn choose(week: Week) {
   Offer { edition, bunch, on_its_line, .. } = @asked else return
   @asked = none
-  if station.is_in_use(edition) { station.move_last(bunch, on_its_line, week) }
+  if station.is_in_use(edition) { station.find_late(bunch, on_its_line, week) }
 }
 
 pub view FoundLate() {
