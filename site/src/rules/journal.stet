@@ -2,8 +2,9 @@
 // this, so there's no running total to fall out of step.
 import json { Json }
 import time { Date }
+import ./arrivals { arrivals_follow }
 import ./ledger { has_risen, rise_of }
-import ./order { arrivals_follow, exports_follow }
+import ./order { exports_follow }
 import ./weeks { Week, week_of }
 
 pub type FieldId = distinct u32

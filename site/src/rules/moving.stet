@@ -1,10 +1,11 @@
 // Moving the latest bunches to the field that they really came from.
 import time { Date }
 import ./ages { Ages }
+import ./arrivals { arrived_on, rejected_on }
 import ./farm { Farm }
 import ./journal { FieldId, Journal, Line, Lot }
 import ./ledger { Ledger, harvested_from, lost_from, tagged_in }
-import ./order { arrived_on, exported_on, rejected_on }
+import ./order { exported_on }
 import ./resolve { button_week, possible_weeks }
 import ./shed { last_bunch }
 import ./weeks { Week, week_of }

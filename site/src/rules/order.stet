@@ -1,6 +1,7 @@
 // The day's box order, and which bunches count toward it.
 import time { Date }
 import ./ages { Ages }
+import ./arrivals { rejected_on }
 import ./journal { Journal, Line }
 import ./weeks { week_of }
 
@@ -65,31 +66,6 @@ spec fn fills_order(line: Line, day: Date, ages: Ages) -> Bool {
   line.day == day
     and line.event == :passed
     and ages.first <= week_of(day) - line.lot.week <= ages.last
-}
-
-// How many bunches reached the shed that day.
-pub spec fn arrived_on(day: Date, journal: Journal) -> Int {
-  journal.lines.entry_list()
-    .sum(it => if it.key.day == day and it.key.event is :passed | :rejected(_) {
-      Int(it.value)
-    } else {
-      0
-    })
-}
-
-pub spec fn rejected_on(day: Date, journal: Journal) -> Int {
-  journal.lines.entry_list()
-    .sum(it => if it.key.day == day and it.key.event is :rejected(_) { Int(it.value) } else { 0 })
-}
-
-// Those two counts have risen by these bunches where they belong, and else are as they were.
-pub spec fn arrivals_follow(later: Journal, earlier: Journal, line: Line, bunches: Int) -> Bool {
-  every day: Date {
-    arrived = if line.day == day and line.event is :passed | :rejected(_) { bunches } else { 0 }
-    rejected = if line.day == day and line.event is :rejected(_) { bunches } else { 0 }
-    arrived_on(day, later) == arrived_on(day, earlier) + arrived
-      and rejected_on(day, later) == rejected_on(day, earlier) + rejected
-  }
 }
 
 // Only full boxes count.

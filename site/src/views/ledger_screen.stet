@@ -3,11 +3,11 @@ import icons { Icon }
 import extra/data_table { DataTable, column }
 import widgets/menus
 import ../rules/journal { Lot }
+import ../rules/ledger_rows { Row, State, Status, rows_of }
 import ../rules/weeks { Week, number_of }
 import ../station
 import ./frame { Frame }
 import ./labels { RibbonTag, weeks_text }
-import ./ledger_rows { Row, State, Status, rows_of }
 import ./loss_dialog { LossDialog }
 import ./tagging_dialog { TaggingDialog }
 
@@ -85,6 +85,15 @@ pub view LedgerScreen() at "/ledger" in Frame {
   if @losing is some(lot) { <LossDialog lot={lot} on.close={@losing = none}/> }
 }
 
+table tone(status: Status) -> Literal {
+  :excess    => "warning"
+  :overdue   => "danger"
+  :last_week => "primary"
+  :ready     => "success"
+  :growing   => "hue-1"
+  :finished  => "muted"
+}
+
 view Badges(row: Row) {
   <span class="badges">
     if row.state == :closed {
@@ -93,7 +102,7 @@ view Badges(row: Row) {
       </span>
     }
     if row.state == :open or row.excess > 0 {
-      <span class="badge {row.status.tone}">
+      <span class="badge {tone(row.status)}">
         {row.status.label} if row.excess > 0 { " of {row.excess}" }
       </span>
     }

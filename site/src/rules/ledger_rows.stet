@@ -1,19 +1,19 @@
 // The ledger, as rows for a table.
 import fields
-import ../rules/farm { Farm }
-import ../rules/journal { FieldId, Lot }
-import ../rules/ledger { Balance, Ledger }
-import ../rules/ages { Stage }
-import ../rules/weeks { Week }
+import ./ages { Stage }
+import ./farm { Farm }
+import ./journal { FieldId, Lot }
+import ./ledger { Balance, Ledger }
+import ./weeks { Week }
 
 // The table sorts in this order, which puts what needs attention first.
-pub table Status | label: Str      | tone: Literal {
-  excess         | "Excess"        | "warning"
-  overdue        | "Overdue"       | "danger"
-  last_week      | "Cut by Sunday" | "primary"
-  ready          | "Export age"    | "success"
-  growing        | "Growing"       | "hue-1"
-  finished       | "Finished"      | "muted"
+pub table Status | label: Str {
+  excess         | "Excess"
+  overdue        | "Overdue"
+  last_week      | "Cut by Sunday"
+  ready          | "Export age"
+  growing        | "Growing"
+  finished       | "Finished"
 }
 
 // This sorts before the status, so closed rows come last even when they have an excess.
