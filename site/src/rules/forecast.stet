@@ -75,7 +75,8 @@ spec fn missed_on_record(farm: Farm, now: Week) -> Int {
   })
 }
 
-// What a new farm is assumed to do: cut as much at each export age, and lose nothing.
+// What's supposed while there's no ribbon to learn from, as on a new farm or after a change of
+// export ages: that as much is cut at each export age, and that no more is lost.
 pub fn Pattern.even(ages: Ages) -> Pattern {
   claim result.cuts_everything(ages)
 

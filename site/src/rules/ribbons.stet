@@ -51,12 +51,6 @@ pub fn Cycle.has(self, ribbon: Ribbon) -> Bool { @colors.has(ribbon) }
 
 pub fn Cycle.ribbon_of(self, week: Int) -> Ribbon { @colors[week.floor_mod(@colors.size)] }
 
-// Two weeks share a color just when they're a whole number of cycles apart.
-pub proof fn colors_repeat(cycle: Cycle, one: Week, other: Week) {
-  claim (cycle.ribbon_of(one) == cycle.ribbon_of(other))
-    == ((one - other).floor_mod(cycle.size()) == 0)
-}
-
 // Each color once, beginning with this week's.
 pub fn Cycle.from(self, week: Week) -> List<Ribbon> {
   List.filled_by(@size(), ahead => @ribbon_of(week + ahead))
