@@ -3,11 +3,16 @@ import json { Json }
 
 pub type Age = Int where 0 <= it <= 26, "Give an age from 0 to 26 weeks."
 
-// Bunches are cut for export from the age `first` to the age `last`, and both are included. A farm
-// may also say that none younger than `possible` ever reaches the shed.
-pub data Ages { first: Age = 9, last: Age = 11, possible: Age = 0 } where possible <= first <= last
+// Bunches are cut for export from the age `first` to the age `last`, and both are included.
+pub data Ages {
+  first: Age = 9,
+  last: Age = 11,
+  // The youngest age that isn't ruled out. No younger fruit ever reaches the shed.
+  youngest_possible: Age = 0,
+} where youngest_possible <= first <= last
 
-pub Ages is Json
+// Saves and backups have it under its first name.
+pub Ages is Json { youngest_possible as "possible" }
 
 pub type Stage = growing | ready | last_week | overage
 

@@ -39,6 +39,8 @@ pub data Farm {
   last_excluded: Week? = none,
 }
 
+// A farm once had a single cycle of colors, saved as "cycle". The schedule took its place and keeps
+// that name, so that older saves and backups still open.
 pub Farm is Json { schedule as "cycle" }
 
 // No two fields share an account, every record belongs to a field, and tagging can be corrected.

@@ -240,7 +240,7 @@ spec fn could_be(
   week == lot.week
     or week == button_week(accounts, farm.schedule, farm.ages, ribbon, now)
     or (farm.schedule.ribbon_of(week) == ribbon
-      and now - week >= farm.ages.possible
+      and now - week >= farm.ages.youngest_possible
       and accounts.hanging(Lot { field: lot.field, week }) > ahead.count(it => it.lot.week == week))
 }
 

@@ -37,7 +37,7 @@ pub fn button_week(
   // Whatever has changed, fruit that could reach the shed has a button to be counted by.
   claim every lot: Lot {
     if schedule.ribbon_of(lot.week) == ribbon
-        and now - lot.week >= ages.possible
+        and now - lot.week >= ages.youngest_possible
         and (now - lot.week <= 26 or ledger.hanging(lot) > 0) {
       result is not none
     }
@@ -46,7 +46,7 @@ pub fn button_week(
   // So does a color that no later change leaves out, however old its weeks are.
   claim every week: Week {
     if schedule.ribbon_of(week) == ribbon
-        and now - week >= ages.possible
+        and now - week >= ages.youngest_possible
         and schedule.changes.all(change => change.first <= week or change.cycle.has(ribbon)) {
       result is not none
     }
@@ -72,7 +72,7 @@ pub fn button_week(
 
   has_button = is_current(schedule, ages, ribbon, now) or ledger.lots.keys().any(lot => {
     ledger.hanging(lot) > 0
-      and now - lot.week >= ages.possible
+      and now - lot.week >= ages.youngest_possible
       and schedule.ribbon_of(lot.week) == ribbon
   })
 
@@ -82,7 +82,7 @@ pub fn button_week(
 // Whether a color is in use, or was lately. One that's brought back after longer than that waits
 // for a week that isn't ruled out, as a new one does.
 fn is_current(schedule: Schedule, ages: Ages, ribbon: Ribbon, now: Week) -> Bool {
-  latest = schedule.last_week_of(ribbon, now, age: ages.possible) else return false
+  latest = schedule.last_week_of(ribbon, now, age: ages.youngest_possible) else return false
   drop = schedule.changes.first_where(it => it.first > latest and not it.cycle.has(ribbon))
     else return true
   schedule.last_week_of(ribbon, drop.first, age: 1) is some(last) and now - last <= weeks_kept
@@ -91,18 +91,18 @@ fn is_current(schedule: Schedule, ages: Ages, ribbon: Ribbon, now: Week) -> Bool
 // Of this color's weeks that aren't ruled out, the one that's nearest to cutting age.
 fn likeliest_week(schedule: Schedule, ages: Ages, ribbon: Ribbon, now: Week) -> Week? {
   claim if result is some(week) {
-    schedule.ribbon_of(week) == ribbon and now - week >= ages.possible
+    schedule.ribbon_of(week) == ribbon and now - week >= ages.youngest_possible
   }
 
   claim every other: Week {
-    if schedule.ribbon_of(other) == ribbon and now - other >= ages.possible {
+    if schedule.ribbon_of(other) == ribbon and now - other >= ages.youngest_possible {
       result is some(week) and (week == other or is_likelier(now - week, now - other, ages))
     }
   }
 
   // An overage week only gets less likely with age, so just the latest can win.
   var best = schedule.last_week_of(ribbon, now, age: ages.last + 1)
-  for candidate in now - ages.last..=now - ages.possible {
+  for candidate in now - ages.last..=now - ages.youngest_possible {
     week = Week.of(candidate) else continue
     if schedule.ribbon_of(week) != ribbon { continue }
     if best is some(older) {
@@ -144,14 +144,14 @@ pub fn possible_weeks(
       == (week == likeliest.week
         or (schedule.ribbon_of(week) == schedule.ribbon_of(likeliest.week)
           and ledger.hanging(Lot { field: likeliest.field, week }) > 0
-          and now - week >= ages.possible))
+          and now - week >= ages.youngest_possible))
   }
 
   others = ledger.lots.keys().filter(lot => {
     lot.field == likeliest.field
       and lot.week != likeliest.week
       and schedule.ribbon_of(lot.week) == schedule.ribbon_of(likeliest.week)
-      and now - lot.week >= ages.possible
+      and now - lot.week >= ages.youngest_possible
       and ledger.hanging(lot) > 0
   })
 

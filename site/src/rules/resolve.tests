@@ -25,16 +25,16 @@ fn likeliest_ages(colors: Int, ages: Ages) -> List<Int> {
 }
 
 test likeliest_ages {
-  5, Ages {}                      => [12, 11, 10, 9, 8]
-  4, Ages { first: 12, last: 13 } => [14, 13, 12, 11]
+  5, Ages {}                       => [12, 11, 10, 9, 8]
+  4, Ages { first: 12, last: 13 }  => [14, 13, 12, 11]
 
   // Here 14 ties with 6, and then 9 ties with 13.
-  8, Ages {}                      => [14, 13, 12, 11, 10, 9, 8, 7]
-  4, Ages { first: 9, last: 13 }  => [12, 11, 10, 9]
+  8, Ages {}                       => [14, 13, 12, 11, 10, 9, 8, 7]
+  4, Ages { first: 9, last: 13 }   => [12, 11, 10, 9]
 
   // A color whose nearest week is ruled out, or is still to come, stands for the one before.
-  8, Ages { possible: 9 }         => [16, 15, 14, 13, 12, 11, 10, 9]
-  5, Ages { first: 1, last: 1 }   => [4, 3, 2, 1, 0]
+  8, Ages { youngest_possible: 9 } => [16, 15, 14, 13, 12, 11, 10, 9]
+  5, Ages { first: 1, last: 1 }    => [4, 3, 2, 1, 0]
 }
 
 test "each color has just one likeliest week, which is old enough" (ages: Ages) {
@@ -42,7 +42,7 @@ test "each color has just one likeliest week, which is old enough" (ages: Ages) 
   cycle = Cycle.starting(now, colors) else panic("that's a cycle")
   found = likeliest_weeks(cycle, ages)
   expect colors.all(color => found.count(week => cycle.ribbon_of(week) == color) == 1)
-  expect found.all(week => now - week >= ages.possible)
+  expect found.all(week => now - week >= ages.youngest_possible)
 }
 
 test "other colors and other fields don't make a color doubtful" {
@@ -59,8 +59,8 @@ test "a finished overage week stays possible beside a young one" {
 }
 
 test "a week that's ruled out as too young, or is still to come, isn't possible" {
-  expect ages_for(13, [aged(north, 1)], ages: Ages { possible: 1 }) == [13, 1]
-  expect ages_for(13, [aged(north, 1)], ages: Ages { possible: 2 }) == [13]
+  expect ages_for(13, [aged(north, 1)], ages: Ages { youngest_possible: 1 }) == [13, 1]
+  expect ages_for(13, [aged(north, 1)], ages: Ages { youngest_possible: 2 }) == [13]
   expect ages_for(10, [aged(north, -2)]) == [10]
 }
 
@@ -86,6 +86,6 @@ fn green_button(brought_back: Int, ages: Ages = Ages {}, hanging: [Lot] = []) ->
 test "a color that's brought back waits for a week that has begun and isn't ruled out" {
   expect green_button(-1) is none
   expect green_button(0) == 0
-  expect green_button(0, ages: Ages { possible: 1 }, hanging: [aged(north, 0)]) is none
+  expect green_button(0, ages: Ages { youngest_possible: 1 }, hanging: [aged(north, 0)]) is none
   expect green_button(-1, hanging: [aged(south, 53)]) == 41
 }

@@ -97,7 +97,7 @@ pub fn tap(edit farm: Farm, field: FieldId, ribbon: Ribbon, today: Date) -> Rece
 // The week has this color, isn't ruled out as too young, and is unfinished in this field.
 spec fn could_mean(farm: Farm, field: FieldId, ribbon: Ribbon, week: Week, today: Date) -> Bool {
   farm.schedule.ribbon_of(week) == ribbon
-    and week_of(today) - week >= farm.ages.possible
+    and week_of(today) - week >= farm.ages.youngest_possible
     and not farm.closings.has(week)
     and left_in(farm.journal, Lot { field, week }) > 0
 }

@@ -156,7 +156,7 @@ fn Model.color(self, age: Int) -> Ribbon { @lists[age][0] }
 fn Model.ages_of(self, ribbon: Ribbon, ages: Ages) -> List<Int> {
   List
     .filled_by(oldest_modeled + 1, i => oldest_modeled - i)
-    .filter(age => age >= ages.possible and @color(age) == ribbon)
+    .filter(age => age >= ages.youngest_possible and @color(age) == ribbon)
 }
 
 fn Model.button(self, ribbon: Ribbon, ages: Ages, hanging: [Int]) -> Int? {

@@ -17,8 +17,8 @@ pub view AgesCard() {
     <p class="ages">
       "A bunch counts toward the order at "<b>"{@limits.first} to {weeks_text(@limits.last)}"</b>
       " from tagging, and is overage after that."
-      if @limits.possible > 0 {
-        " A color never means fruit under {weeks_text(@limits.possible)} old."
+      if @limits.youngest_possible > 0 {
+        " A color never means fruit under {weeks_text(@limits.youngest_possible)} old."
       }
     </p>
   </div>
@@ -28,17 +28,18 @@ pub view AgesCard() {
 view AgesDialog(on.close) {
   var youngest: Age? = station.farm.ages.first
   var oldest: Age? = station.farm.ages.last
-  var ruled_out_under: Age? = station.farm.ages.possible
+  var ruled_out_under: Age? = station.farm.ages.youngest_possible
   var problem = ""
 
   fn save() {
-    (some(first), some(last), some(possible)) = (@youngest, @oldest, @ruled_out_under) else return
+    (some(first), some(last), some(youngest_possible)) =
+      (@youngest, @oldest, @ruled_out_under) else return
     if first > last {
       @problem = "The youngest age can't be above the oldest."
-    } else if possible > first {
+    } else if youngest_possible > first {
       @problem = "Fruit of export age can't be ruled out."
     } else {
-      station.set_ages(Ages { first, last, possible })
+      station.set_ages(Ages { first, last, youngest_possible })
       on.close()
     }
   }
