@@ -43,7 +43,7 @@ h2 { font-size: 1.1rem }
 .lots li > b { margin-inline-start: auto; font-variant-numeric: tabular-nums }
 
 /* With no side column for them, toasts could cover the clerk's buttons anywhere but on the top bar.
-   So they lie there in one pile. */
+   So they lie there in one pile. Stet's look makes that bar 3.25rem high. */
 @media (width < 62rem) {
   .toasts { --toasts-inset: 0 .5rem auto auto; display: grid; grid-template: 100% / 100%; height: 3.25rem; padding: 3px 0; overflow: hidden }
   .toast { grid-area: 1 / 1; z-index: 0; margin: 0; padding-block: 0; overflow: hidden; box-shadow: none; font-size: .85rem; line-height: 1.1 }
@@ -53,7 +53,9 @@ h2 { font-size: 1.1rem }
   .toast[data-kind=error]:not([data-kind=error] ~ *) { z-index: 2 }
 }
 
-/* A tablet's links are in the top bar too, so leave them what room there is. */
+/* A tablet's links are in the top bar too, so leave them what room there is. The links of
+   views/frame.stet end 32.5rem from the left, as views/frame.css sets them out at these widths.
+   33.5rem adds the pile's inset and a gap. */
 @media (48rem <= width < 62rem) {
   .toasts { max-width: calc(100vw - 33.5rem) }
 }

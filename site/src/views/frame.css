@@ -22,7 +22,8 @@ nav [aria-current] :global(svg) { color: var(--banana) }
   nav :global(svg) { display: none }
 }
 
-/* A tablet has the links in the top bar, and no room there for the name. */
+/* A tablet has the links in the top bar, and no room there for the name. The messages in
+   style.css begin where the links end. */
 @media (48rem <= width < 62rem) {
   .brand { font-size: 0 }
 }

@@ -23,6 +23,7 @@ button { min-height: 2.75rem; touch-action: manipulation }
   .defects span { display: none }
 }
 
+/* --around in pad.css allows for this card's height, down to the reasons. */
 @media (max-width: 40rem) {
   /* The other buttons stand beside the reasons, and Found late has a place kept for it, so that nothing moves when it appears. */
   .card { display: grid; grid-template-columns: minmax(0, 1fr) 3.1rem 3.1rem; gap: .4rem; padding: .7rem }

@@ -75,8 +75,15 @@ h3 {
   .fields button { min-height: 2.75rem }
   .wire { row-gap: .3rem }
 
-  /* The fields get what's left by the bars, the ribbons and the last bunch, and scroll within it. */
+  /* This card gets the height that's left, and its fields scroll within it. --around is the sum of
+     these, and a little to spare:
+       3.25rem  the top bar, from Stet's look
+       1rem     the spaces above and below this card, from shed_screen.css
+       11.5rem  the last bunch's card down to its reasons, with an excess showing, from last_bunch.css
+       3.5rem   the links along the bottom, from Stet's look */
   .many { --around: 19.4rem; display: flex; flex-direction: column; max-height: max(100svh - var(--around), 23rem) }
+
+  /* The sample's banner adds 2.3rem, from records.css, and the look leaves 1rem below it. */
   :global(main:has(.sample)) .many { --around: 22.8rem }
   .many > * { flex: none }
   .many .fields { flex: 0 1 auto; gap: .2rem; min-height: 2.75rem; margin-bottom: 0; overflow-y: auto; scroll-padding-block: 1.5rem }

@@ -1,5 +1,6 @@
 .row { --gap: .4rem }
 
+/* --around in pad.css allows for this banner's height on a phone. */
 .sample {
   display: flex;
   align-items: center;

@@ -5,6 +5,7 @@
   .shed { grid-template-columns: minmax(0, 1fr) 22rem }
 }
 
+/* --around in pad.css allows for these spaces. */
 @media (max-width: 40rem) {
   :global(.shell > main):has(.shed) { padding-top: .5rem }
   .stack { --gap: .5rem }
