@@ -8,7 +8,7 @@ import ./journal { Cause, FieldId, Journal, Line, Lot, has_gained }
 import ./ledger { Closings, Ledger, Rise, has_risen, tagged_in }
 import ./order { Boxes, Ratio }
 import ./ribbons { Cycle }
-import ./schedule { Change, Schedule }
+import ./schedule { Change, Schedule, is_displaced }
 import ./weeks { Week, monday_of }
 
 pub const longest_name = 24
@@ -250,27 +250,13 @@ pub fn Farm.change_colors(edit self, first: Week?, cycle: Cycle, warned_of: [Cha
 
   claim identical(self, Farm { ..old self, schedule: @schedule })
   claim if fails { identical(self, old self) }
-  claim succeeds == (old @schedule).displaced_by(first, cycle).all(it => warned_of.has(it))
-
-  if @schedule.displaced_by(first, cycle).any(it => not warned_of.has(it)) { fail Unwarned {} }
-  @schedule.change(first, cycle)
-}
-
-// How many hanging bunches that change would give another color.
-pub fn Farm.bunches_recolored(self, accounts: Ledger, first: Week?, cycle: Cycle) -> Int {
-  claim result == accounts.lots.entry_list().sum(it => {
-    is_earlier = first is some(start) and it.key.week < start
-    is_same = cycle.ribbon_of(it.key.week) == @schedule.ribbon_of(it.key.week)
-    if is_earlier or is_same { 0 } else { it.value.hanging() }
-  })
-
-  var changed = copy @schedule, count = 0
-  changed.change(first, cycle)
-  for lot, balance in accounts.lots {
-    if changed.ribbon_of(lot.week) != @schedule.ribbon_of(lot.week) { count += balance.hanging() }
+  claim succeeds == every it: Change {
+    if is_displaced(it, old @schedule, first, cycle) { warned_of.has(it) }
   }
 
-  count
+  trial = @schedule.try_change(first, cycle)
+  if trial.displaced.any(it => not warned_of.has(it)) { fail Unwarned {} }
+  @schedule = trial.schedule
 }
 
 // Swaps in another farm, for someone who has agreed to lose the one that they'd `seen`.

@@ -1,4 +1,4 @@
-import ./helpers { aged, cycle_from, date, farm_with, north, now, south, today }
+import ./helpers { aged, date, farm_with, north, south, today }
 import ./ledger { Balance }
 
 test "a field's name has to be short, and its own" {
@@ -62,11 +62,4 @@ test "an order lasts for its day" {
   farm = Farm { ..Farm.empty(), order: Order { day: today, boxes: 50 } }
   expect farm.boxes_ordered(today) == 50
   expect farm.boxes_ordered(date("2027-03-02")) is none
-}
-
-test "only bunches that still hang, in any field, count as recolored" {
-  var farm = farm_with([(aged(north, 3), 10), (aged(south, 3), 5), (aged(north, 4), 100)])
-  farm.report_loss(aged(north, 3), :wind, 2, today)
-  cycle = cycle_from(now, [:red, :blue, :white, :green])
-  expect farm.bunches_recolored(farm.ledger(), now - 3, cycle) == 13
 }

@@ -41,26 +41,31 @@ pub fn Schedule.change(edit self, first: Week?, cycle: Cycle) {
     return
   }
 
-  is_new = @is_new_in(start, cycle)
+  // Going on as before isn't a change.
+  is_new = cycle != @cycle_in(start - 1)
   @changes.retain(change => change.first < start)
   if is_new { @changes.push(Change { first: start, cycle }) }
 }
 
-// Going on as before isn't a change.
-pub fn Schedule.is_new_in(self, week: Week, cycle: Cycle) -> Bool { cycle != @cycle_in(week - 1) }
+// The schedule that a change would make, and the saved changes that it would remove or alter.
+pub data Trial { schedule: Schedule, displaced: List<Change> }
 
-// The saved changes that following this cycle would remove or alter.
-pub fn Schedule.displaced_by(self, first: Week?, cycle: Cycle) -> List<Change> {
-  // One from an earlier week stays, and so does one that's only being saved again.
+pub fn Schedule.try_change(self, first: Week?, cycle: Cycle) -> Trial {
   claim every it: Change {
-    is_earlier = first is some(start) and it.first < start
-    is_repeated = first == it.first and cycle == it.cycle and cycle != @cycle_in(it.first - 1)
-    result.has(it) == (@changes.has(it) and not is_earlier and not is_repeated)
+    result.displaced.has(it) == is_displaced(it, self, first, cycle)
   }
 
   var changed = copy self
   changed.change(first, cycle)
-  @changes.filter(it => not changed.changes.has(it))
+  displaced = @changes.filter(it => not changed.changes.has(it))
+  Trial { schedule: changed, displaced }
+}
+
+// A saved change from an earlier week stays, and so does one that's only being saved again.
+pub spec fn is_displaced(it: Change, schedule: Schedule, first: Week?, cycle: Cycle) -> Bool {
+  is_earlier = first is some(start) and it.first < start
+  is_repeated = first == it.first and cycle == it.cycle and cycle != schedule.cycle_in(it.first - 1)
+  schedule.changes.has(it) and not is_earlier and not is_repeated
 }
 
 // The latest week of this color, among those that are at least `age` weeks before `now`.

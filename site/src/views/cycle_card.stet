@@ -2,7 +2,8 @@
 import locale
 import extra/sortable { Sortable }
 import widgets/toasts
-import ../rules/ribbons { Cycle, Ribbon, fewest_colors }
+import ../rules/recoloring { Draft, Preview, preview }
+import ../rules/ribbons { Ribbon, fewest_colors }
 import ../rules/schedule { Change }
 import ../rules/weeks { Week, monday_of, number_of }
 import ../station
@@ -57,12 +58,6 @@ view ChangeRow(change: Change) {
   </li>
 }
 
-// The colors as they stand, beginning with that week's, or for every week, with this week's.
-fn colors_from(first: Week?) -> List<Ribbon> {
-  start = first else station.now
-  station.farm.schedule.cycle_in(start).from(start)
-}
-
 fn describe(week: Week) -> Text {
   title = match week - station.now {
     1 => "Next week"
@@ -74,38 +69,19 @@ fn describe(week: Week) -> Text {
 }
 
 view CycleDialog(on.close) {
-  // It's none for every week.
-  var first: Week? = if station.accounts.has_tagging() { station.now } else { none }
-  var colors = colors_from(@first)
+  var draft = Draft(
+    station.farm.schedule,
+    if station.accounts.has_tagging() { station.now } else { none },
+    station.now,
+  )
 
-  live start = @first else station.now
-  live cycle = Cycle.starting(@start, @colors)
-  live displaced: List<Change> = if @cycle is some(cycle) {
-    station.farm.schedule.displaced_by(@first, cycle)
-  } else {
-    []
-  }
-
-  // The list moves on to the chosen week's color, with the same ticks. An order that was set by
-  // hand stays as it is.
-  fn choose(chosen: Week?) {
-    before = colors_from(@first)
-    dropped = before.filter(ribbon => not @colors.has(ribbon))
-    added = @colors.filter(ribbon => not before.has(ribbon))
-    if @colors == with_ticks(before, dropped, added) {
-      @colors = with_ticks(colors_from(chosen), dropped, added)
-    }
-
-    @first = chosen
-  }
-
-  fn use(ribbon: Ribbon, is_used: Bool) {
-    @colors.retain(other => other != ribbon)
-    if is_used { @colors.push(ribbon) }
-  }
+  live start = @draft.start(station.now)
+  live cycle = @draft.cycle(station.now)
+  live effects =
+    @cycle.map(it => preview(station.farm.schedule, station.accounts, @draft.first, it))
 
   fn save() {
-    if station.change_colors(@first, @cycle else return, @displaced) {
+    if station.change_colors(@draft.first, @cycle else return, @effects?.displaced else return) {
       on.close()
     } else {
       toasts.show("The colors have just changed, so nothing was saved.", kind: :error)
@@ -114,13 +90,16 @@ view CycleDialog(on.close) {
 
   <FormDialog
     title="Ribbon calendar"
-    has_changes={@colors != colors_from(@first)}
+    has_changes={@draft.is_edited(station.farm.schedule, station.now)}
     on.save={save()}
     on.close={on.close()}
   >
     <label>
       "First week"
-      <select value={@first} on.change={choose(value)}>
+      <select
+        value={@draft.first}
+        on.change={@draft.choose_first(station.farm.schedule, value, station.now)}
+      >
         <option value="">"Every week"</option>
         for week in reverse station.now - weeks_back..=station.now + 1 {
           <option value={week}>{describe(week)}</option>
@@ -131,13 +110,17 @@ view CycleDialog(on.close) {
       <legend>"The colors that you use"</legend>
       for ribbon in Ribbon.all {
         <label>
-          <input type="checkbox" checked={@colors.has(ribbon)} on.change={use(ribbon, checked)}/>
+          <input
+            type="checkbox"
+            checked={@draft.colors.has(ribbon)}
+            on.change={@draft.tick(ribbon, checked)}
+          />
           {ribbon.label}
         </label>
       }
     </fieldset>
     <p class="muted">
-      if @first is none {
+      if @draft.first is none {
         "Drag them into order, with this week's first. Past weeks change color to match, and keep their counts."
       } else {
         "Drag them into order, with week {number_of(@start)}'s first. Earlier weeks keep their colors."
@@ -145,43 +128,40 @@ view CycleDialog(on.close) {
     </p>
     <Sortable
       class="order"
-      items={@colors}
+      items={@draft.colors}
       id={ribbon => ribbon}
       name={ribbon => ribbon.label}
       label="Order of colors"
       flow={:across}
-      on.move={value.apply(edit @colors, ribbon => ribbon)}
+      on.move={value.apply(edit @draft.colors, ribbon => ribbon)}
     >
       view row(ribbon) {
-        ahead = @colors.find(ribbon) else return
+        ahead = @draft.colors.find(ribbon) else return
         <span class="swatch" data-ribbon={ribbon.name}>
           <b>{ribbon.label}</b>" wk {number_of(@start + ahead)}"
         </span>
       }
     </Sortable>
-    if @cycle is some(cycle) {
-      if not @displaced.is_empty() {
-        <div class="alert warning displaced" role="status">
-          for change in @displaced {
-            is_altered =
-              @first == change.first and station.farm.schedule.is_new_in(change.first, cycle)
-            fate = if is_altered { "altered" } else { "removed" }
-            <p>"The change from {beginning(change)}, would be {fate}."</p>
-          }
-        </div>
-      }
-      count = station.farm.bunches_recolored(station.accounts, @first, cycle)
-      if count > 0 {
-        <p class="alert warning" role="status">
-          "{count.with_noun("hanging bunch", "hanging bunches")} would change color."
-        </p>
-      }
+    if @effects is some(effects) {
+      <Warnings effects={effects}/>
     } else {
       <p class="alert danger" role="alert">"Use at least {fewest_colors} colors."</p>
     }
   </FormDialog>
 }
 
-fn with_ticks(colors: [Ribbon], dropped: [Ribbon], added: [Ribbon]) -> List<Ribbon> {
-  colors.filter(ribbon => not dropped.has(ribbon)) + added.filter(ribbon => not colors.has(ribbon))
+view Warnings(effects: Preview) {
+  if not effects.displaced.is_empty() {
+    <div class="alert warning displaced" role="status">
+      for change in effects.displaced {
+        fate = if effects.altered.has(change) { "altered" } else { "removed" }
+        <p>"The change from {beginning(change)}, would be {fate}."</p>
+      }
+    </div>
+  }
+  if effects.bunches_recolored > 0 {
+    <p class="alert warning" role="status">
+      "{effects.bunches_recolored.with_noun("hanging bunch", "hanging bunches")} would change color."
+    </p>
+  }
 }
