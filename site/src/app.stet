@@ -1,8 +1,8 @@
 // Each screen has its own address, and is imported here so that the page has it.
 import calls { CallError }
 import widgets/dialog
-import ./calendar { Calendar, DeviceCalendar }
-import ./station
+import ./state/calendar { Calendar, DeviceCalendar }
+import ./state/station
 import ./views/farm_screen
 import ./views/forecast_screen
 import ./views/frame { Frame }

@@ -1,13 +1,14 @@
 // Shows and changes the ages at which bunches are cut.
 import ../rules/ages { Age, Ages }
-import ../station
+import ../state/station
+import ../state/store
 import ./form_dialog { FormDialog }
 import ./labels { weeks_text }
 
 pub view AgesCard() {
   var is_editing = false
 
-  live limits = station.farm.ages
+  live limits = store.farm.ages
 
   <div class="card stack">
     <div class="row">
@@ -26,9 +27,9 @@ pub view AgesCard() {
 }
 
 view AgesDialog(on.close) {
-  var youngest: Age? = station.farm.ages.first
-  var oldest: Age? = station.farm.ages.last
-  var ruled_out_under: Age? = station.farm.ages.youngest_possible
+  var youngest: Age? = store.farm.ages.first
+  var oldest: Age? = store.farm.ages.last
+  var ruled_out_under: Age? = store.farm.ages.youngest_possible
   var problem = ""
 
   fn save() {

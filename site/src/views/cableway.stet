@@ -1,7 +1,8 @@
 // Today's latest bunches, riding into the shed on the cable. The newest is on the left.
 import ../rules/journal { Line }
 import ../rules/order { fate_of }
-import ../station
+import ../state/clock
+import ../state/store
 import ./bunch { Bunch }
 import ./labels { ribbon_of }
 
@@ -11,10 +12,9 @@ const spacing = 78
 // A bunch keeps its number as others arrive, which is what lets it slide along.
 data Hook { key number: Int, place: Int, line: Line }
 
-live arrived =
-  station.farm.journal.total(line => line.day == station.today and line.event.is_harvest())
+live arrived = store.farm.journal.total(line => line.day == clock.today and line.event.is_harvest())
 
-live latest = station.farm.recent.filter(line => line.day == station.today).reversed()
+live latest = store.farm.recent.filter(line => line.day == clock.today).reversed()
 
 live hooks = List.filled_by(min(@latest.size, most_shown), place => Hook {
   number: @arrived - place,
@@ -38,12 +38,12 @@ pub view Cableway() {
 }
 
 view Hanging(line: Line) {
-  fate = fate_of(line, station.farm.ages) else return
+  fate = fate_of(line, store.farm.ages) else return
 
   <g class="swing">
     <Bunch
       ribbon={ribbon_of(line.lot.week)}
-      is_overage={station.farm.ages.stage(line.age()) == :overage}
+      is_overage={store.farm.ages.stage(line.age()) == :overage}
     />
   </g>
   <circle class="pulley" r="4.5"/>

@@ -5,7 +5,9 @@ import time { Date }
 import extra/data_table { DataTable, column }
 import ../rules/closing { closable_weeks, hanging_in }
 import ../rules/weeks { Week, monday_of, number_of }
-import ../station
+import ../state/clock
+import ../state/station
+import ../state/store
 import ./form_dialog { FormDialog }
 import ./labels { RibbonTag, bunches_text, ribbon_of, ribbons_text, weeks_text }
 
@@ -31,21 +33,21 @@ const columns = [
   column("buttons", "Change", has_data: false),
 ]
 
-live closable = closable_weeks(station.farm, station.now).map(week => week).sorted()
+live closable = closable_weeks(store.farm, clock.now).map(week => week).sorted()
 
 fn row_for(week: Week) -> Row {
   Row {
     week,
     ribbon: ribbon_of(week).label,
     monday: monday_of(week),
-    age: station.now - week,
-    state: if station.farm.closings.has(week) { "Closed" } else { "Open" },
+    age: clock.now - week,
+    state: if store.farm.closings.has(week) { "Closed" } else { "Open" },
   }
 }
 
 fn all_rows() -> List<Row> {
-  var by_week = Map.of(@closable + station.farm.closings.keys(), week => (week, row_for(week)))
-  for lot, balance in station.accounts.lots {
+  var by_week = Map.of(@closable + store.farm.closings.keys(), week => (week, row_for(week)))
+  for lot, balance in store.accounts.lots {
     if edit by_week.get(lot.week) is some(row) {
       row.hanging += balance.hanging()
       row.unfound += balance.unfound()
@@ -85,7 +87,7 @@ view Buttons(week: Week, on.ask: List<Week>) {
   live with_older = @closable.filter(other => other <= week)
 
   <span class="buttons">
-    if station.farm.closings.has(week) {
+    if store.farm.closings.has(week) {
       <button
         class="small"
         aria-label="Reopen week {number_of(week)}"
@@ -130,7 +132,7 @@ view CloseDialog(asked: [Week], on.close) {
     }
     <p class="covers">
       "This covers {ribbons_text(@weeks.size)} in every field, with "
-      <b>{bunches_text(hanging_in(station.accounts, @weeks))}</b>" hanging."
+      <b>{bunches_text(hanging_in(store.accounts, @weeks))}</b>" hanging."
     </p>
     <p class="muted">
       "Whatever hangs will be unfound, and count as lost. A closed ribbon can be reopened."

@@ -6,7 +6,9 @@ import ../rules/recoloring { Draft, Preview, preview }
 import ../rules/ribbons { Ribbon, fewest_colors }
 import ../rules/schedule { Change }
 import ../rules/weeks { Week, monday_of, number_of }
-import ../station
+import ../state/clock
+import ../state/station
+import ../state/store
 import ./form_dialog { FormDialog }
 import ./labels { RibbonTag }
 
@@ -26,20 +28,20 @@ pub view CycleCard() {
     </div>
     <p class="muted">"The coming colors, beginning with this week's."</p>
     <div class="row calendar">
-      for ahead in 0..=weeks_shown { <RibbonTag week={station.now + ahead}/> }
+      for ahead in 0..=weeks_shown { <RibbonTag week={clock.now + ahead}/> }
     </div>
-    if station.farm.schedule.changes.is_empty() {
-      <p>"They repeat every {station.farm.schedule.cycle_in(station.now).size()} weeks."</p>
+    if store.farm.schedule.changes.is_empty() {
+      <p>"They repeat every {store.farm.schedule.cycle_in(clock.now).size()} weeks."</p>
     } else {
       <ul class="list changes" aria-label="Changes of colors">
-        for change in station.farm.schedule.changes { <ChangeRow change={change}/> }
+        for change in store.farm.schedule.changes { <ChangeRow change={change}/> }
       </ul>
     }
   </div>
 
   // Its weeks are counted from this one, so in a new week it has to start over.
   if @is_editing {
-    <CycleDialog key={station.now} on.close={@is_editing = false}/>
+    <CycleDialog key={clock.now} on.close={@is_editing = false}/>
   }
 }
 
@@ -59,7 +61,7 @@ view ChangeRow(change: Change) {
 }
 
 fn describe(week: Week) -> Text {
-  title = match week - station.now {
+  title = match week - clock.now {
     1 => "Next week"
     0 => "This week"
     else => "Week {number_of(week)}"
@@ -70,15 +72,14 @@ fn describe(week: Week) -> Text {
 
 view CycleDialog(on.close) {
   var draft = Draft(
-    station.farm.schedule,
-    if station.accounts.has_tagging() { station.now } else { none },
-    station.now,
+    store.farm.schedule,
+    if store.accounts.has_tagging() { clock.now } else { none },
+    clock.now,
   )
 
-  live start = @draft.start(station.now)
-  live cycle = @draft.cycle(station.now)
-  live effects =
-    @cycle.map(it => preview(station.farm.schedule, station.accounts, @draft.first, it))
+  live start = @draft.start(clock.now)
+  live cycle = @draft.cycle(clock.now)
+  live effects = @cycle.map(it => preview(store.farm.schedule, store.accounts, @draft.first, it))
 
   fn save() {
     if station.change_colors(@draft.first, @cycle else return, @effects?.displaced else return) {
@@ -90,7 +91,7 @@ view CycleDialog(on.close) {
 
   <FormDialog
     title="Ribbon calendar"
-    has_changes={@draft.is_edited(station.farm.schedule, station.now)}
+    has_changes={@draft.is_edited(store.farm.schedule, clock.now)}
     on.save={save()}
     on.close={on.close()}
   >
@@ -98,10 +99,10 @@ view CycleDialog(on.close) {
       "First week"
       <select
         value={@draft.first}
-        on.change={@draft.choose_first(station.farm.schedule, value, station.now)}
+        on.change={@draft.choose_first(store.farm.schedule, value, clock.now)}
       >
         <option value="">"Every week"</option>
-        for week in reverse station.now - weeks_back..=station.now + 1 {
+        for week in reverse clock.now - weeks_back..=clock.now + 1 {
           <option value={week}>{describe(week)}</option>
         }
       </select>

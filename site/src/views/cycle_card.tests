@@ -1,7 +1,7 @@
 import test_tabs { BrowserTab, css, in_row, role, wait }
-import ../calendar { Calendar }
 import ../rules/helpers { cycle_from, date, farm_with, norte_farm, now, shed_farm, today }
 import ../rules/ribbons { Ribbon }
+import ../state/calendar { Calendar }
 import ./pages {
   FakeCalendar, answer_with, click_each, download_backup, fates, open_farm, restore_elsewhere,
   store_farm, stored_farm, wake,

@@ -1,6 +1,7 @@
 // Adds, renames and removes fields.
 import ../rules/farm { Field, NameProblem }
-import ../station
+import ../state/station
+import ../state/store
 import ./form_dialog { FormDialog }
 
 pub view FieldsCard() {
@@ -15,7 +16,7 @@ pub view FieldsCard() {
   <div class="card stack" tabindex="-1">
     <h2>"Fields"</h2>
     <ul class="list">
-      for field in station.farm.fields { <FieldRow field={field}/> }
+      for field in store.farm.fields { <FieldRow field={field}/> }
     </ul>
     <form on.submit={add()}>
       <div class="input">
@@ -32,7 +33,7 @@ view FieldRow(field: Field) {
 
   <li>
     <div class="field-name">{field.name}</div>
-    if not station.farm.has_records(field.id) {
+    if not store.farm.has_records(field.id) {
       <button
         class="small ghost"
         aria-label="Remove {field.name}"

@@ -2,7 +2,7 @@
 import locale
 import ../rules/forecast { Expected, weeks_ahead }
 import ../rules/weeks { Week, monday_of }
-import ../station
+import ../state/clock
 import ./labels { bunches_text, ribbon_of }
 
 data Band { key tagged_in: Week, bunches: Int }
@@ -22,15 +22,11 @@ fn column_for(week: Week, expected: [Expected]) -> Column {
 }
 
 pub fn week_title(week: Week) -> Text {
-  if week == station.now {
-    "Rest of this week"
-  } else {
-    locale.date(monday_of(week), :month_and_day)
-  }
+  if week == clock.now { "Rest of this week" } else { locale.date(monday_of(week), :month_and_day) }
 }
 
 pub view ForecastChart(expected: [Expected]) {
-  live columns = List.filled_by(weeks_ahead, ahead => column_for(station.now + ahead, expected))
+  live columns = List.filled_by(weeks_ahead, ahead => column_for(clock.now + ahead, expected))
   live tallest = @columns.map(column => column.bunches).max() else 0
 
   <ol class="chart" aria-label="Bunches by week">

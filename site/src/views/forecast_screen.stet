@@ -5,13 +5,14 @@ import extra/data_table { column }
 import ../rules/forecast { Pattern, ribbons_learned_from, weeks_ahead }
 import ../rules/order { boxes_from }
 import ../rules/weeks { Week }
-import ../station
+import ../state/clock
+import ../state/store
 import ./forecast_chart { ForecastChart, week_title }
 import ./frame { Frame }
 
-live learned = Pattern.learn(station.farm, station.accounts, station.now)
-live pattern = @learned else Pattern.even(station.farm.ages)
-live expected = @pattern.forecast(station.accounts, station.farm.ages, station.now)
+live learned = Pattern.learn(store.farm, store.accounts, clock.now)
+live pattern = @learned else Pattern.even(store.farm.ages)
+live expected = @pattern.forecast(store.accounts, store.farm.ages, clock.now)
 
 pub view ForecastScreen() at "/forecast" in Frame {
   <title>"Forecast · Banana Ribbon Count"</title>
@@ -34,7 +35,7 @@ pub view ForecastScreen() at "/forecast" in Frame {
 
 fn basis() -> Text {
   past = @learned else {
-    reason = if station.farm.last_excluded is none {
+    reason = if store.farm.last_excluded is none {
       "No week has run its course yet, so"
     } else {
       "The export ages were changed, and no recent ribbon has run its course under the new ones. So"
@@ -43,11 +44,11 @@ fn basis() -> Text {
     return "{reason} this supposes an even cut at each export age, and no more losses."
   }
 
-  count = ribbons_learned_from(station.farm, station.now)
+  count = ribbons_learned_from(store.farm, clock.now)
   ribbons = if count == 1 { "ribbon" } else { "{count} ribbons" }
   shares = List.filled_by(
     past.cut_at.size,
-    i => "{percent(past.cut_at[i], past.cut())} at {station.farm.ages.first + i} weeks",
+    i => "{percent(past.cut_at[i], past.cut())} at {store.farm.ages.first + i} weeks",
   )
   "Of the fruit accounted for in the last {ribbons}, {percent(past.cut(), past.cut() + past.missed)} "
     + "was cut at export age: {locale.list(shares)}. This supposes that the next will go the same way."
@@ -61,7 +62,7 @@ Row is fields.Fields
 
 fn row_for(week: Week) -> Row {
   bunches = @expected.filter(it => it.week == week).sum(it => it.bunches)
-  Row { week, bunches, boxes: boxes_from(@pattern.passing(bunches), station.farm.ratio) }
+  Row { week, bunches, boxes: boxes_from(@pattern.passing(bunches), store.farm.ratio) }
 }
 
 // A field's column is named by its id.
@@ -70,10 +71,9 @@ fn field_cell(week: Week, name: Str) -> Int {
 }
 
 view ByField() {
-  live rows = List.filled_by(weeks_ahead, ahead => row_for(station.now + ahead))
-  live field_columns = station.farm.fields.map(
-    field => column("{field.id}", field.name, numeric: true, has_data: false)
-  )
+  live rows = List.filled_by(weeks_ahead, ahead => row_for(clock.now + ahead))
+  live field_columns =
+    store.farm.fields.map(field => column("{field.id}", field.name, numeric: true, has_data: false))
   live columns = [column("week", "Week"), column("bunches", "Bunches"), column("boxes", "Boxes")]
     + @field_columns
   live table = data_table.table(@rows, row => "{row.week}", @columns)

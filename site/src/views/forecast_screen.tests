@@ -1,8 +1,8 @@
 import test_tabs { BrowserTab, css, role, wait }
-import ../calendar { Calendar }
 import ../rules/backup
 import ../rules/farm { Bunches, Farm }
 import ../rules/helpers { aged, date, farm_with, line_for, north, south, steady_farm, today }
+import ../state/calendar { Calendar }
 import ./pages {
   FakeCalendar, click_each, download_backup, open_farm, open_leftovers, restore_elsewhere,
   store_farm, stored_farm, wake,

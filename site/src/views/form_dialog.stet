@@ -1,6 +1,6 @@
 import router
 import widgets/dialog
-import ../station
+import ../state/store
 
 // A form in a dialog. Only Cancel drops what's been entered without asking. The form notices typing
 // by itself, and `has_changes` tells it of any other work, such as a drag.
@@ -14,9 +14,9 @@ pub view FormDialog(
   if_replaced: Str = "this can't be saved",
 ) {
   var has_input = false
-  var edition = station.farm.edition
+  var edition = store.farm.edition
 
-  live is_stale = not station.is_in_use(@edition)
+  live is_stale = not store.is_in_use(@edition)
   live is_unsaved = @has_input or has_changes
 
   task guard_entries {

@@ -4,7 +4,9 @@ import ../rules/journal { Line, Lot }
 import ../rules/resolve { late_weeks }
 import ../rules/shed
 import ../rules/weeks { Week }
-import ../station
+import ../state/clock
+import ../state/station
+import ../state/store
 import ./labels { ribbon_of }
 import ./question { Choice }
 
@@ -16,13 +18,13 @@ live offer = offer_for_last_bunch()
 var asked: Offer? = none
 
 fn offer_for_last_bunch() -> Offer? {
-  bunch = try shed.last_bunch(station.farm, station.today)
-  weeks = late_weeks(station.accounts, station.farm.schedule, bunch.lot, station.now)
+  bunch = try shed.last_bunch(store.farm, clock.today)
+  weeks = late_weeks(store.accounts, store.farm.schedule, bunch.lot, clock.now)
   if weeks.is_empty() { return none }
   Offer {
-    edition: station.farm.edition,
+    edition: store.farm.edition,
     bunch,
-    on_its_line: station.farm.journal.bunches(bunch),
+    on_its_line: store.farm.journal.bunches(bunch),
     weeks,
   }
 }
@@ -32,7 +34,7 @@ pub fn ask() { @asked = @offer }
 fn choose(week: Week) {
   Offer { edition, bunch, on_its_line, .. } = @asked else return
   @asked = none
-  if station.is_in_use(edition) { station.find_late(bunch, on_its_line, week) }
+  if store.is_in_use(edition) { station.find_late(bunch, on_its_line, week) }
 }
 
 pub view FoundLate() {
@@ -43,9 +45,9 @@ pub view FoundLate() {
     <dialog.AlertDialog aria-label="Found late" on.close={@asked = none}>
       <div class="stack">
         <h2 tabindex="-1" autofocus>"Which closed week is it from?"</h2>
-        if station.is_in_use(asked.edition) {
+        if store.is_in_use(asked.edition) {
           <p class="muted">
-            "This {ribbon_of(asked.bunch.lot.week).label} bunch from {station.farm.name_of(asked.bunch.lot.field)} "
+            "This {ribbon_of(asked.bunch.lot.week).label} bunch from {store.farm.name_of(asked.bunch.lot.field)} "
             "will move there, with any reason for rejection."
           </p>
         } else {

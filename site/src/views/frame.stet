@@ -4,7 +4,8 @@ import router
 import widgets/dialog
 import widgets/toasts
 import widgets/tooltips
-import ../station
+import ../state/clock
+import ../state/store
 import ./keys
 import ./labels { RibbonTag }
 import ./records { Notices, Unreadable }
@@ -29,14 +30,14 @@ pub view Frame(children: view()) {
         <Link to="/recovery"><Icon name={icons.percent}/>"Recovery"</Link>
         <Link to="/farm"><Icon name={icons.settings}/>"Farm"</Link>
       </nav>
-      if not station.is_unreadable {
+      if not store.is_unreadable {
         <div class="row">
-          <span class="muted caption">"Tagging now"</span><RibbonTag week={station.now}/>
+          <span class="muted caption">"Tagging now"</span><RibbonTag week={clock.now}/>
         </div>
       }
     </header>
     <main class="flow">
-      if station.is_unreadable { <Unreadable/> } else { <Notices/>children() }
+      if store.is_unreadable { <Unreadable/> } else { <Notices/>children() }
     </main>
     <dialog.ConfirmDialog/>
     <toasts.ToastList/>

@@ -1,6 +1,6 @@
 // A picture of a field, with a ripening bunch for each one that's overdue there.
 import ../rules/journal { Lot }
-import ../station
+import ../state/store
 import ./bunch { Bunch }
 import ./labels { ribbon_of }
 
@@ -10,7 +10,7 @@ const plants = [150, 210, 90, 270, 30, 330]
 pub view Grove(overdue: [Lot]) {
   live room = plants.size * 2
   live ribbons = overdue.flat_map(
-    lot => List.filled(min(station.accounts.hanging(lot), @room), ribbon_of(lot.week))
+    lot => List.filled(min(store.accounts.hanging(lot), @room), ribbon_of(lot.week))
   )
 
   <svg viewBox="0 0 360 120" aria-hidden="true">

@@ -4,7 +4,8 @@ import widgets/dialog
 import widgets/shortcuts { Command, Keys }
 import ../rules/journal { Defect, FieldId }
 import ../rules/ribbons { Ribbon }
-import ../station
+import ../state/station
+import ../state/store
 import ./found_late
 import ./labels { ribbon_of }
 import ./last_bunch
@@ -31,7 +32,7 @@ var listener = shortcuts.Listener()
 
 fn commands() -> List<Command<Tap>> {
   var all = List<Command<Tap>>()
-  for index, field in station.farm.fields {
+  for index, field in store.farm.fields {
     if index < 9 {
       all.push(command(:field(field.id), field.name, "{index + 1}"))
     }

@@ -2,9 +2,9 @@
 import locale
 import ../rules/ribbons { Ribbon }
 import ../rules/weeks { Week, monday_of, number_of }
-import ../station
+import ../state/store
 
-pub fn ribbon_of(week: Week) -> Ribbon { station.farm.schedule.ribbon_of(week) }
+pub fn ribbon_of(week: Week) -> Ribbon { store.farm.schedule.ribbon_of(week) }
 
 pub fn ribbon_text(week: Week) -> Text {
   "{ribbon_of(week).label}, week {number_of(week)}, from {locale.date(monday_of(week))}"
@@ -18,7 +18,7 @@ pub fn bunches_text(count: Int) -> Text { count.with_noun("bunch", "bunches") }
 
 // What a week's bunches are called while no record accounts for them.
 pub fn left_word(week: Week) -> Text {
-  if station.farm.closings.has(week) { "unfound" } else { "hanging" }
+  if store.farm.closings.has(week) { "unfound" } else { "hanging" }
 }
 
 // A snip of a week's ribbon, with its color in words for those who can't tell them apart.
@@ -30,7 +30,7 @@ pub view RibbonTag(week: Week) {
 
 // It draws nothing for a week that's open.
 pub view ClosedNotice(week: Week) {
-  if station.farm.closings.get(week) is some(day) {
+  if store.farm.closings.get(week) is some(day) {
     <p class="alert primary closed">
       "Week {number_of(week)} was closed on {locale.date(day)}, so what would hang there is unfound."
     </p>

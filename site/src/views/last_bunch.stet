@@ -4,13 +4,15 @@ import widgets/toasts
 import ../rules/journal { Defect, Line }
 import ../rules/order { Fate, fate_of }
 import ../rules/shed
-import ../station
+import ../state/clock
+import ../state/station
+import ../state/store
 import ./cableway { Cableway }
 import ./found_late { FoundLate }
 import ./labels { RibbonTag, ribbon_of, weeks_text }
 import ./wrong_field { WrongField }
 
-live last = shed.last_bunch(station.farm, station.today)
+live last = shed.last_bunch(store.farm, clock.today)
 
 // Giving the same reason again withdraws it.
 pub fn toggle(defect: Defect) {
@@ -22,7 +24,7 @@ fn is_rejected_for(defect: Defect) -> Bool { @last?.event == :rejected(defect) }
 pub fn undo() {
   line = station.undo_last() else return
   toasts.show(
-    "Took back one bunch: {ribbon_of(line.lot.week).label}, {station.farm.name_of(line.lot.field)}."
+    "Took back one bunch: {ribbon_of(line.lot.week).label}, {store.farm.name_of(line.lot.field)}."
   )
 }
 
@@ -59,12 +61,12 @@ pub view LastBunch() {
 }
 
 view Verdict(line: Line) {
-  fate: Fate = fate_of(line, station.farm.ages) else return
-  excess = station.accounts.balance(line.lot).excess()
+  fate: Fate = fate_of(line, store.farm.ages) else return
+  excess = store.accounts.balance(line.lot).excess()
 
   <b data-fate={fate.name}>{fate.label}</b>
   <RibbonTag week={line.lot.week}/>
-  <span>"{station.farm.name_of(line.lot.field)}, {weeks_text(line.age())} old"</span>
+  <span>"{store.farm.name_of(line.lot.field)}, {weeks_text(line.age())} old"</span>
   if excess > 0 {
     <span class="badge warning">"{excess} more than tagged"</span>
   }

@@ -5,7 +5,8 @@ import widgets/menus
 import ../rules/journal { Lot }
 import ../rules/ledger_rows { Row, State, Status, rows_of }
 import ../rules/weeks { Week, number_of }
-import ../station
+import ../state/clock
+import ../state/store
 import ./frame { Frame }
 import ./labels { RibbonTag, weeks_text }
 import ./loss_dialog { LossDialog }
@@ -37,7 +38,7 @@ pub view LedgerScreen() at "/ledger" in Frame {
   var tagging: Week? = none
   var losing: Lot? = none
 
-  live rows = rows_of(station.farm, station.accounts, station.now)
+  live rows = rows_of(store.farm, store.accounts, clock.now)
   live table = data_table.table(
     @rows,
     row => "{row.field_id}/{row.week}",
@@ -51,11 +52,7 @@ pub view LedgerScreen() at "/ledger" in Frame {
       <h1>"Ledger"</h1>
       <p>"In every field and week, a tagged bunch is harvested, lost or still hanging."</p>
     </hgroup>
-    <button
-      class="primary"
-      disabled={station.farm.fields.is_empty()}
-      on.click={@tagging = station.now}
-    >
+    <button class="primary" disabled={store.farm.fields.is_empty()} on.click={@tagging = clock.now}>
       <Icon name={icons.bookmark_plus}/>"Record tagging"
     </button>
   </header>

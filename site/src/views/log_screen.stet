@@ -5,7 +5,8 @@ import time { Date }
 import extra/data_table { DataTable, column }
 import ../rules/journal { Event, Line, Lot }
 import ../rules/weeks { Week, week_of }
-import ../station
+import ../state/station
+import ../state/store
 import ./form_dialog { FormDialog }
 import ./frame { Frame }
 import ./labels { RibbonTag, bunches_text, ribbon_of, weeks_text }
@@ -48,7 +49,7 @@ fn row_for(day: Date, lot: Lot, what: Str, bunches: Int, line: Line?) -> Row {
   Row {
     id: "{day}/{lot.field}/{lot.week}/{what}",
     day,
-    field: station.farm.name_of(lot.field),
+    field: store.farm.name_of(lot.field),
     ribbon: ribbon_of(lot.week).label,
     age: week_of(day) - lot.week,
     what,
@@ -65,14 +66,14 @@ fn recorded_row(line: Line, bunches: Int) -> Row? {
 
 fn unfound_row(lot: Lot, bunches: Int) -> Row? {
   if bunches == 0 { return none }
-  row_for(station.farm.closings[lot.week], lot, "Unfound", bunches, none)
+  row_for(store.farm.closings[lot.week], lot, "Unfound", bunches, none)
 }
 
 pub view LogScreen() at "/log" in Frame {
   var correcting: Line? = none
 
-  live rows = station.farm.journal.lines.filter_map((line, bunches) => recorded_row(line, bunches))
-    + station.accounts.lots.filter_map((lot, balance) => unfound_row(lot, balance.unfound()))
+  live rows = store.farm.journal.lines.filter_map((line, bunches) => recorded_row(line, bunches))
+    + store.accounts.lots.filter_map((lot, balance) => unfound_row(lot, balance.unfound()))
   live table = data_table.table(@rows, row => row.id, columns, default_sort: "-day,field,-age")
 
   <title>"Log · Banana Ribbon Count"</title>
@@ -111,7 +112,7 @@ view TakeBackDialog(line: Line, on.close) {
   var bunches: u32? = 1
   var was_refused = false
 
-  live recorded = station.farm.journal.bunches(line)
+  live recorded = store.farm.journal.bunches(line)
 
   fn save() {
     count = @bunches else return
@@ -121,7 +122,7 @@ view TakeBackDialog(line: Line, on.close) {
   <FormDialog title="Take back a mistake" on.save={save()} on.close={on.close()}>
     <p>
       <RibbonTag week={line.lot.week}/>
-      " {station.farm.name_of(line.lot.field)}, {locale.date(line.day)}"
+      " {store.farm.name_of(line.lot.field)}, {locale.date(line.day)}"
     </p>
     <p>"{describe(line.event)}, {bunches_text(@recorded)}."</p>
     <label>

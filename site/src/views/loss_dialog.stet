@@ -1,7 +1,8 @@
 // Reports bunches that will never reach the shed.
 import ../rules/farm { Bunches }
 import ../rules/journal { Cause, Lot }
-import ../station
+import ../state/station
+import ../state/store
 import ./form_dialog { FormDialog }
 import ./labels { ClosedNotice, RibbonTag, bunches_text, left_word }
 
@@ -9,7 +10,7 @@ type Loss = Bunches where it >= 1, "Give a whole number, from 1 to 99,999."
 
 // A write-off starts from all that's hanging, since it follows a search that found nothing.
 pub view LossDialog(lot: Lot, on.close, is_write_off: Bool = false) {
-  live left = station.accounts.balance(lot).left()
+  live left = store.accounts.balance(lot).left()
   live state = left_word(lot.week)
 
   var bunches: Loss? = if is_write_off { Loss.of(@left) } else { none }
@@ -23,7 +24,7 @@ pub view LossDialog(lot: Lot, on.close, is_write_off: Bool = false) {
   <FormDialog title="Report a loss" accept="Record loss" on.save={save()} on.close={on.close()}>
     <p>
       <RibbonTag week={lot.week}/>
-      " {station.farm.name_of(lot.field)} has {bunches_text(@left)} {@state}."
+      " {store.farm.name_of(lot.field)} has {bunches_text(@left)} {@state}."
     </p>
     <ClosedNotice week={lot.week}/>
     <label>

@@ -1,17 +1,19 @@
 // Progress toward today's order, and what's left to cut for it.
 import ../rules/order { Boxes, Fate, Ratio, boxes_from, bunches_for, count_on }
 import ../rules/search { cutting_plan }
-import ../station
+import ../state/clock
+import ../state/station
+import ../state/store
 import ./form_dialog { FormDialog }
 import ./labels { RibbonTag, bunches_text }
 import ./truck { Truck }
 
 live for_export = count_today(:for_export)
-live boxes = boxes_from(@for_export, station.farm.ratio)
-live ordered = station.farm.boxes_ordered(station.today)
+live boxes = boxes_from(@for_export, store.farm.ratio)
+live ordered = store.farm.boxes_ordered(clock.today)
 
 fn count_today(fate: Fate) -> Size {
-  count_on(station.today, fate, station.farm.journal, station.farm.ages)
+  count_on(clock.today, fate, store.farm.journal, store.farm.ages)
 }
 
 pub view OrderCard() {
@@ -41,27 +43,27 @@ pub view OrderCard() {
       }
     </dl>
     if @ordered is some(ordered) {
-      <Plan wanted={max(bunches_for(ordered, station.farm.ratio) - @for_export, 0)}/>
+      <Plan wanted={max(bunches_for(ordered, store.farm.ratio) - @for_export, 0)}/>
     }
   </div>
   if @is_editing { <OrderDialog on.close={@is_editing = false}/> }
 }
 
 view Plan(wanted: Size) {
-  live cuts = cutting_plan(station.accounts, station.farm.ages, station.now, wanted)
+  live cuts = cutting_plan(store.accounts, store.farm.ages, clock.now, wanted)
   live shortfall = wanted - @cuts.sum(cut => cut.bunches)
 
   if wanted == 0 {
     <p class="alert success advice">"The order is filled. Tell the cutters to stop."</p>
   } else {
     <p class="advice">
-      <b>"{bunches_text(wanted)} to go"</b>", at {station.farm.ratio} boxes each. Oldest first:"
+      <b>"{bunches_text(wanted)} to go"</b>", at {store.farm.ratio} boxes each. Oldest first:"
     </p>
     <ul class="lots plan">
       for cut in @cuts {
         <li>
           <RibbonTag week={cut.lot.week}/>
-          <span>{station.farm.name_of(cut.lot.field)}</span>
+          <span>{store.farm.name_of(cut.lot.field)}</span>
           <b>"{cut.bunches}"</b>
         </li>
       }
@@ -76,7 +78,7 @@ view Plan(wanted: Size) {
 
 view OrderDialog(on.close) {
   var wanted: Boxes? = @ordered
-  var ratio: Ratio? = station.farm.ratio
+  var ratio: Ratio? = store.farm.ratio
 
   fn save() {
     station.set_order(@wanted else return, @ratio else return)

@@ -2,7 +2,9 @@
 import ../rules/ages { Stage }
 import ../rules/journal { Lot }
 import ../rules/weeks { Week }
-import ../station
+import ../state/clock
+import ../state/station
+import ../state/store
 import ./labels { ribbon_of }
 import ./question { Question }
 
@@ -20,10 +22,10 @@ pub view Pad() {
     }
   }
 
-  <div class="card stack" class.many={station.farm.fields.size > few_fields}>
+  <div class="card stack" class.many={store.farm.fields.size > few_fields}>
     <h2>"Which field?"</h2>
     <div class="fields" role="group" aria-label="Field">
-      for field in station.farm.fields {
+      for field in store.farm.fields {
         <button
           id={if station.field?.id == field.id { "chosen-field" }}
           aria-pressed={station.field?.id == field.id}
@@ -52,7 +54,7 @@ pub view Pad() {
 
 view Ribbons(title: Str, kind: Literal, stages: [Stage]) {
   live shown =
-    station.ribbon_weeks.filter(week => stages.has(station.farm.ages.stage(station.now - week)))
+    station.ribbon_weeks.filter(week => stages.has(store.farm.ages.stage(clock.now - week)))
 
   if not @shown.is_empty() {
     <div class="ribbons {kind}" role="group" aria-label={title} style.--count={@shown.size}>
@@ -74,10 +76,10 @@ view RibbonButton(week: Week) {
   >
     <span>
       <b>{ribbon_of(week).label}</b>
-      <small>"{station.now - week} wk"</small>
+      <small>"{clock.now - week} wk"</small>
       if station.field is some(field) {
         <small class="left">
-          "{station.accounts.hanging(Lot { field: field.id, week })} hanging"
+          "{store.accounts.hanging(Lot { field: field.id, week })} hanging"
         </small>
       }
     </span>

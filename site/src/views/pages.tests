@@ -2,9 +2,9 @@
 import json
 import test_tabs { BrowserTab, css, open_tab, wait }
 import time { Date }
-import ../calendar { Calendar }
 import ../rules/farm { Farm }
 import ../rules/helpers { leftover_farm, today }
+import ../state/calendar { Calendar }
 
 // The shed comes last, so that a test which visits each in turn ends there.
 pub table Screen | link: Str  | address: Str {

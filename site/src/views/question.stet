@@ -3,7 +3,9 @@ import widgets/dialog
 import ../rules/ages { Stage }
 import ../rules/journal { Lot }
 import ../rules/weeks { Week }
-import ../station { Doubt }
+import ../state/clock
+import ../state/station { Doubt }
+import ../state/store
 import ./labels { RibbonTag, left_word, ribbon_of, weeks_text }
 
 // The answer is none if the bunch isn't to be counted. `ahead` has the week of each bunch that will
@@ -29,10 +31,10 @@ pub view Question(
       // The focus starts on no answer, so that a key pressed in haste doesn't choose one.
       <h2 tabindex="-1" autofocus>"Which week is this bunch from?"</h2>
       children()
-      if station.is_in_use(doubt.edition) {
+      if store.is_in_use(doubt.edition) {
         <p class="muted">
           "{ribbon_of(doubt.possible[0]).label} could mean {doubt.possible.size} weeks in "
-          "{station.farm.name_of(doubt.field)}. An older bunch has rounder fingers and a faded ribbon."
+          "{store.farm.name_of(doubt.field)}. An older bunch has rounder fingers and a faded ribbon."
         </p>
       } else {
         <p class="alert danger" role="alert">
@@ -68,9 +70,9 @@ pub view Choice(
   is_ready: Bool = true,
   spoken_for: Int = 0,
 ) {
-  live age = station.now - lot.week
-  live stage = station.farm.ages.stage(@age)
-  live left = max(station.accounts.balance(lot).left() - spoken_for, 0)
+  live age = clock.now - lot.week
+  live stage = store.farm.ages.stage(@age)
+  live left = max(store.accounts.balance(lot).left() - spoken_for, 0)
 
   <button class="choice" disabled={not is_ready} on.click={on.choose()}>
     <RibbonTag week={lot.week}/>

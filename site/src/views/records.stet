@@ -7,7 +7,9 @@ import widgets/toasts
 import ../rules/backup
 import ../rules/farm { Farm }
 import ../rules/sample { sample_farm }
-import ../station
+import ../state/clock
+import ../state/station
+import ../state/store
 
 pub view RecordsCard() {
   <div class="card stack">
@@ -23,17 +25,17 @@ pub view RecordsCard() {
 }
 
 pub view Notices() {
-  if station.is_left_behind {
+  if store.is_left_behind {
     <p class="alert danger" role="alert">
       "Another tab has replaced the farm, so nothing more is counted here. Download a backup from "
       "Farm if you want what wasn't saved, and then reload."
     </p>
-  } else if station.has_save_failed {
+  } else if store.has_save_failed {
     <p class="alert danger" role="alert">
       "This browser couldn't save the last change. Download a backup from Farm before you close it."
     </p>
   }
-  if station.farm.is_sample {
+  if store.farm.is_sample {
     <div class="sample">
       <span>
         <b>"This is a sample farm."</b>
@@ -61,17 +63,17 @@ pub view Unreadable() {
 }
 
 fn download_unreadable() {
-  text = station.unreadable_text() else return
-  Files.download(File([text], "ribbon-count-unreadable-{station.today}.txt"))
+  text = store.unreadable_text() else return
+  Files.download(File([text], "ribbon-count-unreadable-{clock.today}.txt"))
 }
 
 fn download() {
-  Files.download(File([backup.write(station.farm)], "ribbon-count-{station.today}.json"))
+  Files.download(File([backup.write(store.farm)], "ribbon-count-{clock.today}.json"))
 }
 
 // Returns whether the farm was replaced.
 fn offer(replacement: Farm, question: Str) -> Bool {
-  seen = station.records()
+  seen = store.records()
   detail = if seen.unreadable is not none {
     "The unreadable records will be replaced. Download them first if you may want them."
   } else if seen.farm.is_sample {
@@ -98,7 +100,7 @@ action start_empty() {
 action load_sample() {
   skip if running
 
-  if await offer(sample_farm(station.today), "Load the sample?") { router.push("/") }
+  if await offer(sample_farm(clock.today), "Load the sample?") { router.push("/") }
 }
 
 view RestoreButton() {

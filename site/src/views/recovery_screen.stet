@@ -5,7 +5,8 @@ import locale
 import extra/data_table { Query, column }
 import ../rules/recovery { Tally, latest_closed, worst_first }
 import ../rules/weeks { Week, monday_of }
-import ../station
+import ../state/clock
+import ../state/store
 import ./closings { Closings }
 import ./frame { Frame }
 import ./labels { RibbonTag, ribbon_text, ribbons_text }
@@ -16,10 +17,10 @@ data Scope { key id: Text, label: Text, weeks: List<Week> }
 live latest = [4, 13, 52].map(count => Scope {
   id: "latest-{count}",
   label: "Latest {count} closed ribbons",
-  weeks: latest_closed(station.farm.closings, count),
+  weeks: latest_closed(store.farm.closings, count),
 })
 
-live singles = latest_closed(station.farm.closings, station.farm.closings.size)
+live singles = latest_closed(store.farm.closings, store.farm.closings.size)
   .map(week => Scope { id: "week-{week}", label: ribbon_text(week), weeks: [week] })
 
 live scopes = @latest + @singles
@@ -29,14 +30,14 @@ pub view RecoveryScreen() at "/recovery" in Frame {
   <header>
     <hgroup>
       <h1>"Recovery"</h1>
-      <p>"{locale.date(station.today)}: how much of each field's tagged fruit was harvested."</p>
+      <p>"{locale.date(clock.today)}: how much of each field's tagged fruit was harvested."</p>
     </hgroup>
     <a class="button screen-only" href="#closings">"Close or reopen"</a>
     <button class="screen-only" on.click={Window.print()}>
       <Icon name={icons.printer}/>"Print"
     </button>
   </header>
-  if station.farm.closings.is_empty() {
+  if store.farm.closings.is_empty() {
     <p class="empty">"No ribbon is closed yet, so there's nothing to report."</p>
   } else {
     <Report/>
@@ -117,9 +118,9 @@ fn cell_text(row: Row, name: Str) -> Text {
 }
 
 view ByField(weeks: [Week]) {
-  live rows = worst_first(station.farm.fields, station.accounts, weeks)
+  live rows = worst_first(store.farm.fields, store.accounts, weeks)
       .map(it => Row { id: "{it.field.id}", name: it.field.name, tally: it.tally })
-    + [Row { id: whole_farm, name: "Whole farm", tally: Tally.of(station.accounts, weeks, none) }]
+    + [Row { id: whole_farm, name: "Whole farm", tally: Tally.of(store.accounts, weeks, none) }]
 
   // They're all on one page, so that they're all printed.
   live table = data_table.table(@rows, row => row.id, columns, Query { page_size: @rows.size })

@@ -4,22 +4,23 @@ import locale
 import ../rules/farm { Field }
 import ../rules/journal { Lot }
 import ../rules/search { overdue_lots, ready_lots }
-import ../station
+import ../state/clock
+import ../state/store
 import ./frame { Frame }
 import ./grove { Grove }
 import ./labels { RibbonTag, bunches_text, weeks_text }
 import ./loss_dialog { LossDialog }
 
-live overdue = overdue_lots(station.accounts, station.farm.ages, station.now)
+live overdue = overdue_lots(store.accounts, store.farm.ages, clock.now)
 
-live last_chance = ready_lots(station.accounts, station.farm.ages, station.now)
-  .filter(lot => station.farm.ages.stage(station.now - lot.week) == :last_week)
+live last_chance = ready_lots(store.accounts, store.farm.ages, clock.now)
+  .filter(lot => store.farm.ages.stage(clock.now - lot.week) == :last_week)
 
-live worst_first = station.farm.fields.sorted_by(field => -hanging(within(field, @overdue)))
+live worst_first = store.farm.fields.sorted_by(field => -hanging(within(field, @overdue)))
 
 fn within(field: Field, lots: [Lot]) -> List<Lot> { lots.filter(lot => lot.field == field.id) }
 
-fn hanging(lots: [Lot]) -> Int { lots.sum(lot => station.accounts.hanging(lot)) }
+fn hanging(lots: [Lot]) -> Int { lots.sum(lot => store.accounts.hanging(lot)) }
 
 pub view SearchScreen() at "/search" in Frame {
   <title>"Search · Banana Ribbon Count"</title>
@@ -27,7 +28,7 @@ pub view SearchScreen() at "/search" in Frame {
     <hgroup>
       <h1>"Where to search again"</h1>
       <p>
-        "{locale.date(station.today)}: {bunches_text(hanging(@overdue))} overdue, and {hanging(@last_chance).with_commas()} that will be on Monday."
+        "{locale.date(clock.today)}: {bunches_text(hanging(@overdue))} overdue, and {hanging(@last_chance).with_commas()} that will be on Monday."
       </p>
     </hgroup>
     <button on.click={Window.print()}><Icon name={icons.printer}/>"Print for the cutters"</button>
@@ -55,7 +56,7 @@ view FieldCard(field: Field) {
     <ul class="lots">
       for lot in @late key lot {
         <li>
-          <LotToCut lot={lot} note="{weeks_text(station.now - lot.week)} old"/>
+          <LotToCut lot={lot} note="{weeks_text(clock.now - lot.week)} old"/>
           <button class="small end" on.click={@writing_off = lot}>"Write off"</button>
         </li>
       }
@@ -71,7 +72,7 @@ view FieldCard(field: Field) {
 
 view LotToCut(lot: Lot, note: Str) {
   <RibbonTag week={lot.week}/>
-  <span><b>{bunches_text(station.accounts.hanging(lot))}</b><small>{note}</small></span>
+  <span><b>{bunches_text(store.accounts.hanging(lot))}</b><small>{note}</small></span>
 }
 
 // The short form of this screen, for the shed.

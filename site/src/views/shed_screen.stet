@@ -1,5 +1,5 @@
 // The clerk's screen.
-import ../station
+import ../state/store
 import ./frame { Frame }
 import ./keys { KeysButton }
 import ./last_bunch { LastBunch }
@@ -18,11 +18,11 @@ pub view ShedScreen() at "/" in Frame {
 }
 
 view NextStep() {
-  if station.farm.fields.is_empty() {
+  if store.farm.fields.is_empty() {
     <p class="alert primary">
       <span><a href="/farm">"Add your fields"</a>" to begin counting."</span>
     </p>
-  } else if not station.accounts.has_tagging() {
+  } else if not store.accounts.has_tagging() {
     <p class="alert primary">
       <span>
         <a href="/ledger">"Record the tagging"</a>

@@ -2,7 +2,9 @@
 import ../rules/farm { Bunches }
 import ../rules/journal { Lot }
 import ../rules/weeks { Week }
-import ../station
+import ../state/clock
+import ../state/station
+import ../state/store
 import ./form_dialog { FormDialog }
 import ./labels { ClosedNotice, ribbon_text, weeks_text }
 
@@ -19,7 +21,7 @@ pub view TaggingDialog(first_shown: Week, on.close) {
   live weeks_typed = Set.of(@typed.map((lot, _) => lot.week)).size
 
   fn shown(lot: Lot) -> Bunches? {
-    count = @typed.get(lot) else try Bunches.of(station.accounts.balance(lot).tagged)
+    count = @typed.get(lot) else try Bunches.of(store.accounts.balance(lot).tagged)
     if count > 0 { count } else { none }
   }
 
@@ -40,8 +42,8 @@ pub view TaggingDialog(first_shown: Week, on.close) {
     <label>
       "Week"
       <select value={@week} on.change={choose(value)}>
-        for choice in reverse min(first_shown, station.now - weeks_offered)..=max(
-          first_shown, station.now,
+        for choice in reverse min(first_shown, clock.now - weeks_offered)..=max(
+          first_shown, clock.now,
         ) {
           <option value={choice}>{ribbon_text(choice)}</option>
         }
@@ -49,9 +51,9 @@ pub view TaggingDialog(first_shown: Week, on.close) {
     </label>
     <ClosedNotice week={@week}/>
     <div class="sheet-fields">
-      for lot in station.farm.fields.map(field => Lot { field: field.id, week: @week }) key lot {
+      for lot in store.farm.fields.map(field => Lot { field: field.id, week: @week }) key lot {
         <label>
-          {station.farm.name_of(lot.field)}
+          {store.farm.name_of(lot.field)}
           <input
             inputmode="numeric"
             placeholder="0"

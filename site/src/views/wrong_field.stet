@@ -4,7 +4,9 @@ import ../rules/farm { Field }
 import ../rules/journal { FieldId, Line }
 import ../rules/moving { Move, Run, Unsettled, latest_run }
 import ../rules/weeks { Week }
-import ../station { Doubt }
+import ../state/clock
+import ../state/station { Doubt }
+import ../state/store
 import ./form_dialog { FormDialog }
 import ./labels { RibbonTag, bunches_text, weeks_text }
 import ./question { Question }
@@ -17,11 +19,11 @@ live offer = offer_for_latest_run()
 var asked: Offer? = none
 
 fn offer_for_latest_run() -> Offer? {
-  run = latest_run(station.farm, station.today)
+  run = latest_run(store.farm, clock.today)
   from = try run.bunches.last()?.lot.field
-  others = station.farm.fields.filter(field => field.id != from)
+  others = store.farm.fields.filter(field => field.id != from)
   if others.is_empty() { return none }
-  Offer { edition: station.farm.edition, run, from: station.farm.name_of(from), others }
+  Offer { edition: store.farm.edition, run, from: store.farm.name_of(from), others }
 }
 
 pub fn ask() { @asked = @offer }
@@ -67,7 +69,7 @@ view MoveDialog(offer: Offer, on.close) {
         @pending = Pending { move, unsettled }
         return
       }
-      :moved => toasts.show("Moved {bunches_text(move.count)} to {station.farm.name_of(move.to)}.")
+      :moved => toasts.show("Moved {bunches_text(move.count)} to {store.farm.name_of(move.to)}.")
       :refused =>
         toasts.show("Nothing moved, since the records or the day have just changed.", kind: :error)
       // The page has already said why.
@@ -118,7 +120,7 @@ view MoveDialog(offer: Offer, on.close) {
       </div>
     </fieldset>
   </FormDialog>
-  if @pending is some(Pending { move, unsettled }) and station.is_in_use(offer.edition) {
+  if @pending is some(Pending { move, unsettled }) and store.is_in_use(offer.edition) {
     place = unsettled.settled.size
     bunch = move.bunches()[place]
     <Question

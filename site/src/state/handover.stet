@@ -1,7 +1,7 @@
 // Carries the chosen field across a reload. It's written only as the page goes, and is read once.
 // A page that's killed then leaves nothing, where a saved choice could come back out of date.
 import json { Json }
-import ./rules/journal { FieldId }
+import ../rules/journal { FieldId }
 
 pub data Choice { edition: Text, field: FieldId }
 

@@ -1,7 +1,8 @@
 // A tablet that sleeps from Sunday into Monday. The date changes, and none of its timers run.
 import test_tabs { BrowserTab, css, role }
-import ./rules/helpers { aged, date, farm_with, north, now, south }
-import ./views/pages {
+import ../rules/closing
+import ../rules/helpers { aged, date, farm_with, north, now, south }
+import ../views/pages {
   FakeCalendar, answer_with, click_each, fates, open_farm, store_farm, stored_farm,
 }
 

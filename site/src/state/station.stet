@@ -1,0 +1,169 @@
+// The chosen field, the waiting question, and a function for each way of changing the farm.
+import browser
+import storage
+import widgets/toasts
+import ../rules/ages { Ages }
+import ../rules/closing
+import ../rules/farm { Bunches, Farm, NameProblem, Order }
+import ../rules/journal { Cause, Defect, FieldId, Line, Lot }
+import ../rules/moving { Move, Outcome }
+import ../rules/order { Boxes, Ratio }
+import ../rules/resolve { button_weeks }
+import ../rules/ribbons { Cycle, Ribbon }
+import ../rules/schedule { Change }
+import ../rules/shed
+import ../rules/weeks { Week, week_of }
+import ./clock
+import ./handover { Choice }
+import ./store { Records }
+
+// The last bunch can't say which field to come back on, since the clerk may have left that one.
+var chosen = handover.receive()
+
+// A first visit finds the sample in the middle of a field. A crash can make a later visit look like
+// the first, until this is put back.
+live has_ever_chosen = storage.slot("has-chosen", false, area: :unsent, shows_notice: false)
+var first_visit = if not store.has_saved_farm() { last_choice() } else { none }
+
+live choice = if @chosen is none and not @has_ever_chosen.value { @first_visit } else { @chosen }
+
+fn last_choice() -> Choice? {
+  Choice {
+    edition: store.farm.edition,
+    field: try shed.last_bunch(store.farm, clock.today)?.lot.field,
+  }
+}
+
+// The field that bunches are arriving from.
+pub live field = if @choice is some(choice) and store.is_in_use(choice.edition) {
+  store.farm.fields.first_where(it => it.id == choice.field)
+} else {
+  none
+}
+
+// A week for each color on the pad.
+pub live ribbon_weeks =
+  button_weeks(store.accounts, store.farm.schedule, store.farm.ages, clock.now)
+
+pub data Doubt { edition: Text, field: FieldId, possible: List<Week> }
+
+// A bunch that's waiting for the clerk to say which week it's from.
+pub var doubt: Doubt? = none
+
+task hand_over_field {
+  window.on_pagehide(_ => if @choice is some(choice) { handover.leave(choice) })
+
+  // Back can return to this very page, which still knows its field.
+  window.on_pageshow(_ => handover.withdraw())
+  await until false
+}
+
+pub fn choose_field(id: FieldId) {
+  @chosen = Choice { edition: store.farm.edition, field: id }
+  if not @has_ever_chosen.value { @has_ever_chosen.set(true) }
+}
+
+pub fn tap_ribbon(ribbon: Ribbon) {
+  id = @field?.id else return
+
+  // Counting in the sample's first field is as good as choosing it.
+  if @chosen is none { choose_field(id) }
+  day = clock.refresh_today()
+  if store.change(it => shed.tap(edit it, id, ribbon, day)) is :which_week(possible) {
+    @doubt = Doubt { edition: store.farm.edition, field: id, possible }
+  }
+}
+
+// The answer is none if the bunch isn't to be counted.
+pub fn answer(picked: Lot?) {
+  is_for_this_farm = @doubt?.edition == store.farm.edition
+  @doubt = none
+  lot = picked else return
+  if not is_for_this_farm { return }
+  day = clock.refresh_today()
+  store.change(it => shed.count_bunch(edit it, lot, day))
+}
+
+pub fn grade_last(defect: Defect?) {
+  day = clock.refresh_today()
+  store.change(it => shed.grade_last(edit it, defect, day))
+}
+
+pub fn find_late(bunch: Line, on_its_line: u32, week: Week) {
+  day = clock.refresh_today()
+  if store.change(it => shed.find_late(edit it, bunch, on_its_line, week, day)) == false {
+    toasts.show("The records have just changed, so no bunch was moved.", kind: :error)
+  }
+}
+
+pub fn move_bunches(move: Move) -> Outcome? {
+  day = clock.refresh_today()
+  outcome = store.change(it => moving.move_bunches(edit it, move, day))
+  if outcome == :moved { choose_field(move.to) }
+  outcome
+}
+
+pub fn undo_last() -> Line? {
+  day = clock.refresh_today()
+  try store.change(it => shed.undo_last(edit it, day))
+}
+
+pub fn set_order(boxes: Boxes, ratio: Ratio) {
+  day = clock.refresh_today()
+  store.change(it => (it.order, it.ratio) = (Order { day, boxes }, ratio))
+}
+
+pub fn report_loss(lot: Lot, cause: Cause, bunches: Bunches) {
+  day = clock.refresh_today()
+  store.change(it => it.report_loss(lot, cause, bunches, day))
+}
+
+pub fn set_tagged(sheet: Map<Lot, Bunches>) {
+  store.change(it => {
+    for lot, bunches in sheet { it.set_tagged(lot, bunches) }
+  })
+}
+
+pub fn take_back(line: Line, bunches: u32) -> Bool {
+  store.change(it => shed.take_back(edit it, line, bunches)) else false
+}
+
+pub fn close_ribbons(weeks: List<Week>) {
+  day = clock.refresh_today()
+  if store.change(it => closing.close(edit it, weeks, day)) == false {
+    toasts.show("The records have just changed, so not everything was closed.", kind: :error)
+  }
+}
+
+pub fn reopen_ribbon(week: Week) { store.change(it => closing.reopen(edit it, week)) }
+
+pub fn add_field(name: Str) -> NameProblem? {
+  store.change(it => it.add_field(name)) catch problem { return problem }
+  none
+}
+
+pub fn rename_field(id: FieldId, name: Str) -> NameProblem? {
+  store.change(it => it.rename_field(id, name)) catch problem { return problem }
+  none
+}
+
+pub fn remove_field(id: FieldId) { store.change(it => it.remove_field(id)) }
+
+// Returns false if there's more to warn of first.
+pub fn change_colors(first: Week?, cycle: Cycle, warned_of: [Change]) -> Bool {
+  store.change(it => it.change_colors(first, cycle, warned_of: warned_of)) catch _ { return false }
+  true
+}
+
+pub fn set_ages(limits: Ages) {
+  week = week_of(clock.refresh_today())
+  store.change(it => it.change_ages(limits, week))
+}
+
+// Returns false if the records are no longer the ones that were `seen`.
+pub fn replace_farm(seen: Records, replacement: Farm) -> Bool {
+  if not store.replace(seen, replacement) { return false }
+  @doubt = none
+  @chosen = last_choice()
+  true
+}
