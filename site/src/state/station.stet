@@ -1,6 +1,4 @@
-// The chosen field, the waiting question, and a function for each way of changing the farm.
-import browser
-import storage
+// The waiting question, and a function for each way of changing the farm.
 import widgets/toasts
 import ../rules/ages { Ages }
 import ../rules/closing
@@ -8,66 +6,21 @@ import ../rules/farm { Bunches, Farm, NameProblem, Order }
 import ../rules/journal { Cause, Defect, FieldId, Line, Lot }
 import ../rules/moving { Move, Outcome }
 import ../rules/order { Boxes, Ratio }
-import ../rules/resolve { button_weeks }
 import ../rules/ribbons { Cycle, Ribbon }
 import ../rules/schedule { Change }
 import ../rules/shed
 import ../rules/weeks { Week, week_of }
+import ./chosen
 import ./clock
-import ./handover { Choice }
 import ./store { Records }
-
-// The last bunch can't say which field to come back on, since the clerk may have left that one.
-var chosen = handover.receive()
-
-// A first visit finds the sample in the middle of a field. A crash can make a later visit look like
-// the first, until this is put back.
-live has_ever_chosen = storage.slot("has-chosen", false, area: :unsent, shows_notice: false)
-var first_visit = if not store.has_saved_farm() { last_choice() } else { none }
-
-live choice = if @chosen is none and not @has_ever_chosen.value { @first_visit } else { @chosen }
-
-fn last_choice() -> Choice? {
-  Choice {
-    edition: store.farm.edition,
-    field: try shed.last_bunch(store.farm, clock.today)?.lot.field,
-  }
-}
-
-// The field that bunches are arriving from.
-pub live field = if @choice is some(choice) and store.is_in_use(choice.edition) {
-  store.farm.fields.first_where(it => it.id == choice.field)
-} else {
-  none
-}
-
-// A week for each color on the pad.
-pub live ribbon_weeks =
-  button_weeks(store.accounts, store.farm.schedule, store.farm.ages, clock.now)
 
 pub data Doubt { edition: Text, field: FieldId, possible: List<Week> }
 
 // A bunch that's waiting for the clerk to say which week it's from.
 pub var doubt: Doubt? = none
 
-task hand_over_field {
-  window.on_pagehide(_ => if @choice is some(choice) { handover.leave(choice) })
-
-  // Back can return to this very page, which still knows its field.
-  window.on_pageshow(_ => handover.withdraw())
-  await until false
-}
-
-pub fn choose_field(id: FieldId) {
-  @chosen = Choice { edition: store.farm.edition, field: id }
-  if not @has_ever_chosen.value { @has_ever_chosen.set(true) }
-}
-
 pub fn tap_ribbon(ribbon: Ribbon) {
-  id = @field?.id else return
-
-  // Counting in the sample's first field is as good as choosing it.
-  if @chosen is none { choose_field(id) }
+  id = chosen.field_for_bunch() else return
   day = clock.refresh_today()
   if store.change(it => shed.tap(edit it, id, ribbon, day)) is :which_week(possible) {
     @doubt = Doubt { edition: store.farm.edition, field: id, possible }
@@ -99,7 +52,7 @@ pub fn find_late(bunch: Line, on_its_line: u32, week: Week) {
 pub fn move_bunches(move: Move) -> Outcome? {
   day = clock.refresh_today()
   outcome = store.change(it => moving.move_bunches(edit it, move, day))
-  if outcome == :moved { choose_field(move.to) }
+  if outcome == :moved { chosen.choose(move.to) }
   outcome
 }
 
@@ -164,6 +117,6 @@ pub fn set_ages(limits: Ages) {
 pub fn replace_farm(seen: Records, replacement: Farm) -> Bool {
   if not store.replace(seen, replacement) { return false }
   @doubt = none
-  @chosen = last_choice()
+  chosen.start_in_new_farm()
   true
 }

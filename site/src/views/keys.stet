@@ -4,11 +4,13 @@ import widgets/dialog
 import widgets/shortcuts { Command, Keys }
 import ../rules/journal { Defect, FieldId }
 import ../rules/ribbons { Ribbon }
+import ../state/chosen
 import ../state/station
 import ../state/store
 import ./found_late
 import ./labels { ribbon_of }
 import ./last_bunch
+import ./pad
 import ./wrong_field
 
 type Tap = field(FieldId) | ribbon(Ribbon) | defect(Defect) | undo | found_late | wrong_field
@@ -38,7 +40,7 @@ fn commands() -> List<Command<Tap>> {
     }
   }
 
-  for week in station.ribbon_weeks {
+  for week in pad.ribbon_weeks {
     ribbon = ribbon_of(week)
     all.push(command(:ribbon(ribbon), ribbon.label, letter(ribbon)))
   }
@@ -64,7 +66,7 @@ pub fn press(key: KeyEvent) {
   // The listener isn't told the time, or a number that came slowly after X would choose a field.
   tap = @listener.press(KeyEvent { ..key, time_stamp: 0.0 }, commands()) else return
   match tap {
-    :field(id) => station.choose_field(id)
+    :field(id) => chosen.choose(id)
     :ribbon(ribbon) => station.tap_ribbon(ribbon)
     :defect(defect) => last_bunch.toggle(defect)
     :undo => last_bunch.undo()

@@ -1,7 +1,9 @@
 // The buttons for a bunch's field and its ribbon.
 import ../rules/ages { Stage }
 import ../rules/journal { Lot }
+import ../rules/resolve { button_weeks }
 import ../rules/weeks { Week }
+import ../state/chosen
 import ../state/clock
 import ../state/station
 import ../state/store
@@ -11,12 +13,16 @@ import ./question { Question }
 // A phone has room for this many fields above the ribbons, whatever the colors.
 const few_fields = 6
 
+// A week for each color on the pad.
+pub live ribbon_weeks =
+  button_weeks(store.accounts, store.farm.schedule, store.farm.ages, clock.now)
+
 pub view Pad() {
   // On a phone, a long list of fields scrolls by itself.
   task show_chosen_field {
-    restart on station.field?.id
+    restart on chosen.field?.id
 
-    if station.field is not none and Window.matches_media("(max-width: 40rem)") {
+    if chosen.field is not none and Window.matches_media("(max-width: 40rem)") {
       await next_draw()
       Window.scroll_into_view("chosen-field")
     }
@@ -27,9 +33,9 @@ pub view Pad() {
     <div class="fields" role="group" aria-label="Field">
       for field in store.farm.fields {
         <button
-          id={if station.field?.id == field.id { "chosen-field" }}
-          aria-pressed={station.field?.id == field.id}
-          on.click={station.choose_field(field.id)}
+          id={if chosen.field?.id == field.id { "chosen-field" }}
+          aria-pressed={chosen.field?.id == field.id}
+          on.click={chosen.choose(field.id)}
         >
           {field.name}
         </button>
@@ -38,7 +44,7 @@ pub view Pad() {
     <h2>
       "Which ribbon? "
       <small>
-        if station.field is none { "Choose a field first." } else { "Each tap counts one bunch." }
+        if chosen.field is none { "Choose a field first." } else { "Each tap counts one bunch." }
       </small>
     </h2>
     <div class="wire">
@@ -53,8 +59,7 @@ pub view Pad() {
 }
 
 view Ribbons(title: Str, kind: Literal, stages: [Stage]) {
-  live shown =
-    station.ribbon_weeks.filter(week => stages.has(store.farm.ages.stage(clock.now - week)))
+  live shown = @ribbon_weeks.filter(week => stages.has(store.farm.ages.stage(clock.now - week)))
 
   if not @shown.is_empty() {
     <div class="ribbons {kind}" role="group" aria-label={title} style.--count={@shown.size}>
@@ -71,13 +76,13 @@ view RibbonButton(week: Week) {
     class="plain ribbon"
     data-ribbon={ribbon_of(week).name}
     aria-label={ribbon_of(week).label}
-    disabled={station.field is none}
+    disabled={chosen.field is none}
     on.click={station.tap_ribbon(ribbon_of(week))}
   >
     <span>
       <b>{ribbon_of(week).label}</b>
       <small>"{clock.now - week} wk"</small>
-      if station.field is some(field) {
+      if chosen.field is some(field) {
         <small class="left">
           "{store.accounts.hanging(Lot { field: field.id, week })} hanging"
         </small>

@@ -1,7 +1,7 @@
 // Which field the page starts on: in a new tab, in a backup, and after a reload or a crash.
 import test_tabs { BrowserTab, TabStorageArea, css, open_blank_tab, open_tab, role, wait }
 import ../rules/helpers { aged, north, shed_farm }
-import ./pages {
+import ../views/pages {
   chosen_field, click_each, download_backup, fates, open_farm, restore_elsewhere, store_farm,
   stored_farm,
 }
