@@ -1,4 +1,4 @@
-// The waiting question, and a function for each way of changing the farm.
+// A function for each way of changing the farm.
 import widgets/toasts
 import ../rules/ages { Ages }
 import ../rules/closing
@@ -14,25 +14,19 @@ import ./chosen
 import ./clock
 import ./store { Records }
 
-pub data Doubt { edition: Text, field: FieldId, possible: List<Week> }
+// A bunch from this field could be from any of these weeks.
+pub data Doubt { field: FieldId, possible: List<Week> }
 
-// A bunch that's waiting for the clerk to say which week it's from.
-pub var doubt: Doubt? = none
-
-pub fn tap_ribbon(ribbon: Ribbon) {
-  id = chosen.field_for_bunch() else return
+// It counts nothing if it returns a doubt.
+pub fn tap_ribbon(ribbon: Ribbon) -> Doubt? {
+  field = try chosen.field_for_bunch()
   day = clock.refresh_today()
-  if store.change(it => shed.tap(edit it, id, ribbon, day)) is :which_week(possible) {
-    @doubt = Doubt { edition: store.farm.edition, field: id, possible }
-  }
+  :which_week(possible) =
+    try store.change(it => shed.tap(edit it, field, ribbon, day)) else return none
+  Doubt { field, possible }
 }
 
-// The answer is none if the bunch isn't to be counted.
-pub fn answer(picked: Lot?) {
-  is_for_this_farm = @doubt?.edition == store.farm.edition
-  @doubt = none
-  lot = picked else return
-  if not is_for_this_farm { return }
+pub fn count_bunch(lot: Lot) {
   day = clock.refresh_today()
   store.change(it => shed.count_bunch(edit it, lot, day))
 }
@@ -116,7 +110,6 @@ pub fn set_ages(limits: Ages) {
 // Returns false if the records are no longer the ones that were `seen`.
 pub fn replace_farm(seen: Records, replacement: Farm) -> Bool {
   if not store.replace(seen, replacement) { return false }
-  @doubt = none
   chosen.start_in_new_farm()
   true
 }

@@ -1,6 +1,6 @@
 import router
 import widgets/dialog
-import ../state/store
+import ./prompt { ReplacedAlert, farm_watch }
 
 // A form in a dialog. Only Cancel drops what's been entered without asking. The form notices typing
 // by itself, and `has_changes` tells it of any other work, such as a drag.
@@ -14,9 +14,8 @@ pub view FormDialog(
   if_replaced: Str = "this can't be saved",
 ) {
   var has_input = false
-  var edition = store.farm.edition
 
-  live is_stale = not store.is_in_use(@edition)
+  live farm = farm_watch()
   live is_unsaved = @has_input or has_changes
 
   task guard_entries {
@@ -43,14 +42,10 @@ pub view FormDialog(
     <form on.input={@has_input = true} on.submit={on.save()}>
       <h2>{title}</h2>
       children()
-      if @is_stale {
-        <p class="alert danger" role="alert">
-          "Another tab has replaced the farm, so {if_replaced}."
-        </p>
-      }
+      if @farm.is_stale { <ReplacedAlert so={if_replaced}/> }
       <footer>
         <button type="button" on.click={on.close()}>"Cancel"</button>
-        <button class="primary" disabled={@is_stale}>{accept}</button>
+        <button class="primary" disabled={@farm.is_stale}>{accept}</button>
       </footer>
     </form>
   </dialog.AlertDialog>

@@ -5,12 +5,12 @@ import widgets/shortcuts { Command, Keys }
 import ../rules/journal { Defect, FieldId }
 import ../rules/ribbons { Ribbon }
 import ../state/chosen
-import ../state/station
 import ../state/store
 import ./found_late
 import ./labels { ribbon_of }
 import ./last_bunch
 import ./pad
+import ./tapping
 import ./wrong_field
 
 type Tap = field(FieldId) | ribbon(Ribbon) | defect(Defect) | undo | found_late | wrong_field
@@ -67,11 +67,11 @@ pub fn press(key: KeyEvent) {
   tap = @listener.press(KeyEvent { ..key, time_stamp: 0.0 }, commands()) else return
   match tap {
     :field(id) => chosen.choose(id)
-    :ribbon(ribbon) => station.tap_ribbon(ribbon)
+    :ribbon(ribbon) => tapping.tap(ribbon)
     :defect(defect) => last_bunch.toggle(defect)
     :undo => last_bunch.undo()
-    :found_late => found_late.ask()
-    :wrong_field => wrong_field.ask()
+    :found_late => found_late.open()
+    :wrong_field => wrong_field.open()
   }
 }
 

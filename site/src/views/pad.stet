@@ -5,10 +5,9 @@ import ../rules/resolve { button_weeks }
 import ../rules/weeks { Week }
 import ../state/chosen
 import ../state/clock
-import ../state/station
 import ../state/store
 import ./labels { ribbon_of }
-import ./question { Question }
+import ./tapping { TapQuestion }
 
 // A phone has room for this many fields above the ribbons, whatever the colors.
 const few_fields = 6
@@ -53,9 +52,7 @@ pub view Pad() {
       <Ribbons title="Too young" kind="young" stages={[Stage.growing]}/>
     </div>
   </div>
-  if station.doubt is some(doubt) {
-    <Question doubt={doubt} is_rejected={false} on.answer={station.answer(value)}/>
-  }
+  <TapQuestion/>
 }
 
 view Ribbons(title: Str, kind: Literal, stages: [Stage]) {
@@ -77,7 +74,7 @@ view RibbonButton(week: Week) {
     data-ribbon={ribbon_of(week).name}
     aria-label={ribbon_of(week).label}
     disabled={chosen.field is none}
-    on.click={station.tap_ribbon(ribbon_of(week))}
+    on.click={tapping.tap(ribbon_of(week))}
   >
     <span>
       <b>{ribbon_of(week).label}</b>

@@ -10,6 +10,7 @@ import ../rules/sample { sample_farm }
 import ../state/clock
 import ../state/station
 import ../state/store
+import ./tapping
 
 pub view RecordsCard() {
   <div class="card stack">
@@ -86,7 +87,11 @@ fn offer(replacement: Farm, question: Str) -> Bool {
     return false
   }
 
-  if station.replace_farm(seen, replacement) { return true }
+  if station.replace_farm(seen, replacement) {
+    tapping.drop_question()
+    return true
+  }
+
   toasts.show("The records have just changed, so nothing was replaced.", kind: :error)
   false
 }

@@ -9,38 +9,38 @@ import ../state/station { Doubt }
 import ../state/store
 import ./form_dialog { FormDialog }
 import ./labels { RibbonTag, bunches_text, weeks_text }
+import ./prompt { prompt }
 import ./question { Question }
 
-data Offer { edition: Text, run: Run, from: Text, others: List<Field> }
+// The latest bunches, the name of their field, and the fields that they could go to.
+data Movable { run: Run, from: Text, others: List<Field> }
 
-live offer = offer_for_latest_run()
+live candidate = movable_run()
+live asking = prompt<Movable>()
 
-// The offer as it stood when the clerk asked, since another tab may go on counting.
-var asked: Offer? = none
-
-fn offer_for_latest_run() -> Offer? {
+fn movable_run() -> Movable? {
   run = latest_run(store.farm, clock.today)
   from = try run.bunches.last()?.lot.field
   others = store.farm.fields.filter(field => field.id != from)
   if others.is_empty() { return none }
-  Offer { edition: store.farm.edition, run, from: store.farm.name_of(from), others }
+  Movable { run, from: store.farm.name_of(from), others }
 }
 
-pub fn ask() { @asked = @offer }
+pub fn open() { @asking.open(@candidate) }
 
 pub view WrongField() {
   // The dialog doesn't come back with the shed, if the clerk left while it was open.
-  task start_closed { @asked = none }
+  task start_closed { @asking.close() }
 
-  <button class="wrong-field" disabled={@offer is none} on.click={ask()}>"Wrong field"</button>
-  if @asked is some(asked) {
-    <MoveDialog offer={asked} on.close={@asked = none}/>
+  <button class="wrong-field" disabled={@candidate is none} on.click={open()}>"Wrong field"</button>
+  if @asking.subject is some(latest) {
+    <MoveDialog latest={latest} on.close={@asking.close()}/>
   }
 }
 
 data Pending { move: Move, unsettled: Unsettled }
 
-view MoveDialog(offer: Offer, on.close) {
+view MoveDialog(latest: Movable, on.close) {
   var count: Size = 1
   var right: FieldId? = none
   var pending: Pending? = none
@@ -53,7 +53,7 @@ view MoveDialog(offer: Offer, on.close) {
   }
 
   fn begin() {
-    attempt(Move { seen: offer.run, count: @count, to: @right else return })
+    attempt(Move { seen: latest.run, count: @count, to: @right else return })
   }
 
   fn answer(picked: Week?) {
@@ -87,9 +87,9 @@ view MoveDialog(offer: Offer, on.close) {
     on.close={on.close()}
   >
     <div>
-      <p class="caption">"The latest from {offer.from}, newest first"</p>
+      <p class="caption">"The latest from {latest.from}, newest first"</p>
       <ol class="run" aria-label="Latest bunches">
-        for index, bunch in offer.run.bunches.reversed() key index {
+        for index, bunch in latest.run.bunches.reversed() key index {
           <li id={if index + 1 == @count { "oldest-moving" }} class.moving={index < @count}>
             <Listed number={index + 1} bunch={bunch}/>
           </li>
@@ -99,13 +99,13 @@ view MoveDialog(offer: Offer, on.close) {
     <label class="count">
       "How many to move"
       <select autofocus value={edit @count}>
-        for choice in 1..=offer.run.bunches.size { <option value={choice}>"{choice}"</option> }
+        for choice in 1..=latest.run.bunches.size { <option value={choice}>"{choice}"</option> }
       </select>
     </label>
     <fieldset>
       <legend>"The right field"</legend>
       <div class="others">
-        for field in offer.others {
+        for field in latest.others {
           <label>
             <input
               type="radio"
@@ -120,12 +120,12 @@ view MoveDialog(offer: Offer, on.close) {
       </div>
     </fieldset>
   </FormDialog>
-  if @pending is some(Pending { move, unsettled }) and store.is_in_use(offer.edition) {
+  if @pending is some(Pending { move, unsettled }) and not @asking.is_stale {
     place = unsettled.settled.size
     bunch = move.bunches()[place]
     <Question
       key={place}
-      doubt={Doubt { edition: offer.edition, field: move.to, possible: unsettled.possible }}
+      doubt={Doubt { field: move.to, possible: unsettled.possible }}
       is_rejected={bunch.event is :rejected(_)}
       ahead={unsettled.settled}
       decline="Go back"
@@ -133,7 +133,7 @@ view MoveDialog(offer: Offer, on.close) {
     >
       <p class="asked">
         <Listed number={move.count - place} bunch={bunch}/>
-        <small>"It was counted as {weeks_text(bunch.age())} old in {offer.from}."</small>
+        <small>"It was counted as {weeks_text(bunch.age())} old in {latest.from}."</small>
       </p>
     </Question>
   }

@@ -1,0 +1,26 @@
+// A tap on a ribbon, by its button or its key, and the question that it may raise.
+import ../rules/journal { Lot }
+import ../rules/ribbons { Ribbon }
+import ../state/station { Doubt }
+import ./prompt { prompt }
+import ./question { Question }
+
+live asking = prompt<Doubt>()
+
+pub fn tap(ribbon: Ribbon) {
+  if station.tap_ribbon(ribbon) is some(doubt) { @asking.open(doubt) }
+}
+
+pub fn drop_question() { @asking.close() }
+
+// A tab that still shows a stale farm tries to count, so that the clerk is told why it can't.
+fn answer(picked: Lot?) {
+  @asking.close()
+  if picked is some(lot) and @asking.is_farm_shown { station.count_bunch(lot) }
+}
+
+pub view TapQuestion() {
+  if @asking.subject is some(doubt) {
+    <Question doubt={doubt} is_stale={@asking.is_stale} on.answer={answer(value)}/>
+  }
+}
