@@ -28,7 +28,7 @@ pub fn choose(id: FieldId) {
 }
 
 // The field to count a bunch in. Counting in a suggested field is as good as choosing it.
-internal fn field_for_bunch() -> FieldId? {
+pub fn field_for_bunch() -> FieldId? {
   id = try @field?.id
   if @own is none { choose(id) }
   id

@@ -4,10 +4,10 @@ import browser
 import json
 import page
 import storage
-import widgets/toasts
 import ../rules/farm { Farm }
 import ../rules/sample { sample_farm }
 import ./clock
+import ./outcome { Outcome, refuse }
 
 const key = "farm"
 
@@ -56,23 +56,15 @@ task guard_unsaved {
   await until not @has_save_failed
 }
 
-// Every change but a replacement comes through here. It's none if the change was refused.
-internal fn change<R: Owned, E>(make_change: pure fn(edit Farm) -> R fails E) -> ignorable R?
+// Every change but a replacement comes through here.
+internal fn change<R: Owned, E>(make_change: pure fn(edit Farm) -> R fails E) -> Outcome<R>
     fails E {
   shown = @farm.edition
   catch_up()
-  if @is_unreadable { return none }
-  outcome = if @is_left_behind {
-    none
-  } else {
-    @slot.change(it => if it.edition == shown { some(make_change(edit it)) } else { none })
-  }
-
-  if outcome is none {
-    toasts.show("Another tab has replaced the farm, so that wasn't recorded.", kind: :error)
-  }
-
-  outcome
+  if @is_unreadable { return refuse(:unreadable) }
+  if @is_left_behind { return refuse(:farm_replaced) }
+  answer = @slot.change(it => if it.edition == shown { some(make_change(edit it)) } else { none })
+  :done(answer else return refuse(:farm_replaced))
 }
 
 // The text that's saved, if it can't be read.

@@ -1,7 +1,6 @@
 // Shows the ribbon calendar, and changes its colors and their order.
 import locale
 import extra/sortable { Sortable }
-import widgets/toasts
 import ../rules/recoloring { Draft, Preview, preview }
 import ../rules/ribbons { Ribbon, fewest_colors }
 import ../rules/schedule { Change }
@@ -82,11 +81,11 @@ view CycleDialog(on.close) {
   live effects = @cycle.map(it => preview(store.farm.schedule, store.accounts, @draft.first, it))
 
   fn save() {
-    if station.change_colors(@draft.first, @cycle else return, @effects?.displaced else return) {
-      on.close()
-    } else {
-      toasts.show("The colors have just changed, so nothing was saved.", kind: :error)
-    }
+    warned_of = @effects?.displaced else return
+    outcome = station.change_colors(@draft.first, @cycle else return, warned_of)
+
+    // It stays open to warn of a change that another tab has just saved.
+    if outcome is not :refused(:colors_changed) { on.close() }
   }
 
   <FormDialog

@@ -1,5 +1,6 @@
 // Adds, renames and removes fields.
 import ../rules/farm { Field, NameProblem }
+import ../state/outcome { Outcome }
 import ../state/station
 import ../state/store
 import ./form_dialog { FormDialog }
@@ -9,7 +10,7 @@ pub view FieldsCard() {
   var problem: NameProblem? = none
 
   fn add() {
-    @problem = station.add_field(@name)
+    @problem = problem_in(station.add_field(@name))
     if @problem is none { @name = "" }
   }
 
@@ -56,7 +57,7 @@ view RenameDialog(field: Field, on.close) {
   var problem: NameProblem? = none
 
   fn save() {
-    @problem = station.rename_field(field.id, @name)
+    @problem = problem_in(station.rename_field(field.id, @name))
     if @problem is none { on.close() }
   }
 
@@ -64,6 +65,11 @@ view RenameDialog(field: Field, on.close) {
     <label>"Name" <input autofocus value={edit @name}/></label>
     <Problem problem={@problem}/>
   </FormDialog>
+}
+
+// Only a problem with the name leaves it there to be corrected.
+fn problem_in(outcome: Outcome<()>) -> NameProblem? {
+  if outcome is :refused(:bad_name(problem)) { problem } else { none }
 }
 
 view Problem(problem: NameProblem?) {

@@ -22,7 +22,7 @@ pub fn toggle(defect: Defect) {
 fn is_rejected_for(defect: Defect) -> Bool { @last?.event == :rejected(defect) }
 
 pub fn undo() {
-  line = station.undo_last() else return
+  :done(some(line)) = station.undo_last() else return
   toasts.show(
     "Took back one bunch: {ribbon_of(line.lot.week).label}, {store.farm.name_of(line.lot.field)}."
   )

@@ -116,7 +116,11 @@ view TakeBackDialog(line: Line, on.close) {
 
   fn save() {
     count = @bunches else return
-    if count > 0 and station.take_back(line, count) { on.close() } else { @was_refused = true }
+    if count > 0 and station.take_back(line, count) is :done(_) {
+      on.close()
+    } else {
+      @was_refused = true
+    }
   }
 
   <FormDialog title="Take back a mistake" on.save={save()} on.close={on.close()}>

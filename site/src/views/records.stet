@@ -87,13 +87,9 @@ fn offer(replacement: Farm, question: Str) -> Bool {
     return false
   }
 
-  if station.replace_farm(seen, replacement) {
-    tapping.drop_question()
-    return true
-  }
-
-  toasts.show("The records have just changed, so nothing was replaced.", kind: :error)
-  false
+  if station.replace_farm(seen, replacement) is :refused(_) { return false }
+  tapping.drop_question()
+  true
 }
 
 action start_empty() {

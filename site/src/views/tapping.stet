@@ -1,6 +1,7 @@
 // A tap on a ribbon, by its button or its key, and the question that it may raise.
 import ../rules/journal { Lot }
 import ../rules/ribbons { Ribbon }
+import ../state/chosen
 import ../state/station { Doubt }
 import ./prompt { prompt }
 import ./question { Question }
@@ -8,7 +9,8 @@ import ./question { Question }
 live asking = prompt<Doubt>()
 
 pub fn tap(ribbon: Ribbon) {
-  if station.tap_ribbon(ribbon) is some(doubt) { @asking.open(doubt) }
+  field = chosen.field_for_bunch() else return
+  if station.tap_ribbon(field, ribbon) is :done(some(doubt)) { @asking.open(doubt) }
 }
 
 pub fn drop_question() { @asking.close() }

@@ -65,15 +65,13 @@ view MoveDialog(latest: Movable, on.close) {
 
   fn attempt(move: Move) {
     match station.move_bunches(move) {
-      :which_week(unsettled) => {
+      :done(some(unsettled)) => {
         @pending = Pending { move, unsettled }
         return
       }
-      :moved => toasts.show("Moved {bunches_text(move.count)} to {store.farm.name_of(move.to)}.")
-      :refused =>
-        toasts.show("Nothing moved, since the records or the day have just changed.", kind: :error)
-      // The page has already said why.
-      none => {}
+      :done(none) =>
+        toasts.show("Moved {bunches_text(move.count)} to {store.farm.name_of(move.to)}.")
+      :refused(_) => {}
     }
 
     on.close()
