@@ -3,7 +3,7 @@ import json
 import test_tabs { BrowserTab, css, open_tab, wait }
 import time { Date }
 import ../rules/farm { Farm }
-import ../rules/helpers { leftover_farm, today }
+import ../rules/helpers { leftover_farm }
 import ../state/calendar { Calendar }
 
 // The shed comes last, so that a test which visits each in turn ends there.

@@ -1,7 +1,7 @@
 // A dialog is about the records as they stood when it opened, and another tab may replace the farm
 // while it waits. This is how every dialog notices that, and says so.
 //
-// The shed's three prompts differ on purpose:
+// The shed's three prompts differ in these ways:
 //
 //                        After Back     At first        Once the farm is replaced
 //     A tap's question   still there    waits a moment  an answer closes it, and counts nothing

@@ -1,6 +1,6 @@
 import test_tabs { BrowserTab, css, open_tab, role, wait }
 import ../rules/closing
-import ../rules/farm { Farm, Field }
+import ../rules/farm { Farm }
 import ../rules/helpers {
   aged, loma, norte_farm, north, now, shed_farm, south, today, with_old_fruit,
 }
